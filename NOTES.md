@@ -1,0 +1,27 @@
+# Notes
+
+## Open questions
+
+SPEC.md is silent on these. Each says what the service does today.
+
+- **May a group rule be waived?** Yes, but only by a group administrator. A chain's or a country's
+  manager waives only that office's own rules.
+- **May the group tighten a rule past a chain's or a country's?** Yes, unless a hotel is left with a
+  clash. The looser rule stays on the books, and hotels get the tighter one.
+- **May an optional field be left with no possible value?** Yes, since a hotel complies by leaving it
+  out. Making it required is then refused.
+- **Do saved records hold up a new rule or a rebranding?** No. They're kept, and reported as failing.
+- **Does a record fail under a new chain because it has a field that only the old chain defined?** No.
+  A record fails only by breaking a rule.
+- **Do waivers expire?** No. An expiry could leave a hotel unable to comply with no change to refuse.
+
+## Rules that must always hold
+
+1. A chain or a country can only narrow what the group allows.
+2. A waiver lifts only the restriction that it names, and only for its own hotel.
+3. No hotel ever has a required field with no possible value. A change that would cause that is
+   refused, and the refusal names rules that really clash.
+4. A combined choice list has every value that all the rules allow, and no other.
+5. A rebranding preview lists exactly the records that would fail, and changes nothing.
+6. Only an office's own managers and the group's administrators change or waive its rules, and a
+   hotel's records are seen only by those who are responsible for that hotel.
