@@ -1,0 +1,18 @@
+// Tests that find every route by themselves.
+import server/access_test { Customer }
+import server/request_search
+import server/scenarios
+import ./scenes { log_in, sign_up, with_server }
+
+fn set_up_customer(name: Str) -> Customer {
+  Customer { people: [sign_up(name)], staff: [log_in("root")], staff_only: ["PUT /chains/:id"] }
+}
+
+test "each route keeps customers apart" with scenarios {
+  set_time_limit(5m)
+  access_test.run(with_server, set_up_customer)
+}
+
+test "no sequence of requests breaks a rule" (seed: request_search.Seed) with scenarios {
+  request_search.run(with_server, seed, set_up_customer)
+}
