@@ -10,11 +10,15 @@ import server/members
 import server/saved_state
 import ./routes/accounts
 import ./routes/catalogs
+import ./routes/hotels
+import ./routes/people
 import ./state { administrator_role, database }
 
 fn add_routes(edit router: http.Router<Text>) {
   accounts.add_routes(edit router)
   catalogs.add_routes(edit router)
+  hotels.add_routes(edit router)
+  people.add_routes(edit router)
   router.health("/healthz", () => true)
 }
 
@@ -29,7 +33,7 @@ pub fn main() {
   http_config = http.Config {
     max_body: 65_536,
     staff_role: administrator_role,
-    logged_params: ["id"],
+    logged_params: ["id", "post", "hotel_id"],
   }
 
   // Check the settings first, since opening the data may upgrade it, and that can't be undone.

@@ -2,17 +2,46 @@
 import server/access_test { Customer }
 import server/request_search
 import server/scenarios
-import ./scenes { log_in, sign_up, with_server }
+import ./scenes { id_of, log_in, manager, place_hotel, set_up_group, with_server }
 
-fn set_up_customer(name: Str) -> Customer {
-  Customer { people: [sign_up(name)], staff: [log_in("root")], staff_only: ["PUT /chains/:id"] }
+fn with_group(scene: fn()) {
+  with_server(() => {
+    _ = set_up_group()
+    scene()
+  })
 }
 
-test "each route keeps customers apart" with scenarios {
+// A customer here is a hotel, since hotels are what the service keeps apart.
+fn set_up_hotel(name: Str) -> Customer {
+  admin = log_in("root")
+  expect place_hotel(admin, name, "lux", "fr").status() == 201
+  (own, spare) = (manager(admin, name, "hotel:{name}"), manager(admin, "{name}2", "hotel:{name}"))
+  dismissal = admin.new_request("DELETE", "/people/{id_of(spare)}/posts/hotel:{name}", "")
+  Customer {
+    people: [own],
+    leavers: [(spare, dismissal)],
+    staff: [admin],
+    staff_only: [
+      "PUT /chains/:id",
+      "PUT /countries/:id",
+      "PUT /types/:id",
+      "PUT DELETE /hotels/:hotel_id",
+      "/people/*",
+    ],
+  }
+}
+
+test "each route keeps hotels apart" with scenarios {
   set_time_limit(5m)
-  access_test.run(with_server, set_up_customer)
+  access_test.run(with_group, set_up_hotel, [
+    :shared("GET /chains"),
+    :shared("GET /countries"),
+    :shared("GET /types"),
+    :shared("GET /hotels"),
+    :shared("GET /hotels/:hotel_id"),
+  ])
 }
 
 test "no sequence of requests breaks a rule" (seed: request_search.Seed) with scenarios {
-  request_search.run(with_server, seed, set_up_customer)
+  request_search.run(with_group, seed, set_up_hotel)
 }

@@ -11,8 +11,15 @@ fn is_allowed(user_id: Str, make_edit: fn(edit State)) -> Bool {
   tx.broken_rule is none
 }
 
-test "only administrators change the catalogs" {
+const paris = Hotel { name: "Paris", placement: Placement { chain: "lux", country: "fr" } }
+
+test "only administrators change catalogs, hotels and appointments" {
   user = each("admin", "stranger", "")
-  allowed = is_allowed(user, state => state.entries.put(("chains", "inn"), Entry { name: "Inn" }))
-  expect allowed == (user == "admin")
+  may = user == "admin"
+  expect is_allowed(user, state => state.entries.put(("types", "spa"), Entry { name: "Spa" }))
+    == may
+  expect is_allowed(user, state => state.hotels.put("paris", Hotel { ..paris, name: "Ritz" }))
+    == may
+  expect is_allowed(user, state => state.appointments.put((user, "chain:lux"), Appointment {}))
+    == may
 }

@@ -1,0 +1,19 @@
+// Who may do what. Routes that are only for administrators take an `http.Staff` instead.
+import error
+import server/http
+import ./state { State, administrator_role }
+
+// Someone who holds a post. Any of them may read the group's standards and its list of hotels.
+pub check Viewer { id: Text, role: Int }
+
+pub fn viewer_for(state: State, caller: http.SignedIn<Text>) -> Viewer {
+  admit(state, caller.id, caller.role)
+}
+
+fn admit(state: State, id: Str, role: Int) -> Viewer {
+  if role < administrator_role and state.appointments.count_under(id) == 0 {
+    fail error.forbidden("An administrator has to appoint you first.", code: "not_appointed")
+  }
+
+  Viewer { id, role }
+}

@@ -1,0 +1,65 @@
+// The group's hotels. Giving one another chain is a rebranding.
+import error
+import json { Json }
+import server/http { Request, Response, SignedIn, Staff }
+import server/verbs { Verbs }
+import ../access
+import ../inheritance { Placement }
+import ../names { Slug, Title }
+import ../state { Hotel, database }
+import ./paging { PageView, Paging, page_view }
+
+pub fn add_routes(edit router: http.Router<Text>) {
+  router.read("GET /hotels", list)
+  router.read("GET /hotels/:hotel_id", show)
+  router.write("PUT /hotels/:hotel_id", save)
+  router.write("DELETE /hotels/:hotel_id", delete)
+}
+
+data HotelView { id: Text, name: Text, chain: Text?, country: Text }
+HotelView is Json { writes_null = true }
+
+fn hotel_view(id: Str, hotel: Hotel) -> HotelView {
+  HotelView { id, name: hotel.name, chain: hotel.placement.chain, country: hotel.placement.country }
+}
+
+fn list(caller: SignedIn<Text>, request: Request, wanted: Paging) -> PageView<HotelView> {
+  database.read(request, state => {
+    _ = access.viewer_for(state, caller)
+    page_view(
+      state.hotels.all().page(wanted.from, wanted.limit, (id, hotel) => hotel_view(id, hotel))
+    )
+  })
+}
+
+fn show(caller: SignedIn<Text>, request: Request, hotel_id: Slug) -> HotelView {
+  database.read(request, state => {
+    _ = access.viewer_for(state, caller)
+    hotel_view(hotel_id, error.found(state.hotels.get(hotel_id)))
+  })
+}
+
+// `chain` has to be sent, even as null, so that nobody unbrands a hotel by leaving it out.
+data HotelForm is Json { name: Title, chain: Slug??, country: Slug }
+
+fn save(caller: Staff<Text>, request: Request, hotel_id: Slug, form: HotelForm) -> Response {
+  chain = error.check_field("chain", form.chain, "is needed, and is null for an unbranded hotel")
+  hotel = Hotel { name: form.name, placement: Placement { chain, country: form.country } }
+  database.write(request, caller, (state, _) => {
+    if not hotel.placement.sources().all(source => state.has_source(source)) {
+      fail error.new(422, "There's no such chain or country.", code: "unknown_source")
+    }
+
+    is_new = not state.hotels.has(hotel_id)
+    state.hotels.put(hotel_id, hotel)
+    http.json_of(if is_new { 201 } else { 200 }, hotel_view(hotel_id, hotel))
+  })
+}
+
+fn delete(caller: Staff<Text>, request: Request, hotel_id: Slug) -> Response {
+  database.write(request, caller, (state, _) => {
+    if not state.hotels.has(hotel_id) { fail error.not_found() }
+    state.remove_hotel(hotel_id)
+    http.empty(204)
+  })
+}
