@@ -1,6 +1,8 @@
 // Who may do what. Routes that are only for administrators take an `http.Staff` instead.
 import error
 import server/http
+import server/saved_state { Tx }
+import ./rules { Source }
 import ./state { State, administrator_role }
 
 // Someone who holds a post. Any of them may read the group's standards and its list of hotels.
@@ -16,4 +18,11 @@ fn admit(state: State, id: Str, role: Int) -> Viewer {
   }
 
   Viewer { id, role }
+}
+
+// Fails unless the change's author may set and waive this source's rules.
+pub fn check_governs(state: State, tx: Tx, source: Source) {
+  if tx.role < administrator_role and not state.holds(tx.user_id, :office(source)) {
+    fail error.forbidden("Only a rule's own source can change or waive it.", code: "not_yours")
+  }
 }

@@ -1,8 +1,10 @@
+import ./samples { area }
+
 // Every source has the same restriction, under its own name as the id.
 fn binding(placement: Placement, waived: [Text]) -> Text {
   sources: List<Source> = [:group, :chain("lux"), :chain("fr"), :country("fr"), :country("lux")]
   all = sources.map(source => {
-    Rule { id: "{source}", source, record_type: "room", field: "area", restriction: :min(30) }
+    Rule { id: "{source}", source, field: area, restriction: :min(30) }
   })
 
   in_force(all, placement, waived).map(rule => rule.id).join(" ")

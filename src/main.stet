@@ -12,6 +12,7 @@ import ./routes/accounts
 import ./routes/catalogs
 import ./routes/hotels
 import ./routes/people
+import ./routes/standards
 import ./state { administrator_role, database }
 
 fn add_routes(edit router: http.Router<Text>) {
@@ -19,6 +20,7 @@ fn add_routes(edit router: http.Router<Text>) {
   catalogs.add_routes(edit router)
   hotels.add_routes(edit router)
   people.add_routes(edit router)
+  standards.add_routes(edit router)
   router.health("/healthz", () => true)
 }
 
@@ -33,7 +35,7 @@ pub fn main() {
   http_config = http.Config {
     max_body: 65_536,
     staff_role: administrator_role,
-    logged_params: ["id", "post", "hotel_id"],
+    logged_params: ["id", "post", "hotel_id", "source", "record_type", "name"],
   }
 
   // Check the settings first, since opening the data may upgrade it, and that can't be undone.

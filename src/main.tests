@@ -2,11 +2,11 @@
 import server/access_test { Customer }
 import server/request_search
 import server/scenarios
-import ./scenes { id_of, log_in, manager, place_hotel, set_up_group, with_server }
+import ./scenes { id_of, log_in, manager, place_hotel, set_up_rooms, with_server }
 
 fn with_group(scene: fn()) {
   with_server(() => {
-    _ = set_up_group()
+    _ = set_up_rooms()
     scene()
   })
 }
@@ -27,6 +27,7 @@ fn set_up_hotel(name: Str) -> Customer {
       "PUT /types/:id",
       "PUT DELETE /hotels/:hotel_id",
       "/people/*",
+      "PUT DELETE /standards/*",
     ],
   }
 }
@@ -37,6 +38,7 @@ test "each route keeps hotels apart" with scenarios {
     :shared("GET /chains"),
     :shared("GET /countries"),
     :shared("GET /types"),
+    :shared("GET /standards/:source/:record_type"),
     :shared("GET /hotels"),
     :shared("GET /hotels/:hotel_id"),
   ])

@@ -36,8 +36,24 @@ pub type Restriction =
   | choices(Frozen<Set<Value>>)
   | fixed(Value)
 
+// A source has at most one rule on each aspect of a field.
+pub type Aspect = kind | required | min | max | choices | fixed
+
+pub fn Restriction.aspect(self) -> Aspect {
+  match self {
+    :kind(_) => :kind
+    :required => :required
+    :min(_) => :min
+    :max(_) => :max
+    :choices(_) => :choices
+    :fixed(_) => :fixed
+  }
+}
+
+pub data Field { record_type: Slug, name: Slug }
+
 // One restriction on one field. A rule is never edited: another restriction is another rule.
-pub data Rule { id: Text, source: Source, record_type: Slug, field: Slug, restriction: Restriction }
+pub data Rule { id: Text, source: Source, field: Field, restriction: Restriction }
 
 pub fn Restriction.permits(self, value: Value) -> Bool {
   match self {
@@ -56,3 +72,12 @@ pub fn all_permit(rules: [Rule], value: Value) -> Bool {
 }
 
 pub fn is_required(rules: [Rule]) -> Bool { rules.any(rule => rule.restriction is :required) }
+
+// Returns the kind that one source's rules give a field.
+pub fn declared_kind(rules: [Rule]) -> Kind? {
+  for rule in rules {
+    if rule.restriction is :kind(kind) { return kind }
+  }
+
+  none
+}

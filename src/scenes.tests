@@ -42,3 +42,28 @@ pub fn set_up_group() -> TestClient {
   expect place_hotel(admin, "osaka", "inn", "jp").status() == 201
   admin
 }
+
+// Sets what a source demands of one of a room's fields.
+pub fn demand(client: TestClient, source: Str, field: Str, demands: Str) -> Reply {
+  client.put("/standards/{source}/room/{field}", demands)
+}
+
+// Like `set_up_group`, and the group gives rooms an area and a bed.
+pub fn set_up_rooms() -> TestClient {
+  admin = set_up_group()
+  area = `{"kind":"decimal","required":true,"min":10,"max":200}`
+  bed = `{"kind":"text","required":true,"choices":["king","queen","twin"]}`
+  expect demand(admin, "group", "area", area).status() == 200
+  expect demand(admin, "group", "bed", bed).status() == 200
+  admin
+}
+
+// Describes a rule in a reply, as in "chain:lux min 30".
+pub fn rule_at(reply: Reply, path: Str) -> Text {
+  (source, restriction) = (reply.text_at("{path}.source"), reply.text_at("{path}.restriction"))
+  "{source} {restriction} {reply.json_at("{path}.value")}"
+}
+
+pub fn rules_at(reply: Reply, path: Str) -> Text {
+  List.filled_by(reply.int_at("{path}.size"), i => rule_at(reply, "{path}.{i}")).join(", ")
+}

@@ -4,7 +4,7 @@ import server/store
 import ./inheritance { Placement }
 import ./names { Slug, Title }
 import ./posts { Post }
-import ./rules { Source }
+import ./rules { Field, Rule, Source }
 
 // The lists of things that have only an id and a name.
 pub type Catalog = chains | countries | types
@@ -19,6 +19,18 @@ pub ByPost is store.Indexes<(Text, Text), Appointment> {
   fn add_keys(edit self, key: (Text, Text), _row: Appointment) { @post.add(key.1) }
 }
 
+pub data RuleIndexes {
+  place: store.Index<(Text, Text, Text)>,  // source, record type and field
+  field: store.Index<(Text, Text)>,        // record type and field
+}
+
+pub RuleIndexes is store.Indexes<Text, Rule> {
+  fn add_keys(edit self, _id: Text, rule: Rule) {
+    @place.add(("{rule.source}", rule.field.record_type, rule.field.name))
+    @field.add((rule.field.record_type, rule.field.name))
+  }
+}
+
 pub type State {
   // By catalog and id.
   pub entries: store.Table<(Text, Text), Entry> = store.Table(),
@@ -26,6 +38,8 @@ pub type State {
   pub hotels: store.Table<Text, Hotel> = store.Table(),
   // By person and post. An administrator has a role instead.
   pub appointments: store.Table<(Text, Text), Appointment, store.InMemory, ByPost> = store.Table(),
+  // By the rule's id.
+  pub standards: store.Table<Text, Rule, store.InMemory, RuleIndexes> = store.Table(),
 }
 
 pub State is store.Tables
@@ -52,6 +66,19 @@ pub fn State.has_post(self, post: Post) -> Bool {
   }
 }
 
+pub fn State.holds(self, person: Str, post: Post) -> Bool { @appointments.has((person, "{post}")) }
+
+pub fn State.own_rules(self, source: Source, field: Field) -> List<Rule> {
+  @standards.all_with_key(it => it.place, ("{source}", field.record_type, field.name)).values()
+}
+
+// Returns every source's rules about a field.
+pub fn State.rules_on(self, field: Field) -> List<Rule> {
+  @standards.all_with_key(it => it.field, (field.record_type, field.name)).values()
+}
+
+pub fn State.remove_rule(edit self, id: Str) { @standards.remove(id) }
+
 // Removes all that's the hotel's too, so that a later one with the same id starts with nothing.
 pub fn State.remove_hotel(edit self, id: Slug) {
   @hotels.remove(id)
@@ -66,7 +93,7 @@ pub State is saved_state.Stored {
   // Routes refuse a bad change themselves, and say why. These stop a route that forgets to.
   fn rules(before: State, after: State, edit tx: Tx) {
     // A new table won't compile until it's listed here.
-    State { entries, hotels, appointments } = after
+    State { entries, hotels, appointments, standards } = after
     is_administrator = tx.role >= administrator_role
 
     tx.guard_rule(
@@ -75,6 +102,29 @@ pub State is saved_state.Stored {
         and hotels.all_changes(before.hotels, (_, _, _) => is_administrator)
         and appointments.all_changes(before.appointments, (_, _, _) => is_administrator),
     )
+
+    by_own_source = standards.all_changes(before.standards, (_, removed, added) => {
+      is_administrator
+        or ((added else removed) is some(rule) and before.holds(tx.user_id, :office(rule.source)))
+    })
+
+    tx.guard_rule("only a rule's own source adds or removes it", by_own_source)
+
+    // A waiver names a rule by its id, so an id has to mean one restriction for good.
+    ids_are_fixed = standards.all_changes(before.standards, (id, removed, added) => {
+      added is none or (removed is none and added?.id == id)
+    })
+
+    tx.guard_rule("a rule is never edited", ids_are_fixed)
+
+    has_room_for_rules = standards.all_new_values(
+      before.standards,
+      rule => rule.source,
+      source => {
+        standards.all_by(it => it.place).under("{source}").count() <= 5_000
+      },
+    )
+    tx.guard_rule("the rule quota", has_room_for_rules, message: "A source can have 5,000 rules.")
 
     tx.guard_rule(
       "the hotel quota",

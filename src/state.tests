@@ -1,9 +1,31 @@
 // These break each rule in `State.rules` on purpose. The routes never do, so nothing else would
 // notice if one were weakened.
 
+import ./rules { Restriction }
+import ./samples { area }
+
+const paris = Hotel { name: "Paris", placement: Placement { chain: "lux", country: "fr" } }
+
+fn State.put_rule(edit self, id: Str, source: Source, restriction: Restriction) {
+  @standards.put(id, Rule { id, source, field: area, restriction })
+}
+
+// Ann manages Lux, whose rooms have an area of at least 30, and Bob manages its hotel in Paris.
+// Japan allows an area of at most 25.
+fn small_group() -> State {
+  var state = State {}
+  state.hotels.put("paris", paris)
+  state.appointments.put(("ann", "chain:lux"), Appointment {})
+  state.appointments.put(("bob", "hotel:paris"), Appointment {})
+  state.put_rule("required", :group, :required)
+  state.put_rule("lux-min", :chain("lux"), :min(30))
+  state.put_rule("jp-max", :country("jp"), :max(25))
+  state
+}
+
 // Returns whether the rules let `user_id` make this edit. Only "admin" is an administrator.
 fn is_allowed(user_id: Str, make_edit: fn(edit State)) -> Bool {
-  before = State {}
+  before = small_group()
   role = if user_id == "admin" { administrator_role } else { 0 }
   var after = copy before, tx = saved_state.fake_tx(user_id, Moment.epoch(), role)
   make_edit(edit after)
@@ -11,15 +33,32 @@ fn is_allowed(user_id: Str, make_edit: fn(edit State)) -> Bool {
   tx.broken_rule is none
 }
 
-const paris = Hotel { name: "Paris", placement: Placement { chain: "lux", country: "fr" } }
-
 test "only administrators change catalogs, hotels and appointments" {
-  user = each("admin", "stranger", "")
+  user = each("admin", "ann", "")
   may = user == "admin"
   expect is_allowed(user, state => state.entries.put(("types", "spa"), Entry { name: "Spa" }))
     == may
   expect is_allowed(user, state => state.hotels.put("paris", Hotel { ..paris, name: "Ritz" }))
     == may
-  expect is_allowed(user, state => state.appointments.put((user, "chain:lux"), Appointment {}))
+  expect is_allowed(user, state => state.appointments.put((user, "chain:inn"), Appointment {}))
     == may
+}
+
+test "only a rule's own source adds or removes it" {
+  user = each("admin", "ann", "bob")
+  expect is_allowed(user, state => state.remove_rule("lux-min")) == (user != "bob")
+  expect is_allowed(user, state => state.put_rule("new", :group, :min(5))) == (user == "admin")
+}
+
+test "a rule is never edited" {
+  expect not is_allowed("admin", state => state.put_rule("lux-min", :chain("lux"), :min(35)))
+}
+
+test "a source has at most 5,000 rules" {
+  count = each(5_000, 5_001)
+  allowed = is_allowed("admin", state => {
+    for i in 0..count { state.put_rule("{i}", :chain("inn"), :required) }
+  })
+
+  expect allowed == (count == 5_000)
 }

@@ -1,0 +1,56 @@
+// Changing what a source demands of a field.
+import error
+import server/saved_state { Tx }
+import ./demands { Demands }
+import ./refusal { Refusal }
+import ./rules { Field, Restriction, Rule, Source, declared_kind }
+import ./state { State }
+
+pub fn set_demands(edit state: State, edit tx: Tx, source: Source, field: Field, demands: Demands) {
+  inherited: List<Rule> = if source is :group { [] } else { state.own_rules(:group, field) }
+  kind = (demands.kind else declared_kind(inherited))
+    else fail error.new(422, "This adds a field, so it needs a kind.", code: "kind_needed")
+  if not demands.suit(kind) {
+    fail error.new(
+      422,
+      "A bound or a value doesn't suit a field of kind {kind}.",
+      code: "wrong_kind",
+    )
+  }
+
+  loosened = demands.loosened(inherited, state.own_rules(source, field))
+  if not loosened.is_empty() { fail Refusal.widens(loosened) }
+
+  replace_rules(edit state, edit tx, source, field, demands.restrictions())
+}
+
+pub fn withdraw_demands(edit state: State, edit tx: Tx, source: Source, field: Field) {
+  if state.own_rules(source, field).is_empty() { fail error.not_found() }
+  if source is :group {
+    stranded = state.rules_on(field)
+      .filter(rule => declared_kind(state.own_rules(rule.source, field)) is none)
+    if not stranded.is_empty() { fail Refusal.field_in_use(stranded) }
+  }
+
+  replace_rules(edit state, edit tx, source, field, [])
+}
+
+// A restriction that hasn't changed keeps its rule, and so its id.
+fn replace_rules(
+  edit state: State,
+  edit tx: Tx,
+  source: Source,
+  field: Field,
+  wanted: [Restriction],
+) {
+  current = state.own_rules(source, field)
+  for rule in current {
+    if not wanted.has(rule.restriction) { state.remove_rule(rule.id) }
+  }
+
+  for restriction in wanted {
+    if current.any(rule => rule.restriction == restriction) { continue }
+    id = tx.new_id()
+    state.standards.insert(id, Rule { id, source, field, restriction })
+  }
+}

@@ -1,0 +1,73 @@
+// The rules that the group, each chain and each country set.
+import error
+import json { Json }
+import server/http { Request, Response, SignedIn }
+import server/verbs { Verbs }
+import ../access
+import ../amending
+import ../demands { Demands }
+import ../names { Slug }
+import ../rules { Field, Source }
+import ../state { database }
+import ./paging { PageView, Paging, page_view }
+import ./views { RuleView, or_refusal, rule_view }
+
+pub fn add_routes(edit router: http.Router<Text>) {
+  router.read("GET /standards/:source/:record_type", list)
+  router.write("PUT /standards/:source/:record_type/:name", set)
+  router.write("DELETE /standards/:source/:record_type/:name", withdraw)
+}
+
+fn list(
+  caller: SignedIn<Text>,
+  request: Request,
+  source: Source,
+  record_type: Slug,
+  wanted: Paging,
+) -> PageView<RuleView> {
+  database.read(request, state => {
+    _ = access.viewer_for(state, caller)
+    if not state.has_source(source) or not state.lists(:types, record_type) {
+      fail error.not_found()
+    }
+
+    own = state.standards.all_by(it => it.place).under(("{source}", record_type))
+    page_view(own.page(wanted.from, wanted.limit, (_, rule) => rule_view(rule)))
+  })
+}
+
+data Amended is Json { rules: List<RuleView> }
+
+fn set(
+  caller: SignedIn<Text>,
+  request: Request,
+  source: Source,
+  record_type: Slug,
+  name: Slug,
+  demands: Demands,
+) -> Response {
+  field = Field { record_type, name }
+  database.write(request, caller, (state, tx) => or_refusal(() => {
+    access.check_governs(state, tx, source)
+    if not state.has_source(source) or not state.lists(:types, record_type) {
+      fail error.not_found()
+    }
+
+    amending.set_demands(edit state, edit tx, source, field, demands)
+    http.json_of(200, Amended { rules: state.own_rules(source, field).map(rule_view) })
+  }))
+}
+
+fn withdraw(
+  caller: SignedIn<Text>,
+  request: Request,
+  source: Source,
+  record_type: Slug,
+  name: Slug,
+) -> Response {
+  database.write(request, caller, (state, tx) => or_refusal(() => {
+    access.check_governs(state, tx, source)
+    amending.withdraw_demands(edit state, edit tx, source, Field { record_type, name })
+    http.empty(204)
+  }))
+}

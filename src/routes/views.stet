@@ -1,0 +1,61 @@
+// How rules, and the refusals that name them, look in replies.
+import error
+import json { Json }
+import server/http { Response }
+import ../refusal { Refusal }
+import ../rules { Restriction, Rule, Source }
+import ../values { Value }
+
+pub data RuleView {
+  id: Text,
+  source: Source,
+  record_type: Text,
+  field: Text,
+  restriction: Text,
+  value: json.Tree,
+}
+
+pub RuleView is Json { record_type as "type" }
+
+pub fn rule_view(rule: Rule) -> RuleView {
+  RuleView {
+    id: rule.id,
+    source: rule.source,
+    record_type: rule.field.record_type,
+    field: rule.field.name,
+    restriction: rule.restriction.aspect().name,
+    value: value_of(rule.restriction),
+  }
+}
+
+fn value_of(restriction: Restriction) -> json.Tree {
+  match restriction {
+    :kind(kind) => :text(kind.name)
+    :required => :bool(true)
+    :min(bound) | :max(bound) => Value.number(bound).to_json()
+    :choices(listed) => :list(listed.map(choice => choice.to_json()))
+    :fixed(only) => only.to_json()
+  }
+}
+
+// Turns a Refusal into a 4xx. Inside a write, that discards whatever `change` had edited.
+pub fn or_refusal(change: fn() -> Response fails Refusal | error.Error) -> Response {
+  change() catch Refusal(refusal) { respond(refusal) }
+}
+
+fn respond(refusal: Refusal) -> Response {
+  match refusal {
+    :widens(loosened) => {
+      body = error_body("widens", "A chain or a country can only narrow these rules of the group.")
+      http.json(422, body.put("rules", loosened.map(rule_view)).finish())
+    }
+    :field_in_use(stranded) => {
+      body = error_body("field_in_use", "These rules rely on the group's field.")
+      http.json(409, body.put("rules", stranded.map(rule_view)).finish())
+    }
+  }
+}
+
+fn error_body(code: Str, message: Str) -> json.Writer {
+  json.object().put("error", code).put("message", message)
+}
