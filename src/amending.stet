@@ -1,8 +1,11 @@
-// Changing what a source demands of a field.
+// Changing what a source demands of a field. These may fail after an edit, so call them inside a
+// change, which then saves nothing.
 import error
 import server/saved_state { Tx }
+import ./clashes { Clash }
+import ./combination { clashing_rules }
 import ./demands { Demands }
-import ./refusal { Refusal }
+import ./refusal { Refusal, refuse_any }
 import ./rules { Field, Restriction, Rule, Source, declared_kind }
 import ./state { State }
 
@@ -22,6 +25,12 @@ pub fn set_demands(edit state: State, edit tx: Tx, source: Source, field: Field,
   if not loosened.is_empty() { fail Refusal.widens(loosened) }
 
   replace_rules(edit state, edit tx, source, field, demands.restrictions())
+  refuse_any(clashes.on_field(state, field))
+
+  // A contradiction that every future hotel of this source would inherit is refused now too.
+  if clashing_rules(inherited + state.own_rules(source, field)) is some(named) {
+    fail Refusal.clash([Clash { rules: named, hotels: [] }])
+  }
 }
 
 pub fn withdraw_demands(edit state: State, edit tx: Tx, source: Source, field: Field) {

@@ -1,7 +1,8 @@
 // The stored data, and the rules that every change to it has to pass.
 import server/saved_state { Tx }
 import server/store
-import ./inheritance { Placement }
+import ./clashes
+import ./inheritance { Placement, in_force }
 import ./names { Slug, Title }
 import ./posts { Post }
 import ./rules { Field, Rule, Source }
@@ -77,6 +78,13 @@ pub fn State.rules_on(self, field: Field) -> List<Rule> {
   @standards.all_with_key(it => it.field, (field.record_type, field.name)).values()
 }
 
+// Returns the rules, about all record types, that bind a hotel if it has this placement.
+pub fn State.binding_rules(self, _hotel: Str, placement: Placement) -> List<Rule> {
+  inherited = placement.sources()
+    .flat_map(source => @standards.all_by(it => it.place).under("{source}").values())
+  in_force(inherited, placement, [])
+}
+
 pub fn State.remove_rule(edit self, id: Str) { @standards.remove(id) }
 
 // Removes all that's the hotel's too, so that a later one with the same id starts with nothing.
@@ -117,6 +125,11 @@ pub State is saved_state.Stored {
 
     tx.guard_rule("a rule is never edited", ids_are_fixed)
 
+    tx.guard_rule(
+      "no hotel has a required field with no possible value",
+      adds_no_clash(before, after),
+    )
+
     has_room_for_rules = standards.all_new_values(
       before.standards,
       rule => rule.source,
@@ -132,4 +145,18 @@ pub State is saved_state.Stored {
       message: "A group can have 20,000 hotels.",
     )
   }
+}
+
+// Looks at whatever a change may have tightened.
+fn adds_no_clash(before: State, after: State) -> Bool {
+  var tightened = Set<Field>()
+  _ = after.standards.all_changes(before.standards, (_, _, added) => {
+    if added is some(rule) { tightened.add(rule.field) }
+    true
+  })
+
+  tightened.all(field => clashes.on_field(after, field).is_empty())
+    and after.hotels.all_changes(before.hotels, (id, _, saved) => {
+      saved.map(hotel => clashes.in_hotel(after, id, hotel.placement).is_empty()) else true
+    })
 }

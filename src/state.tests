@@ -5,6 +5,7 @@ import ./rules { Restriction }
 import ./samples { area }
 
 const paris = Hotel { name: "Paris", placement: Placement { chain: "lux", country: "fr" } }
+const lux_in_japan = Hotel { name: "Lux", placement: Placement { chain: "lux", country: "jp" } }
 
 fn State.put_rule(edit self, id: Str, source: Source, restriction: Restriction) {
   @standards.put(id, Rule { id, source, field: area, restriction })
@@ -61,4 +62,10 @@ test "a source has at most 5,000 rules" {
   })
 
   expect allowed == (count == 5_000)
+}
+
+test "no hotel has a required field with no possible value" {
+  expect is_allowed("admin", state => state.put_rule("new", :country("fr"), :max(30)))
+  expect not is_allowed("admin", state => state.put_rule("new", :country("fr"), :max(29)))
+  expect not is_allowed("admin", state => state.hotels.put("kyoto", lux_in_japan))
 }

@@ -4,10 +4,13 @@ import json { Json }
 import server/http { Request, Response, SignedIn, Staff }
 import server/verbs { Verbs }
 import ../access
+import ../clashes
 import ../inheritance { Placement }
 import ../names { Slug, Title }
+import ../refusal { refuse_any }
 import ../state { Hotel, database }
 import ./paging { PageView, Paging, page_view }
+import ./views { or_refusal }
 
 pub fn add_routes(edit router: http.Router<Text>) {
   router.read("GET /hotels", list)
@@ -45,15 +48,16 @@ data HotelForm is Json { name: Title, chain: Slug??, country: Slug }
 fn save(caller: Staff<Text>, request: Request, hotel_id: Slug, form: HotelForm) -> Response {
   chain = error.check_field("chain", form.chain, "is needed, and is null for an unbranded hotel")
   hotel = Hotel { name: form.name, placement: Placement { chain, country: form.country } }
-  database.write(request, caller, (state, _) => {
+  database.write(request, caller, (state, _) => or_refusal(() => {
     if not hotel.placement.sources().all(source => state.has_source(source)) {
       fail error.new(422, "There's no such chain or country.", code: "unknown_source")
     }
 
+    refuse_any(clashes.in_hotel(state, hotel_id, hotel.placement))
     is_new = not state.hotels.has(hotel_id)
     state.hotels.put(hotel_id, hotel)
     http.json_of(if is_new { 201 } else { 200 }, hotel_view(hotel_id, hotel))
-  })
+  }))
 }
 
 fn delete(caller: Staff<Text>, request: Request, hotel_id: Slug) -> Response {

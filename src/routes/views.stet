@@ -2,6 +2,7 @@
 import error
 import json { Json }
 import server/http { Response }
+import ../clashes { Clash, max_reported }
 import ../refusal { Refusal }
 import ../rules { Restriction, Rule, Source }
 import ../values { Value }
@@ -38,6 +39,14 @@ fn value_of(restriction: Restriction) -> json.Tree {
   }
 }
 
+pub data ClashView { hotels: List<Text>, rules: List<RuleView> }
+pub ClashView is Json
+
+pub fn clash_views(found: [Clash]) -> List<ClashView> {
+  found.first_items(max_reported)
+    .map(clash => ClashView { hotels: clash.hotels, rules: clash.rules.map(rule_view) })
+}
+
 // Turns a Refusal into a 4xx. Inside a write, that discards whatever `change` had edited.
 pub fn or_refusal(change: fn() -> Response fails Refusal | error.Error) -> Response {
   change() catch Refusal(refusal) { respond(refusal) }
@@ -52,6 +61,12 @@ fn respond(refusal: Refusal) -> Response {
     :field_in_use(stranded) => {
       body = error_body("field_in_use", "These rules rely on the group's field.")
       http.json(409, body.put("rules", stranded.map(rule_view)).finish())
+    }
+    :clash(found) => {
+      body = error_body("clash", "These rules would leave a required field with no possible value.")
+        .put("clashes", clash_views(found))
+        .put("has_more_clashes", found.size > max_reported)
+      http.json(409, body.finish())
     }
   }
 }
