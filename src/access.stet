@@ -2,7 +2,7 @@
 import error
 import server/http
 import server/saved_state { Tx }
-import ./rules { Source }
+import ./rules { Rule, Source }
 import ./state { State, administrator_role }
 
 // Someone who holds a post. Any of them may read the group's standards and its list of hotels.
@@ -25,4 +25,10 @@ pub fn check_governs(state: State, tx: Tx, source: Source) {
   if tx.role < administrator_role and not state.holds(tx.user_id, :office(source)) {
     fail error.forbidden("Only a rule's own source can change or waive it.", code: "not_yours")
   }
+}
+
+pub fn governed_rule(state: State, tx: Tx, rule_id: Str) -> Rule {
+  rule = error.found(state.standards.get(rule_id))
+  check_governs(state, tx, rule.source)
+  rule
 }

@@ -4,10 +4,11 @@ import error
 import server/saved_state { Tx }
 import ./clashes { Clash }
 import ./combination { clashing_rules }
-import ./demands { Demands }
+import ./demands { Demands, Exemption }
 import ./refusal { Refusal, refuse_any }
 import ./rules { Field, Restriction, Rule, Source, declared_kind }
 import ./state { State }
+import ./waiving
 
 pub fn set_demands(edit state: State, edit tx: Tx, source: Source, field: Field, demands: Demands) {
   inherited: List<Rule> = if source is :group { [] } else { state.own_rules(:group, field) }
@@ -25,12 +26,28 @@ pub fn set_demands(edit state: State, edit tx: Tx, source: Source, field: Field,
   if not loosened.is_empty() { fail Refusal.widens(loosened) }
 
   replace_rules(edit state, edit tx, source, field, demands.restrictions())
+  own = state.own_rules(source, field)
+  for exemption in demands.waivers { exempt(edit state, tx, own, exemption) }
   refuse_any(clashes.on_field(state, field))
 
   // A contradiction that every future hotel of this source would inherit is refused now too.
-  if clashing_rules(inherited + state.own_rules(source, field)) is some(named) {
+  if clashing_rules(inherited + own) is some(named) {
     fail Refusal.clash([Clash { rules: named, hotels: [] }])
   }
+}
+
+fn exempt(edit state: State, tx: Tx, own: [Rule], exemption: Exemption) {
+  rule = own.first_where(rule => rule.restriction.aspect() == exemption.restriction)
+    else fail error.new(
+      422,
+      "There's no {exemption.restriction} here to waive.",
+      code: "unknown_rule",
+    )
+  if not state.hotels.has(exemption.hotel) {
+    fail error.new(422, "A waiver is for a hotel that doesn't exist.", code: "unknown_hotel")
+  }
+
+  _ = waiving.grant(edit state, tx, exemption.hotel, rule, exemption.reason)
 }
 
 pub fn withdraw_demands(edit state: State, edit tx: Tx, source: Source, field: Field) {

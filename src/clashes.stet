@@ -13,24 +13,41 @@ pub const max_reported = 20
 // Looks at one field in every hotel.
 pub fn on_field(state: State, field: Field) -> List<Clash> {
   by_source = state.rules_on(field).group_by(rule => rule.source)
-  var found = List<Clash>(), cleared = Set<Placement>()
+  waived_by_hotel = waivers_on(state, field)
+
+  // Hotels with the same placement and waivers have the same rules, so one stands for them all.
+  var found = List<Clash>(), cleared = Set<(Placement, List<Text>)>()
   for row in state.hotels.all() {
     (id, placement) = (row.key(), row.value().placement)
-    if cleared.has(placement) { continue }
+    waived = waived_by_hotel.get(id) else []
+    situation = (placement, copy waived)
+    if cleared.has(situation) { continue }
 
     inherited = placement.sources().flat_map(source => by_source.get(source) else [])
-    binding = in_force(inherited, placement, [])
+    binding = in_force(inherited, placement, waived)
     if edit found.first_where(clash => clash.is_within(binding)) is some(known) {
       known.hotels.push(id)
     } else if clashing_rules(binding) is some(named) {
       found.push(Clash { rules: named, hotels: [id] })
       if found.size > max_reported { break }
     } else {
-      cleared.add(placement)
+      cleared.add(situation)
     }
   }
 
   found
+}
+
+// Returns the ids of this field's waived rules, by hotel.
+fn waivers_on(state: State, field: Field) -> Map<Text, List<Text>> {
+  var waived = Map<Text, List<Text>>()
+  for rule in state.rules_on(field) {
+    for hotel_id in state.hotels_let_off(rule.id) {
+      waived.get_or_insert(hotel_id, []).push(rule.id)
+    }
+  }
+
+  waived
 }
 
 fn Clash.is_within(self, binding: [Rule]) -> Bool {

@@ -1,10 +1,15 @@
 // What one source asks of one field, as its manager writes it.
 import json { Json }
+import ./names { Reason, Slug }
 import ./narrowing { widens }
-import ./rules { Restriction, Rule }
+import ./rules { Aspect, Restriction, Rule }
 import ./values { Kind, Number, Value }
 
 pub type Choices = List<Value> where it.size <= 500
+
+// A waiver of one of the restrictions beside it. A rule that would clash in a few hotels has to
+// come with theirs, since it has no id to waive until it's accepted.
+pub data Exemption { hotel: Slug, restriction: Aspect, reason: Reason }
 
 pub data Demands {
   kind: Kind? = none,
@@ -13,6 +18,7 @@ pub data Demands {
   max: Number? = none,
   choices: Choices? = none,
   fixed: Value? = none,
+  waivers: List<Exemption> = [],
 }
 
 pub Demands is Json

@@ -13,6 +13,7 @@ import ./routes/catalogs
 import ./routes/hotels
 import ./routes/people
 import ./routes/standards
+import ./routes/waivers
 import ./state { administrator_role, database }
 
 fn add_routes(edit router: http.Router<Text>) {
@@ -21,6 +22,7 @@ fn add_routes(edit router: http.Router<Text>) {
   hotels.add_routes(edit router)
   people.add_routes(edit router)
   standards.add_routes(edit router)
+  waivers.add_routes(edit router)
   router.health("/healthz", () => true)
 }
 
@@ -35,7 +37,7 @@ pub fn main() {
   http_config = http.Config {
     max_body: 65_536,
     staff_role: administrator_role,
-    logged_params: ["id", "post", "hotel_id", "source", "record_type", "name"],
+    logged_params: ["id", "post", "hotel_id", "source", "record_type", "name", "rule_id"],
   }
 
   // Check the settings first, since opening the data may upgrade it, and that can't be undone.

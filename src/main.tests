@@ -2,7 +2,7 @@
 import server/access_test { Customer }
 import server/request_search
 import server/scenarios
-import ./scenes { id_of, log_in, manager, place_hotel, set_up_rooms, with_server }
+import ./scenes { id_of, log_in, manager, place_hotel, rule_id, set_up_rooms, waive, with_server }
 
 fn with_group(scene: fn()) {
   with_server(() => {
@@ -16,6 +16,7 @@ fn set_up_hotel(name: Str) -> Customer {
   admin = log_in("root")
   expect place_hotel(admin, name, "lux", "fr").status() == 201
   (own, spare) = (manager(admin, name, "hotel:{name}"), manager(admin, "{name}2", "hotel:{name}"))
+  expect waive(admin, name, rule_id(admin, "group", "area", "min")).status() == 201
   dismissal = admin.new_request("DELETE", "/people/{id_of(spare)}/posts/hotel:{name}", "")
   Customer {
     people: [own],
@@ -26,6 +27,7 @@ fn set_up_hotel(name: Str) -> Customer {
       "PUT /countries/:id",
       "PUT /types/:id",
       "PUT DELETE /hotels/:hotel_id",
+      "PUT DELETE /hotels/:hotel_id/waivers/:rule_id",
       "/people/*",
       "PUT DELETE /standards/*",
     ],
@@ -41,6 +43,7 @@ test "each route keeps hotels apart" with scenarios {
     :shared("GET /standards/:source/:record_type"),
     :shared("GET /hotels"),
     :shared("GET /hotels/:hotel_id"),
+    :shared("GET /hotels/:hotel_id/waivers"),
   ])
 }
 

@@ -11,5 +11,8 @@ fn is_slug(text: Str) -> Bool {
 // A name for people to read.
 pub type Title = Text where 1 <= it.char_count() <= 200
 
+// Why a waiver was granted.
+pub type Reason = Text where 1 <= it.char_count() <= 2_000
+
 expect is_slug("room_101-a")
 expect not is_slug(each("", "FR", "a b", "a:b", "é"))

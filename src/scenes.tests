@@ -67,3 +67,18 @@ pub fn rule_at(reply: Reply, path: Str) -> Text {
 pub fn rules_at(reply: Reply, path: Str) -> Text {
   List.filled_by(reply.int_at("{path}.size"), i => rule_at(reply, "{path}.{i}")).join(", ")
 }
+
+pub fn rule_id(client: TestClient, source: Str, field: Str, restriction: Str) -> Text {
+  listed = json.parse(client.get("/standards/{source}/room").body)
+  for rule in listed.at("items").items() {
+    if rule.at("field").text() == field and rule.at("restriction").text() == restriction {
+      return rule.at("id").text()
+    }
+  }
+
+  panic("there's no such rule")
+}
+
+pub fn waive(client: TestClient, hotel: Str, rule: Str) -> Reply {
+  client.put("/hotels/{hotel}/waivers/{rule}", `{"reason":"A listed building"}`)
+}

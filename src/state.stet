@@ -3,7 +3,7 @@ import server/saved_state { Tx }
 import server/store
 import ./clashes
 import ./inheritance { Placement, in_force }
-import ./names { Slug, Title }
+import ./names { Reason, Slug, Title }
 import ./posts { Post }
 import ./rules { Field, Rule, Source }
 
@@ -13,6 +13,7 @@ pub type Catalog = chains | countries | types
 pub data Entry { name: Title }
 pub data Hotel { name: Title, placement: Placement }
 pub data Appointment {}
+pub data Waiver { reason: Reason, granted_by: Text, granted_at: Moment }
 
 pub data ByPost { post: store.Index<Text> }
 
@@ -32,6 +33,12 @@ pub RuleIndexes is store.Indexes<Text, Rule> {
   }
 }
 
+pub data ByRule { rule: store.Index<Text> }
+
+pub ByRule is store.Indexes<(Text, Text), Waiver> {
+  fn add_keys(edit self, key: (Text, Text), _row: Waiver) { @rule.add(key.1) }
+}
+
 pub type State {
   // By catalog and id.
   pub entries: store.Table<(Text, Text), Entry> = store.Table(),
@@ -41,6 +48,8 @@ pub type State {
   pub appointments: store.Table<(Text, Text), Appointment, store.InMemory, ByPost> = store.Table(),
   // By the rule's id.
   pub standards: store.Table<Text, Rule, store.InMemory, RuleIndexes> = store.Table(),
+  // By hotel and the rule's id.
+  pub waivers: store.Table<(Text, Text), Waiver, store.InMemory, ByRule> = store.Table(),
 }
 
 pub State is store.Tables
@@ -79,17 +88,33 @@ pub fn State.rules_on(self, field: Field) -> List<Rule> {
 }
 
 // Returns the rules, about all record types, that bind a hotel if it has this placement.
-pub fn State.binding_rules(self, _hotel: Str, placement: Placement) -> List<Rule> {
+pub fn State.binding_rules(self, hotel_id: Str, placement: Placement) -> List<Rule> {
   inherited = placement.sources()
     .flat_map(source => @standards.all_by(it => it.place).under("{source}").values())
-  in_force(inherited, placement, [])
+  in_force(inherited, placement, @waived_ids(hotel_id))
 }
 
-pub fn State.remove_rule(edit self, id: Str) { @standards.remove(id) }
+pub fn State.waived_ids(self, hotel_id: Str) -> List<Text> {
+  @waivers.all().under(hotel_id).keys().map(((_, rule_id)) => rule_id)
+}
+
+pub fn State.waived_rule(self, rule_id: Str) -> Rule {
+  @standards.get(rule_id) else panic("a waiver ends with its rule")
+}
+
+pub fn State.hotels_let_off(self, rule_id: Str) -> List<Text> {
+  @waivers.all_with_key(it => it.rule, rule_id).keys().map(((hotel_id, _)) => hotel_id)
+}
+
+pub fn State.remove_rule(edit self, id: Str) {
+  @standards.remove(id)
+  for hotel_id in @hotels_let_off(id) { @waivers.remove((hotel_id, id)) }
+}
 
 // Removes all that's the hotel's too, so that a later one with the same id starts with nothing.
 pub fn State.remove_hotel(edit self, id: Slug) {
   @hotels.remove(id)
+  _ = @waivers.remove_range(:under(id))
   for key in @appointments.all_with_key(it => it.post, "{Post.hotel(id)}").keys() {
     @appointments.remove(key)
   }
@@ -101,7 +126,7 @@ pub State is saved_state.Stored {
   // Routes refuse a bad change themselves, and say why. These stop a route that forgets to.
   fn rules(before: State, after: State, edit tx: Tx) {
     // A new table won't compile until it's listed here.
-    State { entries, hotels, appointments, standards } = after
+    State { entries, hotels, appointments, standards, waivers } = after
     is_administrator = tx.role >= administrator_role
 
     tx.guard_rule(
@@ -125,6 +150,14 @@ pub State is saved_state.Stored {
 
     tx.guard_rule("a rule is never edited", ids_are_fixed)
 
+    waived_by_source = waivers.all_changes(before.waivers, ((_, rule_id), _, _) => {
+      named = standards.get(rule_id) else before.standards.get(rule_id)
+      is_administrator or (named is some(rule) and before.holds(tx.user_id, :office(rule.source)))
+    })
+
+    tx.guard_rule("only a rule's own source grants or ends a waiver of it", waived_by_source)
+    tx.guard_rule("a waiver has a hotel and a rule", leaves_no_stray_waiver(before, after))
+
     tx.guard_rule(
       "no hotel has a required field with no possible value",
       adds_no_clash(before, after),
@@ -139,6 +172,16 @@ pub State is saved_state.Stored {
     )
     tx.guard_rule("the rule quota", has_room_for_rules, message: "A source can have 5,000 rules.")
 
+    has_room_for_waivers = waivers.all_changes(before.waivers, ((hotel_id, _), _, _) => {
+      waivers.count_under(hotel_id) <= 1_000
+    })
+
+    tx.guard_rule(
+      "the waiver quota",
+      has_room_for_waivers,
+      message: "A hotel can have 1,000 waivers.",
+    )
+
     tx.guard_rule(
       "the hotel quota",
       hotels.size() <= 20_000,
@@ -147,16 +190,39 @@ pub State is saved_state.Stored {
   }
 }
 
-// Looks at whatever a change may have tightened.
+fn leaves_no_stray_waiver(before: State, after: State) -> Bool {
+  State { hotels, standards, waivers, .. } = after
+  waivers.all_changes(before.waivers, ((hotel_id, rule_id), _, granted) => {
+    granted is none or (hotels.has(hotel_id) and standards.has(rule_id))
+  })
+    and hotels.all_changes(
+      before.hotels,
+      (id, _, _) => hotels.has(id) or waivers.count_under(id) == 0,
+    )
+    and standards.all_changes(before.standards, (id, _, _) => {
+      standards.has(id) or waivers.count_by(it => it.rule, id) == 0
+    })
+}
+
+// Looks at each field that has gained a rule, and each hotel that was saved or has lost a waiver.
 fn adds_no_clash(before: State, after: State) -> Bool {
-  var tightened = Set<Field>()
+  var fields = Set<Field>(), hotel_ids = Set<Text>()
   _ = after.standards.all_changes(before.standards, (_, _, added) => {
-    if added is some(rule) { tightened.add(rule.field) }
+    if added is some(rule) { fields.add(rule.field) }
     true
   })
 
-  tightened.all(field => clashes.on_field(after, field).is_empty())
-    and after.hotels.all_changes(before.hotels, (id, _, saved) => {
-      saved.map(hotel => clashes.in_hotel(after, id, hotel.placement).is_empty()) else true
-    })
+  _ = after.hotels.all_changes(before.hotels, (id, _, _) => {
+    hotel_ids.add(id)
+    true
+  })
+
+  _ = after.waivers.all_changes(before.waivers, ((id, rule_id), _, granted) => {
+    if granted is none and after.standards.has(rule_id) { hotel_ids.add(id) }
+    true
+  })
+
+  fields.all(field => clashes.on_field(after, field).is_empty())
+    and after.hotels.get_all(hotel_ids.keys())
+      .all(((id, hotel)) => { clashes.in_hotel(after, id, hotel.placement).is_empty() })
 }

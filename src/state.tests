@@ -11,8 +11,16 @@ fn State.put_rule(edit self, id: Str, source: Source, restriction: Restriction) 
   @standards.put(id, Rule { id, source, field: area, restriction })
 }
 
+fn State.put_waiver(edit self, hotel_id: Str, rule_id: Str) {
+  @waivers.put((hotel_id, rule_id), Waiver {
+    reason: "Old",
+    granted_by: "ann",
+    granted_at: Moment.epoch(),
+  })
+}
+
 // Ann manages Lux, whose rooms have an area of at least 30, and Bob manages its hotel in Paris.
-// Japan allows an area of at most 25.
+// Japan allows an area of at most 25, so the Lux in Tokyo has a waiver.
 fn small_group() -> State {
   var state = State {}
   state.hotels.put("paris", paris)
@@ -21,6 +29,8 @@ fn small_group() -> State {
   state.put_rule("required", :group, :required)
   state.put_rule("lux-min", :chain("lux"), :min(30))
   state.put_rule("jp-max", :country("jp"), :max(25))
+  state.hotels.put("tokyo", lux_in_japan)
+  state.put_waiver("tokyo", "lux-min")
   state
 }
 
@@ -68,4 +78,19 @@ test "no hotel has a required field with no possible value" {
   expect is_allowed("admin", state => state.put_rule("new", :country("fr"), :max(30)))
   expect not is_allowed("admin", state => state.put_rule("new", :country("fr"), :max(29)))
   expect not is_allowed("admin", state => state.hotels.put("kyoto", lux_in_japan))
+  expect not is_allowed("admin", state => state.waivers.remove(("tokyo", "lux-min")))
+}
+
+test "only a rule's own source waives it" {
+  expect is_allowed("ann", state => state.put_waiver("paris", "lux-min"))
+  expect not is_allowed("bob", state => state.put_waiver("paris", "lux-min"))
+  expect not is_allowed("ann", state => state.put_waiver("paris", "required"))
+}
+
+test "a waiver has a hotel and a rule" {
+  expect not is_allowed("admin", state => state.put_waiver("nowhere", "lux-min"))
+  expect not is_allowed("admin", state => state.put_waiver("paris", "nothing"))
+  expect not is_allowed("admin", state => state.standards.remove("lux-min"))
+  expect not is_allowed("admin", state => state.hotels.remove("tokyo"))
+  expect is_allowed("admin", state => state.remove_hotel("tokyo"))
 }

@@ -9,6 +9,7 @@ import ../inheritance { Placement }
 import ../names { Slug, Title }
 import ../refusal { refuse_any }
 import ../state { Hotel, database }
+import ../waiving
 import ./paging { PageView, Paging, page_view }
 import ./views { or_refusal }
 
@@ -54,9 +55,13 @@ fn save(caller: Staff<Text>, request: Request, hotel_id: Slug, form: HotelForm) 
     }
 
     refuse_any(clashes.in_hotel(state, hotel_id, hotel.placement))
-    is_new = not state.hotels.has(hotel_id)
+    former = state.hotels.get(hotel_id)?.placement
+    if former is some(from) {
+      waiving.end_on_move(edit state, hotel_id, from, hotel.placement)
+    }
+
     state.hotels.put(hotel_id, hotel)
-    http.json_of(if is_new { 201 } else { 200 }, hotel_view(hotel_id, hotel))
+    http.json_of(if former is none { 201 } else { 200 }, hotel_view(hotel_id, hotel))
   }))
 }
 

@@ -36,7 +36,8 @@ fn list(
   })
 }
 
-data Amended is Json { rules: List<RuleView> }
+data EndedWaiver { hotel: Text, rule: Text }
+data Amended is Json { rules: List<RuleView>, ended_waivers: List<EndedWaiver> }
 
 fn set(
   caller: SignedIn<Text>,
@@ -53,8 +54,16 @@ fn set(
       fail error.not_found()
     }
 
+    waived = state.own_rules(source, field).flat_map(rule => {
+      state.hotels_let_off(rule.id).map(hotel => EndedWaiver { hotel, rule: rule.id })
+    })
+
     amending.set_demands(edit state, edit tx, source, field, demands)
-    http.json_of(200, Amended { rules: state.own_rules(source, field).map(rule_view) })
+    ended_waivers = waived.filter(waiver => not state.standards.has(waiver.rule))
+    http.json_of(200, Amended {
+      rules: state.own_rules(source, field).map(rule_view),
+      ended_waivers,
+    })
   }))
 }
 

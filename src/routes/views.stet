@@ -5,6 +5,7 @@ import server/http { Response }
 import ../clashes { Clash, max_reported }
 import ../refusal { Refusal }
 import ../rules { Restriction, Rule, Source }
+import ../state { Waiver }
 import ../values { Value }
 
 pub data RuleView {
@@ -37,6 +38,14 @@ fn value_of(restriction: Restriction) -> json.Tree {
     :choices(listed) => :list(listed.map(choice => choice.to_json()))
     :fixed(only) => only.to_json()
   }
+}
+
+pub data WaiverView { rule: RuleView, reason: Text, granted_by: Text, granted_at: Moment }
+pub WaiverView is Json
+
+pub fn waiver_view(rule: Rule, waiver: Waiver) -> WaiverView {
+  Waiver { reason, granted_by, granted_at } = waiver
+  WaiverView { rule: rule_view(rule), reason, granted_by, granted_at }
 }
 
 pub data ClashView { hotels: List<Text>, rules: List<RuleView> }

@@ -1,0 +1,59 @@
+// A waiver lets one hotel off one rule.
+import error
+import json { Json }
+import server/http { Request, Response, SignedIn }
+import server/verbs { Verbs }
+import ../access
+import ../names { Reason, Slug }
+import ../state { database }
+import ../waiving
+import ./paging { PageView, Paging, page_view }
+import ./views { WaiverView, or_refusal, waiver_view }
+
+pub fn add_routes(edit router: http.Router<Text>) {
+  router.read("GET /hotels/:hotel_id/waivers", list)
+  router.write("PUT /hotels/:hotel_id/waivers/:rule_id", grant)
+  router.write("DELETE /hotels/:hotel_id/waivers/:rule_id", revoke)
+}
+
+fn list(
+  caller: SignedIn<Text>,
+  request: Request,
+  hotel_id: Slug,
+  wanted: Paging,
+) -> PageView<WaiverView> {
+  database.read(request, state => {
+    _ = access.viewer_for(state, caller)
+    if not state.hotels.has(hotel_id) { fail error.not_found() }
+    granted = state.waivers.all().under(hotel_id)
+    page_view(granted.page(wanted.from, wanted.limit, ((_, rule_id), waiver) => {
+      waiver_view(state.waived_rule(rule_id), waiver)
+    }))
+  })
+}
+
+data WaiverForm is Json { reason: Reason }
+
+fn grant(
+  caller: SignedIn<Text>,
+  request: Request,
+  hotel_id: Slug,
+  rule_id: Str,
+  form: WaiverForm,
+) -> Response {
+  database.write(request, caller, (state, tx) => {
+    rule = access.governed_rule(state, tx, rule_id)
+    if not state.hotels.has(hotel_id) { fail error.not_found() }
+    is_new = not state.waivers.has((hotel_id, rule_id))
+    waiver = waiving.grant(edit state, tx, hotel_id, rule, form.reason)
+    http.json_of(if is_new { 201 } else { 200 }, waiver_view(rule, waiver))
+  })
+}
+
+fn revoke(caller: SignedIn<Text>, request: Request, hotel_id: Slug, rule_id: Str) -> Response {
+  database.write(request, caller, (state, tx) => or_refusal(() => {
+    rule = access.governed_rule(state, tx, rule_id)
+    waiving.revoke(edit state, hotel_id, rule.id)
+    http.empty(204)
+  }))
+}

@@ -1,0 +1,37 @@
+// Granting and ending waivers. These may fail after an edit, so call them inside a change, which
+// then saves nothing.
+import error
+import server/saved_state { Tx }
+import ./clashes
+import ./inheritance { Placement }
+import ./names { Reason }
+import ./refusal { refuse_any }
+import ./rules { Rule }
+import ./state { State, Waiver }
+
+// The rule needn't bind the hotel yet, so that a chain can clear the way for a rebranding.
+pub fn grant(edit state: State, tx: Tx, hotel_id: Str, rule: Rule, reason: Reason) -> Waiver {
+  if rule.restriction is :kind(_) {
+    fail error.new(422, "A field's kind can't be waived.", code: "not_waivable")
+  }
+
+  waiver = Waiver { reason, granted_by: tx.user_id, granted_at: tx.now }
+  state.waivers.put((hotel_id, rule.id), waiver)
+  waiver
+}
+
+pub fn revoke(edit state: State, hotel_id: Str, rule_id: Str) {
+  hotel = error.found(state.hotels.get(hotel_id))
+  if not state.waivers.has((hotel_id, rule_id)) { fail error.not_found() }
+  state.waivers.remove((hotel_id, rule_id))
+  refuse_any(clashes.in_hotel(state, hotel_id, hotel.placement))
+}
+
+// Ends the waivers from a chain or a country that the hotel leaves, so that they don't come back
+// unnoticed if it returns.
+pub fn end_on_move(edit state: State, hotel_id: Str, from: Placement, to: Placement) {
+  left = from.sources().filter(source => not to.sources().has(source))
+  for rule_id in state.waived_ids(hotel_id) {
+    if left.has(state.waived_rule(rule_id).source) { state.waivers.remove((hotel_id, rule_id)) }
+  }
+}
