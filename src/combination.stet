@@ -1,6 +1,12 @@
 // What several rules about one field allow together, and whether they clash.
-import ./rules { Restriction, Rule, all_permit, is_required }
-import ./values { Number, Value, max_number, round_up }
+import ./rules { Rule, all_permit, is_required }
+import ./values { Kind, Number, Value, max_number, round_up }
+
+// Returns the narrowest kind, or none if the rules don't agree on one.
+pub fn kind(rules: [Rule]) -> Kind? {
+  given = rules.filter_map(rule => if rule.restriction is :kind(own) { some(own) } else { none })
+  given.first_where(own => given.all(other => own.is_within(other)))
+}
 
 // Returns the tightest minimum, if there is one.
 pub fn minimum(rules: [Rule]) -> Number? {

@@ -14,6 +14,7 @@ import ./routes/hotels
 import ./routes/people
 import ./routes/standards
 import ./routes/waivers
+import ./routes/hotel_standards
 import ./state { administrator_role, database }
 
 fn add_routes(edit router: http.Router<Text>) {
@@ -23,6 +24,7 @@ fn add_routes(edit router: http.Router<Text>) {
   people.add_routes(edit router)
   standards.add_routes(edit router)
   waivers.add_routes(edit router)
+  hotel_standards.add_routes(edit router)
   router.health("/healthz", () => true)
 }
 

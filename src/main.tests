@@ -43,6 +43,7 @@ test "each route keeps hotels apart" with scenarios {
     :shared("GET /standards/:source/:record_type"),
     :shared("GET /hotels"),
     :shared("GET /hotels/:hotel_id"),
+    :shared("GET /hotels/:hotel_id/standards/:record_type"),
     :shared("GET /hotels/:hotel_id/waivers"),
   ])
 }

@@ -26,8 +26,7 @@ pub fn widens(own: Restriction, group: Restriction) -> Bool {
     (:choices(listed), _) => listed.any(value => not group.permits(value))
     (:fixed(only), _) => not group.permits(only)
     (:min(bound), :min(_)) | (:max(bound), :max(_)) => not group.permits(:number(bound))
-    (:kind(:integer), :kind(:decimal)) => false
-    (:kind(kind), :kind(group_kind)) => kind != group_kind
+    (:kind(kind), :kind(group_kind)) => not kind.is_within(group_kind)
     else => false
   }
 }

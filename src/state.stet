@@ -87,11 +87,25 @@ pub fn State.rules_on(self, field: Field) -> List<Rule> {
   @standards.all_with_key(it => it.field, (field.record_type, field.name)).values()
 }
 
-// Returns the rules, about all record types, that bind a hotel if it has this placement.
-pub fn State.binding_rules(self, hotel_id: Str, placement: Placement) -> List<Rule> {
-  inherited = placement.sources()
-    .flat_map(source => @standards.all_by(it => it.place).under("{source}").values())
-  in_force(inherited, placement, @waived_ids(hotel_id))
+// Returns the rules that come with a placement, about one record type or else about them all.
+pub fn State.inherited_rules(self, placement: Placement, record_type: Str? = none) -> List<Rule> {
+  placement.sources().flat_map(source => {
+    by_place = @standards.all_by(it => it.place)
+    match record_type {
+      some(id) => by_place.under(("{source}", id)).values()
+      none => by_place.under("{source}").values()
+    }
+  })
+}
+
+// Like `inherited_rules`, less those that are waived for this hotel.
+pub fn State.binding_rules(
+  self,
+  hotel_id: Str,
+  placement: Placement,
+  record_type: Str? = none,
+) -> List<Rule> {
+  in_force(@inherited_rules(placement, record_type), placement, @waived_ids(hotel_id))
 }
 
 pub fn State.waived_ids(self, hotel_id: Str) -> List<Text> {

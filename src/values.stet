@@ -11,7 +11,10 @@ pub Value is Json { tag = :untagged }
 
 pub type Kind = integer | decimal | text | boolean
 
-// An integer is a decimal too, so `:integer` narrows `:decimal`.
+pub fn Kind.is_within(self, other: Kind) -> Bool {
+  self == other or (self is :integer and other is :decimal)
+}
+
 pub fn Value.is_of(self, kind: Kind) -> Bool {
   match kind {
     :integer => self is :number(number) and number.units % 1_000_000 == 0

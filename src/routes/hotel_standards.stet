@@ -1,0 +1,67 @@
+// A record type as one hotel inherits it.
+import error
+import json { Json }
+import server/http { Request, SignedIn }
+import server/verbs { Verbs }
+import ../access
+import ../combination
+import ../inheritance { in_force }
+import ../names { Slug }
+import ../rules { Rule, is_required }
+import ../state { database }
+import ../values { Kind, Value }
+import ./views { RuleView, WaiverView, rule_view, waiver_view }
+
+pub fn add_routes(edit router: http.Router<Text>) {
+  router.read("GET /hotels/:hotel_id/standards/:record_type", show)
+}
+
+data StandardView is Json { fields: Map<Text, FieldView> }
+
+data FieldView {
+  kind: Kind?,
+  required: Bool,
+  min: json.Tree?,
+  max: json.Tree?,
+  choices: List<json.Tree>?,
+  has_possible_value: Bool,
+  rules: List<RuleView>,
+  waivers: List<WaiverView>,
+}
+
+fn show(
+  caller: SignedIn<Text>,
+  request: Request,
+  hotel_id: Slug,
+  record_type: Slug,
+) -> StandardView {
+  database.read(request, state => {
+    _ = access.viewer_for(state, caller)
+    placement = error.found(state.hotels.get(hotel_id)).placement
+    if not state.lists(:types, record_type) { fail error.not_found() }
+
+    inherited = state.inherited_rules(placement, record_type)
+    waived = state.waived_ids(hotel_id)
+    var fields = Map<Text, FieldView>()
+    for name, on_field in inherited.group_by(rule => rule.field.name) {
+      waivers =
+        on_field.filter_map(rule => waiver_view(rule, try state.waivers.get((hotel_id, rule.id))))
+      fields[name] = field_view(in_force(on_field, placement, waived), waivers)
+    }
+
+    StandardView { fields }
+  })
+}
+
+fn field_view(binding: [Rule], take waivers: List<WaiverView>) -> FieldView {
+  FieldView {
+    kind: combination.kind(binding),
+    required: is_required(binding),
+    min: combination.minimum(binding).map(bound => Value.number(bound).to_json()),
+    max: combination.maximum(binding).map(bound => Value.number(bound).to_json()),
+    choices: combination.choices(binding).map(listed => listed.map(choice => choice.to_json())),
+    has_possible_value: combination.has_possible_value(binding),
+    rules: binding.map(rule_view),
+    waivers,
+  }
+}
