@@ -7,7 +7,9 @@ import server/auth
 import server/config
 import server/http
 import server/members
+import server/private_rows
 import server/saved_state
+import ./access
 import ./routes/accounts
 import ./routes/catalogs
 import ./routes/hotels
@@ -15,7 +17,11 @@ import ./routes/people
 import ./routes/standards
 import ./routes/waivers
 import ./routes/hotel_standards
+import ./routes/records
 import ./state { administrator_role, database }
+
+// A saved record can only be opened for someone who oversees its hotel.
+claim never uses private_rows.read_as except [access.overseer_for]
 
 fn add_routes(edit router: http.Router<Text>) {
   accounts.add_routes(edit router)
@@ -25,6 +31,7 @@ fn add_routes(edit router: http.Router<Text>) {
   standards.add_routes(edit router)
   waivers.add_routes(edit router)
   hotel_standards.add_routes(edit router)
+  records.add_routes(edit router)
   router.health("/healthz", () => true)
 }
 

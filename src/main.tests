@@ -1,12 +1,15 @@
 // Tests that find every route by themselves.
+import json
 import server/access_test { Customer }
 import server/request_search
 import server/scenarios
-import ./scenes { id_of, log_in, manager, place_hotel, rule_id, set_up_rooms, waive, with_server }
+import ./scenes {
+  demand, id_of, log_in, manager, place_hotel, put_room, rule_id, set_up_rooms, waive, with_server,
+}
 
 fn with_group(scene: fn()) {
   with_server(() => {
-    _ = set_up_rooms()
+    expect demand(set_up_rooms(), "group", "view", `{"kind":"text"}`).status() == 200
     scene()
   })
 }
@@ -17,6 +20,8 @@ fn set_up_hotel(name: Str) -> Customer {
   expect place_hotel(admin, name, "lux", "fr").status() == 201
   (own, spare) = (manager(admin, name, "hotel:{name}"), manager(admin, "{name}2", "hotel:{name}"))
   expect waive(admin, name, rule_id(admin, "group", "area", "min")).status() == 201
+  room = json.object().put("area", 20).put("bed", "twin").put("view", "{name}'s garden")
+  expect put_room(own, name, "{name}-1", room.finish()).status() == 201
   dismissal = admin.new_request("DELETE", "/people/{id_of(spare)}/posts/hotel:{name}", "")
   Customer {
     people: [own],

@@ -1,11 +1,14 @@
-// The refusals that name rules. The others are plain `error.Error`s.
+// The refusals that name rules or fields. The others are plain `error.Error`s.
 import ./clashes { Clash }
+import ./names { Slug }
 import ./rules { Rule }
 
 pub type Refusal =
   | widens(List<Rule>)        // These are the group's rules that would be loosened.
   | field_in_use(List<Rule>)  // These rely on the field that the group would remove.
   | clash(List<Clash>)
+  | breaks_rules(List<Rule>)
+  | unknown_fields(List<Slug>)
 
 pub fn refuse_any(found: [Clash]) {
   if not found.is_empty() { fail Refusal.clash(copy found) }

@@ -82,3 +82,7 @@ pub fn rule_id(client: TestClient, source: Str, field: Str, restriction: Str) ->
 pub fn waive(client: TestClient, hotel: Str, rule: Str) -> Reply {
   client.put("/hotels/{hotel}/waivers/{rule}", `{"reason":"A listed building"}`)
 }
+
+pub fn put_room(client: TestClient, hotel: Str, id: Str, values: Str) -> Reply {
+  client.put("/hotels/{hotel}/records/room/{id}", `{"values":` + values + "}")
+}

@@ -1,7 +1,9 @@
 // The stored data, and the rules that every change to it has to pass.
+import server/private_rows { Private }
 import server/saved_state { Tx }
 import server/store
 import ./clashes
+import ./compliance { Record }
 import ./inheritance { Placement, in_force }
 import ./names { Reason, Slug, Title }
 import ./posts { Post }
@@ -50,6 +52,8 @@ pub type State {
   pub standards: store.Table<Text, Rule, store.InMemory, RuleIndexes> = store.Table(),
   // By hotel and the rule's id.
   pub waivers: store.Table<(Text, Text), Waiver, store.InMemory, ByRule> = store.Table(),
+  // By hotel, record type and id. Each is owned by its hotel.
+  pub records: store.Table<(Text, Text, Text), Private<Record>> = store.Table(),
 }
 
 pub State is store.Tables
@@ -77,6 +81,11 @@ pub fn State.has_post(self, post: Post) -> Bool {
 }
 
 pub fn State.holds(self, person: Str, post: Post) -> Bool { @appointments.has((person, "{post}")) }
+
+// Returns whether any source has a rule about this field.
+pub fn State.has_field(self, field: Field) -> Bool {
+  @standards.count_by(it => it.field, (field.record_type, field.name)) > 0
+}
 
 pub fn State.own_rules(self, source: Source, field: Field) -> List<Rule> {
   @standards.all_with_key(it => it.place, ("{source}", field.record_type, field.name)).values()
@@ -128,6 +137,7 @@ pub fn State.remove_rule(edit self, id: Str) {
 // Removes all that's the hotel's too, so that a later one with the same id starts with nothing.
 pub fn State.remove_hotel(edit self, id: Slug) {
   @hotels.remove(id)
+  _ = @records.remove_range(:under(id))
   _ = @waivers.remove_range(:under(id))
   for key in @appointments.all_with_key(it => it.post, "{Post.hotel(id)}").keys() {
     @appointments.remove(key)
@@ -140,7 +150,7 @@ pub State is saved_state.Stored {
   // Routes refuse a bad change themselves, and say why. These stop a route that forgets to.
   fn rules(before: State, after: State, edit tx: Tx) {
     // A new table won't compile until it's listed here.
-    State { entries, hotels, appointments, standards, waivers } = after
+    State { entries, hotels, appointments, standards, waivers, records } = after
     is_administrator = tx.role >= administrator_role
 
     tx.guard_rule(
@@ -175,6 +185,25 @@ pub State is saved_state.Stored {
     tx.guard_rule(
       "no hotel has a required field with no possible value",
       adds_no_clash(before, after),
+    )
+
+    by_own_hotel = records.all_changes(before.records, ((hotel_id, _, _), _, saved) => {
+      (saved is none or saved?.owner == hotel_id)
+        and (is_administrator
+          or (Slug.of(hotel_id) is some(id) and before.holds(tx.user_id, :hotel(id))))
+    })
+
+    tx.guard_rule("a record is its own hotel's to change", by_own_hotel)
+
+    has_room_for_records = records.all_new_values(
+      before.records,
+      row => row.owner,
+      hotel_id => { records.count_under(hotel_id) <= 20_000 },
+    )
+    tx.guard_rule(
+      "the record quota",
+      has_room_for_records,
+      message: "A hotel can have 20,000 records.",
     )
 
     has_room_for_rules = standards.all_new_values(

@@ -94,3 +94,10 @@ test "a waiver has a hotel and a rule" {
   expect not is_allowed("admin", state => state.hotels.remove("tokyo"))
   expect is_allowed("admin", state => state.remove_hotel("tokyo"))
 }
+
+test "a record is its own hotel's to change" {
+  (user, hotel_id, owner) = (each("ann", "bob"), each("paris", "tokyo"), each("paris", "tokyo"))
+  row = Private(owner, Record { values: Map() })
+  allowed = is_allowed(user, state => state.records.put((hotel_id, "room", "1"), row))
+  expect allowed == (user == "bob" and hotel_id == "paris" and owner == "paris")
+}

@@ -43,7 +43,7 @@ fn list(
   wanted: Paging,
 ) -> PageView<EntryView> {
   database.read(request, state => {
-    _ = access.viewer_for(state, caller)
+    access.check_appointed(state, caller)
     entries = state.entries.all().under(catalog.name)
     page_view(entries.page(wanted.from, wanted.limit, ((_, id), entry) => EntryView {
       id,

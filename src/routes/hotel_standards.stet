@@ -36,7 +36,7 @@ fn show(
   record_type: Slug,
 ) -> StandardView {
   database.read(request, state => {
-    _ = access.viewer_for(state, caller)
+    access.check_appointed(state, caller)
     placement = error.found(state.hotels.get(hotel_id)).placement
     if not state.lists(:types, record_type) { fail error.not_found() }
 

@@ -29,7 +29,7 @@ fn hotel_view(id: Str, hotel: Hotel) -> HotelView {
 
 fn list(caller: SignedIn<Text>, request: Request, wanted: Paging) -> PageView<HotelView> {
   database.read(request, state => {
-    _ = access.viewer_for(state, caller)
+    access.check_appointed(state, caller)
     page_view(
       state.hotels.all().page(wanted.from, wanted.limit, (id, hotel) => hotel_view(id, hotel))
     )
@@ -38,7 +38,7 @@ fn list(caller: SignedIn<Text>, request: Request, wanted: Paging) -> PageView<Ho
 
 fn show(caller: SignedIn<Text>, request: Request, hotel_id: Slug) -> HotelView {
   database.read(request, state => {
-    _ = access.viewer_for(state, caller)
+    access.check_appointed(state, caller)
     hotel_view(hotel_id, error.found(state.hotels.get(hotel_id)))
   })
 }

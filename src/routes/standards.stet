@@ -26,7 +26,7 @@ fn list(
   wanted: Paging,
 ) -> PageView<RuleView> {
   database.read(request, state => {
-    _ = access.viewer_for(state, caller)
+    access.check_appointed(state, caller)
     if not state.has_source(source) or not state.lists(:types, record_type) {
       fail error.not_found()
     }

@@ -77,6 +77,14 @@ fn respond(refusal: Refusal) -> Response {
         .put("has_more_clashes", found.size > max_reported)
       http.json(409, body.finish())
     }
+    :breaks_rules(broken) => {
+      body = error_body("breaks_rules", "The record breaks these rules.")
+      http.json(422, body.put("rules", broken.map(rule_view)).finish())
+    }
+    :unknown_fields(names) => {
+      body = error_body("unknown_fields", "No source defines these fields for this record type.")
+      http.json(422, body.put("fields", names).finish())
+    }
   }
 }
 

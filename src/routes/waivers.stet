@@ -23,7 +23,7 @@ fn list(
   wanted: Paging,
 ) -> PageView<WaiverView> {
   database.read(request, state => {
-    _ = access.viewer_for(state, caller)
+    access.check_appointed(state, caller)
     if not state.hotels.has(hotel_id) { fail error.not_found() }
     granted = state.waivers.all().under(hotel_id)
     page_view(granted.page(wanted.from, wanted.limit, ((_, rule_id), waiver) => {

@@ -1,0 +1,108 @@
+// A hotel's rooms, amenities and other records.
+import error
+import json { Json }
+import server/http { Request, Response, SignedIn }
+import server/private_rows { Private }
+import server/verbs { Verbs }
+import ../access
+import ../compliance { Record }
+import ../names { Slug }
+import ../refusal { Refusal }
+import ../rules { Field }
+import ../state { database }
+import ../values { Value }
+import ./paging { PageView, Paging, page_view }
+import ./views { or_refusal }
+
+pub fn add_routes(edit router: http.Router<Text>) {
+  router.read("GET /hotels/:hotel_id/records/:record_type", list)
+  router.read("GET /hotels/:hotel_id/records/:record_type/:id", show)
+  router.write("PUT /hotels/:hotel_id/records/:record_type/:id", save)
+  router.write("DELETE /hotels/:hotel_id/records/:record_type/:id", delete)
+}
+
+data RecordView is Json { id: Text, values: Map<Text, json.Tree> }
+
+fn record_view(id: Str, record: Record) -> RecordView {
+  var shown = Map<Text, json.Tree>()
+  for name, value in record.values { shown[name] = value.to_json() }
+  RecordView { id, values: shown }
+}
+
+fn list(
+  caller: SignedIn<Text>,
+  request: Request,
+  hotel_id: Slug,
+  record_type: Slug,
+  wanted: Paging,
+) -> PageView<RecordView> {
+  database.read(request, state => {
+    overseer = access.overseer_for(state, caller, hotel_id)
+    if not state.lists(:types, record_type) { fail error.not_found() }
+    rows = state.records.all().under((hotel_id, record_type))
+    page_view(
+      rows.page(
+        wanted.from,
+        wanted.limit,
+        ((_, _, id), stored) => record_view(id, overseer.open(stored)),
+      )
+    )
+  })
+}
+
+fn show(
+  caller: SignedIn<Text>,
+  request: Request,
+  hotel_id: Slug,
+  record_type: Slug,
+  id: Slug,
+) -> RecordView {
+  database.read(request, state => {
+    overseer = access.overseer_for(state, caller, hotel_id)
+    stored = error.found(state.records.get((hotel_id, record_type, id)))
+    record_view(id, overseer.open(stored))
+  })
+}
+
+data RecordForm is Json { values: Map<Slug, Value> }
+
+fn save(
+  caller: SignedIn<Text>,
+  request: Request,
+  hotel_id: Slug,
+  record_type: Slug,
+  id: Slug,
+  form: RecordForm,
+) -> Response {
+  record = Record { values: form.values }
+  database.write(request, caller, (state, tx) => or_refusal(() => {
+    hotel = access.managed_hotel(state, tx, hotel_id)
+    if not state.lists(:types, record_type) { fail error.not_found() }
+
+    // Another chain's fields are let in, so that a hotel can fill them in before it's rebranded.
+    unknown = record.values.keys().filter(name => not state.has_field(Field { record_type, name }))
+    if not unknown.is_empty() { fail Refusal.unknown_fields(unknown) }
+
+    broken = record.broken_rules(state.binding_rules(hotel_id, hotel.placement, record_type))
+    if not broken.is_empty() { fail Refusal.breaks_rules(broken) }
+
+    is_new = not state.records.has((hotel_id, record_type, id))
+    state.records.put((hotel_id, record_type, id), Private(hotel_id, record))
+    http.json_of(if is_new { 201 } else { 200 }, record_view(id, record))
+  }))
+}
+
+fn delete(
+  caller: SignedIn<Text>,
+  request: Request,
+  hotel_id: Slug,
+  record_type: Slug,
+  id: Slug,
+) -> Response {
+  database.write(request, caller, (state, tx) => {
+    _ = access.managed_hotel(state, tx, hotel_id)
+    if not state.records.has((hotel_id, record_type, id)) { fail error.not_found() }
+    state.records.remove((hotel_id, record_type, id))
+    http.empty(204)
+  })
+}

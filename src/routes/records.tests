@@ -1,0 +1,76 @@
+import server/scenarios
+import ../scenes {
+  demand, manager, place_hotel, put_room, rules_at, set_up_rooms, waive, with_server,
+}
+
+with scenarios
+
+const small_room = `{"area":20.5,"bed":"twin"}`
+
+test "a record is refused with every rule that it breaks" {
+  with_server(() => {
+    admin = set_up_rooms()
+    expect demand(admin, "chain:lux", "area", `{"min":30}`).status() == 200
+    refused = put_room(admin, "paris", "1", `{"area":9}`)
+    expect refused.status() == 422
+    expect rules_at(refused, "rules") == "group min 10, group required true, chain:lux min 30"
+    expect admin.get("/hotels/paris/records/room/1").status() == 404
+  })
+}
+
+test "a waiver excuses one hotel's records from one rule" {
+  with_server(() => {
+    admin = set_up_rooms()
+    large = demand(admin, "chain:lux", "area", `{"min":30}`).text_at("rules.0.id")
+    expect waive(admin, "paris", large).status() == 201
+    expect put_room(admin, "paris", "1", small_room).status() == 201
+    expect put_room(admin, "nice", "1", small_room).status() == 422
+    expect put_room(admin, "paris", "1", `{"area":9,"bed":"twin"}`).status() == 422
+    expect admin.get("/hotels/paris/records/room/1").json_at("values") == small_room
+  })
+}
+
+test "a record may have any field that some source defines" {
+  with_server(() => {
+    admin = set_up_rooms()
+    room = `{"area":20,"bed":"twin","safe":true}`
+    expect put_room(admin, "osaka", "1", room).json_at("fields") == `["safe"]`
+    expect demand(admin, "chain:lux", "safe", `{"kind":"boolean"}`).status() == 200
+    expect put_room(admin, "osaka", "1", room).status() == 201
+  })
+}
+
+test "a hotel's manager keeps its records, and its own chain and country may read them" {
+  (post, may_read, may_write) = each(
+    ("hotel:paris", true, true),
+    ("chain:lux", true, false),
+    ("country:fr", true, false),
+    ("hotel:nice", false, false),
+    ("chain:inn", false, false),
+    ("country:jp", false, false),
+  )
+  with_server(() => {
+    admin = set_up_rooms()
+    ann = manager(admin, "ann", post)
+    rooms = "/hotels/paris/records/room"
+    expect put_room(admin, "paris", "1", small_room).status() == 201
+    expect ann.get(rooms).status() == if may_read { 200 } else { 403 }
+    expect ann.get("{rooms}/1").status() == if may_read { 200 } else { 403 }
+    expect put_room(ann, "paris", "1", small_room).status() == if may_write { 200 } else { 403 }
+    expect ann.delete("{rooms}/1").status() == if may_write { 204 } else { 403 }
+  })
+}
+
+test "a chain loses sight of a hotel that leaves it, and a removed hotel's records are gone" {
+  with_server(() => {
+    admin = set_up_rooms()
+    lux = manager(admin, "ann", "chain:lux")
+    expect put_room(admin, "paris", "1", small_room).status() == 201
+    expect place_hotel(admin, "paris", "inn", "fr").status() == 200
+    expect lux.get("/hotels/paris/records/room").status() == 403
+
+    expect admin.delete("/hotels/paris").status() == 204
+    expect place_hotel(admin, "paris", "lux", "fr").status() == 201
+    expect lux.get("/hotels/paris/records/room").int_at("items.size") == 0
+  })
+}
