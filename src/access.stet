@@ -4,6 +4,7 @@ import server/http
 import server/private_rows { Private, Reader }
 import server/saved_state { Tx }
 import ./compliance { Record }
+import ./inheritance { Placement }
 import ./names { Slug }
 import ./rules { Rule, Source }
 import ./state { Hotel, State, administrator_role }
@@ -30,7 +31,11 @@ pub fn governed_rule(state: State, tx: Tx, rule_id: Str) -> Rule {
 
 // Someone who may read one hotel's records: an administrator, or a manager of the hotel, its chain
 // or its country.
-pub check Overseer { pub readonly hotel: Hotel, reader: Reader }
+pub check Overseer {
+  pub readonly hotel_id: Slug,
+  pub readonly placement: Placement,
+  reader: Reader,
+}
 
 pub fn overseer_for(state: State, caller: http.SignedIn<Text>, hotel_id: Slug) -> Overseer {
   check_appointed(state, caller)
@@ -42,7 +47,7 @@ pub fn overseer_for(state: State, caller: http.SignedIn<Text>, hotel_id: Slug) -
     fail error.forbidden("You don't oversee this hotel.", code: "not_yours")
   }
 
-  Overseer { hotel, reader: private_rows.read_as(hotel_id) }
+  Overseer { hotel_id, placement: hotel.placement, reader: private_rows.read_as(hotel_id) }
 }
 
 pub fn Overseer.open(self, stored: Private<Record>) -> read Record {

@@ -18,6 +18,7 @@ import ./routes/standards
 import ./routes/waivers
 import ./routes/hotel_standards
 import ./routes/records
+import ./routes/reports
 import ./state { administrator_role, database }
 
 // A saved record can only be opened for someone who oversees its hotel.
@@ -32,6 +33,7 @@ fn add_routes(edit router: http.Router<Text>) {
   waivers.add_routes(edit router)
   hotel_standards.add_routes(edit router)
   records.add_routes(edit router)
+  reports.add_routes(edit router)
   router.health("/healthz", () => true)
 }
 

@@ -1,0 +1,96 @@
+// Which of a hotel's records fail today, and which would under another chain.
+import error
+import json { Json }
+import server/http { Request, SignedIn }
+import server/verbs { Verbs }
+import ../access { Overseer }
+import ../clashes
+import ../inheritance { Placement }
+import ../names { Slug }
+import ../rules { Rule }
+import ../state { State, database }
+import ./paging { Paging }
+import ./views { ClashView, RuleView, clash_views, rule_view }
+
+pub fn add_routes(edit router: http.Router<Text>) {
+  router.read("GET /hotels/:hotel_id/failing-records", failing_today)
+  router.read("GET /hotels/:hotel_id/rebranding/:chain", preview)
+}
+
+data Violation { field: Text, rule: Text }
+data Failure { record_type: Text, id: Text, fails_today: Bool, violations: List<Violation> }
+Failure is Json { record_type as "type" }
+
+// Many records tend to break the same rule, so `rules` describes each just once, under its id.
+data Failures { items: List<Failure>, rules: Map<Text, RuleView>, next: Text? }
+Failures is Json { writes_null = true }
+
+fn failing_today(
+  caller: SignedIn<Text>,
+  request: Request,
+  hotel_id: Slug,
+  wanted: Paging,
+) -> Failures {
+  database.read(request, state => {
+    overseer = access.overseer_for(state, caller, hotel_id)
+    failures(state, overseer, overseer.placement, wanted)
+  })
+}
+
+// Only a clash would stop the rebranding. Failing records wouldn't.
+data Preview is Json {
+  can_rebrand: Bool,
+  clashes: List<ClashView>,
+  has_more_clashes: Bool,
+  failing: Failures,
+}
+
+fn preview(
+  caller: SignedIn<Text>,
+  request: Request,
+  hotel_id: Slug,
+  chain: Slug,
+  wanted: Paging,
+) -> Preview {
+  database.read(request, state => {
+    overseer = access.overseer_for(state, caller, hotel_id)
+    if not state.lists(:chains, chain) { fail error.not_found() }
+
+    rebranded = Placement { ..overseer.placement, chain }
+    found = clashes.in_hotel(state, hotel_id, rebranded)
+    Preview {
+      can_rebrand: found.is_empty(),
+      clashes: clash_views(found),
+      has_more_clashes: found.size > clashes.max_reported,
+      failing: failures(state, overseer, rebranded, wanted),
+    }
+  })
+}
+
+// Returns a page of the records that fail if the hotel has this placement.
+fn failures(state: State, overseer: Overseer, placement: Placement, wanted: Paging) -> Failures {
+  proposed = rules_by_type(state, overseer.hotel_id, placement)
+  current = rules_by_type(state, overseer.hotel_id, overseer.placement)
+  rows = state.records.all().under(overseer.hotel_id)
+  page = rows.page(wanted.from, wanted.limit, ((_, record_type, id), stored) => {
+    record = overseer.open(stored)
+    broken = record.broken_rules(proposed.get(record_type) else [])
+    if broken.is_empty() { return none }
+
+    Failure {
+      record_type,
+      id,
+      fails_today: not record.broken_rules(current.get(record_type) else []).is_empty(),
+      violations: broken.map(rule => Violation { field: rule.field.name, rule: rule.id }),
+    }
+  })
+
+  cited =
+    Set.of(page.items.flat_map(failure => failure.violations.map(violation => violation.rule)))
+  described = Map.of(state.standards.get_all(cited.keys()), ((id, rule)) => (id, rule_view(rule)))
+  Failures { items: page.items, rules: described, next: page.next }
+}
+
+fn rules_by_type(state: State, hotel_id: Str, placement: Placement) -> Map<Text, List<Rule>> {
+  state.binding_rules(hotel_id, placement).group_by(rule => Text(rule.field.record_type))
+}
