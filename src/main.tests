@@ -1,5 +1,6 @@
-// Tests that find every route by themselves.
+// Tests that cover the server as a whole.
 import json
+import tasks
 import server/access_test { Customer }
 import server/request_search
 import server/scenarios
@@ -9,7 +10,9 @@ import ./scenes {
 
 fn with_group(scene: fn()) {
   with_server(() => {
-    expect demand(set_up_rooms(), "group", "view", `{"kind":"text"}`).status() == 200
+    admin = set_up_rooms()
+    expect demand(admin, "chain:inn", "bed", `{"choices":["king"]}`).status() == 200
+    expect demand(admin, "group", "view", `{"kind":"text"}`).status() == 200
     scene()
   })
 }
@@ -22,6 +25,19 @@ fn set_up_hotel(name: Str) -> Customer {
   expect waive(admin, name, rule_id(admin, "group", "area", "min")).status() == 201
   room = json.object().put("area", 20).put("bed", "twin").put("view", "{name}'s garden")
   expect put_room(own, name, "{name}-1", room.finish()).status() == 201
+  expect put_room(own, name, "{name}-2", `{"area":20,"bed":"king"}`).status() == 201
+  expect own.delete("/hotels/{name}/records/room/{name}-2").status() == 204
+
+  // The room now fails a rule, so that the reports have something to show.
+  expect place_hotel(admin, name, "inn", "fr").status() == 200
+  expect own.get("/hotels/{name}/rebranding/inn").int_at("failing.items.size") == 1
+
+  // The tests copy these, since they can't make up ones that work.
+  expect demand(admin, "chain:inn", "safe", `{"kind":"boolean","choices":[true],"fixed":true}`)
+      .status()
+    == 200
+  expect admin.delete("/standards/chain:inn/room/safe").status() == 204
+
   dismissal = admin.new_request("DELETE", "/people/{id_of(spare)}/posts/hotel:{name}", "")
   Customer {
     people: [own],
@@ -55,4 +71,29 @@ test "each route keeps hotels apart" with scenarios {
 
 test "no sequence of requests breaks a rule" (seed: request_search.Seed) with scenarios {
   request_search.run(with_group, seed, set_up_hotel)
+}
+
+test "whatever fails, a rule and its waivers are saved together, and are kept once acknowledged"
+    with scenarios {
+  set_time_limit(5m)
+  with_server(() => {
+    admin = set_up_rooms()
+    expect demand(admin, "country:jp", "area", `{"max":25}`).status() == 200
+    large = `{"min":30,"waivers":[{"hotel":"osaka","restriction":"min","reason":"Old"}]}`
+    replies = simulate(() => tasks.map_index(2, i => match i {
+      0 => demand(admin, "chain:inn", "area", large)
+      else => put_room(admin, "osaka", "1", `{"area":20,"bed":"king"}`)
+    }))
+
+    saved = admin.get("/standards/chain:inn/room").int_at("items.size")
+    expect admin.get("/hotels/osaka/waivers").int_at("items.size") == saved
+    if replies[0].end is :status(200) { expect saved == 1 }
+    if replies[1].end is :status(201) {
+      expect admin.get("/hotels/osaka/records/room/1").status() == 200
+    }
+
+    // A client that got no reply tries again.
+    expect demand(admin, "chain:inn", "area", large).int_at("rules.size") == 1
+    expect admin.get("/hotels/osaka/waivers").int_at("items.size") == 1
+  })
 }
