@@ -101,3 +101,15 @@ test "a record is its own hotel's to change" {
   allowed = is_allowed(user, state => state.records.put((hotel_id, "room", "1"), row))
   expect allowed == (user == "bob" and hotel_id == "paris" and owner == "paris")
 }
+
+test "a hotel has at most 1,000 waivers" {
+  count = each(1_000, 1_001)
+  allowed = is_allowed("admin", state => {
+    for i in 0..count {
+      state.put_rule("{i}", :chain("inn"), :required)
+      state.put_waiver("paris", "{i}")
+    }
+  })
+
+  expect allowed == (count == 1_000)
+}
