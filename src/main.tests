@@ -5,7 +5,8 @@ import server/access_test { Customer }
 import server/request_search
 import server/scenarios
 import ./scenes {
-  demand, id_of, log_in, manager, place_hotel, put_room, rule_id, set_up_rooms, waive, with_server,
+  demand, id_of, log_in, manager, place_hotel, put_room, rule_id, set_up_rooms, sign_up, waive,
+  with_server,
 }
 
 fn with_group(scene: fn()) {
@@ -16,6 +17,8 @@ fn with_group(scene: fn()) {
     scene()
   })
 }
+
+const new_password = `{"password":"a long secret","new_password":"another secret"}`
 
 // A customer here is a hotel, since hotels are what the service keeps apart.
 fn set_up_hotel(name: Str) -> Customer {
@@ -37,6 +40,7 @@ fn set_up_hotel(name: Str) -> Customer {
       .status()
     == 200
   expect admin.delete("/standards/chain:inn/room/safe").status() == 204
+  expect sign_up("{name}3").post("/password", new_password).status() == 200
 
   dismissal = admin.new_request("DELETE", "/people/{id_of(spare)}/posts/hotel:{name}", "")
   Customer {
