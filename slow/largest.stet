@@ -1,4 +1,6 @@
-// Runs the built server at its quotas, and prints how long the heaviest requests take.
+// Runs the built server at its quotas, and prints how long the heaviest requests take. It takes
+// about a minute. Run it in an empty folder, with the server's path in PROGRAM, a free port in PORT
+// and that port's address in URL.
 import exec
 import json
 import settings
@@ -62,16 +64,11 @@ fn Admin.add_catalogs(self) {
   for i in 0..country_count { @put("/countries/{i}", `{"name":"Country"}`, 201) }
 }
 
-// Hotel 0 is there already.
 fn Admin.add_hotels(self) {
   _ = tasks.map_index(
     hotel_count,
     32,
-    i => @put(
-      "/hotels/{i}",
-      hotel(i % chain_count, i % country_count),
-      if i == 0 { 200 } else { 201 },
-    ),
+    i => @put("/hotels/{i}", hotel(i % chain_count, i % country_count), 201),
   )
 }
 
@@ -101,7 +98,6 @@ fn Admin.try_longest_lists(self) {
 
 // Hotel 0 gets all the records that it may have, and then all the rules.
 fn Admin.fill_hotel(self) {
-  @put("/hotels/0", hotel(0, 0), 201)
   demands = `{"kind":"integer","min":1,"max":9,"choices":[1,2,3]}`
   @put("/standards/group/room/0", demands, 200)
   _ = tasks.map_index(
@@ -130,6 +126,19 @@ fn Admin.try_most_failures(self) {
   check(preview.at("failing").at("next").has_value(), "the failures take several pages")
 }
 
+// Every hotel gets a waiver of one rule, and then the rule goes.
+fn Admin.try_most_waivers(self) {
+  added = @call("PUT", "/standards/group/amenity/fee", `{"kind":"decimal","max":9}`, 200)
+  rule = added.at("rules").item(1).at("id").text()
+  _ = tasks.map_index(
+    hotel_count,
+    32,
+    i => @put("/hotels/{i}/waivers/{rule}", `{"reason":"Old"}`, 201),
+  )
+  changed = @call("PUT", "/standards/group/amenity/fee", `{"kind":"decimal","max":8}`, 200)
+  check(changed.at("ended_waivers").items().count() == hotel_count, "every waiver ends")
+}
+
 fn Admin.try_rebranding(self) {
   _ = @get("/hotels/0/standards/room")
   @put("/standards/chain:1/room/0", `{"fixed":1}`, 200)
@@ -147,13 +156,14 @@ fn main() {
 
   admin.add_catalogs()
   admin.add_longest_lists()
+  admin.add_hotels()
+  admin.put("/hotels/extra", hotel(0, 0), 409)
+  admin.try_longest_lists()
   admin.fill_hotel()
   admin.put("/hotels/0/records/room/extra", `{"values":{}}`, 409)
   admin.try_largest_records()
   admin.try_most_failures()
-  admin.add_hotels()
-  admin.put("/hotels/extra", hotel(0, 0), 409)
-  admin.try_longest_lists()
+  admin.try_most_waivers()
 
   _ = exec.stop(server, :kill, 0s)
   server = start()
