@@ -25,3 +25,23 @@ SPEC.md is silent on these. Each says what the service does today.
 5. A rebranding preview lists exactly the records that would fail, and changes nothing.
 6. Only an office's own managers and the group's administrators change or waive its rules, and a
    hotel's records are seen only by those who are responsible for that hotel.
+
+## Other rules
+
+- One server holds one group. Its chains aren't limited to twelve.
+- A restriction that's sent again unchanged keeps its id and its waivers. A changed one, even if it's
+  looser, is a new rule: the old one's waivers end, and the reply lists them as `ended_waivers`.
+- A choice list is a set, so repeating or reordering its values changes nothing. Text is matched
+  exactly, including its case.
+- A combined choice list also leaves out what a range, a kind or a fixed value rules out.
+- `integer` narrows `decimal`. Fields that a chain and a country add under one name are one field.
+- A field's kind can't be waived.
+- A waiver may be granted before its rule binds the hotel, and previews count it. It ends when the
+  hotel leaves that chain or country. Revoking one is refused if that would cause a clash.
+- A source's change is refused if its rules and the group's clash, before any waiver, even when no
+  hotel is affected. That clash lists no hotels.
+- A record may have any field that some source defines for its type, so that a hotel can prepare for a
+  rebranding. Any other field is refused.
+- A chain's manager can't preview a hotel of another chain, since that would show its records.
+- Chains, countries and record types can be renamed, but not removed.
+- An administrator can't dismiss themselves, so there's always one.

@@ -1,3 +1,118 @@
 # Hotel standards by inheritance
 
 An HTTP service where a hotel group's record types are narrowed by each chain and country.
+Administrators define the base types. Chain and country managers add fields, tighten ranges, shorten
+choice lists and fix values. Each hotel gets the combination that applies to it, and a change that
+would leave any hotel unable to comply is refused, naming the rules that clash.
+
+## Running it
+
+    stet build
+    ADMIN_NAME=root ADMIN_PASSWORD='a long secret' tmp/main
+
+That makes the first administrator. `HOST` and `PORT` default to 127.0.0.1 and 8080, `DATA` is the
+folder for its data (data/), and `HOSTS` lists the names that it answers to once deployed.
+
+In another shell:
+
+```sh
+token=$(curl -s 127.0.0.1:8080/login --json '{"name":"root","password":"a long secret"}' |
+  sed 's/.*"token":"\([^"]*\)".*/\1/')
+api() { curl -s -X "$1" "127.0.0.1:8080$2" -H "Authorization: Bearer $token" --json "$3"; echo; }
+
+api PUT /types/room '{"name":"Room"}'
+api PUT /chains/lux '{"name":"Lux"}'
+api PUT /chains/inn '{"name":"Inn"}'
+api PUT /countries/jp '{"name":"Japan"}'
+api PUT /hotels/osaka '{"name":"Osaka","chain":"inn","country":"jp"}'
+
+api PUT /standards/group/room/area '{"kind":"decimal","required":true,"min":10}'
+api PUT /standards/chain:lux/room/area '{"min":30}'
+api PUT /standards/country:jp/room/area '{"max":25}'
+api PUT /standards/chain:inn/room/area '{"min":8}'      # refused: the group's minimum is 10
+
+api GET /hotels/osaka/standards/room                    # 10 to 25, and who says so
+api PUT /hotels/osaka/records/room/101 '{"values":{"area":20.5}}'
+api GET /hotels/osaka/rebranding/lux                    # room 101 would fail, and 30 clashes with 25
+api PUT /hotels/osaka '{"name":"Osaka","chain":"lux","country":"jp"}'   # refused for that clash
+```
+
+## The API
+
+A *source* of rules is `group`, `chain:ID` or `country:ID`. A *post* is a source or `hotel:ID`, and
+those who hold `group` are the administrators, who may call everything. You choose the ids of chains,
+countries, types, hotels, fields and records, from `a-z 0-9 - _`.
+
+| Route | Body | Who else may call it |
+|-|-|-|
+| `POST /join`, `/login` | `name`, `password` | Anyone |
+| `GET /me`, `POST /logout` | | Any account |
+| `POST /password` | `password`, `new_password` | Any account |
+| `GET /people`, `PUT DELETE /people/:id/posts/:post` | | Nobody |
+| `PUT /chains/:id`, `/countries/:id`, `/types/:id` | `name` | Nobody |
+| `PUT /hotels/:hotel` adds or rebrands | `name`, `chain` or null, `country` | Nobody |
+| `DELETE /hotels/:hotel`, with its records | | Nobody |
+| `GET /chains`, `/countries`, `/types`, `/hotels`, `/hotels/:hotel` | | Any manager |
+| `GET /standards/:source/:type` | | Any manager |
+| `PUT DELETE /standards/:source/:type/:field` | See below | The source's managers |
+| `GET /hotels/:hotel/standards/:type`, `/hotels/:hotel/waivers` | | Any manager |
+| `PUT DELETE /hotels/:hotel/waivers/:rule` | `reason` | Managers of the rule's source |
+| `PUT DELETE /hotels/:hotel/records/:type/:id` | `values` | The hotel's managers |
+| `GET /hotels/:hotel/records/:type`, or with `/:id` | | Managers of the hotel, its chain or its country |
+| `GET /hotels/:hotel/failing-records` | | The same |
+| `GET /hotels/:hotel/rebranding/:chain` | | The same |
+
+Lists and reports come in pages. Pass `limit`, and a page's `next` as `from`.
+
+A PUT to `/standards` replaces all that the source demands of that field. Each of these members
+becomes a rule with its own id:
+
+- `kind`: `integer`, `decimal`, `text` or `boolean`. A chain or a country needs it only for a field
+  that the group doesn't have.
+- `required`: true.
+- `min` and `max`: inclusive bounds on a number.
+- `choices`: a list of values, and `fixed`: one value.
+
+If a new rule would clash in a few hotels, send their waivers with it, as in
+`{"min":30,"waivers":[{"hotel":"osaka","restriction":"min","reason":"A listed building"}]}`.
+
+Errors have an `error` code and a `message`. These also name rules:
+
+| Status | `error` | Has |
+|-|-|-|
+| 409 | `clash` | Up to 20 `clashes`, each with its `rules` and `hotels`, and `has_more_clashes` |
+| 409 | `field_in_use` | The `rules` that rely on a field that the group would remove |
+| 422 | `widens` | The group's `rules` that would be loosened |
+| 422 | `breaks_rules` | The `rules` that a record breaks |
+
+The quotas are 20,000 hotels, 5,000 rules for a source, 500 choices in a list, and 20,000 records and
+1,000 waivers for a hotel. A body may have 64 KiB. Numbers are exact, with up to six places, within
+±10¹². All data is held in memory as well as on disk.
+
+## What's proved, and what isn't
+
+**Proved,** for every set of rules, about the functions that decide:
+
+- Whatever chains and countries demand, every group rule binds a hotel unless that very rule is waived.
+- A waiver takes away the rule that it names, and no other. With no waivers, a hotel is bound by just
+  the group's, its chain's and its country's rules.
+- A clash is found exactly when a field is required and no value meets all its rules. The rules that
+  are named are among those, and no record could pass them.
+- A combined choice list has exactly the values that every rule allows. A combined bound is the
+  tightest one.
+- A list or a fixed value counts as widening exactly when it allows something that a group rule
+  doesn't. So does a minimum, a maximum or a kind, compared with the group's rule of the same sort.
+- Checking a record names every rule that it breaks, and no other.
+
+Those proofs take as given what a single rule allows, which is only tested.
+
+**Checked on every write,** whichever route makes it: no hotel is left with a clash; only a rule's own
+source or an administrator changes or waives it; a rule's id never comes to mean another restriction;
+and only a hotel's managers or an administrator change its records.
+
+**Only tested:** fetching the right rules, waivers and hotels to hand to the proved functions, which
+that check on clashes relies on too; that a clash names no needless rule; which records a preview
+lists; who may read what; the JSON; and what survives crashes and simultaneous changes.
+src/model.tests compares the server with a plain model, and slow/largest.stet runs it at its quotas.
+
+NOTES.md has the decisions that the spec left open. To read the code, start at src/rules.stet.
