@@ -18,6 +18,9 @@ fn with_group(scene: fn()) {
   })
 }
 
+const waived_range = `{"required":true,"min":12,"max":90,"choices":[20,30],"fixed":20,`
+  + `"waivers":[{"hotel":"osaka","restriction":"min","reason":"Old"}]}`
+
 const new_password = `{"password":"a long secret","new_password":"another secret"}`
 
 // A customer here is a hotel, since hotels are what the service keeps apart.
@@ -39,6 +42,8 @@ fn set_up_hotel(name: Str) -> Customer {
   expect demand(admin, "chain:inn", "safe", `{"kind":"boolean","choices":[true],"fixed":true}`)
       .status()
     == 200
+  expect put_room(own, name, "{name}-3", `{"area":20,"bed":"king","safe":true}`).status() == 201
+  expect demand(admin, "chain:inn", "area", waived_range).status() == 200
   expect admin.delete("/standards/chain:inn/room/safe").status() == 204
   expect sign_up("{name}3").post("/password", new_password).status() == 200
 
