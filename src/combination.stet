@@ -2,8 +2,23 @@
 import ./rules { Rule, all_permit, is_required }
 import ./values { Kind, Number, Value, max_number, round_up }
 
+spec fn is_of_every_kind(value: Value, rules: [Rule]) -> Bool {
+  every rule in rules {
+    if rule.restriction is :kind(own) { value.is_of(own) }
+  }
+}
+
 // Returns the narrowest kind, or none if the rules don't agree on one.
 pub fn kind(rules: [Rule]) -> Kind? {
+  claim if result is some(combined) {
+    every value: Value { value.is_of(combined) == is_of_every_kind(value, rules) }
+  }
+
+  claim if result is none {
+    (every rule in rules { rule.restriction is not :kind(_) })
+      or every value: Value { not is_of_every_kind(value, rules) }
+  }
+
   given = rules.filter_map(rule => if rule.restriction is :kind(own) { some(own) } else { none })
   given.first_where(own => given.all(other => own.is_within(other)))
 }

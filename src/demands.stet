@@ -1,8 +1,8 @@
 // What one source asks of one field, as its manager writes it.
 import json { Json }
 import ./names { Reason, Slug }
-import ./narrowing { widens }
-import ./rules { Aspect, Restriction, Rule }
+import ./narrowing { is_wider, widens }
+import ./rules { Aspect, Restriction, Rule, is_among }
 import ./values { Kind, Number, Value }
 
 pub type Choices = List<Value> where it.size <= 500
@@ -23,7 +23,22 @@ pub data Demands {
 
 pub Demands is Json
 
+// The restriction is one of those that the manager wrote.
+spec fn Demands.ask_for(self, restriction: Restriction) -> Bool {
+  match restriction {
+    :kind(kind) => @kind == kind
+    :required => @required == true
+    :min(least) => @min == least
+    :max(most) => @max == most
+    :choices(choices) => @choices is some(listed)
+      and every value: Value { choices.has(value) == listed.has(value) }
+    :fixed(only) => @fixed == only
+  }
+}
+
 pub fn Demands.restrictions(self) -> List<Restriction> {
+  claim every restriction: Restriction { result.has(restriction) == @ask_for(restriction) }
+
   var all = List<Restriction>()
   if @kind is some(kind) { all.push(:kind(kind)) }
   if @required == true { all.push(:required) }
@@ -41,9 +56,28 @@ pub fn Demands.suit(self, kind: Kind) -> Bool {
     and (@fixed?.is_of(kind) else true)
 }
 
+spec fn is_new(restriction: Restriction, current: [Rule]) -> Bool {
+  every rule in current { rule.restriction != restriction }
+}
+
+// These demands say that a required field isn't, or newly allow a value that `base` forbids.
+spec fn Demands.loosen(self, base: Restriction, current: [Rule]) -> Bool {
+  (base is :required and @required == false) or any own: Restriction {
+    @ask_for(own) and is_new(own, current) and is_wider(own, base)
+  }
+}
+
 // Returns the group's rules that these demands try to loosen. A restriction that's already one of
 // the source's `current` rules is let be, since the group may have tightened past it.
 pub fn Demands.loosened(self, group: [Rule], current: [Rule]) -> List<Rule> {
+  claim every rule in group {
+    if @loosen(rule.restriction, current) { is_among(rule, result) }
+  }
+
+  claim every named in result {
+    is_among(named, group) and @loosen(named.restriction, current)
+  }
+
   added = @restrictions().filter(own => not current.any(rule => rule.restriction == own))
   group.filter(rule => {
     (rule.restriction is :required and @required == false)

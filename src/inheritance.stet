@@ -1,6 +1,6 @@
 // Which rules bind a hotel.
 import ./names { Slug }
-import ./rules { Rule, Source, all_permit, is_required }
+import ./rules { Rule, Source, all_permit, is_among, is_required }
 import ./values { Value }
 
 // Where a hotel sits in the group. It has no chain while it's unbranded.
@@ -26,10 +26,6 @@ pub fn Placement.sources(self) -> List<Source> {
 pub fn in_force(rules: [Rule], placement: Placement, waived: [Text]) -> List<Rule> {
   sources = placement.sources()
   rules.filter(rule => sources.has(rule.source) and not waived.has(rule.id))
-}
-
-spec fn is_among(rule: Rule, rules: [Rule]) -> Bool {
-  any other in rules { identical(other, rule) }
 }
 
 // Whatever chains and countries demand, and whichever of their rules are waived, a hotel is allowed

@@ -6,17 +6,7 @@ import ./rules { Restriction }
 import ./values { Kind, Value }
 
 pub fn widens(own: Restriction, group: Restriction) -> Bool {
-  // A true narrowing is never refused.
-  claim if result {
-    any value: Value { own.permits(value) and not group.permits(value) }
-  }
-
-  // Nothing wider gets by. A minimum isn't blamed for lacking the group's maximum, and so on.
-  claim if not result and are_comparable(own, group) {
-    every value: Value {
-      if own.permits(value) { group.permits(value) }
-    }
-  }
+  claim result == is_wider(own, group)
 
   // These are the values that show a bound or a kind to be wider.
   prove if own is :min(bound) | :max(bound) { own.permits(:number(bound)) }
@@ -29,6 +19,13 @@ pub fn widens(own: Restriction, group: Restriction) -> Bool {
     (:kind(kind), :kind(group_kind)) => not kind.is_within(group_kind)
     else => false
   }
+}
+
+// It allows a value that the group's doesn't. A minimum isn't blamed for lacking the group's
+// maximum, and so on.
+pub spec fn is_wider(own: Restriction, group: Restriction) -> Bool {
+  are_comparable(own, group)
+    and any value: Value { own.permits(value) and not group.permits(value) }
 }
 
 spec fn are_comparable(own: Restriction, group: Restriction) -> Bool {

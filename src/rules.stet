@@ -55,6 +55,10 @@ pub data Field { record_type: Slug, name: Slug }
 // One restriction on one field. A rule is never edited: another restriction is another rule.
 pub data Rule { id: Text, source: Source, field: Field, restriction: Restriction }
 
+pub spec fn is_among(rule: Rule, rules: [Rule]) -> Bool {
+  any other in rules { identical(other, rule) }
+}
+
 pub fn Restriction.permits(self, value: Value) -> Bool {
   match self {
     :kind(kind) => value.is_of(kind)
