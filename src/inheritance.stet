@@ -6,15 +6,17 @@ import ./values { Value }
 // Where a hotel sits in the group. It has no chain while it's unbranded.
 pub data Placement { chain: Slug?, country: Slug }
 
+pub spec fn Placement.inherits_from(self, source: Source) -> Bool {
+  match source {
+    :group => true
+    :chain(id) => @chain == id
+    :country(id) => @country == id
+  }
+}
+
 // Returns whose rules a hotel inherits, with the group first.
 pub fn Placement.sources(self) -> List<Source> {
-  claim every source: Source {
-    result.has(source) == match source {
-      :group => true
-      :chain(id) => @chain == id
-      :country(id) => @country == id
-    }
-  }
+  claim every source: Source { result.has(source) == @inherits_from(source) }
 
   match @chain {
     some(chain) => [:group, :chain(chain), :country(@country)]
@@ -24,6 +26,13 @@ pub fn Placement.sources(self) -> List<Source> {
 
 // Returns those of `rules` that bind a hotel which has waivers for the ids in `waived`.
 pub fn in_force(rules: [Rule], placement: Placement, waived: [Text]) -> List<Rule> {
+  claim every rule: Rule {
+    is_among(rule, result)
+      == (is_among(rule, rules)
+        and placement.inherits_from(rule.source)
+        and not waived.has(rule.id))
+  }
+
   sources = placement.sources()
   rules.filter(rule => sources.has(rule.source) and not waived.has(rule.id))
 }

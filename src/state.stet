@@ -7,7 +7,7 @@ import ./compliance { Record }
 import ./inheritance { Placement, in_force }
 import ./names { Reason, Slug, Title }
 import ./posts { Post }
-import ./rules { Field, Rule, Source }
+import ./rules { Field, Rule, Source, is_among }
 
 // The lists of things that have only an id and a name.
 pub type Catalog = chains | countries | types
@@ -82,29 +82,65 @@ pub fn State.has_post(self, post: Post) -> Bool {
 
 pub fn State.holds(self, person: Str, post: Post) -> Bool { @appointments.has((person, "{post}")) }
 
+// Claims use these two, which read the tables by their keys and use no index.
+pub spec fn State.stores(self, rule: Rule) -> Bool {
+  any id: Text { identical(@standards.row(id), some(rule)) }
+}
+
+// The hotel would have to meet this rule if it had this placement.
+pub spec fn State.binds(self, rule: Rule, hotel_id: Str, placement: Placement) -> Bool {
+  @stores(rule)
+    and placement.inherits_from(rule.source)
+    and @waivers.row((hotel_id, rule.id)) is none
+}
+
 // Returns whether any source has a rule about this field.
 pub fn State.has_field(self, field: Field) -> Bool {
   @standards.count_by(it => it.field, (field.record_type, field.name)) > 0
 }
 
 pub fn State.own_rules(self, source: Source, field: Field) -> List<Rule> {
+  claim every rule: Rule {
+    is_among(rule, result) == (@stores(rule) and rule.source == source and rule.field == field)
+  }
+
   @standards.all_with_key(it => it.place, ("{source}", field.record_type, field.name)).values()
 }
 
 // Returns every source's rules about a field.
 pub fn State.rules_on(self, field: Field) -> List<Rule> {
+  claim every rule: Rule {
+    is_among(rule, result) == (@stores(rule) and rule.field == field)
+  }
+
   @standards.all_with_key(it => it.field, (field.record_type, field.name)).values()
+}
+
+spec fn is_about(rule: Rule, record_type: Str?) -> Bool {
+  if record_type is some(id) { rule.field.record_type == id }
 }
 
 // Returns the rules that come with a placement, about one record type or else about them all.
 pub fn State.inherited_rules(self, placement: Placement, record_type: Str? = none) -> List<Rule> {
-  placement.sources().flat_map(source => {
-    by_place = @standards.all_by(it => it.place)
-    match record_type {
-      some(id) => by_place.under(("{source}", id)).values()
-      none => by_place.under("{source}").values()
-    }
-  })
+  claim every rule: Rule {
+    is_among(rule, result)
+      == (@stores(rule) and placement.inherits_from(rule.source) and is_about(rule, record_type))
+  }
+
+  placement.sources().flat_map(source => @rules_from(source, record_type))
+}
+
+fn State.rules_from(self, source: Source, record_type: Str?) -> List<Rule> {
+  claim every rule: Rule {
+    is_among(rule, result)
+      == (@stores(rule) and rule.source == source and is_about(rule, record_type))
+  }
+
+  by_place = @standards.all_by(it => it.place)
+  match record_type {
+    some(id) => by_place.under(("{source}", id)).values()
+    none => by_place.under("{source}").values()
+  }
 }
 
 // Like `inherited_rules`, less those that are waived for this hotel.
@@ -114,10 +150,18 @@ pub fn State.binding_rules(
   placement: Placement,
   record_type: Str? = none,
 ) -> List<Rule> {
+  claim every rule: Rule {
+    is_among(rule, result) == (@binds(rule, hotel_id, placement) and is_about(rule, record_type))
+  }
+
   in_force(@inherited_rules(placement, record_type), placement, @waived_ids(hotel_id))
 }
 
 pub fn State.waived_ids(self, hotel_id: Str) -> List<Text> {
+  claim every rule_id: Text {
+    result.has(rule_id) == (@waivers.row((hotel_id, rule_id)) is not none)
+  }
+
   @waivers.all().under(hotel_id).keys().map(((_, rule_id)) => rule_id)
 }
 
@@ -126,6 +170,10 @@ pub fn State.waived_rule(self, rule_id: Str) -> Rule {
 }
 
 pub fn State.hotels_let_off(self, rule_id: Str) -> List<Text> {
+  claim every hotel_id: Text {
+    result.has(hotel_id) == (@waivers.row((hotel_id, rule_id)) is not none)
+  }
+
   @waivers.all_with_key(it => it.rule, rule_id).keys().map(((hotel_id, _)) => hotel_id)
 }
 
