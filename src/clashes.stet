@@ -1,7 +1,9 @@
 // Finds the hotels that have a required field with no possible value.
+part proofs/clashes
+
 import ./combination { clashing_rules, is_impossible }
 import ./inheritance { Placement, in_force }
-import ./rules { Field, Rule, is_among }
+import ./rules { Field, Rule, Source, is_among }
 import ./state { State }
 import ./values { Value }
 
@@ -25,6 +27,12 @@ pub spec fn cannot_comply(state: State, hotel_id: Str, placement: Placement, fie
     }
 }
 
+// The same, for a hotel where it's placed today.
+pub spec fn is_stuck(state: State, hotel_id: Str, field: Field) -> Bool {
+  state.hotels.row(hotel_id) is some(hotel)
+    and cannot_comply(state, hotel_id, hotel.placement, field)
+}
+
 // These rules about the field all bind the hotel, and they can't all be met.
 spec fn Clash.is_real(
   self,
@@ -38,27 +46,68 @@ spec fn Clash.is_real(
   }
 }
 
+// It names some hotels, and it's a real clash in each of them.
+spec fn Clash.is_real_in_its_hotels(self, state: State, field: Field) -> Bool {
+  not @hotels.is_empty() and every id in @hotels {
+    state.hotels.row(id) is some(hotel) and @is_real(state, id, hotel.placement, field)
+  }
+}
+
 // Looks at one field in every hotel.
 pub fn on_field(state: State, field: Field) -> List<Clash> {
+  // No hotel is missed, and there's no false alarm.
+  claim result.is_empty() == every id: Text { not is_stuck(state, id, field) }
+  claim if state.keeps_rules_under_their_ids() {
+    every clash in result { clash.is_real_in_its_hotels(state, field) }
+  }
+
+  // Unless the search was cut short, every such hotel is named.
+  claim result.size > max_reported or every id: Text {
+    if is_stuck(state, id, field) {
+      any clash in result { clash.hotels.has(id) }
+    }
+  }
+
   by_source = state.rules_on(field).group_by(rule => rule.source)
   waived_by_hotel = waivers_on(state, field)
+  prove are_grouped(by_source, state, field)
 
   // Hotels with the same placement and waivers have the same rules, so one stands for them all.
   var found = List<Clash>(), cleared = Set<(Placement, List<Text>)>()
   for row in state.hotels.all() {
+    invariant found.is_empty() or any other: Text { is_stuck(state, other, field) }
+    invariant every other: Text {
+      if is_stuck(state, other, field) and _rest.rows_left().get(other) is none {
+        any clash in found { clash.hotels.has(other) }
+      }
+    }
+
+    invariant every seen in cleared { is_clear(state, field, seen.0, seen.1) }
+
     (id, placement) = (row.key(), row.value().placement)
     waived = waived_by_hotel.get(id) else []
+    prove are_waived(waived, state, id, field)
     situation = (placement, copy waived)
     if cleared.has(situation) { continue }
 
-    inherited = placement.sources().flat_map(source => by_source.get(source) else [])
-    binding = in_force(inherited, placement, waived)
+    binding = in_force(inherited(by_source, placement), placement, waived)
+    proof impossible_just_when_stuck(binding, state, id, placement, field)
     if edit found.first_where(clash => clash.is_within(binding)) is some(known) {
+      prove if state.keeps_rules_under_their_ids() {
+        known.is_real(state, id, placement, field)
+      } by {
+        if state.keeps_rules_under_their_ids() {
+          same_clash(known, binding, state, id, placement, field)
+        }
+      }
+
       known.hotels.push(id)
     } else if clashing_rules(binding) is some(named) {
+      prove every rule in named { state.binds(rule, id, placement) and rule.field == field }
       found.push(Clash { rules: named, hotels: [id] })
       if found.size > max_reported { break }
     } else {
+      proof alike_hotels_are_clear(state, field, id, placement, waived)
       cleared.add(situation)
     }
   }
@@ -66,12 +115,41 @@ pub fn on_field(state: State, field: Field) -> List<Clash> {
   found
 }
 
+fn inherited(by_source: Map<Source, List<Rule>>, placement: Placement) -> List<Rule> {
+  claim every rule: Rule {
+    is_among(rule, result) == any source: Source {
+      placement.inherits_from(source) and by_source.get(source) is some(own) and is_among(rule, own)
+    }
+  }
+
+  placement.sources().flat_map(source => by_source.get(source) else [])
+}
+
 // Returns the ids of this field's waived rules, by hotel.
 fn waivers_on(state: State, field: Field) -> Map<Text, List<Text>> {
+  claim every hotel_id: Text {
+    are_waived(result.get(hotel_id) else [], state, hotel_id, field)
+  }
+
   var waived = Map<Text, List<Text>>()
-  for rule in state.rules_on(field) {
-    for hotel_id in state.hotels_let_off(rule.id) {
-      waived.get_or_insert(hotel_id, []).push(rule.id)
+  rules = state.rules_on(field)
+  for at, rule in rules {
+    invariant every hotel_id: Text, rule_id: Text {
+      (waived.get(hotel_id) is some(ids) and ids.has(rule_id))
+        == (state.waivers.row((hotel_id, rule_id)) is not none
+          and any done in rules[..at] { done.id == rule_id })
+    }
+
+    let_off = state.hotels_let_off(rule.id)
+    for count, hotel in let_off {
+      invariant every hotel_id: Text, rule_id: Text {
+        (waived.get(hotel_id) is some(ids) and ids.has(rule_id))
+          == ((state.waivers.row((hotel_id, rule_id)) is not none
+              and any done in rules[..at] { done.id == rule_id })
+            or (rule_id == rule.id and let_off[..count].has(hotel_id)))
+      }
+
+      waived.get_or_insert(hotel, []).push(rule.id)
     }
   }
 
@@ -120,27 +198,4 @@ pub fn in_hotel(state: State, id: Str, placement: Placement) -> List<Clash> {
   }
 
   found
-}
-
-spec fn are_binding(
-  rules: [Rule],
-  state: State,
-  hotel_id: Str,
-  placement: Placement,
-  field: Field,
-) -> Bool {
-  every rule: Rule {
-    is_among(rule, rules) == (state.binds(rule, hotel_id, placement) and rule.field == field)
-  }
-}
-
-proof fn impossible_just_when_stuck(
-  rules: [Rule],
-  state: State,
-  hotel_id: Str,
-  placement: Placement,
-  field: Field,
-) {
-  require are_binding(rules, state, hotel_id, placement, field)
-  claim is_impossible(rules) == cannot_comply(state, hotel_id, placement, field)
 }

@@ -94,6 +94,13 @@ pub spec fn State.binds(self, rule: Rule, hotel_id: Str, placement: Placement) -
     and @waivers.row((hotel_id, rule.id)) is none
 }
 
+// So no two rules share an id.
+pub spec fn State.keeps_rules_under_their_ids(self) -> Bool {
+  every id: Text {
+    if @standards.row(id) is some(rule) { rule.id == id }
+  }
+}
+
 // Returns whether any source has a rule about this field.
 pub fn State.has_field(self, field: Field) -> Bool {
   @standards.count_by(it => it.field, (field.record_type, field.name)) > 0

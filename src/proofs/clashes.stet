@@ -1,0 +1,82 @@
+// The terms and lemmas that the two searches' proofs use.
+part of clashes
+
+// These are all the rules that bind the hotel on this field, and no others.
+spec fn are_binding(
+  rules: [Rule],
+  state: State,
+  hotel_id: Str,
+  placement: Placement,
+  field: Field,
+) -> Bool {
+  every rule: Rule {
+    is_among(rule, rules) == (state.binds(rule, hotel_id, placement) and rule.field == field)
+  }
+}
+
+proof fn impossible_just_when_stuck(
+  rules: [Rule],
+  state: State,
+  hotel_id: Str,
+  placement: Placement,
+  field: Field,
+) {
+  require are_binding(rules, state, hotel_id, placement, field)
+  claim is_impossible(rules) == cannot_comply(state, hotel_id, placement, field)
+}
+
+// Each of the field's rules is under its own source, and nothing else is there.
+spec fn are_grouped(by_source: Map<Source, List<Rule>>, state: State, field: Field) -> Bool {
+  every rule: Rule {
+    (state.stores(rule) and rule.field == field)
+      == (by_source.get(rule.source) is some(own) and is_among(rule, own))
+  }
+    and every source, own in by_source {
+      every rule in own { rule.source == source }
+    }
+}
+
+// Of the field's rules, these ids name just those that the hotel is let off.
+spec fn are_waived(waived: [Text], state: State, hotel_id: Str, field: Field) -> Bool {
+  every rule: Rule {
+    if state.stores(rule) and rule.field == field {
+      waived.has(rule.id) == (state.waivers.row((hotel_id, rule.id)) is not none)
+    }
+  }
+}
+
+// Any hotel with this placement and these waivers can comply.
+spec fn is_clear(state: State, field: Field, placement: Placement, waived: [Text]) -> Bool {
+  every id: Text {
+    if are_waived(waived, state, id, field) { not cannot_comply(state, id, placement, field) }
+  }
+}
+
+proof fn alike_hotels_are_clear(
+  state: State,
+  field: Field,
+  id: Str,
+  placement: Placement,
+  waived: [Text],
+) {
+  require are_waived(waived, state, id, field), not cannot_comply(state, id, placement, field)
+  claim is_clear(state, field, placement, waived)
+}
+
+// A clash that was found in other hotels is this one's too, if rules with the same ids bind it.
+proof fn same_clash(
+  known: Clash,
+  binding: [Rule],
+  state: State,
+  id: Str,
+  placement: Placement,
+  field: Field,
+) {
+  require state.keeps_rules_under_their_ids(), known.is_real_in_its_hotels(state, field)
+  require are_binding(binding, state, id, placement, field)
+  require every named in known.rules {
+    any rule in binding { rule.id == named.id }
+  }
+
+  claim known.is_real(state, id, placement, field)
+}
