@@ -2,12 +2,12 @@
 import server/private_rows { Private }
 import server/saved_state { Tx }
 import server/store
-import ./clashes
 import ./compliance { Record }
 import ./inheritance { Placement, in_force }
 import ./names { Reason, Slug, Title }
 import ./posts { Post }
 import ./rules { Field, Rule, Source, is_among }
+import ./soundness { adds_no_clash, is_one_change, is_sound }
 
 // The lists of things that have only an id and a name.
 pub type Catalog = chains | countries | types
@@ -204,6 +204,11 @@ pub State is saved_state.Stored {
 
   // Routes refuse a bad change themselves, and say why. These stop a route that forgets to.
   fn rules(before: State, after: State, edit tx: Tx) {
+    // Whatever a route does, a change that gets through leaves every hotel able to comply.
+    claim if is_one_change(before, after) and is_sound(before) and tx.broken_rule is none {
+      is_sound(after)
+    }
+
     // A new table won't compile until it's listed here.
     State { entries, hotels, appointments, standards, waivers, records } = after
     is_administrator = tx.role >= administrator_role
@@ -300,27 +305,4 @@ fn leaves_no_stray_waiver(before: State, after: State) -> Bool {
     and standards.all_changes(before.standards, (id, _, _) => {
       standards.has(id) or waivers.count_by(it => it.rule, id) == 0
     })
-}
-
-// Looks at each field that has gained a rule, and each hotel that was saved or has lost a waiver.
-fn adds_no_clash(before: State, after: State) -> Bool {
-  var fields = Set<Field>(), hotel_ids = Set<Text>()
-  _ = after.standards.all_changes(before.standards, (_, _, added) => {
-    if added is some(rule) { fields.add(rule.field) }
-    true
-  })
-
-  _ = after.hotels.all_changes(before.hotels, (id, _, _) => {
-    hotel_ids.add(id)
-    true
-  })
-
-  _ = after.waivers.all_changes(before.waivers, ((id, rule_id), _, granted) => {
-    if granted is none and after.standards.has(rule_id) { hotel_ids.add(id) }
-    true
-  })
-
-  fields.all(field => clashes.on_field(after, field).is_empty())
-    and after.hotels.get_all(hotel_ids.keys())
-      .all(((id, hotel)) => { clashes.in_hotel(after, id, hotel.placement).is_empty() })
 }

@@ -1,0 +1,147 @@
+// The check, made on every write, that no hotel is left with a required field and no possible
+// value. It only looks at what the change touched, which is proved to be enough.
+import ./clashes { is_stuck }
+import ./rules { Field, Rule }
+import ./state { State }
+import ./values { Value }
+
+spec fn all_can_comply(state: State) -> Bool {
+  every hotel_id: Text, field: Field { not is_stuck(state, hotel_id, field) }
+}
+
+// A new server starts out like this, and `State.rules` claims that each change keeps it so.
+pub spec fn is_sound(state: State) -> Bool {
+  all_can_comply(state) and state.keeps_rules_under_their_ids()
+}
+
+pub proof fn new_state_is_sound() { claim is_sound(State {}) }
+
+// These are the start and the end of one change, as the store passes them to `State.rules`.
+pub spec fn is_one_change(before: State, after: State) -> Bool {
+  after.hotels.has_same_origin(before.hotels)
+    and after.standards.has_same_origin(before.standards)
+    and after.waivers.has_same_origin(before.waivers)
+}
+
+pub fn adds_no_clash(before: State, after: State) -> Bool {
+  claim if is_one_change(before, after)
+      and is_sound(before)
+      and after.keeps_rules_under_their_ids() {
+    result == all_can_comply(after)
+  }
+
+  (fields, hotel_ids) = at_risk(before, after)
+  prove every hotel_id: Text, field: Field {
+    if is_one_change(before, after)
+        and after.keeps_rules_under_their_ids()
+        and is_stuck(after, hotel_id, field)
+        and not fields.has(field)
+        and not hotel_ids.has(hotel_id) {
+      is_stuck(before, hotel_id, field)
+    }
+  } by {
+    was_stuck_already(before, after, hotel_id, field)
+  }
+
+  fields.all(field => clashes.on_field(after, field).is_empty())
+    and hotel_ids.all(id => can_comply(after, id))
+}
+
+fn can_comply(state: State, hotel_id: Str) -> Bool {
+  claim result == every field: Field { not is_stuck(state, hotel_id, field) }
+
+  hotel = state.hotels.get(hotel_id) else return true
+  clashes.in_hotel(state, hotel_id, hotel.placement).is_empty()
+}
+
+// Returns each field that has gained a rule, and each hotel that was saved or has lost a waiver.
+fn at_risk(before: State, after: State) -> (Set<Field>, Set<Text>) {
+  claim if is_one_change(before, after) {
+    every id: Text {
+      if after.standards.row(id) is some(rule) {
+        result.0.has(rule.field) or before.standards.row(id) == rule
+      }
+    }
+  }
+
+  claim if is_one_change(before, after) {
+    every id: Text {
+      result.1.has(id) or after.hotels.row(id) == before.hotels.row(id)
+    }
+  }
+
+  claim if is_one_change(before, after) {
+    every id: Text, rule_id: Text {
+      if before.waivers.row((id, rule_id)) is not none
+          and after.standards.row(rule_id) is not none {
+        result.1.has(id) or after.waivers.row((id, rule_id)) is not none
+      }
+    }
+  }
+
+  var fields = Set<Field>(), hotel_ids = Set<Text>()
+  _ = all_at_risk(
+    before,
+    after,
+    field => {
+      fields.add(field)
+      true
+    },
+    id => {
+      hotel_ids.add(id)
+      true
+    },
+  )
+
+  // A proof can't follow what that pass collects, so a second one confirms that it missed nothing.
+  if not all_at_risk(before, after, field => fields.has(field), id => hotel_ids.has(id)) {
+    panic("both passes visit the same changes")
+  }
+
+  (fields, hotel_ids)
+}
+
+inline fn all_at_risk(
+  before: State,
+  after: State,
+  test_field: fn(Field) -> Bool,
+  test_hotel: fn(Text) -> Bool,
+) -> Bool {
+  after.standards.all_changes(before.standards, (_, _, added) => {
+    if added is some(rule) { test_field(rule.field) } else { true }
+  })
+    and after.hotels.all_changes(before.hotels, (id, _, _) => test_hotel(id))
+    and after.waivers.all_changes(before.waivers, ((id, rule_id), _, granted) => {
+      granted is not none or not after.standards.has(rule_id) or test_hotel(id)
+    })
+}
+
+// A hotel that hasn't moved, gained a rule or lost a waiver is no worse off than it was.
+proof fn was_stuck_already(before: State, after: State, hotel_id: Str, field: Field) {
+  require after.keeps_rules_under_their_ids(), is_stuck(after, hotel_id, field)
+  require after.hotels.row(hotel_id) == before.hotels.row(hotel_id)
+  require every id: Text {
+    if after.standards.row(id) is some(rule) and rule.field == field {
+      before.standards.row(id) == rule
+        and (before.waivers.row((hotel_id, id)) is none
+          or after.waivers.row((hotel_id, id)) is not none)
+    }
+  }
+
+  claim is_stuck(before, hotel_id, field)
+
+  // The earlier rule is equal, but it may keep its choices in another order.
+  if after.hotels.row(hotel_id) is some(hotel) {
+    prove every rule: Rule {
+      if after.binds(rule, hotel_id, hotel.placement) and rule.field == field {
+        before.standards.row(rule.id) is some(same)
+          and before.binds(same, hotel_id, hotel.placement)
+          and same.field == field
+          and (same.restriction is :required) == (rule.restriction is :required)
+          and every value: Value {
+            same.restriction.permits(value) == rule.restriction.permits(value)
+          }
+      }
+    }
+  }
+}
