@@ -27,13 +27,29 @@ pub fn set_demands(edit state: State, edit tx: Tx, source: Source, field: Field,
 
   replace_rules(edit state, edit tx, source, field, demands.restrictions())
   own = state.own_rules(source, field)
-  for exemption in demands.waivers { exempt(edit state, tx, own, exemption) }
+  prove if (old state).keeps_rules_under_their_ids() {
+    every rule in own { state.standards.row(rule.id)?.source == source }
+  }
+
+  grant_exemptions(edit state, tx, own, demands.waivers)
   refuse_any(clashes.on_field(state, field))
 
   // A contradiction that every future hotel of this source would inherit is refused now too.
   if clashing_rules(inherited + own) is some(named) {
     fail Refusal.clash([Clash { rules: named, hotels: [] }])
   }
+}
+
+fn grant_exemptions(edit state: State, tx: Tx, own: [Rule], exemptions: [Exemption]) {
+  claim state.waivers.has_same_origin(old state.waivers)
+
+  // No other rule is waived.
+  claim every hotel_id: Text, id: Text {
+    state.waivers.row((hotel_id, id)) == (old state.waivers).row((hotel_id, id))
+      or any rule in own { rule.id == id }
+  }
+
+  for exemption in exemptions { exempt(edit state, tx, own, exemption) }
 }
 
 fn exempt(edit state: State, tx: Tx, own: [Rule], exemption: Exemption) {
@@ -69,6 +85,24 @@ fn replace_rules(
   field: Field,
   wanted: [Restriction],
 ) {
+  claim if (old state).keeps_rules_under_their_ids() { state.keeps_rules_under_their_ids() }
+
+  // No other source's rules change, and nor do their waivers.
+  claim if (old state).keeps_rules_under_their_ids() {
+    every id: Text {
+      identical(state.standards.row(id), (old state.standards).row(id))
+        or (is_own(state.standards.row(id), source)
+          and is_own((old state.standards).row(id), source))
+    }
+  }
+
+  claim if (old state).keeps_rules_under_their_ids() {
+    every hotel_id: Text, id: Text {
+      state.waivers.row((hotel_id, id)) == (old state.waivers).row((hotel_id, id))
+        or (old state.standards).row(id)?.source == source
+    }
+  }
+
   current = state.own_rules(source, field)
   for rule in current {
     if not wanted.has(rule.restriction) { state.remove_rule(rule.id) }
@@ -79,4 +113,8 @@ fn replace_rules(
     id = tx.new_id()
     state.standards.insert(id, Rule { id, source, field, restriction })
   }
+}
+
+spec fn is_own(row: Rule?, source: Source) -> Bool {
+  if row is some(rule) { rule.source == source }
 }

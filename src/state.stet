@@ -185,8 +185,28 @@ pub fn State.hotels_let_off(self, rule_id: Str) -> List<Text> {
 }
 
 pub fn State.remove_rule(edit self, id: Str) {
+  claim @standards.row(id) is none and @standards.differs_only_at(old @standards, id)
+
+  // Its waivers all end with it, and no other rule's do.
+  claim every hotel_id: Text, rule_id: Text {
+    @waivers.row((hotel_id, rule_id))
+      == if rule_id == id { none } else { (old @waivers).row((hotel_id, rule_id)) }
+  }
+
   @standards.remove(id)
-  for hotel_id in @hotels_let_off(id) { @waivers.remove((hotel_id, id)) }
+  let_off = @hotels_let_off(id)
+  for count, hotel in let_off {
+    invariant every hotel_id: Text, rule_id: Text {
+      @waivers.row((hotel_id, rule_id))
+        == if rule_id == id and let_off[..count].has(hotel_id) {
+          none
+        } else {
+          (old @waivers).row((hotel_id, rule_id))
+        }
+    }
+
+    @waivers.remove((hotel, id))
+  }
 }
 
 // Removes all that's the hotel's too, so that a later one with the same id starts with nothing.
@@ -213,12 +233,14 @@ pub State is saved_state.Stored {
     State { entries, hotels, appointments, standards, waivers, records } = after
     is_administrator = tx.role >= administrator_role
 
-    tx.guard_rule(
+    by_administrator = entries.all_changes(before.entries, (_, _, _) => is_administrator)
+      and hotels.all_changes(before.hotels, (_, _, _) => is_administrator)
+      and appointments.all_changes(before.appointments, (_, _, _) => is_administrator)
+    kept_by_administrator = tx.keeps_rule(
       "only administrators change catalogs, hotels and appointments",
-      entries.all_changes(before.entries, (_, _, _) => is_administrator)
-        and hotels.all_changes(before.hotels, (_, _, _) => is_administrator)
-        and appointments.all_changes(before.appointments, (_, _, _) => is_administrator),
+      by_administrator,
     )
+    proved require kept_by_administrator
 
     by_own_source = standards.all_changes(before.standards, (_, removed, added) => {
       is_administrator
@@ -240,6 +262,13 @@ pub State is saved_state.Stored {
     })
 
     tx.guard_rule("only a rule's own source grants or ends a waiver of it", waived_by_source)
+
+    // A rule is removed and waived by its id, so these two proofs need it to be stored under that.
+    if not tx.skips_proof {
+      proved require if before.keeps_rules_under_their_ids() { by_own_source }
+      proved require if before.keeps_rules_under_their_ids() { waived_by_source }
+    }
+
     tx.guard_rule("a waiver has a hotel and a rule", leaves_no_stray_waiver(before, after))
 
     tx.guard_rule(
@@ -253,7 +282,8 @@ pub State is saved_state.Stored {
           or (Slug.of(hotel_id) is some(id) and before.holds(tx.user_id, :hotel(id))))
     })
 
-    tx.guard_rule("a record is its own hotel's to change", by_own_hotel)
+    kept_by_own_hotel = tx.keeps_rule("a record is its own hotel's to change", by_own_hotel)
+    proved require kept_by_own_hotel
 
     has_room_for_records = records.all_new_values(
       before.records,
