@@ -5,6 +5,7 @@ import server/store
 import ./compliance { Record }
 import ./inheritance { Placement, in_force }
 import ./names { Reason, Slug, Title }
+import ./narrowing { is_wider, widens }
 import ./posts { Post }
 import ./rules { Field, Rule, Source, is_among }
 import ./soundness { adds_no_clash, is_one_change, is_sound }
@@ -256,6 +257,13 @@ pub State is saved_state.Stored {
 
     tx.guard_rule("a rule is never edited", ids_are_fixed)
 
+    // The group may tighten past an office's rule later, so each is only tested as it's added.
+    only_narrows = standards.all_changes(before.standards, (_, _, added) => {
+      if added is some(rule) { after.narrows_group(rule) } else { true }
+    })
+
+    tx.guard_rule("a chain or a country only narrows the group's rules", only_narrows)
+
     waived_by_source = waivers.all_changes(before.waivers, ((_, rule_id), _, _) => {
       named = standards.get(rule_id) else before.standards.get(rule_id)
       is_administrator or (named is some(rule) and before.holds(tx.user_id, :office(rule.source)))
@@ -321,6 +329,18 @@ pub State is saved_state.Stored {
       message: "A group can have 20,000 hotels.",
     )
   }
+}
+
+fn State.narrows_group(self, rule: Rule) -> Bool {
+  claim result
+    == (rule.source is :group or every base: Rule {
+      if @stores(base) and base.source is :group and base.field == rule.field {
+        not is_wider(rule.restriction, base.restriction)
+      }
+    })
+
+  rule.source is :group
+    or not @own_rules(:group, rule.field).any(base => widens(rule.restriction, base.restriction))
 }
 
 fn leaves_no_stray_waiver(before: State, after: State) -> Bool {

@@ -65,6 +65,24 @@ test "a rule is never edited" {
   expect not is_allowed("admin", state => state.put_rule("lux-min", :chain("lux"), :min(35)))
 }
 
+test "a chain or a country only narrows the group's rules" {
+  source = each(Source.group, :chain("lux"), :country("fr"))
+  restriction = each(Restriction.max(200), :max(201))
+  allowed = is_allowed("admin", state => {
+    state.put_rule("group-max", :group, :max(200))
+    state.put_rule("new", source, restriction)
+  })
+
+  expect allowed == (source is :group or restriction == :max(200))
+}
+
+test "the group may tighten past a chain's rule" {
+  expect is_allowed("admin", state => {
+    state.put_rule("new", :group, :min(40))
+    state.put_waiver("tokyo", "new")
+  })
+}
+
 test "a source has at most 5,000 rules" {
   count = each(5_000, 5_001)
   allowed = is_allowed("admin", state => {

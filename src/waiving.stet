@@ -11,6 +11,16 @@ import ./state { State, Waiver }
 
 // The rule needn't bind the hotel yet, so that a chain can clear the way for a rebranding.
 pub fn grant(edit state: State, tx: Tx, hotel_id: Str, rule: Rule, reason: Reason) -> Waiver {
+  // It lifts this rule for this hotel, and nothing else for any hotel.
+  claim if succeeds {
+    every other: Rule, id: Text, placement: Placement {
+      state.binds(other, id, placement)
+        == ((old state).binds(other, id, placement) and (id != hotel_id or other.id != rule.id))
+    }
+  }
+
+  claim fails == (rule.restriction is :kind(_))
+
   if rule.restriction is :kind(_) {
     fail error.new(422, "A field's kind can't be waived.", code: "not_waivable")
   }
@@ -21,6 +31,11 @@ pub fn grant(edit state: State, tx: Tx, hotel_id: Str, rule: Rule, reason: Reaso
 }
 
 pub fn revoke(edit state: State, hotel_id: Str, rule_id: Str) {
+  claim if succeeds {
+    state.waivers.row((hotel_id, rule_id)) is none
+      and state.waivers.differs_only_at(old state.waivers, (hotel_id, rule_id))
+  }
+
   hotel = error.found(state.hotels.get(hotel_id))
   if not state.waivers.has((hotel_id, rule_id)) { fail error.not_found() }
   state.waivers.remove((hotel_id, rule_id))
