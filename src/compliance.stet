@@ -1,20 +1,22 @@
 // Checks a record against the rules for its type.
 import ./combination { is_impossible }
 import ./names { Slug }
-import ./rules { Rule }
+import ./rules { Rule, is_among }
 import ./values { Value }
 
 // A room, an amenity or the like, with its values by field.
 pub data Record { values: Map<Slug, Value> }
 
+// It leaves out a required field, or has a value there that the rule doesn't allow.
+pub spec fn Record.breaks(self, rule: Rule) -> Bool {
+  (rule.restriction is :required and not @values.has(rule.field.name))
+    or (@values.get(rule.field.name) is some(value) and not rule.restriction.permits(value))
+}
+
 pub fn Record.broken_rules(self, binding: [Rule]) -> List<Rule> {
   // Every rule that the record breaks is named, and no other.
-  claim every rule in binding {
-    @meets(rule) or any named in result { identical(named, rule) }
-  }
-
-  claim every named in result {
-    not @meets(named) and any rule in binding { identical(named, rule) }
+  claim every rule: Rule {
+    is_among(rule, result) == (is_among(rule, binding) and @breaks(rule))
   }
 
   binding.filter(rule => not @meets(rule))

@@ -6,8 +6,8 @@ import server/verbs { Verbs }
 import ../access { Overseer }
 import ../clashes
 import ../inheritance { Placement }
+import ../inspection { Failure, Inspection }
 import ../names { Slug }
-import ../rules { Rule }
 import ../state { State, database }
 import ./paging { Paging }
 import ./views { ClashView, RuleView, clash_views, rule_view }
@@ -16,10 +16,6 @@ pub fn add_routes(edit router: http.Router<Text>) {
   router.read("GET /hotels/:hotel_id/failing-records", failing_today)
   router.read("GET /hotels/:hotel_id/rebranding/:chain", preview)
 }
-
-data Violation { field: Text, rule: Text }
-data Failure { record_type: Text, id: Text, fails_today: Bool, violations: List<Violation> }
-Failure is Json { record_type as "type" }
 
 // Many records tend to break the same rule, so `rules` describes each just once, under its id.
 data Failures { items: List<Failure>, rules: Map<Text, RuleView>, next: Text? }
@@ -69,28 +65,14 @@ fn preview(
 
 // Returns a page of the records that fail if the hotel has this placement.
 fn failures(state: State, overseer: Overseer, placement: Placement, wanted: Paging) -> Failures {
-  proposed = rules_by_type(state, overseer.hotel_id, placement)
-  current = rules_by_type(state, overseer.hotel_id, overseer.placement)
+  inspector = Inspection.new(state, overseer.hotel_id, overseer.placement, placement)
   rows = state.records.all().under(overseer.hotel_id)
   page = rows.page(wanted.from, wanted.limit, ((_, record_type, id), stored) => {
-    record = overseer.open(stored)
-    broken = record.broken_rules(proposed.get(record_type) else [])
-    if broken.is_empty() { return none }
-
-    Failure {
-      record_type,
-      id,
-      fails_today: not record.broken_rules(current.get(record_type) else []).is_empty(),
-      violations: broken.map(rule => Violation { field: rule.field.name, rule: rule.id }),
-    }
+    inspector.failure(record_type, id, overseer.open(stored))
   })
 
   cited =
     Set.of(page.items.flat_map(failure => failure.violations.map(violation => violation.rule)))
   described = Map.of(state.standards.get_all(cited.keys()), ((id, rule)) => (id, rule_view(rule)))
   Failures { items: page.items, rules: described, next: page.next }
-}
-
-fn rules_by_type(state: State, hotel_id: Str, placement: Placement) -> Map<Text, List<Rule>> {
-  state.binding_rules(hotel_id, placement).group_by(rule => Text(rule.field.record_type))
 }
