@@ -7,7 +7,7 @@ import ./compliance { Record }
 import ./inheritance { Placement }
 import ./names { Slug }
 import ./rules { Rule, Source }
-import ./state { Hotel, State, administrator_role }
+import ./state { State, administrator_role }
 
 // Anyone who holds a post may read the group's standards, hotels and waivers.
 pub fn check_appointed(state: State, caller: http.SignedIn<Text>) {
@@ -37,13 +37,33 @@ pub check Overseer {
   reader: Reader,
 }
 
+// This spells out each post, so that a slip in `holds` or `sources` can't change it too. No route
+// saves a "group" appointment, since an administrator has a role instead.
+pub spec fn oversees(state: State, caller: http.SignedIn<Text>, hotel_id: Slug) -> Bool {
+  state.hotels.row(hotel_id) is some(hotel)
+    and (caller.role >= administrator_role
+      or is_appointed(state, caller.id, "group")
+      or is_appointed(state, caller.id, "hotel:{hotel_id}")
+      or is_appointed(state, caller.id, "country:{hotel.placement.country}")
+      or (hotel.placement.chain is some(chain) and is_appointed(state, caller.id, "chain:{chain}")))
+}
+
+spec fn is_appointed(state: State, person: Str, post: Str) -> Bool {
+  state.appointments.row((person, post)) is not none
+}
+
 pub fn overseer_for(state: State, caller: http.SignedIn<Text>, hotel_id: Slug) -> Overseer {
+  claim succeeds == oversees(state, caller, hotel_id)
+  claim if succeeds {
+    result.hotel_id == hotel_id and state.hotels.row(hotel_id)?.placement == result.placement
+  }
+
   check_appointed(state, caller)
   hotel = error.found(state.hotels.get(hotel_id))
-  oversees = caller.role >= administrator_role
+  is_allowed = caller.role >= administrator_role
     or state.holds(caller.id, :hotel(hotel_id))
     or hotel.placement.sources().any(source => state.holds(caller.id, :office(source)))
-  if not oversees {
+  if not is_allowed {
     fail error.forbidden("You don't oversee this hotel.", code: "not_yours")
   }
 
@@ -54,11 +74,20 @@ pub fn Overseer.open(self, stored: Private<Record>) -> read Record {
   stored.read(@reader) else panic("a route reached for another hotel's record")
 }
 
-// Fails unless the change's author may edit this hotel's records.
-pub fn managed_hotel(state: State, tx: Tx, hotel_id: Slug) -> Hotel {
+// Someone who may edit one hotel's records: an administrator, or a manager of that hotel.
+pub check Keeper { pub readonly hotel_id: Slug, pub readonly placement: Placement }
+
+pub fn keeper_for(state: State, tx: Tx, hotel_id: Slug) -> Keeper {
+  claim succeeds
+    == (state.hotels.row(hotel_id) is not none
+      and (tx.role >= administrator_role or is_appointed(state, tx.user_id, "hotel:{hotel_id}")))
+  claim if succeeds {
+    result.hotel_id == hotel_id and state.hotels.row(hotel_id)?.placement == result.placement
+  }
+
   if tx.role < administrator_role and not state.holds(tx.user_id, :hotel(hotel_id)) {
     fail error.forbidden("You don't manage this hotel.", code: "not_yours")
   }
 
-  error.found(state.hotels.get(hotel_id))
+  Keeper { hotel_id, placement: error.found(state.hotels.get(hotel_id)).placement }
 }

@@ -14,8 +14,6 @@ pub spec fn is_sound(state: State) -> Bool {
   all_can_comply(state) and state.keeps_rules_under_their_ids()
 }
 
-pub proof fn new_state_is_sound() { claim is_sound(State {}) }
-
 // These are the start and the end of one change, as the store passes them to `State.rules`.
 pub spec fn is_one_change(before: State, after: State) -> Bool {
   after.hotels.has_same_origin(before.hotels)

@@ -1,7 +1,12 @@
 // The stored data, and the rules that every change to it has to pass.
+part privacy
+
+import error
+import server/http
 import server/private_rows { Private }
 import server/saved_state { Tx }
 import server/store
+import ./access { Keeper, Overseer }
 import ./compliance { Record }
 import ./inheritance { Placement, in_force }
 import ./names { Reason, Slug, Title }
@@ -53,8 +58,9 @@ pub type State {
   pub standards: store.Table<Text, Rule, store.InMemory, RuleIndexes> = store.Table(),
   // By hotel and the rule's id.
   pub waivers: store.Table<(Text, Text), Waiver, store.InMemory, ByRule> = store.Table(),
-  // By hotel, record type and id. Each is owned by its hotel.
-  pub records: store.Table<(Text, Text, Text), Private<Record>> = store.Table(),
+  // By hotel, record type and id. Each is owned by its hotel. Routes reach them through
+  // privacy.stet.
+  records: store.Table<(Text, Text, Text), Private<Record>> = store.Table(),
 }
 
 pub State is store.Tables
@@ -219,6 +225,8 @@ pub fn State.remove_hotel(edit self, id: Slug) {
     @appointments.remove(key)
   }
 }
+
+pub proof fn new_state_is_sound() { claim is_sound(State {}) }
 
 pub State is saved_state.Stored {
   keeps_members = true

@@ -2,7 +2,6 @@
 import error
 import json { Json }
 import server/http { Request, Response, SignedIn }
-import server/private_rows { Private }
 import server/verbs { Verbs }
 import ../access
 import ../compliance { Record }
@@ -39,7 +38,7 @@ fn list(
   database.read(request, state => {
     overseer = access.overseer_for(state, caller, hotel_id)
     if not state.lists(:types, record_type) { fail error.not_found() }
-    rows = state.records.all().under((hotel_id, record_type))
+    rows = state.records_of(overseer).under((hotel_id, record_type))
     page_view(
       rows.page(
         wanted.from,
@@ -59,7 +58,7 @@ fn show(
 ) -> RecordView {
   database.read(request, state => {
     overseer = access.overseer_for(state, caller, hotel_id)
-    stored = error.found(state.records.get((hotel_id, record_type, id)))
+    stored = error.found(state.record(overseer, record_type, id))
     record_view(id, overseer.open(stored))
   })
 }
@@ -76,18 +75,17 @@ fn save(
 ) -> Response {
   record = Record { values: form.values }
   database.write(request, caller, (state, tx) => or_refusal(() => {
-    hotel = access.managed_hotel(state, tx, hotel_id)
+    keeper = access.keeper_for(state, tx, hotel_id)
     if not state.lists(:types, record_type) { fail error.not_found() }
 
     // Another chain's fields are let in, so that a hotel can fill them in before it's rebranded.
     unknown = record.values.keys().filter(name => not state.has_field(Field { record_type, name }))
     if not unknown.is_empty() { fail Refusal.unknown_fields(unknown) }
 
-    broken = record.broken_rules(state.binding_rules(hotel_id, hotel.placement, record_type))
+    broken = record.broken_rules(state.binding_rules(hotel_id, keeper.placement, record_type))
     if not broken.is_empty() { fail Refusal.breaks_rules(broken) }
 
-    is_new = not state.records.has((hotel_id, record_type, id))
-    state.records.put((hotel_id, record_type, id), Private(hotel_id, record))
+    is_new = state.put_record(keeper, record_type, id, record)
     http.json_of(if is_new { 201 } else { 200 }, record_view(id, record))
   }))
 }
@@ -100,9 +98,8 @@ fn delete(
   id: Slug,
 ) -> Response {
   database.write(request, caller, (state, tx) => {
-    _ = access.managed_hotel(state, tx, hotel_id)
-    if not state.records.has((hotel_id, record_type, id)) { fail error.not_found() }
-    state.records.remove((hotel_id, record_type, id))
+    keeper = access.keeper_for(state, tx, hotel_id)
+    if not state.remove_record(keeper, record_type, id) { fail error.not_found() }
     http.empty(204)
   })
 }

@@ -66,7 +66,7 @@ fn preview(
 // Returns a page of the records that fail if the hotel has this placement.
 fn failures(state: State, overseer: Overseer, placement: Placement, wanted: Paging) -> Failures {
   inspector = Inspection.new(state, overseer.hotel_id, overseer.placement, placement)
-  rows = state.records.all().under(overseer.hotel_id)
+  rows = state.records_of(overseer)
   page = rows.page(wanted.from, wanted.limit, ((_, record_type, id), stored) => {
     inspector.failure(record_type, id, overseer.open(stored))
   })
