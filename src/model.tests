@@ -1,186 +1,182 @@
-// Compares the whole server with a plain model, which shares no code with it. The model
-// has one field, a room's guests, and holds each rule as the numbers that it allows.
-import json
-import server/scenarios { TestClient }
-import ./scenes { demand, place_hotel, put_room, rule_id, set_up_group, waive, with_server }
+// A plain model of the service, which shares no code with it. It holds each rule as the sample
+// values that it allows. agreement.tests compares it with the server.
 
-type Guests = Int where 0 <= it <= 3
-const all_numbers: List<Int> = [-1, 0, 1, 2, 3, 4]  // The ends stand for all beyond them.
+pub type Sort = integer | decimal | text | boolean
 
-table Office | source: Str {
-  lux        | "chain:lux"
-  fr         | "country:fr"
-  group      | "group"
-  jp         | "country:jp"
-  inn        | "chain:inn"
+// The numbers are in order. Their ends are whole, so any rules made of these that can be met are
+// met by one of these.
+pub table Sample | json: Str | sort: Sort {
+  zero           | "0"       | :integer
+  half           | "0.5"     | :decimal
+  one            | "1"       | :integer
+  one_and_half   | "1.5"     | :decimal
+  two            | "2"       | :integer
+  three          | "3"       | :integer
+  king           | `"king"`  | :text
+  twin           | `"twin"`  | :text
+  digit          | `"1"`     | :text
+  yes            | "true"    | :boolean
+  no             | "false"   | :boolean
 }
 
-type Site = paris | nice | osaka
-
-// `text` is the rule's JSON value. A rule that's asked for again with the same text is the same
-// rule.
-data Demand { office: Office, aspect: Text, text: Text, allowed: List<Int> }
-
-data Model {
-  demands: List<Demand> = [],
-  offices: List<(Office, Office)> = [(:lux, :fr), (:lux, :fr), (:inn, :jp)],
-  waivers: List<(Site, Demand)> = [],
-  rooms: List<(Site, Guests?)> = [],
+pub fn Sort.samples(self) -> List<Sample> {
+  Sample.all.filter(sample => sample.sort == self or (self is :decimal and sample.sort is :integer))
 }
 
-fn Model.binding(self, site: Site) -> List<Demand> {
-  (chain, country) = @offices[Int(site)]
-  @demands.filter(
-    rule => [Office.group, chain, country].has(rule.office) and not @waivers.has((site, rule))
-  )
+// The fields. Two types have one of the same name.
+pub table Slot | record_type: Str | field: Str | usual: Sort {
+  room_size    | "room"           | "size"     | :decimal
+  room_bed     | "room"           | "bed"      | :text
+  spa_size     | "spa"            | "size"     | :integer
+  spa_open     | "spa"            | "open"     | :boolean
 }
 
-fn passes(rules: [Demand], guests: Int?) -> Bool {
-  rules.all(rule => if guests is some(count) {
-    rule.allowed.has(count)
-  } else {
-    rule.aspect != "required"
-  })
+pub const record_types: List<Text> = ["room", "spa"]
+
+// A chain and a country share the id "fr".
+pub table Office | source: Str  | id: Str {
+  group          | "group"      | ""
+  lux            | "chain:lux"  | "lux"
+  inn            | "chain:fr"   | "fr"
+  france         | "country:fr" | "fr"
+  japan          | "country:jp" | "jp"
 }
 
-fn can_be_met(rules: [Demand]) -> Bool {
-  passes(rules, none) or all_numbers.any(count => passes(rules, count))
+pub const chains: List<Office> = [:lux, :inn]
+pub const countries: List<Office> = [:france, :japan]
+
+pub type Site = paris | paris2 | nice | osaka
+
+pub data Place { chain: Office?, country: Office }
+
+pub fn Place.is_under(self, office: Office) -> Bool {
+  office is :group or @chain == office or @country == office
 }
 
-fn Model.is_sound(self) -> Bool { Site.all.all(site => can_be_met(@binding(site))) }
+// `json` is the rule's value. A rule that's asked for again with the same value is the same rule.
+pub data Demand { office: Office, slot: Slot, aspect: Text, json: Text, allowed: List<Sample> }
 
-// Takes the change unless it leaves a hotel unable to comply, and says which.
-fn Model.adopt(edit self, take changed: Model) -> Bool {
-  if not changed.is_sound() { return false }
-  self = changed
-  true
+pub fn Demand.label(self) -> Text {
+  "{@office.source} {@slot.record_type} {@slot.field} {@aspect} {@json}"
 }
 
-data Asked { required: Bool, min: Guests?, max: Guests?, choices: [Bool; 4]?, fixed: Guests? }
+pub fn Demand.passes(self, value: Sample?) -> Bool {
+  if value is some(sample) { @allowed.has(sample) } else { @aspect != "required" }
+}
 
-fn Asked.demands(self, office: Office) -> List<Demand> {
-  var parts = List<(Text, Text, List<Int>)>()
-  if @required { parts.push(("required", "true", all_numbers)) }
+pub fn allowed_by(rules: [Demand]) -> List<Sample> {
+  Sample.all.filter(sample => rules.all(rule => rule.passes(sample)))
+}
+
+pub fn can_be_met(rules: [Demand]) -> Bool {
+  rules.all(rule => rule.passes(none)) or not allowed_by(rules).is_empty()
+}
+
+// What a manager sends for one field.
+pub data Asked {
+  sort: Sort?,
+  required: Bool?,
+  min: Sample?,
+  max: Sample?,
+  choices: List<Sample>?,
+  fixed: Sample?,
+}
+
+pub fn Asked.demands(self, office: Office, slot: Slot) -> List<Demand> {
+  numbers = Sort.decimal.samples()
+  var parts = List<(Text, Text, List<Sample>)>()
+  if @sort is some(sort) { parts.push(("kind", "\"{sort.name}\"", sort.samples())) }
+  if @required == true {
+    parts.push(("required", "true", Sample.all.filter(_ => true)))
+  }
+
   if @min is some(least) {
-    parts.push(("min", "{least}", all_numbers.filter(n => n >= least)))
+    parts.push(("min", least.json, numbers.filter(n => Int(n) >= Int(least))))
   }
 
   if @max is some(most) {
-    parts.push(("max", "{most}", all_numbers.filter(n => n <= most)))
+    parts.push(("max", most.json, numbers.filter(n => Int(n) <= Int(most))))
   }
 
-  if @fixed is some(only) { parts.push(("fixed", "{only}", [only])) }
-  if @choices is some(chosen) {
-    listed = all_numbers.filter(n => chosen.get(n) == true)
-    parts.push(("choices", "{listed}", listed))
-  }
-
-  parts.map(((aspect, text, allowed)) => Demand { office, aspect, text, allowed })
+  if @choices is some(listed) { parts.push(("choices", json_list(listed), listed)) }
+  if @fixed is some(only) { parts.push(("fixed", only.json, [only])) }
+  parts.map(((aspect, json, allowed)) => Demand { office, slot, aspect, json, allowed })
 }
 
-fn Model.would_widen(self, new: Demand) -> Bool {
-  new.office != :group and not @demands.has(new) and @demands.any(rule => {
-    rule.office == :group
-      and (new.aspect is "choices" | "fixed" or new.aspect == rule.aspect)
-      and new.allowed.any(n => not rule.allowed.has(n))
+pub fn json_list(samples: [Sample]) -> Text {
+  "[" + samples.map(sample => sample.json).join(",") + "]"
+}
+
+pub fn Asked.suits(self, sort: Sort) -> Bool {
+  (sort is :integer | :decimal or (@min is none and @max is none))
+    and (@choices else []).all(choice => sort.samples().has(choice))
+    and (if @fixed is some(only) { sort.samples().has(only) } else { true })
+}
+
+pub data Item { site: Site, record_type: Text, id: Text, values: Map<Slot, Sample> }
+
+pub data Model {
+  demands: List<Demand> = [],
+  places: Map<Site, Place> = Map(),
+  waivers: List<(Site, Demand)> = [],
+  items: List<Item> = [],
+}
+
+pub fn Model.own(self, office: Office, slot: Slot) -> List<Demand> {
+  @demands.filter(rule => rule.office == office and rule.slot == slot)
+}
+
+pub fn Model.sort_from(self, office: Office, slot: Slot) -> Sort? {
+  rule = try @own(office, slot).first_where(rule => rule.aspect == "kind")
+  Sort.all.first_where(sort => sort.samples() == rule.allowed)
+}
+
+pub fn Model.binding(self, site: Site, slot: Slot) -> List<Demand> {
+  place = @places.get(site) else return []
+  @demands.filter(
+    rule => rule.slot == slot and place.is_under(rule.office) and not @waivers.has((site, rule))
+  )
+}
+
+// Returns each hotel's required fields that have no possible value.
+pub fn Model.stuck(self) -> List<(Site, Slot)> {
+  Site.all.flat_map(site => {
+    Slot.all.filter(slot => not can_be_met(@binding(site, slot))).map(slot => (site, slot))
   })
 }
 
-fn Model.ask(edit self, admin: TestClient, office: Office, asked: Asked) {
-  wanted = asked.demands(office)
-  members = wanted.map(rule => ",\"{rule.aspect}\":{rule.text}").join("")
-  status = demand(admin, office.source, "guests", `{"kind":"integer"` + members + "}").status()
-
-  demands = @demands.filter(rule => rule.office != office) + wanted
-  changed = Model { ..self, demands, waivers: @waivers.filter(((_, rule)) => demands.has(rule)) }
-  if wanted.any(rule => @would_widen(rule)) {
-    expect status == 422
-  } else {
-    fits_group = can_be_met(demands.filter(rule => rule.office == :group or rule.office == office))
-    is_taken = fits_group and @adopt(changed)
-    expect status == if is_taken { 200 } else { 409 }
-  }
+// Returns the group's rules that an office would loosen.
+pub fn Model.loosened(self, office: Office, slot: Slot, asked: Asked) -> List<Demand> {
+  if office is :group { return [] }
+  added = asked.demands(office, slot).filter(rule => not @demands.has(rule))
+  @own(:group, slot).filter(base => {
+    (base.aspect == "required" and asked.required == false) or added.any(new => {
+      (new.aspect is "choices" | "fixed" or new.aspect == base.aspect)
+        and new.allowed.any(sample => not base.allowed.has(sample))
+    })
+  })
 }
 
-type Step =
-  | ask(Office, Asked)
-  | move(Site, Bool, Bool)
-  | waive(Site, u8)
-  | revoke(u8)
-  | add_room(Site, Guests?)
-
-fn Model.take_step(edit self, admin: TestClient, step: Step) {
-  var changed = copy self
-  match step {
-    :ask(office, asked) => @ask(admin, office, asked)
-    :move(site, to_lux, to_japan) => {
-      chain: Office = if to_lux { :lux } else { :inn }
-      country: Office = if to_japan { :jp } else { :fr }
-      changed.offices[Int(site)] = (chain, country)
-
-      // A hotel loses its waivers from an office that it leaves.
-      (old_chain, old_country) = @offices[Int(site)]
-      left = [old_chain, old_country].filter(office => office != chain and office != country)
-      changed.waivers.retain(((at, rule)) => at != site or not left.has(rule.office))
-      status = if @adopt(changed) { 200 } else { 409 }
-      expect place_hotel(admin, site.name, chain.name, country.name).status() == status
-    }
-    :waive(site, pick) => if not @demands.is_empty() {
-      rule = @demands[Int(pick) % @demands.size]
-      status = if @waivers.has((site, rule)) { 200 } else { 201 }
-      expect waive(admin, site.name, rule.id(admin)).status() == status
-      _ = @waivers.push_unique((site, rule))
-    }
-    :revoke(pick) => if not @waivers.is_empty() {
-      (site, rule) = changed.waivers.remove(Int(pick) % @waivers.size)
-      status = if @adopt(changed) { 204 } else { 409 }
-      expect admin.delete("/hotels/{site.name}/waivers/{rule.id(admin)}").status() == status
-    }
-    :add_room(site, guests) => {
-      values = if guests is some(count) { "\{\"guests\":{count}}" } else { "\{}" }
-      fits = passes(@binding(site), guests)
-      expect put_room(admin, site.name, "{@rooms.size}", values).status()
-        == if fits { 201 } else { 422 }
-      if fits { @rooms.push((site, guests)) }
-    }
-  }
+pub fn Model.with_demands(self, office: Office, slot: Slot, wanted: [Demand]) -> Model {
+  demands = @demands.filter(rule => rule.office != office or rule.slot != slot) + wanted
+  Model { ..self, demands, waivers: @waivers.filter(((_, rule)) => demands.has(rule)) }
 }
 
-fn Demand.id(self, admin: TestClient) -> Text { rule_id(admin, @office.source, "guests", @aspect) }
-
-fn Model.check_choices(self, admin: TestClient, site: Site) {
-  rules = @binding(site)
-  if rules.any(rule => rule.aspect is "choices" | "fixed") {
-    shown = admin.get("/hotels/{site.name}/standards/room").json_at("fields.guests.choices")
-    expect json.decode<List<Int>>(shown) == all_numbers.filter(n => passes(rules, n))
-  }
-}
-
-fn Model.check_preview(self, admin: TestClient, site: Site, chain: Office) {
-  var rebranded = copy self
-  rebranded.offices[Int(site)].0 = chain
-  var failing = List<Text>()
-  for id, (at, guests) in @rooms {
-    if at == site and not passes(rebranded.binding(site), guests) { failing.push("{id}") }
+// A hotel loses its waivers from an office that it leaves.
+pub fn Model.with_hotel(self, site: Site, place: Place) -> Model {
+  var moved = copy self
+  if @places.get(site) is some(former) {
+    moved.waivers.retain(
+      ((at, rule)) => at != site or place.is_under(rule.office) or not former.is_under(rule.office)
+    )
   }
 
-  shown = json.parse(admin.get("/hotels/{site.name}/rebranding/{chain.name}").body)
-  expect shown.at("can_rebrand").bool() == rebranded.is_sound()
-  expect shown.at("failing").at("items").list(item => item.at("id").text()) == failing.sorted()
+  moved.places[site] = place
+  moved
 }
 
-type Steps = List<Step> where 20 <= it.size <= 40
-
-test "the server agrees with a plain model" (steps: Steps) with scenarios {
-  set_time_limit(5m)
-  with_server(() => {
-    admin = set_up_group()
-    expect demand(admin, "group", "guests", `{"kind":"integer"}`).status() == 200
-    var model = Model {}
-    for step in steps { model.take_step(admin, step) }
-    for site in Site.all {
-      model.check_choices(admin, site)
-      for chain in [Office.lux, :inn] { model.check_preview(admin, site, chain) }
-    }
+pub fn Model.broken_by(self, item: Item) -> List<Demand> {
+  Slot.all.filter(slot => slot.record_type == item.record_type).flat_map(slot => {
+    @binding(item.site, slot).filter(rule => not rule.passes(item.values.get(slot)))
   })
 }

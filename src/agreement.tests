@@ -1,0 +1,335 @@
+// Sends random requests to the whole server, and compares each reply with model.tests.
+import json
+import random { Rng }
+import server/scenarios { Reply, TestClient }
+import ./model {
+  Asked, Demand, Item, Model, Office, Place, Sample, Site, Slot, Sort, allowed_by, can_be_met,
+  chains, countries, record_types,
+}
+import ./scenes { log_in, waive, with_server }
+
+// `ids` has the id that the server gave each rule, by its label.
+type Run {
+  admin: TestClient,
+  rng: Rng,
+  focus: Slot,
+  model: Model = Model {},
+  ids: Map<Text, Text> = Map(),
+}
+
+fn Run.pick<T: Copy>(edit self, options: [T]) -> T {
+  @rng.choice(options) else panic("there's always an option")
+}
+
+fn Run.maybe<T: Copy>(edit self, chance: F64, options: [T]) -> T? {
+  if @rng.chance(chance) { @rng.choice(options) } else { none }
+}
+
+// Most of a run's rules are about one field, so that they meet.
+fn Run.pick_slot(edit self) -> Slot { @maybe(0.4, Slot.all) else @focus }
+
+fn Run.id(self, rule: Demand) -> Text {
+  @ids.get(rule.label()) else panic("the server gave it an id")
+}
+
+fn label_of(view: json.Node) -> Text {
+  words = ["source", "type", "field", "restriction"].map(name => view.at(name).text())
+  words.join(" ") + " " + view.at("value").json()
+}
+
+fn expect_rules(views: json.Node, rules: [Demand]) {
+  expect views.list(label_of).sorted() == rules.map(rule => rule.label()).sorted()
+}
+
+fn expect_error(reply: Reply, status: Int, code: Str) {
+  expect reply.status() == status and reply.text_at("error") == code
+}
+
+fn expect_refusal(reply: Reply, status: Int, code: Str, rules: [Demand]) {
+  expect_error(reply, status, code)
+  expect_rules(json.parse(reply.body).at("rules"), rules)
+}
+
+// Returns the rules that a clash names. They can't be met together, and none of them is needless.
+fn clashing(clash: json.Node, changed: Model) -> List<Demand> {
+  labels = clash.at("rules").list(label_of)
+  named = changed.demands.filter(rule => labels.has(rule.label()))
+  expect named.size == labels.size and not can_be_met(named)
+  expect named.all(rule => can_be_met(named.filter(other => other != rule)))
+  named
+}
+
+// Each hotel that would be stuck is named once for the field, beside rules that bind it.
+fn expect_clashes(reply: Reply, changed: Model) {
+  var reported = List<(Site, Slot)>()
+  body = json.parse(reply.body)
+  for clash in body.at("clashes").items() {
+    named = clashing(clash, changed)
+    hotels = clash.at("hotels").list(hotel => hotel.text())
+    expect not hotels.is_empty()
+    for hotel in hotels {
+      site = Site.from_name(hotel) else panic("there's no hotel {hotel}")
+      expect named.all(rule => changed.binding(site, named[0].slot).has(rule))
+      reported.push((site, named[0].slot))
+    }
+  }
+
+  stuck = changed.stuck()
+  expect reported.size == stuck.size and stuck.all(pair => reported.has(pair))
+  expect not body.at("has_more_clashes").bool()
+}
+
+// The server has to take a change just when it leaves every hotel able to comply.
+fn Run.adopt(edit self, reply: Reply, status: Int, take changed: Model) {
+  if changed.stuck().is_empty() {
+    expect reply.status() == status
+    @model = changed
+  } else {
+    expect_error(reply, 409, "clash")
+    expect_clashes(reply, changed)
+  }
+}
+
+// Most of what's drawn suits the field and narrows the group's rules, so that it's accepted.
+fn Run.draw_asked(edit self, office: Office, slot: Slot) -> Asked {
+  inherited = if office is :group { none } else { @model.sort_from(:group, slot) }
+  usual = inherited else slot.usual
+  sort = @maybe(0.15, Sort.all) else @maybe(if inherited is none { 0.95 } else { 0.1 }, [usual])
+  var pool = (sort else usual).samples()
+  if inherited is not none and @rng.chance(0.8) { pool = allowed_by(@model.own(:group, slot)) }
+  if @rng.chance(0.04) { pool = Sample.all.filter(_ => true) }
+
+  numbers = pool.filter(sample => Sort.decimal.samples().has(sample))
+  share = if office is :group { 0.8 } else { 0.5 }
+  Asked {
+    sort,
+    required: @maybe(0.6, [true, true, true, true, false]),
+    min: @maybe(0.3, numbers),
+    max: @maybe(0.3, numbers),
+    choices: if @rng.chance(0.35) { some(pool.filter(_ => @rng.chance(share))) } else { none },
+    fixed: @maybe(0.15, pool),
+  }
+}
+
+fn Run.ask(edit self) {
+  (office, slot) = (@pick(Office.all), @pick_slot())
+  asked = @draw_asked(office, slot)
+  wanted = asked.demands(office, slot)
+  var body = json.object()
+  for rule in wanted { body = body.raw(rule.aspect, rule.json) }
+  if asked.required == false { body = body.put("required", false) }
+  reply = @admin.put(standard_path(office, slot), body.finish())
+
+  inherited = if office is :group { none } else { @model.sort_from(:group, slot) }
+  sort = (asked.sort else inherited) else return expect_error(reply, 422, "kind_needed")
+  if not asked.suits(sort) { return expect_error(reply, 422, "wrong_kind") }
+  loosened = @model.loosened(office, slot, asked)
+  if not loosened.is_empty() { return expect_refusal(reply, 422, "widens", loosened) }
+
+  changed = @model.with_demands(office, slot, wanted)
+  with_group = changed.own(:group, slot) + wanted
+  if not changed.stuck().is_empty() {
+    @adopt(reply, 200, changed)
+  } else if not can_be_met(with_group) {
+    expect_error(reply, 409, "clash")
+    expect reply.int_at("clashes.size") == 1 and reply.json_at("clashes.0.hotels") == "[]"
+    named = clashing(json.parse(reply.body).at("clashes").item(0), changed)
+    expect named.all(rule => with_group.has(rule))
+  } else {
+    expect reply.status() == 200
+    @note_amendment(json.parse(reply.body), wanted, changed)
+    @model = changed
+  }
+}
+
+fn standard_path(office: Office, slot: Slot) -> Text {
+  "/standards/{office.source}/{slot.record_type}/{slot.field}"
+}
+
+// Just the rules that were there already keep their ids, and the others' waivers end.
+fn Run.note_amendment(edit self, body: json.Doc, wanted: [Demand], changed: Model) {
+  ended = @model.waivers.filter(((_, rule)) => not changed.demands.has(rule))
+  expect body.at("ended_waivers")
+      .list(end => "{end.at("hotel").text()} {end.at("rule").text()}")
+      .sorted()
+    == ended.map(((site, rule)) => "{site.name} {@id(rule)}").sorted()
+
+  expect_rules(body.at("rules"), wanted)
+  for view in body.at("rules").items() {
+    (label, id) = (label_of(view), view.at("id").text())
+    expect (@ids.get(label) == id) == @model.demands.any(rule => rule.label() == label)
+    @ids[label] = id
+  }
+}
+
+fn Run.place(edit self, site: Site) {
+  place = Place { chain: @pick(chains), country: @pick(countries) }
+  chain = place.chain.map(office => Text(office.id))
+  body = json.object().put("name", "Hotel").put("chain", chain).put("country", place.country.id)
+  reply = @admin.put("/hotels/{site.name}", body.finish())
+  @adopt(reply, if @model.places.has(site) { 200 } else { 201 }, @model.with_hotel(site, place))
+}
+
+fn Run.grant(edit self) {
+  site = @pick(Site.all)
+  rule = @rng.choice(@model.demands) else return
+  reply = waive(@admin, site.name, @id(rule))
+  if rule.aspect == "kind" { return expect_error(reply, 422, "not_waivable") }
+  expect reply.status() == if @model.waivers.has((site, rule)) { 200 } else { 201 }
+  _ = @model.waivers.push_unique((site, rule))
+}
+
+fn Run.revoke(edit self) {
+  (site, rule) = @rng.choice(@model.waivers) else return
+  reply = @admin.delete("/hotels/{site.name}/waivers/{@id(rule)}")
+  @adopt(reply, 204, Model {
+    ..@model,
+    waivers: @model.waivers.filter(other => other != (site, rule)),
+  })
+}
+
+fn Run.put_item(edit self) {
+  (site, record_type) = (@pick(Site.all), @pick_slot().record_type)
+  var item = Item { site, record_type, id: "{@rng.below(4)}", values: Map() }
+  var values = json.object()
+  for slot in Slot.all.filter(slot => slot.record_type == record_type) {
+    is_defined = @model.demands.any(rule => rule.slot == slot)
+    fitting = @maybe(if is_defined { 0.8 } else { 0.0 }, allowed_by(@model.binding(site, slot)))
+    value = (fitting else @maybe(0.3, Sample.all)) else continue
+    item.values[slot] = value
+    values = values.raw(slot.field, value.json)
+  }
+
+  reply = @admin.put(item_path(item), json.object().object("values", values).finish())
+  unknown = item.values.keys().filter(slot => not @model.demands.any(rule => rule.slot == slot))
+  if not unknown.is_empty() {
+    expect_error(reply, 422, "unknown_fields")
+    expect reply.json_at("fields") == json.encode(unknown.map(slot => Text(slot.field)))
+    return
+  }
+
+  broken = @model.broken_by(item)
+  if not broken.is_empty() { return expect_refusal(reply, 422, "breaks_rules", broken) }
+  others = @model.items.filter(other => item_path(other) != item_path(item))
+  expect reply.status() == if others.size == @model.items.size { 201 } else { 200 }
+  @model.items = others + [item]
+}
+
+fn item_path(item: Item) -> Text {
+  "/hotels/{item.site.name}/records/{item.record_type}/{item.id}"
+}
+
+fn Run.check_standard(self, site: Site, record_type: Str) {
+  place = @model.places.get(site) else return
+  body = json.parse(@admin.get("/hotels/{site.name}/standards/{record_type}").body)
+  for slot in Slot.all.filter(slot => slot.record_type == record_type) {
+    shown = body.at("fields").at(slot.field)
+    inherited = @model.demands.filter(rule => rule.slot == slot and place.is_under(rule.office))
+    expect shown.has_value() == not inherited.is_empty()
+    if inherited.is_empty() { continue }
+
+    binding = @model.binding(site, slot)
+    expect_combination(shown, binding)
+    expect shown.at("waivers").list(waiver => label_of(waiver.at("rule"))).sorted()
+      == inherited.filter(rule => not binding.has(rule)).map(rule => rule.label()).sorted()
+  }
+}
+
+fn expect_combination(shown: json.Node, binding: [Demand]) {
+  expect_rules(shown.at("rules"), binding)
+  expect shown.at("required").bool() == binding.any(rule => rule.aspect == "required")
+  expect shown.at("has_possible_value").bool() == not allowed_by(binding).is_empty()
+
+  // The combined kind, minimum and maximum are each the one that allows just what they all do.
+  for aspect in ["kind", "min", "max"] {
+    alike = binding.filter(rule => rule.aspect == aspect)
+    tightest = alike.first_where(rule => rule.allowed == allowed_by(alike))
+    expect shown.get(aspect)?.json() == tightest?.json
+  }
+
+  has_list = binding.any(rule => rule.aspect is "choices" | "fixed")
+  expect shown.at("choices").opt_list(choice => choice.json())?.sorted()
+    == if has_list {
+      some(allowed_by(binding).map(sample => Text(sample.json)).sorted())
+    } else {
+      none
+    }
+}
+
+// Checks the preview for a chain, or else today's report, a few records at a time.
+fn Run.check_report(edit self, site: Site, chain: Office?) {
+  place = @model.places.get(site) else return
+  proposed = @model.with_hotel(site, Place { ..place, chain: chain else place.chain })
+  report = if chain is some(office) { "rebranding/{office.id}" } else { "failing-records" }
+  var shown = List<Text>(), from = ""
+  loop {
+    reply = @admin.get("/hotels/{site.name}/{report}?limit={@rng.between(1, 3)}&from={from}")
+    body = json.parse(reply.body)
+    if chain is not none {
+      expect body.at("can_rebrand").bool() == proposed.stuck().is_empty()
+      expect_clashes(reply, proposed)
+    }
+
+    page = if chain is none { body.root() } else { body.at("failing") }
+    for item in page.at("items").items() { shown.push(failure_of(item, page.at("rules"))) }
+    from = page.at("next").opt_text() else break
+  }
+
+  failing =
+    @model.items.filter(item => item.site == site and not proposed.broken_by(item).is_empty())
+  expect shown
+    == failing
+      .map(item => {
+        broken = proposed.broken_by(item).map(rule => "{rule.slot.field}: {rule.label()}")
+        "{item.record_type} {item.id} {not @model.broken_by(item).is_empty()} {broken.sorted()}"
+      })
+      .sorted()
+}
+
+fn failure_of(item: json.Node, rules: json.Node) -> Text {
+  broken = item.at("violations").list(violation => {
+    "{violation.at("field").text()}: {label_of(rules.at(violation.at("rule").text()))}"
+  })
+
+  "{item.at("type").text()} {item.at("id").text()} {item.at("fails_today").bool()} {broken.sorted()}"
+}
+
+fn Run.take_step(edit self) {
+  site = @pick(Site.all)
+  match @rng.below(20) {
+    0..=7 => @ask()
+    8..=9 => @place(site)
+    10..=11 => @grant()
+    12..=13 => @revoke()
+    14..=17 => @put_item()
+    18 => @check_standard(site, @focus.record_type)
+    else => @check_report(site, @maybe(0.7, chains))
+  }
+}
+
+fn set_up(seed: u64) -> Run {
+  var run = Run { admin: log_in("root"), rng: random.new(seed), focus: :room_size }
+  run.focus = run.pick(Slot.all)
+  paths = record_types.map(id => "/types/{id}")
+    + chains.map(chain => "/chains/{chain.id}")
+    + countries.map(country => "/countries/{country.id}")
+  for path in paths {
+    expect run.admin.put(path, `{"name":"A name"}`).status() == 201
+  }
+
+  for site in Site.all { run.place(site) }
+  run
+}
+
+test "the server agrees with a plain model" (seed: u64) with scenarios {
+  set_time_limit(5m)
+  with_server(() => {
+    var run = set_up(seed)
+    for _ in 0..150 { run.take_step() }
+    for site in Site.all {
+      for record_type in record_types { run.check_standard(site, record_type) }
+      for chain in chains { run.check_report(site, chain) }
+      run.check_report(site, none)
+    }
+  })
+}
