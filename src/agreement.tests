@@ -1,7 +1,7 @@
 // Sends random requests to the whole server, and compares each reply with model.tests.
-import json
+import json { Json }
 import random { Rng }
-import server/scenarios { Reply, TestClient }
+import server/scenarios { Reply, TestClient, kill, start }
 import ./model {
   Asked, Demand, Item, Model, Office, Place, Sample, Site, Slot, Sort, allowed_by, can_be_met,
   chains, countries, record_types,
@@ -111,6 +111,20 @@ fn Run.draw_asked(edit self, office: Office, slot: Slot) -> Asked {
   }
 }
 
+data Exemption is Json { hotel: Site, restriction: Text, reason: Text = "Old" }
+
+fn Run.draw_exemptions(edit self, wanted: [Demand]) -> List<Exemption> {
+  var drawn = List<Exemption>()
+  waivable = wanted.map(rule => rule.aspect).filter(aspect => aspect != "kind")
+  while @rng.chance(0.35) {
+    stray = @maybe(0.08, [Text("kind"), "min"])
+    restriction = (stray else @rng.choice(waivable)) else break
+    drawn.push(Exemption { hotel: @pick(Site.all), restriction })
+  }
+
+  drawn
+}
+
 fn Run.ask(edit self) {
   (office, slot) = (@pick(Office.all), @pick_slot())
   asked = @draw_asked(office, slot)
@@ -118,6 +132,8 @@ fn Run.ask(edit self) {
   var body = json.object()
   for rule in wanted { body = body.raw(rule.aspect, rule.json) }
   if asked.required == false { body = body.put("required", false) }
+  exemptions = @draw_exemptions(wanted)
+  if not exemptions.is_empty() { body = body.put("waivers", exemptions) }
   reply = @admin.put(standard_path(office, slot), body.finish())
 
   inherited = if office is :group { none } else { @model.sort_from(:group, slot) }
@@ -126,7 +142,15 @@ fn Run.ask(edit self) {
   loosened = @model.loosened(office, slot, asked)
   if not loosened.is_empty() { return expect_refusal(reply, 422, "widens", loosened) }
 
-  changed = @model.with_demands(office, slot, wanted)
+  var changed = @model.with_demands(office, slot, wanted)
+  for exemption in exemptions {
+    rule = wanted.first_where(rule => rule.aspect == exemption.restriction)
+      else return expect_error(reply, 422, "unknown_rule")
+    if not @model.places.has(exemption.hotel) { return expect_error(reply, 422, "unknown_hotel") }
+    if rule.aspect == "kind" { return expect_error(reply, 422, "not_waivable") }
+    _ = changed.waivers.push_unique((exemption.hotel, rule))
+  }
+
   with_group = changed.own(:group, slot) + wanted
   if not changed.stuck().is_empty() {
     @adopt(reply, 200, changed)
@@ -140,6 +164,20 @@ fn Run.ask(edit self) {
     @note_amendment(json.parse(reply.body), wanted, changed)
     @model = changed
   }
+}
+
+// The group can't withdraw a field while an office has rules about it but no kind of its own.
+fn Run.withdraw(edit self) {
+  (office, slot) = (@pick(Office.all), @pick_slot())
+  reply = @admin.delete(standard_path(office, slot))
+  if @model.own(office, slot).is_empty() { return expect_error(reply, 404, "not_found") }
+  stranded =
+    @model.demands.filter(rule => rule.slot == slot and @model.sort_from(rule.office, slot) is none)
+  if office is :group and not stranded.is_empty() {
+    return expect_refusal(reply, 409, "field_in_use", stranded)
+  }
+
+  @adopt(reply, 204, @model.with_demands(office, slot, []))
 }
 
 fn standard_path(office: Office, slot: Slot) -> Text {
@@ -163,17 +201,24 @@ fn Run.note_amendment(edit self, body: json.Doc, wanted: [Demand], changed: Mode
 }
 
 fn Run.place(edit self, site: Site) {
-  place = Place { chain: @pick(chains), country: @pick(countries) }
+  place = Place { chain: @maybe(0.85, chains), country: @pick(countries) }
   chain = place.chain.map(office => Text(office.id))
   body = json.object().put("name", "Hotel").put("chain", chain).put("country", place.country.id)
   reply = @admin.put("/hotels/{site.name}", body.finish())
   @adopt(reply, if @model.places.has(site) { 200 } else { 201 }, @model.with_hotel(site, place))
 }
 
+fn Run.remove_hotel(edit self, site: Site) {
+  reply = @admin.delete("/hotels/{site.name}")
+  if not @model.places.has(site) { return expect_error(reply, 404, "not_found") }
+  @adopt(reply, 204, @model.without_hotel(site))
+}
+
 fn Run.grant(edit self) {
   site = @pick(Site.all)
   rule = @rng.choice(@model.demands) else return
   reply = waive(@admin, site.name, @id(rule))
+  if not @model.places.has(site) { return expect_error(reply, 404, "not_found") }
   if rule.aspect == "kind" { return expect_error(reply, 422, "not_waivable") }
   expect reply.status() == if @model.waivers.has((site, rule)) { 200 } else { 201 }
   _ = @model.waivers.push_unique((site, rule))
@@ -191,16 +236,14 @@ fn Run.revoke(edit self) {
 fn Run.put_item(edit self) {
   (site, record_type) = (@pick(Site.all), @pick_slot().record_type)
   var item = Item { site, record_type, id: "{@rng.below(4)}", values: Map() }
-  var values = json.object()
   for slot in Slot.all.filter(slot => slot.record_type == record_type) {
     is_defined = @model.demands.any(rule => rule.slot == slot)
     fitting = @maybe(if is_defined { 0.8 } else { 0.0 }, allowed_by(@model.binding(site, slot)))
-    value = (fitting else @maybe(0.3, Sample.all)) else continue
-    item.values[slot] = value
-    values = values.raw(slot.field, value.json)
+    item.values[slot] = (fitting else @maybe(0.3, Sample.all)) else continue
   }
 
-  reply = @admin.put(item_path(item), json.object().object("values", values).finish())
+  reply = @admin.put(item_path(item), json.object().raw("values", values_of(item)).finish())
+  if not @model.places.has(site) { return expect_error(reply, 404, "not_found") }
   unknown = item.values.keys().filter(slot => not @model.demands.any(rule => rule.slot == slot))
   if not unknown.is_empty() {
     expect_error(reply, 422, "unknown_fields")
@@ -215,13 +258,44 @@ fn Run.put_item(edit self) {
   @model.items = others + [item]
 }
 
+fn Run.remove_item(edit self) {
+  item = @rng.choice(@model.items) else return
+  expect @admin.delete(item_path(item)).status() == 204
+  @model.items.retain(other => other != item)
+}
+
+fn values_of(item: Item) -> Text {
+  var values = json.object()
+  for slot, sample in item.values { values = values.raw(slot.field, sample.json) }
+  values.finish()
+}
+
 fn item_path(item: Item) -> Text {
   "/hotels/{item.site.name}/records/{item.record_type}/{item.id}"
 }
 
+// This has the waivers of rules that don't bind the hotel yet, which no other reply shows.
+fn Run.check_waivers(self, site: Site) {
+  reply = @admin.get("/hotels/{site.name}/waivers")
+  if not @model.places.has(site) { return expect_error(reply, 404, "not_found") }
+  expect json.parse(reply.body).at("items").list(waiver => label_of(waiver.at("rule"))).sorted()
+    == @model.waivers.filter(((at, _)) => at == site).map(((_, rule)) => rule.label()).sorted()
+}
+
+fn Run.check_records(self, site: Site, record_type: Str) {
+  reply = @admin.get("/hotels/{site.name}/records/{record_type}")
+  if not @model.places.has(site) { return expect_error(reply, 404, "not_found") }
+  own = @model.items.filter(item => item.site == site and item.record_type == record_type)
+  expect json.parse(reply.body)
+      .at("items")
+      .list(item => "{item.at("id").text()} {item.at("values").json()}")
+    == own.map(item => "{item.id} {values_of(item)}").sorted()
+}
+
 fn Run.check_standard(self, site: Site, record_type: Str) {
-  place = @model.places.get(site) else return
-  body = json.parse(@admin.get("/hotels/{site.name}/standards/{record_type}").body)
+  reply = @admin.get("/hotels/{site.name}/standards/{record_type}")
+  place = @model.places.get(site) else return expect_error(reply, 404, "not_found")
+  body = json.parse(reply.body)
   for slot in Slot.all.filter(slot => slot.record_type == record_type) {
     shown = body.at("fields").at(slot.field)
     inherited = @model.demands.filter(rule => rule.slot == slot and place.is_under(rule.office))
@@ -296,13 +370,18 @@ fn failure_of(item: json.Node, rules: json.Node) -> Text {
 
 fn Run.take_step(edit self) {
   site = @pick(Site.all)
-  match @rng.below(20) {
-    0..=7 => @ask()
-    8..=9 => @place(site)
-    10..=11 => @grant()
-    12..=13 => @revoke()
-    14..=17 => @put_item()
-    18 => @check_standard(site, @focus.record_type)
+  match @rng.below(50) {
+    0..=15 => @ask()
+    16..=17 => @withdraw()
+    18..=23 => @place(site)
+    24 => @remove_hotel(site)
+    25..=28 => @grant()
+    29..=33 => @revoke()
+    34..=42 => @put_item()
+    43 => @remove_item()
+    44 => @check_waivers(site)
+    45 => @check_records(site, @focus.record_type)
+    46..=47 => @check_standard(site, @focus.record_type)
     else => @check_report(site, @maybe(0.7, chains))
   }
 }
@@ -325,9 +404,16 @@ test "the server agrees with a plain model" (seed: u64) with scenarios {
   set_time_limit(5m)
   with_server(() => {
     var run = set_up(seed)
-    for _ in 0..150 { run.take_step() }
+    for _ in 0..200 { run.take_step() }
+    kill()
+    start([])
     for site in Site.all {
-      for record_type in record_types { run.check_standard(site, record_type) }
+      run.check_waivers(site)
+      for record_type in record_types {
+        run.check_standard(site, record_type)
+        run.check_records(site, record_type)
+      }
+
       for chain in chains { run.check_report(site, chain) }
       run.check_report(site, none)
     }

@@ -175,6 +175,14 @@ pub fn Model.with_hotel(self, site: Site, place: Place) -> Model {
   moved
 }
 
+pub fn Model.without_hotel(self, site: Site) -> Model {
+  var rest = copy self
+  _ = rest.places.swap_remove(site)
+  rest.waivers.retain(((at, _)) => at != site)
+  rest.items.retain(item => item.site != site)
+  rest
+}
+
 pub fn Model.broken_by(self, item: Item) -> List<Demand> {
   Slot.all.filter(slot => slot.record_type == item.record_type).flat_map(slot => {
     @binding(item.site, slot).filter(rule => not rule.passes(item.values.get(slot)))
