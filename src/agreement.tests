@@ -3,16 +3,17 @@ import json { Json }
 import random { Rng }
 import server/scenarios { Reply, TestClient, kill, start }
 import ./model {
-  Asked, Demand, Item, Model, Office, Place, Sample, Site, Slot, Sort, allowed_by, can_be_met,
-  chains, countries, record_types,
+  Asked, Demand, Item, Model, Office, Person, Place, Sample, Seat, Site, Slot, Sort, allowed_by,
+  can_be_met, chains, countries, record_types,
 }
-import ./scenes { log_in, waive, with_server }
+import ./scenes { id_of, log_in, sign_up, waive, with_server }
 
 // `ids` has the id that the server gave each rule, by its label.
 type Run {
-  admin: TestClient,
+  clients: List<TestClient>,
   rng: Rng,
   focus: Slot,
+  caller: Person = :root,
   model: Model = Model {},
   ids: Map<Text, Text> = Map(),
 }
@@ -27,6 +28,36 @@ fn Run.maybe<T: Copy>(edit self, chance: F64, options: [T]) -> T? {
 
 // Most of a run's rules are about one field, so that they meet.
 fn Run.pick_slot(edit self) -> Slot { @maybe(0.4, Slot.all) else @focus }
+
+fn Run.client(self) -> TestClient { @clients[Int(@caller)] }
+
+// Has someone who holds this seat make the next request, unless this step is anyone's to try.
+fn Run.pick_caller(edit self, seat: Seat) {
+  holders = Person.all.filter(person => @model.holds(person, seat))
+  @caller = @maybe(0.2, Person.all) else @pick(holders)
+}
+
+// Returns whether the caller lacks this seat, and if so expects them to have been turned away.
+fn Run.is_forbidden(self, reply: Reply, seat: Seat) -> Bool {
+  is_forbidden = not @model.holds(@caller, seat)
+  expect (reply.status() == 403) == is_forbidden
+  is_forbidden
+}
+
+// The same for a read about a hotel, which any manager may make unless it shows records.
+fn Run.is_unreadable(self, reply: Reply, site: Site, shows_records: Bool) -> Bool {
+  if not @model.is_appointed(@caller) {
+    expect_error(reply, 403, "not_appointed")
+  } else if not @model.places.has(site) {
+    expect_error(reply, 404, "not_found")
+  } else if shows_records and not @model.oversees(@caller, site) {
+    expect_error(reply, 403, "not_yours")
+  } else {
+    return false
+  }
+
+  true
+}
 
 fn Run.id(self, rule: Demand) -> Text {
   @ids.get(rule.label()) else panic("the server gave it an id")
@@ -134,7 +165,9 @@ fn Run.ask(edit self) {
   if asked.required == false { body = body.put("required", false) }
   exemptions = @draw_exemptions(wanted)
   if not exemptions.is_empty() { body = body.put("waivers", exemptions) }
-  reply = @admin.put(standard_path(office, slot), body.finish())
+  @pick_caller(:office(office))
+  reply = @client().put(standard_path(office, slot), body.finish())
+  if @is_forbidden(reply, :office(office)) { return }
 
   inherited = if office is :group { none } else { @model.sort_from(:group, slot) }
   sort = (asked.sort else inherited) else return expect_error(reply, 422, "kind_needed")
@@ -169,7 +202,9 @@ fn Run.ask(edit self) {
 // The group can't withdraw a field while an office has rules about it but no kind of its own.
 fn Run.withdraw(edit self) {
   (office, slot) = (@pick(Office.all), @pick_slot())
-  reply = @admin.delete(standard_path(office, slot))
+  @pick_caller(:office(office))
+  reply = @client().delete(standard_path(office, slot))
+  if @is_forbidden(reply, :office(office)) { return }
   if @model.own(office, slot).is_empty() { return expect_error(reply, 404, "not_found") }
   stranded =
     @model.demands.filter(rule => rule.slot == slot and @model.sort_from(rule.office, slot) is none)
@@ -204,12 +239,16 @@ fn Run.place(edit self, site: Site) {
   place = Place { chain: @maybe(0.85, chains), country: @pick(countries) }
   chain = place.chain.map(office => Text(office.id))
   body = json.object().put("name", "Hotel").put("chain", chain).put("country", place.country.id)
-  reply = @admin.put("/hotels/{site.name}", body.finish())
+  @pick_caller(:office(:group))
+  reply = @client().put("/hotels/{site.name}", body.finish())
+  if @is_forbidden(reply, :office(:group)) { return }
   @adopt(reply, if @model.places.has(site) { 200 } else { 201 }, @model.with_hotel(site, place))
 }
 
 fn Run.remove_hotel(edit self, site: Site) {
-  reply = @admin.delete("/hotels/{site.name}")
+  @pick_caller(:office(:group))
+  reply = @client().delete("/hotels/{site.name}")
+  if @is_forbidden(reply, :office(:group)) { return }
   if not @model.places.has(site) { return expect_error(reply, 404, "not_found") }
   @adopt(reply, 204, @model.without_hotel(site))
 }
@@ -217,7 +256,9 @@ fn Run.remove_hotel(edit self, site: Site) {
 fn Run.grant(edit self) {
   site = @pick(Site.all)
   rule = @rng.choice(@model.demands) else return
-  reply = waive(@admin, site.name, @id(rule))
+  @pick_caller(:office(rule.office))
+  reply = waive(@client(), site.name, @id(rule))
+  if @is_forbidden(reply, :office(rule.office)) { return }
   if not @model.places.has(site) { return expect_error(reply, 404, "not_found") }
   if rule.aspect == "kind" { return expect_error(reply, 422, "not_waivable") }
   expect reply.status() == if @model.waivers.has((site, rule)) { 200 } else { 201 }
@@ -226,7 +267,9 @@ fn Run.grant(edit self) {
 
 fn Run.revoke(edit self) {
   (site, rule) = @rng.choice(@model.waivers) else return
-  reply = @admin.delete("/hotels/{site.name}/waivers/{@id(rule)}")
+  @pick_caller(:office(rule.office))
+  reply = @client().delete("/hotels/{site.name}/waivers/{@id(rule)}")
+  if @is_forbidden(reply, :office(rule.office)) { return }
   @adopt(reply, 204, Model {
     ..@model,
     waivers: @model.waivers.filter(other => other != (site, rule)),
@@ -242,7 +285,9 @@ fn Run.put_item(edit self) {
     item.values[slot] = (fitting else @maybe(0.3, Sample.all)) else continue
   }
 
-  reply = @admin.put(item_path(item), json.object().raw("values", values_of(item)).finish())
+  @pick_caller(:hotel(site))
+  reply = @client().put(item_path(item), json.object().raw("values", values_of(item)).finish())
+  if @is_forbidden(reply, :hotel(site)) { return }
   if not @model.places.has(site) { return expect_error(reply, 404, "not_found") }
   unknown = item.values.keys().filter(slot => not @model.demands.any(rule => rule.slot == slot))
   if not unknown.is_empty() {
@@ -260,7 +305,10 @@ fn Run.put_item(edit self) {
 
 fn Run.remove_item(edit self) {
   item = @rng.choice(@model.items) else return
-  expect @admin.delete(item_path(item)).status() == 204
+  @pick_caller(:hotel(item.site))
+  reply = @client().delete(item_path(item))
+  if @is_forbidden(reply, :hotel(item.site)) { return }
+  expect reply.status() == 204
   @model.items.retain(other => other != item)
 }
 
@@ -276,15 +324,15 @@ fn item_path(item: Item) -> Text {
 
 // This has the waivers of rules that don't bind the hotel yet, which no other reply shows.
 fn Run.check_waivers(self, site: Site) {
-  reply = @admin.get("/hotels/{site.name}/waivers")
-  if not @model.places.has(site) { return expect_error(reply, 404, "not_found") }
+  reply = @client().get("/hotels/{site.name}/waivers")
+  if @is_unreadable(reply, site, false) { return }
   expect json.parse(reply.body).at("items").list(waiver => label_of(waiver.at("rule"))).sorted()
     == @model.waivers.filter(((at, _)) => at == site).map(((_, rule)) => rule.label()).sorted()
 }
 
 fn Run.check_records(self, site: Site, record_type: Str) {
-  reply = @admin.get("/hotels/{site.name}/records/{record_type}")
-  if not @model.places.has(site) { return expect_error(reply, 404, "not_found") }
+  reply = @client().get("/hotels/{site.name}/records/{record_type}")
+  if @is_unreadable(reply, site, true) { return }
   own = @model.items.filter(item => item.site == site and item.record_type == record_type)
   expect json.parse(reply.body)
       .at("items")
@@ -293,8 +341,9 @@ fn Run.check_records(self, site: Site, record_type: Str) {
 }
 
 fn Run.check_standard(self, site: Site, record_type: Str) {
-  reply = @admin.get("/hotels/{site.name}/standards/{record_type}")
-  place = @model.places.get(site) else return expect_error(reply, 404, "not_found")
+  reply = @client().get("/hotels/{site.name}/standards/{record_type}")
+  if @is_unreadable(reply, site, false) { return }
+  place = @model.places[site]
   body = json.parse(reply.body)
   for slot in Slot.all.filter(slot => slot.record_type == record_type) {
     shown = body.at("fields").at(slot.field)
@@ -332,12 +381,13 @@ fn expect_combination(shown: json.Node, binding: [Demand]) {
 
 // Checks the preview for a chain, or else today's report, a few records at a time.
 fn Run.check_report(edit self, site: Site, chain: Office?) {
-  place = @model.places.get(site) else return
-  proposed = @model.with_hotel(site, Place { ..place, chain: chain else place.chain })
   report = if chain is some(office) { "rebranding/{office.id}" } else { "failing-records" }
+  if @is_unreadable(@client().get("/hotels/{site.name}/{report}"), site, true) { return }
+  place = @model.places[site]
+  proposed = @model.with_hotel(site, Place { ..place, chain: chain else place.chain })
   var shown = List<Text>(), from = ""
   loop {
-    reply = @admin.get("/hotels/{site.name}/{report}?limit={@rng.between(1, 3)}&from={from}")
+    reply = @client().get("/hotels/{site.name}/{report}?limit={@rng.between(1, 3)}&from={from}")
     body = json.parse(reply.body)
     if chain is not none {
       expect body.at("can_rebrand").bool() == proposed.stuck().is_empty()
@@ -368,9 +418,33 @@ fn failure_of(item: json.Node, rules: json.Node) -> Text {
   "{item.at("type").text()} {item.at("id").text()} {item.at("fails_today").bool()} {broken.sorted()}"
 }
 
+// Appoints someone to a seat, or dismisses them if they have it.
+fn Run.change_seat(edit self, site: Site) {
+  person = @pick(Person.all[1..])
+  seat = @maybe(0.6, (chains + countries).map(office => Seat.office(office))) else :hotel(site)
+  post = match seat {
+    :office(office) => Text(office.source)
+    :hotel(_) => "hotel:{site.name}"
+  }
+
+  is_held = @model.holds(person, seat)
+  path = "/people/{id_of(@clients[Int(person)])}/posts/{post}"
+  @pick_caller(:office(:group))
+  reply = @client().call(if is_held { "DELETE" } else { "PUT" }, path, "")
+  if @is_forbidden(reply, :office(:group)) { return }
+  if seat is :hotel(_) and not @model.places.has(site) {
+    return expect_error(reply, 404, "not_found")
+  }
+
+  expect reply.status() == 204
+  @model.seats.retain(other => other != (person, seat))
+  if not is_held { @model.seats.push((person, seat)) }
+}
+
 fn Run.take_step(edit self) {
   site = @pick(Site.all)
-  match @rng.below(50) {
+  @caller = @pick(Person.all)
+  match @rng.below(56) {
     0..=15 => @ask()
     16..=17 => @withdraw()
     18..=23 => @place(site)
@@ -382,21 +456,28 @@ fn Run.take_step(edit self) {
     44 => @check_waivers(site)
     45 => @check_records(site, @focus.record_type)
     46..=47 => @check_standard(site, @focus.record_type)
-    else => @check_report(site, @maybe(0.7, chains))
+    48..=52 => @check_report(site, @maybe(0.7, chains))
+    else => @change_seat(site)
   }
 }
 
 fn set_up(seed: u64) -> Run {
-  var run = Run { admin: log_in("root"), rng: random.new(seed), focus: :room_size }
+  clients =
+    Person.all.map(person => if person is :root { log_in("root") } else { sign_up(person.name) })
+  var run = Run { clients, rng: random.new(seed), focus: :room_size }
   run.focus = run.pick(Slot.all)
   paths = record_types.map(id => "/types/{id}")
     + chains.map(chain => "/chains/{chain.id}")
     + countries.map(country => "/countries/{country.id}")
   for path in paths {
-    expect run.admin.put(path, `{"name":"A name"}`).status() == 201
+    expect run.client().put(path, `{"name":"A name"}`).status() == 201
   }
 
-  for site in Site.all { run.place(site) }
+  for site in Site.all {
+    run.place(site)
+    run.change_seat(site)
+  }
+
   run
 }
 
@@ -404,9 +485,10 @@ test "the server agrees with a plain model" (seed: u64) with scenarios {
   set_time_limit(5m)
   with_server(() => {
     var run = set_up(seed)
-    for _ in 0..200 { run.take_step() }
+    for _ in 0..250 { run.take_step() }
     kill()
     start([])
+    run.caller = :root
     for site in Site.all {
       run.check_waivers(site)
       for record_type in record_types {

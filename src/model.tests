@@ -115,11 +115,31 @@ pub fn Asked.suits(self, sort: Sort) -> Bool {
 
 pub data Item { site: Site, record_type: Text, id: Text, values: Map<Slot, Sample> }
 
+// Root is the administrator.
+pub type Person = root | ann | bob | cat | dan
+
+pub type Seat = office(Office) | hotel(Site)
+
 pub data Model {
+  seats: List<(Person, Seat)> = [],
   demands: List<Demand> = [],
   places: Map<Site, Place> = Map(),
   waivers: List<(Site, Demand)> = [],
   items: List<Item> = [],
+}
+
+pub fn Model.holds(self, person: Person, seat: Seat) -> Bool {
+  person is :root or @seats.has((person, seat))
+}
+
+pub fn Model.is_appointed(self, person: Person) -> Bool {
+  person is :root or @seats.any(((holder, _)) => holder == person)
+}
+
+pub fn Model.oversees(self, person: Person, site: Site) -> Bool {
+  place = @places.get(site) else return false
+  @holds(person, :hotel(site))
+    or Office.all.any(office => place.is_under(office) and @holds(person, :office(office)))
 }
 
 pub fn Model.own(self, office: Office, slot: Slot) -> List<Demand> {
@@ -179,6 +199,7 @@ pub fn Model.without_hotel(self, site: Site) -> Model {
   var rest = copy self
   _ = rest.places.swap_remove(site)
   rest.waivers.retain(((at, _)) => at != site)
+  rest.seats.retain(((_, seat)) => seat != :hotel(site))
   rest.items.retain(item => item.site != site)
   rest
 }
