@@ -107,12 +107,27 @@ pub fn clashing_rules(rules: [Rule]) -> List<Rule>? {
     }
   }
 
+  claim if result is some(named) {
+    every i in 0..named.size { not is_impossible(named.without(i)) }
+  }
+
   if not is_clash(rules) { return none }
   var named = copy rules
   for at in reverse 0..rules.size {
+    invariant every i in at..named.size { not is_impossible(named.without(i)) }
+
     others = named[..at] + named[at + 1..]
+    prove every i in at..others.size { not is_impossible(others.without(i)) } by {
+      fewer_rules_can_be_met(named.without(i + 1), at)
+    }
+
     if is_clash(others) { named = others }
   }
 
   named
+}
+
+proof fn fewer_rules_can_be_met(rules: [Rule], at: Int) {
+  require 0 <= at < rules.size, not is_impossible(rules)
+  claim not is_impossible(rules.without(at))
 }
