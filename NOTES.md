@@ -24,7 +24,8 @@ SPEC.md is silent on these. Each says what the service does today.
 4. A combined choice list has every value that all the rules allow, and no other.
 5. A rebranding preview lists exactly the records that would fail, and changes nothing.
 6. Only an office's own managers and the group's administrators change or waive its rules, and a
-   hotel's records are seen only by those who are responsible for that hotel.
+   hotel's records are seen only by those who are responsible for that hotel. Nobody else's
+   replies depend on them, not even a count or a refusal.
 
 ## Other rules
 
@@ -40,6 +41,7 @@ SPEC.md is silent on these. Each says what the service does today.
   hotel leaves that chain or country. Revoking one is refused if that would cause a clash.
 - A source's change is refused if its rules and the group's clash, before any waiver, even when no
   hotel is affected. That clash lists no hotels.
+- If `has_more_clashes` is true, the clashes that are shown may not list all of their hotels.
 - A record may have any field that some source defines for its type, so that a hotel can prepare for a
   rebranding. Any other field is refused.
 - A chain's manager can't preview a hotel of another chain, since that would show its records.

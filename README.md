@@ -91,28 +91,55 @@ The quotas are 20,000 hotels, 5,000 rules for a source, 500 choices in a list, a
 
 ## What's proved, and what isn't
 
-**Proved,** for every set of rules, about the functions that decide:
+**No hotel is left unable to comply.** This is checked on every write, whichever route makes it, and
+the check is proved. A new server has no hotel with a required field and no possible value, and no
+change that passes the check makes one. The check objects to no other change.
 
-- Whatever chains and countries demand, every group rule binds a hotel unless that very rule is waived.
-- A waiver takes away the rule that it names, and no other. With no waivers, a hotel is bound by just
-  the group's, its chain's and its country's rules.
-- A clash is found exactly when a field is required and no value meets all its rules. The rules that
-  are named are among those, and no record could pass them.
+**Proved,** for all rules, hotels and waivers, about the functions that decide:
+
+- A hotel is bound by exactly the stored rules of the group, its chain and its country, less those
+  that are waived for it. So every group rule binds it unless that very rule is waived.
+- Granting a waiver lifts that rule for that hotel, and nothing else for any hotel. A rule's waivers
+  end with it.
+- The search of a field finds a clash exactly when some hotel has one, and the search of a hotel
+  exactly when some field has one. Unless they find more than 20, they name every such hotel or field.
+  The rules in a clash bind each hotel that it names, and no record could pass them.
+- When a clash's rules are picked, none is needless: without any one, the rest could be met.
 - A combined choice list has exactly the values that every rule allows. A combined bound is the
-  tightest one.
-- A list or a fixed value counts as widening exactly when it allows something that a group rule
-  doesn't. So does a minimum, a maximum or a kind, compared with the group's rule of the same sort.
+  tightest one, and a combined kind has exactly the values that are of every kind.
+- A change loosens a group rule exactly when it says that a required field isn't, or has a new
+  restriction that allows a value which that rule forbids. A list or a fixed value is compared with
+  every group rule, and a minimum, a maximum or a kind with the group's rule of the same sort.
 - Checking a record names every rule that it breaks, and no other.
+- A preview's verdict on a record is right. It fails exactly when it breaks a rule that would bind the
+  hotel, just those rules are named, and `fails_today` says the same of today's rules. Walking the
+  records in pages is only tested.
+- A hotel's records are opened to exactly the administrators and the managers of that hotel, its chain
+  or its country. For anyone else, a record makes no difference to looking up any record, or to the
+  refusal, and a walk has only the rows of the hotel that it was allowed for.
 
-Those proofs take as given what a single rule allows, which is only tested.
+**Proved of every route,** and checked on every write too: only administrators change catalogs, hotels
+and appointments; only a rule's own source or an administrator adds, removes or waives it; and only a
+hotel's managers or an administrator change its records.
 
-**Checked on every write,** whichever route makes it: no hotel is left with a clash; only a rule's own
-source or an administrator changes or waives it; a rule's id never comes to mean another restriction;
-and only a hotel's managers or an administrator change its records.
+These proofs take as given what a single rule allows, which is only tested, and that the store's
+tables and indexes work as documented. They stop short of the JSON, and say nothing of a request that
+panics or of how long a reply takes.
 
-**Only tested:** fetching the right rules, waivers and hotels to hand to the proved functions, which
-that check on clashes relies on too; that a clash names no needless rule; which records a preview
-lists; who may read what; the JSON; and what survives crashes and simultaneous changes.
-src/model.tests compares the server with a plain model, and slow/largest.stet runs it at its quotas.
+**Enforced by the compiler:** a route can't reach or count records without a permission for their
+hotel, apart from an administrator's removing the hotel, and a preview saves nothing.
+
+**Only checked on every write:** a chain's or a country's new rule narrows the group's; a rule's id
+never comes to mean another restriction; a waiver has a hotel and a rule; and the quotas.
+
+**Only tested:** that routes hand the right things to those functions, accept a valid request and send
+what was decided; which waivers end when a hotel moves; who may read standards and waivers; and what
+survives crashes and simultaneous changes.
+
+- src/agreement.tests sends random requests as administrators, managers and outsiders, and compares
+  the replies with a plain model, including the rules and hotels that refusals name.
+- src/access.tests checks that an outsider is sent the same bytes by every route, whether or not
+  another hotel has a record.
+- slow/largest.stet runs the server at its quotas.
 
 NOTES.md has the decisions that the spec left open. To read the code, start at src/rules.stet.
