@@ -58,6 +58,8 @@ pub fn overseer_for(state: State, caller: http.SignedIn<Text>, hotel_id: Slug) -
     result.hotel_id == hotel_id and state.hotels.row(hotel_id)?.placement == result.placement
   }
 
+  claim if succeeds { result.reader.owner == hotel_id }
+
   check_appointed(state, caller)
   hotel = error.found(state.hotels.get(hotel_id))
   is_allowed = caller.role >= administrator_role
