@@ -6,7 +6,12 @@ import ./model {
   Asked, Demand, Item, Model, Office, Person, Place, Sample, Seat, Site, Slot, Sort, allowed_by,
   can_be_met, chains, countries, record_types,
 }
-import ./scenes { id_of, log_in, sign_up, waive, with_server }
+import ./scenes { id_of, log_in, sign_up, with_server }
+
+// A write that was saved, and the client that sent it, who still has its idempotency key.
+data Write { client: TestClient, path: Text, body: Text, reply: Reply }
+
+fn Write.repeat(self) -> Reply { @client.put(@path, @body) }
 
 // `ids` has the id that the server gave each rule, by its label.
 type Run {
@@ -16,6 +21,8 @@ type Run {
   caller: Person = :root,
   model: Model = Model {},
   ids: Map<Text, Text> = Map(),
+  key_count: Int = 0,
+  last_writes: Map<Person, Write> = Map(),
 }
 
 fn Run.pick<T: Copy>(edit self, options: [T]) -> T {
@@ -30,6 +37,14 @@ fn Run.maybe<T: Copy>(edit self, chance: F64, options: [T]) -> T? {
 fn Run.pick_slot(edit self) -> Slot { @maybe(0.4, Slot.all) else @focus }
 
 fn Run.client(self) -> TestClient { @clients[Int(@caller)] }
+
+fn Run.put(edit self, path: Str, body: Str) -> Reply {
+  @key_count += 1
+  client = @client().with_header("idempotency-key", "{@key_count}")
+  reply = client.put(path, body)
+  if reply.status() < 300 { @last_writes[@caller] = Write { client, path, body, reply } }
+  reply
+}
 
 // Has someone who holds this seat make the next request, unless this step is anyone's to try.
 fn Run.pick_caller(edit self, seat: Seat) {
@@ -166,7 +181,7 @@ fn Run.ask(edit self) {
   exemptions = @draw_exemptions(wanted)
   if not exemptions.is_empty() { body = body.put("waivers", exemptions) }
   @pick_caller(:office(office))
-  reply = @client().put(standard_path(office, slot), body.finish())
+  reply = @put(standard_path(office, slot), body.finish())
   if @is_forbidden(reply, :office(office)) { return }
 
   inherited = if office is :group { none } else { @model.sort_from(:group, slot) }
@@ -240,7 +255,7 @@ fn Run.place(edit self, site: Site) {
   chain = place.chain.map(office => Text(office.id))
   body = json.object().put("name", "Hotel").put("chain", chain).put("country", place.country.id)
   @pick_caller(:office(:group))
-  reply = @client().put("/hotels/{site.name}", body.finish())
+  reply = @put("/hotels/{site.name}", body.finish())
   if @is_forbidden(reply, :office(:group)) { return }
   @adopt(reply, if @model.places.has(site) { 200 } else { 201 }, @model.with_hotel(site, place))
 }
@@ -257,7 +272,7 @@ fn Run.grant(edit self) {
   site = @pick(Site.all)
   rule = @rng.choice(@model.demands) else return
   @pick_caller(:office(rule.office))
-  reply = waive(@client(), site.name, @id(rule))
+  reply = @put("/hotels/{site.name}/waivers/{@id(rule)}", `{"reason":"Old"}`)
   if @is_forbidden(reply, :office(rule.office)) { return }
   if not @model.places.has(site) { return expect_error(reply, 404, "not_found") }
   if rule.aspect == "kind" { return expect_error(reply, 422, "not_waivable") }
@@ -286,7 +301,7 @@ fn Run.put_item(edit self) {
   }
 
   @pick_caller(:hotel(site))
-  reply = @client().put(item_path(item), json.object().raw("values", values_of(item)).finish())
+  reply = @put(item_path(item), json.object().raw("values", values_of(item)).finish())
   if @is_forbidden(reply, :hotel(site)) { return }
   if not @model.places.has(site) { return expect_error(reply, 404, "not_found") }
   unknown = item.values.keys().filter(slot => not @model.demands.any(rule => rule.slot == slot))
@@ -441,10 +456,27 @@ fn Run.change_seat(edit self, site: Site) {
   if not is_held { @model.seats.push((person, seat)) }
 }
 
+// Someone who has lost no seat since their last write gets the same reply to a repeat of it.
+fn Run.check_repeat(self) {
+  write = @last_writes.get(@caller) else return
+  repeated = write.repeat()
+  expect repeated.status() == write.reply.status() and repeated.body == write.reply.body
+}
+
+// However someone lost a seat, they can't get an earlier reply again.
+fn Run.check_leavers(edit self, former_seats: [(Person, Seat)]) {
+  for (person, seat) in former_seats {
+    if not @model.holds(person, seat) and @last_writes.swap_remove(person) is some(write) {
+      expect_error(write.repeat(), 409, "already_done")
+    }
+  }
+}
+
 fn Run.take_step(edit self) {
   site = @pick(Site.all)
+  former_seats = @model.seats
   @caller = @pick(Person.all)
-  match @rng.below(56) {
+  match @rng.below(58) {
     0..=15 => @ask()
     16..=17 => @withdraw()
     18..=23 => @place(site)
@@ -457,8 +489,11 @@ fn Run.take_step(edit self) {
     45 => @check_records(site, @focus.record_type)
     46..=47 => @check_standard(site, @focus.record_type)
     48..=52 => @check_report(site, @maybe(0.7, chains))
+    53..=54 => @check_repeat()
     else => @change_seat(site)
   }
+
+  @check_leavers(former_seats)
 }
 
 fn set_up(seed: u64) -> Run {
