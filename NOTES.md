@@ -46,4 +46,6 @@ SPEC.md is silent on these. Each says what the service does today.
   rebranding. Any other field is refused.
 - A chain's manager can't preview a hotel of another chain, since that would show its records.
 - Chains, countries and record types can be renamed, but not removed.
+- A write that's repeated under its `idempotency-key` gets the first reply. If its sender has since
+  lost a post, by dismissal or with a removed hotel, it gets 409.
 - An administrator can't dismiss themselves, so there's always one.

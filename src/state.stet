@@ -231,6 +231,14 @@ pub proof fn new_state_is_sound() { claim is_sound(State {}) }
 pub State is saved_state.Stored {
   keeps_members = true
 
+  // Someone who loses a post, by whichever route, can't get an earlier reply by repeating a write.
+  fn add_to_change(before: State, edit after: State, edit tx: Tx) {
+    _ = after.appointments.all_changes(before.appointments, ((person, _), _, held) => {
+      if held is none { tx.withhold_stored_responses(person) }
+      true
+    })
+  }
+
   // Routes refuse a bad change themselves, and say why. These stop a route that forgets to.
   fn rules(before: State, after: State, edit tx: Tx) {
     // Whatever a route does, a change that gets through leaves every hotel able to comply.

@@ -62,7 +62,6 @@ fn dismiss(caller: Staff<Text>, request: Request, id: Str, post: Post) -> Respon
       state.appointments.remove((id, "{post}"))
     }
 
-    tx.withhold_stored_responses(id)
     http.empty(204)
   })
 }

@@ -1,6 +1,6 @@
 import tasks
 import server/scenarios
-import ../scenes { id_of, manager, set_up_group, sign_up, with_server }
+import ../scenes { id_of, manager, put_room, set_up_group, sign_up, with_server }
 
 test "an account sees the group only while it holds a post" with scenarios {
   with_server(() => {
@@ -18,6 +18,16 @@ test "an account sees the group only while it holds a post" with scenarios {
     expect admin.delete("{posts}/chain:lux").status() == 204
     expect admin.delete("{posts}/chain:lux").status() == 404
     expect ann.get("/chains").status() == 403
+  })
+}
+
+test "a dismissed administrator can't get an earlier reply by repeating a write" with scenarios {
+  with_server(() => {
+    root = set_up_group()
+    ann = manager(root, "ann", "group").with_header("idempotency-key", "first")
+    expect put_room(ann, "paris", "1", `{}`).status() == 201
+    expect root.delete("/people/{id_of(ann)}/posts/group").status() == 204
+    expect put_room(ann, "paris", "1", `{}`).text_at("error") == "role_lowered"
   })
 }
 
