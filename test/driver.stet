@@ -1,0 +1,83 @@
+// What the scripts that run the built server at its quotas share.
+import exec
+import json
+import settings
+import tasks
+import web
+
+pub const hotel_count = 20_000
+pub const chain_count = 12
+pub const country_count = 199
+
+pub fn start() -> exec.Child {
+  program = settings.program("PROGRAM") else panic("PROGRAM isn't set")
+  options = exec.Start {
+    output: :pipe,
+    env: [
+      exec.Variable { name: "ADMIN_NAME", value: "root" },
+      exec.Variable { name: "ADMIN_PASSWORD", value: "a long secret" },
+    ],
+    overrides: exec.any_environment(),
+  }
+
+  :started(server) = exec.start(program, options) else panic("the server didn't start")
+  if Exec.stream(server, :output)?.next() is none { panic("the server didn't start") }
+  server
+}
+
+pub type Admin { client: web.Client }
+
+pub fn log_in() -> Admin {
+  url = settings.url("URL") else panic("URL isn't set")
+  var admin = Admin { client: web.Client { site: web.site(url) } }
+  login = admin.call("POST", "/login", `{"name":"root","password":"a long secret"}`, 200)
+  admin.client.auth = web.bearer_from_secret(login.at("token").text(), url)
+  admin
+}
+
+pub fn Admin.call(self, method: Str, path: Url, body: Str, status: Int) -> json.Doc {
+  began = Clock.monotonic()
+  sent: web.Body = if body.is_empty() { :empty } else { :bytes("application/json", body) }
+  :response(reply) = @client.send(path, web.Request { method, body: sent, max_body: 256 << 20 })
+    else panic("{method} {path} got no reply")
+  if reply.status != status {
+    panic("{method} {path} got {reply.status}: {reply.body.first_items(300).utf8_lossy()}")
+  }
+
+  took = Clock.monotonic() - began
+  if took > 250ms { Console.print("{method} {Str(path)} took {took}") }
+  json.parse(if status == 204 { "null" } else { reply.body.utf8_lossy() })
+}
+
+pub fn Admin.put(self, path: Url, body: Str, status: Int) { _ = @call("PUT", path, body, status) }
+
+pub fn Admin.get(self, path: Url) -> json.Doc { @call("GET", path, "", 200) }
+
+pub fn check(holds: Bool, what: Str) {
+  if not holds { panic("it isn't so that {what}") }
+}
+
+pub fn hotel(chain: Int, country: Int) -> Text {
+  json.object().put("name", "Hotel").put("chain", "{chain}").put("country", "{country}").finish()
+}
+
+pub fn Admin.add_catalogs(self) {
+  @put("/types/room", `{"name":"Room"}`, 201)
+  @put("/types/amenity", `{"name":"Amenity"}`, 201)
+  for i in 0..chain_count { @put("/chains/{i}", `{"name":"Chain"}`, 201) }
+  for i in 0..country_count { @put("/countries/{i}", `{"name":"Country"}`, 201) }
+}
+
+pub fn Admin.add_hotels(self) {
+  _ = tasks.map_index(
+    hotel_count,
+    32,
+    i => @put("/hotels/{i}", hotel(i % chain_count, i % country_count), 201),
+  )
+}
+
+// Demands a required text, out of the numbered choices that `is_chosen` picks from 500.
+pub fn choice_list(is_chosen: fn(Int) -> Bool) -> Text {
+  choices = List.filled_by(500, i => i).filter(is_chosen).map(i => i.zero_pad(120))
+  json.object().put("kind", "text").put("required", true).put("choices", choices).finish()
+}
