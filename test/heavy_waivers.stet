@@ -32,6 +32,7 @@ fn varied_waivers(restrictions: [Str]) -> List<Exemption> {
 
 // The chains' lists and the countries' have only the last choice in common.
 fn add_lists(admin: Admin, field: Str) {
+  admin.put("/standards/group/room/{field}", choice_list(_ => true), 200)
   for i in 0..chain_count {
     admin.put("/standards/chain:{i}/room/{field}", choice_list(n => n % 2 == 0 or n == 499), 200)
   }
@@ -41,22 +42,47 @@ fn add_lists(admin: Admin, field: Str) {
   }
 }
 
-// A chain that has no hotels waives its own rules at the others'.
-fn try_strangers_waivers(admin: Admin) {
-  admin.put("/chains/new", `{"name":"New"}`, 201)
-  demands = `{"kind":"text","required":true,"choices":["a"],"fixed":"a"}`
+// Returns how long another country takes to change its list. Each round's is a new rule.
+fn time_change(admin: Admin, field: Str, round: Int) -> Duration {
+  demands = choice_list(n => n % 2 == 1 and n != 2 * round + 1)
+  began = Clock.monotonic()
+  admin.put("/standards/country:1/room/{field}", demands, 200)
+  Clock.monotonic() - began
+}
+
+// The two fields have the same rules, and only one has waivers. No hotel needs them to comply, so
+// they should cost a change nothing. The best of three is compared, since the machine may be busy.
+fn try_needless_waivers(admin: Admin, source: Str) {
+  last = 499.zero_pad(120)
+  demands = json.object()
+    .put("required", true)
+    .put("choices", [last])
+    .put("fixed", last)
+    .put("kind", "text")
+    .finish()
+  admin.put("/standards/{source}/room/twin", demands, 200)
   exemptions = varied_waivers(["required", "choices", "fixed"])
-  grant(admin, "/standards/chain:new/room/brand", demands, exemptions)
-  admin.put("/standards/group/room/brand", choice_list(_ => true), 200)
-  admin.put("/standards/country:0/room/brand", choice_list(n => n == 499), 200)
+  grant(admin, "/standards/{source}/room/brand", demands, exemptions)
+
+  var waived = 1h, plain = 1h
+  for round in 0..3 {
+    waived = min(waived, time_change(admin, "brand", round))
+    plain = min(plain, time_change(admin, "twin", round))
+  }
+
+  check(waived < plain * 3 + 100ms, "a change is as quick with {source}'s waivers as without")
 }
 
 fn main() {
   server = driver.start()
   admin = driver.log_in()
   admin.add_catalogs()
-  add_lists(admin, "brand")
+  admin.put("/chains/new", `{"name":"No hotels yet"}`, 201)
+  for field in ["brand", "twin"] { add_lists(admin, field) }
   admin.add_hotels()
-  try_strangers_waivers(admin)
+  for source in ["chain:new", "country:0", "chain:0", "group"] {
+    try_needless_waivers(admin, source)
+  }
+
   check(exec.stop(server, :term, 10s) is :exited(0), "the server stops cleanly")
 }
