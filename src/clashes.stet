@@ -1,7 +1,7 @@
 // Finds the hotels that have a required field with no possible value.
 part proofs/clashes
 
-import ./combination { clashing_rules, is_impossible }
+import ./combination { clashing_rules, is_clash, is_impossible }
 import ./inheritance { Placement, in_force }
 import ./rules { Field, Rule, Source, is_among }
 import ./state { State }
@@ -69,8 +69,8 @@ pub fn on_field(state: State, field: Field) -> List<Clash> {
   }
 
   by_source = state.rules_on(field).group_by(rule => rule.source)
-  waived_by_hotel = waivers_on(state, field)
   prove are_grouped(by_source, state, field)
+  contested = contested_placements(state, field, by_source)
 
   // Hotels with the same placement and waivers have the same rules, so one stands for them all.
   var found = List<Clash>(), cleared = Set<(Placement, List<Text>)>()
@@ -85,12 +85,15 @@ pub fn on_field(state: State, field: Field) -> List<Clash> {
     invariant every seen in cleared { is_clear(state, field, seen.0, seen.1) }
 
     (id, placement) = (row.key(), row.value().placement)
-    waived = waived_by_hotel.get(id) else []
-    prove are_waived(waived, state, id, field)
+    if not contested.has(placement) { continue }
+
+    rules = inherited(by_source, placement)
+    waived = waived_among(state, id, rules)
+    prove are_waived(waived, state, id, placement, field)
     situation = (placement, copy waived)
     if cleared.has(situation) { continue }
 
-    binding = in_force(inherited(by_source, placement), placement, waived)
+    binding = in_force(rules, placement, waived)
     proof impossible_just_when_stuck(binding, state, id, placement, field)
     if edit found.first_where(clash => clash.is_within(binding)) is some(known) {
       prove if state.keeps_rules_under_their_ids() {
@@ -125,35 +128,56 @@ fn inherited(by_source: Map<Source, List<Rule>>, placement: Placement) -> List<R
   placement.sources().flat_map(source => by_source.get(source) else [])
 }
 
-// Returns the ids of this field's waived rules, by hotel.
-fn waivers_on(state: State, field: Field) -> Map<Text, List<Text>> {
-  claim every hotel_id: Text {
-    are_waived(result.get(hotel_id) else [], state, hotel_id, field)
-  }
-
-  var waived = Map<Text, List<Text>>()
-  rules = state.rules_on(field)
-  for at, rule in rules {
-    invariant every hotel_id: Text, rule_id: Text {
-      (waived.get(hotel_id) is some(ids) and ids.has(rule_id))
-        == (state.waivers.row((hotel_id, rule_id)) is not none
-          and any done in rules[..at] { done.id == rule_id })
-    }
-
-    let_off = state.hotels_let_off(rule.id)
-    for count, hotel in let_off {
-      invariant every hotel_id: Text, rule_id: Text {
-        (waived.get(hotel_id) is some(ids) and ids.has(rule_id))
-          == ((state.waivers.row((hotel_id, rule_id)) is not none
-              and any done in rules[..at] { done.id == rule_id })
-            or (rule_id == rule.id and let_off[..count].has(hotel_id)))
+// Returns the hotels' placements whose rules clash before any waiver. A waiver only takes a rule
+// away, so the other hotels can comply, however many waivers they have.
+fn contested_placements(
+  state: State,
+  field: Field,
+  by_source: Map<Source, List<Rule>>,
+) -> Set<Placement> {
+  claim if are_grouped(by_source, state, field) {
+    every id: Text {
+      if state.hotels.row(id) is some(hotel) and cannot_comply(state, id, hotel.placement, field) {
+        result.has(hotel.placement)
       }
-
-      waived.get_or_insert(hotel, []).push(rule.id)
     }
   }
 
-  waived
+  var seen = Set<Placement>(), contested = Set<Placement>()
+  for row in state.hotels.all() {
+    invariant if are_grouped(by_source, state, field) {
+      every placement in seen {
+        contested.has(placement)
+          or every id: Text { not cannot_comply(state, id, placement, field) }
+      }
+    }
+
+    invariant every id: Text {
+      if state.hotels.row(id) is some(hotel) and _rest.rows_left().get(id) is none {
+        seen.has(hotel.placement)
+      }
+    }
+
+    placement = row.value().placement
+    if seen.has(placement) { continue }
+    seen.add(placement)
+    if is_clash(inherited(by_source, placement)) { contested.add(placement) }
+  }
+
+  contested
+}
+
+// Returns the ids of those of `rules` that the hotel is let off.
+fn waived_among(state: State, hotel_id: Str, rules: [Rule]) -> List<Text> {
+  claim every rule in rules {
+    result.has(rule.id) == (state.waivers.row((hotel_id, rule.id)) is not none)
+  }
+
+  rules.filter_map(rule => if state.waivers.has((hotel_id, rule.id)) {
+    some(rule.id)
+  } else {
+    none
+  })
 }
 
 fn Clash.is_within(self, binding: [Rule]) -> Bool {

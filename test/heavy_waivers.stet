@@ -42,9 +42,8 @@ fn add_lists(admin: Admin, field: Str) {
   }
 }
 
-// Returns how long another country takes to change its list. Each round's is a new rule.
-fn time_change(admin: Admin, field: Str, round: Int) -> Duration {
-  demands = choice_list(n => n % 2 == 1 and n != 2 * round + 1)
+// Returns how long another country takes to change its rules.
+fn time_change(admin: Admin, field: Str, demands: Str) -> Duration {
   began = Clock.monotonic()
   admin.put("/standards/country:1/room/{field}", demands, 200)
   Clock.monotonic() - began
@@ -65,9 +64,9 @@ fn try_needless_waivers(admin: Admin, source: Str) {
   grant(admin, "/standards/{source}/room/brand", demands, exemptions)
 
   var waived = 1h, plain = 1h
-  for round in 0..3 {
-    waived = min(waived, time_change(admin, "brand", round))
-    plain = min(plain, time_change(admin, "twin", round))
+  for change in [`{"choices":["` + last + `"]}`, `{"fixed":"` + last + `"}`, `{"required":true}`] {
+    waived = min(waived, time_change(admin, "brand", change))
+    plain = min(plain, time_change(admin, "twin", change))
   }
 
   check(waived < plain * 3 + 100ms, "a change is as quick with {source}'s waivers as without")

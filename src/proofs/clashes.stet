@@ -36,10 +36,17 @@ spec fn are_grouped(by_source: Map<Source, List<Rule>>, state: State, field: Fie
     }
 }
 
-// Of the field's rules, these ids name just those that the hotel is let off.
-spec fn are_waived(waived: [Text], state: State, hotel_id: Str, field: Field) -> Bool {
+// Of the field's rules that come with this placement, these ids name just those that the hotel is
+// let off.
+spec fn are_waived(
+  waived: [Text],
+  state: State,
+  hotel_id: Str,
+  placement: Placement,
+  field: Field,
+) -> Bool {
   every rule: Rule {
-    if state.stores(rule) and rule.field == field {
+    if state.stores(rule) and rule.field == field and placement.inherits_from(rule.source) {
       waived.has(rule.id) == (state.waivers.row((hotel_id, rule.id)) is not none)
     }
   }
@@ -48,7 +55,9 @@ spec fn are_waived(waived: [Text], state: State, hotel_id: Str, field: Field) ->
 // Any hotel with this placement and these waivers can comply.
 spec fn is_clear(state: State, field: Field, placement: Placement, waived: [Text]) -> Bool {
   every id: Text {
-    if are_waived(waived, state, id, field) { not cannot_comply(state, id, placement, field) }
+    if are_waived(waived, state, id, placement, field) {
+      not cannot_comply(state, id, placement, field)
+    }
   }
 }
 
@@ -59,7 +68,8 @@ proof fn alike_hotels_are_clear(
   placement: Placement,
   waived: [Text],
 ) {
-  require are_waived(waived, state, id, field), not cannot_comply(state, id, placement, field)
+  require are_waived(waived, state, id, placement, field),
+    not cannot_comply(state, id, placement, field)
   claim is_clear(state, field, placement, waived)
 }
 
