@@ -72,6 +72,29 @@ fn try_needless_waivers(admin: Admin, source: Str) {
   check(waived < plain * 3 + 100ms, "a change is as quick with {source}'s waivers as without")
 }
 
+// Every hotel is let off all five of a chain's rules that can be waived.
+fn waive_everything(admin: Admin, path: Url) {
+  exemptions = List.filled_by(hotel_count, i => i).flat_map(hotel => {
+    ["required", "min", "max", "choices", "fixed"].map(restriction => Exemption {
+      hotel: "{hotel}",
+      restriction,
+    })
+  })
+
+  demands = `{"kind":"integer","required":true,"min":1,"max":9,"choices":[1,2],"fixed":1}`
+  grant(admin, path, demands, exemptions)
+}
+
+fn try_ending_most_waivers(admin: Admin) {
+  path: Url = "/standards/chain:1/room/fee"
+  waive_everything(admin, path)
+  changed = admin.call("PUT", path, `{"kind":"integer","min":2}`, 200)
+  check(changed.at("ended_waivers").items().count() == 5 * hotel_count, "every waiver ends")
+
+  waive_everything(admin, path)
+  _ = admin.call("DELETE", path, "", 204)
+}
+
 fn main() {
   server = driver.start()
   admin = driver.log_in()
@@ -83,5 +106,6 @@ fn main() {
     try_needless_waivers(admin, source)
   }
 
+  try_ending_most_waivers(admin)
   check(exec.stop(server, :term, 10s) is :exited(0), "the server stops cleanly")
 }
