@@ -10,6 +10,7 @@ import ../names { Slug, Title }
 import ../refusal { refuse_any }
 import ../state { Hotel, database }
 import ../waiving
+import ./limits
 import ./paging { PageView, Paging, page_view }
 import ./views { or_refusal }
 
@@ -17,7 +18,7 @@ pub fn add_routes(edit router: http.Router<Text>) {
   router.read("GET /hotels", list)
   router.read("GET /hotels/:hotel_id", show)
   router.write("PUT /hotels/:hotel_id", save)
-  router.write("DELETE /hotels/:hotel_id", delete)
+  router.with(limits.sweeping, group => group.write("DELETE /hotels/:hotel_id", delete))
 }
 
 data HotelView { id: Text, name: Text, chain: Text?, country: Text }

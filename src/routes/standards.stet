@@ -9,13 +9,16 @@ import ../demands { Demands }
 import ../names { Slug }
 import ../rules { Field, Source }
 import ../state { database }
+import ./limits
 import ./paging { PageView, Paging, page_view }
 import ./views { RuleView, or_refusal, rule_view }
 
 pub fn add_routes(edit router: http.Router<Text>) {
   router.read("GET /standards/:source/:record_type", list)
-  router.write("PUT /standards/:source/:record_type/:name", set)
-  router.write("DELETE /standards/:source/:record_type/:name", withdraw)
+  router.with(limits.sweeping, group => {
+    group.write("PUT /standards/:source/:record_type/:name", set)
+    group.write("DELETE /standards/:source/:record_type/:name", withdraw)
+  })
 }
 
 fn list(
