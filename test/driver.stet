@@ -35,17 +35,23 @@ pub fn log_in() -> Admin {
   admin
 }
 
-pub fn Admin.call(self, method: Str, path: Url, body: Str, status: Int) -> json.Doc {
+pub fn Admin.send(self, method: Str, path: Url, body: Str) -> web.Response {
   began = Clock.monotonic()
   sent: web.Body = if body.is_empty() { :empty } else { :bytes("application/json", body) }
   :response(reply) = @client.send(path, web.Request { method, body: sent, max_body: 256 << 20 })
     else panic("{method} {path} got no reply")
+
+  took = Clock.monotonic() - began
+  if took > 250ms { Console.print("{method} {Str(path)} took {took}") }
+  reply
+}
+
+pub fn Admin.call(self, method: Str, path: Url, body: Str, status: Int) -> json.Doc {
+  reply = @send(method, path, body)
   if reply.status != status {
     panic("{method} {path} got {reply.status}: {reply.body.first_items(300).utf8_lossy()}")
   }
 
-  took = Clock.monotonic() - began
-  if took > 250ms { Console.print("{method} {Str(path)} took {took}") }
   json.parse(if status == 204 { "null" } else { reply.body.utf8_lossy() })
 }
 
