@@ -86,7 +86,8 @@ Errors have an `error` code and a `message`. These also name rules:
 | 422 | `breaks_rules` | The `rules` that a record breaks |
 
 The quotas are 20,000 hotels, 5,000 rules for a source, 500 choices in a list, and 20,000 records and
-1,000 waivers for a hotel. A body may have 64 KiB. Numbers are exact, with up to six places, within
+1,000 waivers for a hotel. A source's choices and fixed values may take 5 MB in all, where each counts
+as its JSON and 20 bytes more. A body may have 64 KiB. Numbers are exact, with up to six places, within
 ±10¹². All data is held in memory as well as on disk.
 
 ## What's proved, and what isn't

@@ -329,6 +329,17 @@ pub State is saved_state.Stored {
     )
     tx.guard_rule("the rule quota", has_room_for_rules, message: "A source can have 5,000 rules.")
 
+    // A hotel's standard, a report and a refusal may each have all of three sources' values.
+    has_room_for_values = standards.all_changes(before.standards, (_, _, added) => {
+      if added is some(rule) { has_room_for(rule, before, after) } else { true }
+    })
+
+    tx.guard_rule(
+      "the value quota",
+      has_room_for_values,
+      message: "A source's choices and fixed values can take 5 MB.",
+    )
+
     has_room_for_waivers = waivers.all_changes(before.waivers, ((hotel_id, _), _, _) => {
       waivers.count_under(hotel_id) <= 1_000
     })
@@ -357,6 +368,18 @@ fn State.narrows_group(self, rule: Rule) -> Bool {
 
   rule.source is :group
     or not @own_rules(:group, rule.field).any(base => widens(rule.restriction, base.restriction))
+}
+
+// A source that saved more before there was a quota may still shorten its lists.
+fn has_room_for(added: Rule, before: State, after: State) -> Bool {
+  if added.restriction.weight() == 0 { return true }
+  weight = after.weight_of(added.source)
+  weight <= 5_000_000 or weight <= before.weight_of(added.source)
+}
+
+fn State.weight_of(self, source: Source) -> Int {
+  own = @standards.all_by(it => it.place).under("{source}")
+  own.map(row => row.value().restriction.weight()).sum()
 }
 
 fn leaves_no_stray_waiver(before: State, after: State) -> Bool {

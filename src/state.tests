@@ -2,7 +2,8 @@
 // notice if one were weakened.
 
 import ./rules { Restriction }
-import ./samples { area }
+import ./samples { area, one_of }
+import ./values { Value }
 
 const paris = Hotel { name: "Paris", placement: Placement { chain: "lux", country: "fr" } }
 const lux_in_japan = Hotel { name: "Lux", placement: Placement { chain: "lux", country: "jp" } }
@@ -90,6 +91,38 @@ test "a source has at most 5,000 rules" {
   })
 
   expect allowed == (count == 5_000)
+}
+
+// Returns a fixed value that counts for this much of the quota.
+fn weighing(weight: Int) -> Restriction { :fixed(:text("a".repeat(weight - 22))) }
+
+test "each source's values take at most 5 MB" {
+  last = each(50_000, 50_001)
+  allowed = is_allowed("admin", state => {
+    for i in 0..99 { state.put_rule("{i}", :chain("inn"), weighing(50_000)) }
+    state.put_rule("last", :chain("inn"), weighing(last))
+    state.put_rule("another's", :chain("spa"), weighing(50_000))
+  })
+
+  expect allowed == (last == 50_000)
+}
+
+test "a source that's already over the value quota can shrink, but not grow" {
+  var before = State {}
+  before.put_rule("old", :group, weighing(6_000_000))
+  weight = each(5_500_000, 6_000_001)
+  var after = copy before, tx = saved_state.fake_tx("admin", Moment.epoch(), administrator_role)
+  after.remove_rule("old")
+  after.put_rule("new", :group, weighing(weight))
+  saved_state.run_rules(before, after, edit tx)
+  expect (tx.broken_rule is none) == (weight == 5_500_000)
+}
+
+test "a source has room for a list of 50 names on each of the 2,500 fields that it can add" {
+  names = one_of(List.filled_by(50, i => Value.text("A brand named {i}")))
+  var state = State {}
+  for i in 0..2_500 { state.put_rule("{i}", :group, names) }
+  expect has_room_for(state.standards.get("0") else panic("it was added"), State {}, state)
 }
 
 test "no hotel has a required field with no possible value" {

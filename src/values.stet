@@ -41,6 +41,9 @@ pub fn Value.to_json(self) -> json.Tree {
   }
 }
 
+// What it adds to the cost of a reply: the bytes of its JSON, and some for being a value at all.
+pub fn Value.weight(self) -> Int { @to_json().json().size + 20 }
+
 test "a value is sent back as it was written" {
   written = each("0", "100", "-2.5", "0.000001", "999999999999.999999", "true", `"2"`, `""`)
   expect json.decode<Value>(written).to_json().json() == written
