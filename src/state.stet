@@ -32,12 +32,14 @@ pub ByPost is store.Indexes<(Text, Text), Appointment> {
 pub data RuleIndexes {
   place: store.Index<(Text, Text, Text)>,  // source, record type and field
   field: store.Index<(Text, Text)>,        // record type and field
+  weight: store.Index<Text>,               // source
 }
 
 pub RuleIndexes is store.Indexes<Text, Rule> {
   fn add_keys(edit self, _id: Text, rule: Rule) {
     @place.add(("{rule.source}", rule.field.record_type, rule.field.name))
     @field.add((rule.field.record_type, rule.field.name))
+    @weight.add_amount("{rule.source}", rule.restriction.weight())
   }
 }
 
@@ -330,13 +332,14 @@ pub State is saved_state.Stored {
     tx.guard_rule("the rule quota", has_room_for_rules, message: "A source can have 5,000 rules.")
 
     // A hotel's standard, a report and a refusal may each have all of three sources' values.
-    has_room_for_values = standards.all_changes(before.standards, (_, _, added) => {
-      if added is some(rule) { has_room_for(rule, before, after) } else { true }
-    })
-
+    values_fit = standards.all_new_values(
+      before.standards,
+      rule => rule.source,
+      source => has_room_for_values(source, before, after),
+    )
     tx.guard_rule(
       "the value quota",
-      has_room_for_values,
+      values_fit,
       message: "A source's choices and fixed values can take 5 MB.",
     )
 
@@ -371,15 +374,9 @@ fn State.narrows_group(self, rule: Rule) -> Bool {
 }
 
 // A source that saved more before there was a quota may still shorten its lists.
-fn has_room_for(added: Rule, before: State, after: State) -> Bool {
-  if added.restriction.weight() == 0 { return true }
-  weight = after.weight_of(added.source)
-  weight <= 5_000_000 or weight <= before.weight_of(added.source)
-}
-
-fn State.weight_of(self, source: Source) -> Int {
-  own = @standards.all_by(it => it.place).under("{source}")
-  own.map(row => row.value().restriction.weight()).sum()
+fn has_room_for_values(source: Source, before: State, after: State) -> Bool {
+  weight = after.standards.sum_by(it => it.weight, "{source}")
+  weight <= 5_000_000 or weight <= before.standards.sum_by(it => it.weight, "{source}")
 }
 
 fn leaves_no_stray_waiver(before: State, after: State) -> Bool {

@@ -122,7 +122,7 @@ test "a source has room for a list of 50 names on each of the 2,500 fields that 
   names = one_of(List.filled_by(50, i => Value.text("A brand named {i}")))
   var state = State {}
   for i in 0..2_500 { state.put_rule("{i}", :group, names) }
-  expect has_room_for(state.standards.get("0") else panic("it was added"), State {}, state)
+  expect has_room_for_values(:group, State {}, state)
 }
 
 test "no hotel has a required field with no possible value" {
