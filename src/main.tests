@@ -44,7 +44,14 @@ fn set_up_hotel(name: Str) -> Customer {
     == 200
   expect put_room(own, name, "{name}-3", `{"area":20,"bed":"king","safe":true}`).status() == 201
   expect demand(admin, "chain:inn", "area", waived_range).status() == 200
-  expect admin.delete("/standards/chain:inn/room/safe").status() == 204
+  for demands in [
+    `{"kind":"decimal","required":false,"choices":[0.5],"fixed":0.5}`,
+    `{"kind":"text","choices":["tea"],"fixed":"tea"}`,
+  ] {
+    expect demand(admin, "chain:inn", "gift", demands).status() == 200
+  }
+
+  expect admin.delete("/standards/chain:inn/room/gift").status() == 204
   expect sign_up("{name}3").post("/password", new_password).status() == 200
 
   dismissal = admin.new_request("DELETE", "/people/{id_of(spare)}/posts/hotel:{name}", "")
