@@ -8,11 +8,14 @@ test "an account sees the group only while it holds a post" with scenarios {
     posts = "/people/{id_of(ann)}/posts"
     expect ann.get("/chains").status() == 403
     expect ann.put("{posts}/chain:lux", "").status() == 403
+    expect ann.put("{posts}/group", "").status() == 403
     expect admin.put("{posts}/chain:nowhere", "").status() == 404
 
     expect admin.put("{posts}/chain:lux", "").status() == 204
     expect ann.get("/me").json_at("posts") == `["chain:lux"]`
     expect ann.get("/chains").int_at("items.size") == 2
+    expect ann.put("{posts}/group", "").status() == 403
+    expect ann.delete("/people/{id_of(admin)}/posts/group").status() == 403
     expect admin.get("/people").int_at("items.size") == 2
 
     expect admin.delete("{posts}/chain:lux").status() == 204
