@@ -14,6 +14,18 @@ SPEC.md is silent on these. Each says what the service does today.
 - **Does a record fail under a new chain because it has a field that only the old chain defined?** No.
   A record fails only by breaking a rule.
 - **Do waivers expire?** No. An expiry could leave a hotel unable to comply with no change to refuse.
+- **Should a looser rule keep the old one's waivers?** It doesn't, so a hotel that was let off may
+  start to fail. Waivers that hotels need have to be sent again with it, and about 1,000 fit in a
+  request. With more, the rule can only be changed while the field is optional.
+- **Should each source have its own room for waivers at a hotel?** They share its 1,000. So any chain
+  or country can fill them, even at a hotel that isn't its own, and block the others' waivers until an
+  administrator revokes some.
+- **Should a hotel's records have a quota in bytes?** They have none, and can take several GB. If one
+  hotel fills the server's memory, the others can't save records.
+- **Is it a clash if no complying record fits in a request?** No. Each field is judged alone, so two
+  required texts that are fixed at 40 KB each are accepted, and the hotel can then save no record.
+- **May the group change a field's kind under a chain's or a country's rules?** Yes, unless a hotel is
+  left with a clash. An optional field may then have no possible value. Removing it is refused.
 
 ## Rules that must always hold
 
@@ -39,12 +51,15 @@ SPEC.md is silent on these. Each says what the service does today.
 - A field's kind can't be waived.
 - A waiver may be granted before its rule binds the hotel, and previews count it. It ends when the
   hotel leaves that chain or country. Revoking one is refused if that would cause a clash.
-- A source's change is refused if its rules and the group's clash, before any waiver, even when no
-  hotel is affected. That clash lists no hotels.
+- A chain's or a country's change is refused if its rules and the group's clash, before any waiver,
+  even when no hotel is affected. So is the group's, if its own rules clash. That clash lists no
+  hotels. The group may still make a rule that clashes with a source whose hotels it doesn't affect.
 - If `has_more_clashes` is true, the clashes that are shown may not list all of their hotels.
 - A record may have any field that some source defines for its type, so that a hotel can prepare for a
-  rebranding. Any other field is refused.
+  rebranding. Its value is only held to the rules that bind the hotel. Any other field is refused,
+  even one that the saved record has from before the field was withdrawn.
 - A chain's manager can't preview a hotel of another chain, since that would show its records.
+- A source that's over the 5 MB quota for values may make any change that doesn't add to them.
 - Chains, countries and record types can be renamed, but not removed.
 - A write that's repeated under its `idempotency-key` gets the first reply. If its sender has since
   lost a post, by dismissal or with a removed hotel, it gets 409.

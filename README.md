@@ -88,13 +88,15 @@ Errors have an `error` code and a `message`. These also name rules:
 The quotas are 20,000 hotels, 5,000 rules for a source, 500 choices in a list, and 20,000 records and
 1,000 waivers for a hotel. A source's choices and fixed values may take 5 MB in all, where each counts
 as its JSON and 20 bytes more. A body may have 64 KiB. Numbers are exact, with up to six places, within
-±10¹². All data is held in memory as well as on disk.
+±10¹². All data is held in memory as well as on disk. The largest changes take a few seconds, and
+other writes wait for them.
 
 ## What's proved, and what isn't
 
-**No hotel is left unable to comply.** This is checked on every write, whichever route makes it, and
-the check is proved. A new server has no hotel with a required field and no possible value, and no
-change that passes the check makes one. The check objects to no other change.
+**No hotel has a required field with no possible value.** This is checked on every write, whichever
+route makes it, and the check is proved. A new server has no such hotel, and no change that passes the
+check makes one. The check objects to no other change. It judges each field alone, and not whether a
+whole record would fit in a request.
 
 **Proved,** for all rules, hotels and waivers, about the functions that decide:
 
@@ -119,9 +121,9 @@ change that passes the check makes one. The check objects to no other change.
   or its country. For anyone else, a record makes no difference to looking up any record, or to the
   refusal, and a walk has only the rows of the hotel that it was allowed for.
 
-**Proved of every route,** and checked on every write too: only administrators change catalogs, hotels
-and appointments; only a rule's own source or an administrator adds, removes or waives it; and only a
-hotel's managers or an administrator change its records.
+**Proved of every route,** and checked on every write too: only administrators change catalogs and
+hotels, or appoint and dismiss managers; only a rule's own source or an administrator adds, removes or
+waives it; and only a hotel's managers or an administrator change its records.
 
 These proofs take as given what a single rule allows, which is only tested, and that the store's
 tables and indexes work as documented. They stop short of the JSON, and say nothing of a request that
@@ -134,13 +136,14 @@ hotel, apart from an administrator's removing the hotel, and a preview saves not
 never comes to mean another restriction; a waiver has a hotel and a rule; and the quotas.
 
 **Only tested:** that routes hand the right things to those functions, accept a valid request and send
-what was decided; which waivers end when a hotel moves; who may read standards and waivers; and what
-survives crashes and simultaneous changes.
+what was decided; who may appoint or dismiss an administrator; which waivers end when a hotel moves;
+who may read standards and waivers; what a repeated write gets; and what survives crashes and
+simultaneous changes.
 
 - src/agreement.tests sends random requests as administrators, managers and outsiders, and compares
   the replies with a plain model, including the rules and hotels that refusals name.
 - src/access.tests checks that an outsider is sent the same bytes by every route, whether or not
   another hotel has a record.
-- slow/largest.stet runs the server at its quotas.
+- test/heavy_waivers.stet, test/bulky_rules.stet and slow/largest.stet run the server at its quotas.
 
 NOTES.md has the decisions that the spec left open. To read the code, start at src/rules.stet.

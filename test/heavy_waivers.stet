@@ -16,7 +16,7 @@ fn grant(admin: Admin, path: Url, demands: Str, exemptions: [Exemption]) {
   }
 }
 
-// No two hotels with the same chain and country get the same of these.
+// The hotels with one chain and country get every combination of these between them.
 fn varied_waivers(restrictions: [Str]) -> List<Exemption> {
   var exemptions = List<Exemption>()
   for hotel in 0..hotel_count {
