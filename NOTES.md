@@ -4,16 +4,6 @@
 
 SPEC.md is silent on these. Each says what the service does today.
 
-- **May a group rule be waived?** Yes, but only by a group administrator. A chain's or a country's
-  manager waives only that office's own rules.
-- **May the group tighten a rule past a chain's or a country's?** Yes, unless a hotel is left with a
-  clash. The looser rule stays on the books, and hotels get the tighter one.
-- **May an optional field be left with no possible value?** Yes, since a hotel complies by leaving it
-  out. Making it required is then refused.
-- **Do saved records hold up a new rule or a rebranding?** No. They're kept, and reported as failing.
-- **Does a record fail under a new chain because it has a field that only the old chain defined?** No.
-  A record fails only by breaking a rule.
-- **Do waivers expire?** No. An expiry could leave a hotel unable to comply with no change to refuse.
 - **Should a looser rule keep the old one's waivers?** It doesn't, so a hotel that was let off may
   start to fail. Waivers that hotels need have to be sent again with it, and about 1,000 fit in a
   request. With more, the rule can only be changed while the field is optional.
@@ -22,10 +12,6 @@ SPEC.md is silent on these. Each says what the service does today.
   administrator revokes some.
 - **Should a hotel's records have a quota in bytes?** They have none, and can take several GB. If one
   hotel fills the server's memory, the others can't save records.
-- **Is it a clash if no complying record fits in a request?** No. Each field is judged alone, so two
-  required texts that are fixed at 40 KB each are accepted, and the hotel can then save no record.
-- **May the group change a field's kind under a chain's or a country's rules?** Yes, unless a hotel is
-  left with a clash. An optional field may then have no possible value. Removing it is refused.
 
 ## Rules that must always hold
 
@@ -48,7 +34,14 @@ SPEC.md is silent on these. Each says what the service does today.
   exactly, including its case.
 - A combined choice list also leaves out what a range, a kind or a fixed value rules out.
 - `integer` narrows `decimal`. Fields that a chain and a country add under one name are one field.
-- A field's kind can't be waived.
+- The group may tighten a rule past a chain's or a country's, or change a field's kind under their
+  rules, unless a hotel is left with a clash. Their rules stay on the books, and hotels get both.
+- An optional field may have no possible value. Making it required is then refused.
+- Each field is judged alone, whether or not a whole record that complies would fit in a request.
+- Saved records hold up no change. They're kept, and reported as failing.
+- A record fails only by breaking a rule, and not by having a field that only its old chain defined.
+- Only an administrator waives a group rule, and nobody waives a field's kind.
+- Waivers don't expire.
 - A waiver may be granted before its rule binds the hotel, and previews count it. It ends when the
   hotel leaves that chain or country. Revoking one is refused if that would cause a clash.
 - A chain's or a country's change is refused if its rules and the group's clash, before any waiver,
