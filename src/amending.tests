@@ -1,0 +1,150 @@
+// What becomes of a rule's waivers when it's replaced.
+import server/scenarios { Reply, TestClient, kill, start, wait }
+import ./scenes {
+  demand, id_of, manager, place_hotel, put_room, rules_at, set_up_group, waive, with_server,
+}
+
+with scenarios
+
+fn set_up_area() -> TestClient {
+  admin = set_up_group()
+  area = `{"kind":"decimal","required":true,"min":10}`
+  expect demand(admin, "group", "area", area).status() == 200
+  admin
+}
+
+// Sets Lux's rules on a field, and waives them all for one hotel.
+fn demand_and_waive(client: TestClient, field: Str, demands: Str, hotel: Str) -> Reply {
+  set = demand(client, "chain:lux", field, demands)
+  for i in 0..set.int_at("rules.size") {
+    if set.text_at("rules.{i}.restriction") == "kind" { continue }
+    expect waive(client, hotel, set.text_at("rules.{i}.id")).status() == 201
+  }
+
+  set
+}
+
+// The list of waivers that has just this one.
+fn only(hotel: Str, rule_id: Str) -> Text { `[{"hotel":"` + hotel + `","rule":"` + rule_id + `"}]` }
+
+// The reason, granter and time of a hotel's one waiver.
+fn grant_at(admin: TestClient, hotel: Str) -> List<Text> {
+  listed = admin.get("/hotels/{hotel}/waivers")
+  expect listed.int_at("items.size") == 1
+  ["reason", "granted_by", "granted_at"].map(member => listed.text_at("items.0.{member}"))
+}
+
+test "a lower minimum keeps the old one's waivers, as they were granted" {
+  with_server(() => {
+    admin = set_up_area()
+    first = demand_and_waive(manager(admin, "ann", "chain:lux"), "area", `{"min":30}`, "paris")
+    expect put_room(admin, "paris", "1", `{"area":22}`).status() == 201
+    granted = grant_at(admin, "paris")
+    wait(1m)
+
+    eased = demand(admin, "chain:lux", "area", `{"min":28}`)
+    expect put_room(admin, "paris", "1", `{"area":22}`).status() == 200
+    expect put_room(admin, "nice", "1", `{"area":22}`).text_at("error") == "breaks_rules"
+    new_id = eased.text_at("rules.0.id")
+    expect eased.status() == 200 and new_id != first.text_at("rules.0.id")
+    expect eased.json_at("carried_waivers") == only("paris", new_id)
+    expect eased.json_at("ended_waivers") == "[]" and first.json_at("carried_waivers") == "[]"
+    expect grant_at(admin, "paris") == granted
+
+    kill()
+    start([])
+    expect grant_at(admin, "paris") == granted
+    expect admin.get("/hotels/paris/waivers").text_at("items.0.rule.id") == new_id
+  })
+}
+
+test "one change can carry a minimum's waiver and end a maximum's" {
+  with_server(() => {
+    admin = set_up_area()
+    first = demand_and_waive(admin, "area", `{"min":30,"max":60}`, "paris")
+    second = demand(admin, "chain:lux", "area", `{"min":28,"max":50}`)
+    expect second.json_at("carried_waivers") == only("paris", second.text_at("rules.0.id"))
+    expect second.json_at("ended_waivers") == only("paris", first.text_at("rules.1.id"))
+    expect put_room(admin, "paris", "1", `{"area":22}`).status() == 201
+    expect put_room(admin, "paris", "2", `{"area":55}`).status() == 422
+    expect put_room(admin, "paris", "3", `{"area":9}`).status() == 422
+  })
+}
+
+test "a list's waivers pass only to a list with all its values, and a fixed value's to nothing" {
+  with_server(() => {
+    admin = set_up_area()
+    _ = demand_and_waive(admin, "bed", `{"kind":"text","choices":["king","twin"]}`, "paris")
+    longer = demand(admin, "chain:lux", "bed", `{"kind":"text","choices":["twin","king","queen"]}`)
+    waiver = only("paris", longer.text_at("rules.1.id"))
+    expect longer.json_at("carried_waivers") == waiver
+
+    no_twin = `{"kind":"text","choices":["king","queen","sofa","bunk"]}`
+    other = demand(admin, "chain:lux", "bed", no_twin)
+    expect other.json_at("ended_waivers") == waiver and other.json_at("carried_waivers") == "[]"
+
+    fixed = demand_and_waive(admin, "bed", `{"kind":"text","fixed":"king"}`, "paris")
+    listed = demand(admin, "chain:lux", "bed", `{"kind":"text","choices":["king","twin"]}`)
+    expect listed.json_at("ended_waivers") == only("paris", fixed.text_at("rules.1.id"))
+    expect admin.get("/hotels/paris/waivers").int_at("items.size") == 0
+  })
+}
+
+test "a waiver that was granted ahead of a rebranding is carried too" {
+  with_server(() => {
+    admin = set_up_area()
+    expect demand(admin, "country:jp", "area", `{"min":70}`).status() == 200
+    _ = demand_and_waive(admin, "area", `{"max":50}`, "osaka")
+    eased = demand(admin, "chain:lux", "area", `{"max":60}`)
+    expect place_hotel(admin, "osaka", "lux", "jp").status() == 200
+    expect eased.json_at("carried_waivers") == only("osaka", eased.text_at("rules.0.id"))
+  })
+}
+
+test "a waiver that's sent with a looser rule replaces the carried one, which is still listed" {
+  with_server(() => {
+    admin = set_up_area()
+    _ = demand_and_waive(manager(admin, "ann", "chain:lux"), "area", `{"min":30}`, "paris")
+    sent = `{"min":28,"waivers":[{"hotel":"paris","restriction":"min","reason":"New"},`
+      + `{"hotel":"nice","restriction":"min","reason":"New"}]}`
+    eased = demand(admin, "chain:lux", "area", sent)
+    expect eased.json_at("carried_waivers") == only("paris", eased.text_at("rules.0.id"))
+    expect eased.json_at("ended_waivers") == "[]"
+    expect grant_at(admin, "paris")[..2] == [Text("New"), id_of(admin)]
+  })
+}
+
+test "a rule whose waivers 2,000 hotels need can be loosened, but not past the group's" {
+  set_time_limit(5m)
+  with_server(() => {
+    admin = set_up_area()
+    large = demand(admin, "chain:lux", "area", `{"min":30}`).text_at("rules.0.id")
+    for i in 0..2_000 {
+      expect place_hotel(admin, "{i}", "lux", "jp").status() == 201
+      expect waive(admin, "{i}", large).status() == 201
+    }
+
+    expect demand(admin, "country:jp", "area", `{"max":25}`).status() == 200
+    eased = demand(admin, "chain:lux", "area", `{"min":28}`)
+    expect eased.status() == 200 and eased.int_at("carried_waivers.size") == 2_000
+
+    waivers = List.filled_by(2_000, i => admin.get("/hotels/{i}/waivers").body)
+    refused = demand(admin, "chain:lux", "area", `{"min":8}`)
+    expect refused.status() == 422 and refused.text_at("error") == "widens"
+    for i, listed in waivers { expect admin.get("/hotels/{i}/waivers").body == listed }
+  })
+}
+
+test "a waived rule that the group has since contradicted can be loosened, but not tightened" {
+  with_server(() => {
+    admin = set_up_area()
+    for hotel in ["paris", "nice"] { _ = demand_and_waive(admin, "area", `{"min":30}`, hotel) }
+    small = `{"kind":"decimal","required":true,"min":10,"max":25}`
+    expect demand(admin, "group", "area", small).status() == 200
+    expect demand(admin, "chain:lux", "area", `{"min":28}`).status() == 200
+
+    refused = demand(admin, "chain:lux", "area", `{"min":27,"max":24}`)
+    expect refused.status() == 409 and refused.json_at("clashes.0.hotels") == "[]"
+    expect place_hotel(admin, "osaka", "lux", "jp").status() == 409
+  })
+}
