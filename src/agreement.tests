@@ -21,6 +21,7 @@ type Run {
   caller: Person = :root,
   model: Model = Model {},
   ids: Map<Text, Text> = Map(),
+  last_asked: Map<(Office, Slot), Asked> = Map(),
   key_count: Int = 0,
   last_writes: Map<Person, Write> = Map(),
 }
@@ -173,7 +174,49 @@ fn Run.draw_exemptions(edit self, wanted: [Demand]) -> List<Exemption> {
 
 fn Run.ask(edit self) {
   (office, slot) = (@pick(Office.all), @pick_slot())
-  asked = @draw_asked(office, slot)
+  _ = @send(office, slot, @draw_asked(office, slot))
+}
+
+// Sends an office's demands again, with wider bounds and a longer list. Whatever the model says of
+// waivers, that's never a clash, and no record starts to fail, in its own chain or another.
+fn Run.ease(edit self) {
+  rule = (@maybe(0.8, @model.waivers)?.1 else @rng.choice(@model.demands)) else return
+  former = @last_asked[(rule.office, rule.slot)]
+  pool = (former.sort else rule.slot.usual).samples()
+  numbers = Sort.decimal.samples()
+  asked = Asked {
+    ..former,
+    min: former.min.map(least => @pick(numbers.filter(n => Int(n) <= Int(least)))),
+    max: former.max.map(most => @pick(numbers.filter(n => Int(n) >= Int(most)))),
+    choices: former.choices.map(listed => {
+      Sample.all.filter(sample => listed.has(sample) or (pool.has(sample) and @rng.chance(0.5)))
+    }),
+  }
+
+  if asked == former { return }
+
+  failed_before = @failing_anywhere()
+  reply = @send(rule.office, rule.slot, asked)
+  expect reply.status() != 409 and failed_before.has_all(@failing_anywhere())
+}
+
+// Returns the records that the server reports as failing, today or in any preview.
+fn Run.failing_anywhere(self) -> Set<Text> {
+  var failing = Set<Text>()
+  for site, _ in @model.places {
+    for report in chains.map(chain => "rebranding/{chain.id}") + ["failing-records"] {
+      path = "/hotels/{site.name}/{report}"
+      body = json.parse(@clients[Int(Person.root)].get(path).body)
+      for item in (body.root().get("failing") else body.root()).at("items").items() {
+        failing.add("{path} {item.at("type").text()} {item.at("id").text()}")
+      }
+    }
+  }
+
+  failing
+}
+
+fn Run.send(edit self, office: Office, slot: Slot, asked: Asked) -> Reply {
   wanted = asked.demands(office, slot)
   var body = json.object()
   for rule in wanted { body = body.raw(rule.aspect, rule.json) }
@@ -182,8 +225,22 @@ fn Run.ask(edit self) {
   if not exemptions.is_empty() { body = body.put("waivers", exemptions) }
   @pick_caller(:office(office))
   reply = @put(standard_path(office, slot), body.finish())
-  if @is_forbidden(reply, :office(office)) { return }
+  if not @is_forbidden(reply, :office(office)) {
+    @check_answer(reply, office, slot, asked, exemptions)
+  }
 
+  reply
+}
+
+fn Run.check_answer(
+  edit self,
+  reply: Reply,
+  office: Office,
+  slot: Slot,
+  asked: Asked,
+  exemptions: [Exemption],
+) {
+  wanted = asked.demands(office, slot)
   inherited = if office is :group { none } else { @model.sort_from(:group, slot) }
   sort = (asked.sort else inherited) else return expect_error(reply, 422, "kind_needed")
   if not asked.suits(sort) { return expect_error(reply, 422, "wrong_kind") }
@@ -202,7 +259,7 @@ fn Run.ask(edit self) {
   with_group = changed.own(:group, slot) + wanted
   if not changed.stuck().is_empty() {
     @adopt(reply, 200, changed)
-  } else if not can_be_met(with_group) {
+  } else if not can_be_met(with_group) and not @model.is_only_eased_by(wanted) {
     expect_error(reply, 409, "clash")
     expect reply.int_at("clashes.size") == 1 and reply.json_at("clashes.0.hotels") == "[]"
     named = clashing(json.parse(reply.body).at("clashes").item(0), changed)
@@ -210,6 +267,7 @@ fn Run.ask(edit self) {
   } else {
     expect reply.status() == 200
     @note_amendment(json.parse(reply.body), wanted, changed)
+    @last_asked[(office, slot)] = asked
     @model = changed
   }
 }
@@ -234,13 +292,15 @@ fn standard_path(office: Office, slot: Slot) -> Text {
   "/standards/{office.source}/{slot.record_type}/{slot.field}"
 }
 
-// Just the rules that were there already keep their ids, and the others' waivers end.
+// Just the rules that were there already keep their ids. The others' waivers end, or pass to a rule
+// that eases them.
 fn Run.note_amendment(edit self, body: json.Doc, wanted: [Demand], changed: Model) {
-  ended = @model.waivers.filter(((_, rule)) => not changed.demands.has(rule))
-  expect body.at("ended_waivers")
-      .list(end => "{end.at("hotel").text()} {end.at("rule").text()}")
-      .sorted()
-    == ended.map(((site, rule)) => "{site.name} {@id(rule)}").sorted()
+  @expect_waivers(
+    body.at("ended_waivers"),
+    @model.waivers.filter(((_, rule)) => {
+      not changed.demands.has(rule) and not wanted.any(new => new.eases(rule))
+    }),
+  )
 
   expect_rules(body.at("rules"), wanted)
   for view in body.at("rules").items() {
@@ -248,6 +308,13 @@ fn Run.note_amendment(edit self, body: json.Doc, wanted: [Demand], changed: Mode
     expect (@ids.get(label) == id) == @model.demands.any(rule => rule.label() == label)
     @ids[label] = id
   }
+
+  @expect_waivers(body.at("carried_waivers"), @model.carried_to(wanted))
+}
+
+fn Run.expect_waivers(self, shown: json.Node, waivers: [(Site, Demand)]) {
+  expect shown.list(waiver => "{waiver.at("hotel").text()} {waiver.at("rule").text()}").sorted()
+    == waivers.map(((site, rule)) => "{site.name} {@id(rule)}").sorted()
 }
 
 fn Run.place(edit self, site: Site) {
@@ -476,7 +543,7 @@ fn Run.take_step(edit self) {
   site = @pick(Site.all)
   former_seats = @model.seats
   @caller = @pick(Person.all)
-  match @rng.below(58) {
+  match @rng.below(64) {
     0..=15 => @ask()
     16..=17 => @withdraw()
     18..=23 => @place(site)
@@ -490,6 +557,7 @@ fn Run.take_step(edit self) {
     46..=47 => @check_standard(site, @focus.record_type)
     48..=52 => @check_report(site, @maybe(0.7, chains))
     53..=54 => @check_repeat()
+    55..=60 => @ease()
     else => @change_seat(site)
   }
 

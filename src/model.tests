@@ -64,6 +64,15 @@ pub fn Demand.passes(self, value: Sample?) -> Bool {
   if value is some(sample) { @allowed.has(sample) } else { @aspect != "required" }
 }
 
+// It's the same office's bound or list on the same field, and allows all that `former` does and
+// more.
+pub fn Demand.eases(self, former: Demand) -> Bool {
+  (@office, @slot, @aspect) == (former.office, former.slot, former.aspect)
+    and @aspect is "min" | "max" | "choices"
+    and former.allowed.all(sample => @allowed.has(sample))
+    and @allowed.any(sample => not former.allowed.has(sample))
+}
+
 pub fn allowed_by(rules: [Demand]) -> List<Sample> {
   Sample.all.filter(sample => rules.all(rule => rule.passes(sample)))
 }
@@ -177,9 +186,20 @@ pub fn Model.loosened(self, office: Office, slot: Slot, asked: Asked) -> List<De
   })
 }
 
+// Some rule is eased, and there's no other new one.
+pub fn Model.is_only_eased_by(self, wanted: [Demand]) -> Bool {
+  added = wanted.filter(rule => not @demands.has(rule))
+  not added.is_empty() and added.all(new => @demands.any(former => new.eases(former)))
+}
+
+pub fn Model.carried_to(self, wanted: [Demand]) -> List<(Site, Demand)> {
+  @waivers.filter_map(((site, former)) => (site, try wanted.first_where(new => new.eases(former))))
+}
+
 pub fn Model.with_demands(self, office: Office, slot: Slot, wanted: [Demand]) -> Model {
   demands = @demands.filter(rule => rule.office != office or rule.slot != slot) + wanted
-  Model { ..self, demands, waivers: @waivers.filter(((_, rule)) => demands.has(rule)) }
+  kept = @waivers.filter(((_, rule)) => demands.has(rule))
+  Model { ..self, demands, waivers: kept + @carried_to(wanted) }
 }
 
 // A hotel loses its waivers from an office that it leaves.
