@@ -4,9 +4,6 @@
 
 SPEC.md is silent on these. Each says what the service does today.
 
-- **Should a looser rule keep the old one's waivers?** It doesn't, so a hotel that was let off may
-  start to fail. Waivers that hotels need have to be sent again with it, and about 1,000 fit in a
-  request. With more, the rule can only be changed while the field is optional.
 - **Should each source have its own room for waivers at a hotel?** They share its 1,000. So any chain
   or country can fill them, even at a hotel that isn't its own, and block the others' waivers until an
   administrator revokes some.
@@ -16,7 +13,8 @@ SPEC.md is silent on these. Each says what the service does today.
 ## Rules that must always hold
 
 1. A chain or a country can only narrow what the group allows.
-2. A waiver lifts only the restriction that it names, and only for its own hotel.
+2. A waiver lifts only the restriction that it names, and only for its own hotel. It passes only to
+   that rule's looser replacement.
 3. No hotel ever has a required field with no possible value. A change that would cause that is
    refused, and the refusal names rules that really clash.
 4. A combined choice list has every value that all the rules allow, and no other.
@@ -24,12 +22,14 @@ SPEC.md is silent on these. Each says what the service does today.
 6. Only an office's own managers and the group's administrators change or waive its rules, and a
    hotel's records are seen only by those who are responsible for that hotel. Nobody else's
    replies depend on them, not even a count or a refusal.
+7. Loosening a rule never makes a record fail that passed before, and never causes a clash.
 
 ## Other rules
 
 - One server holds one group. Its chains aren't limited to twelve.
-- A restriction that's sent again unchanged keeps its id and its waivers. A changed one, even if it's
-  looser, is a new rule: the old one's waivers end, and the reply lists them as `ended_waivers`.
+- A restriction that's sent again unchanged keeps its id and its waivers. A changed one is a new rule,
+  and the old one's waivers end unless the new one is looser. Early waivers are carried like any other.
+- A waiver that's sent with a looser rule replaces a carried one, which is still listed as carried.
 - A choice list is a set, so repeating or reordering its values changes nothing. Text is matched
   exactly, including its case.
 - A combined choice list also leaves out what a range, a kind or a fixed value rules out.
@@ -47,6 +47,7 @@ SPEC.md is silent on these. Each says what the service does today.
 - A chain's or a country's change is refused if its rules and the group's clash, before any waiver,
   even when no hotel is affected. So is the group's, if its own rules clash. That clash lists no
   hotels. The group may still make a rule that clashes with a source whose hotels it doesn't affect.
+  That source may then loosen its rules though the clash remains, if it adds or tightens none.
 - If `has_more_clashes` is true, the clashes that are shown may not list all of their hotels.
 - A record may have any field that some source defines for its type, so that a hotel can prepare for a
   rebranding. Its value is only held to the rules that bind the hotel. Any other field is refused,

@@ -76,6 +76,11 @@ becomes a rule with its own id:
 If a new rule would clash in a few hotels, send their waivers with it, as in
 `{"min":30,"waivers":[{"hotel":"osaka","restriction":"min","reason":"A listed building"}]}`.
 
+A lower `min`, a higher `max`, or `choices` with every old value and more is *looser*. It gets a new
+id, and the old rule's waivers pass to it, each with its reason, granter and time. The reply lists
+them as `carried_waivers`, by `hotel` and new `rule`. Any other change to a rule ends its waivers, and
+those are its `ended_waivers`.
+
 Errors have an `error` code and a `message`. These also name rules:
 
 | Status | `error` | Has |

@@ -5,6 +5,7 @@ import server/saved_state { Tx }
 import ./clashes { Clash }
 import ./combination { clashing_rules }
 import ./demands { Demands, Exemption }
+import ./loosening { loosens, only_loosens }
 import ./refusal { Refusal, refuse_any }
 import ./rules { Field, Restriction, Rule, Source, declared_kind }
 import ./state { State }
@@ -22,10 +23,12 @@ pub fn set_demands(edit state: State, edit tx: Tx, source: Source, field: Field,
     )
   }
 
-  loosened = demands.loosened(inherited, state.own_rules(source, field))
+  current = state.own_rules(source, field)
+  loosened = demands.loosened(inherited, current)
   if not loosened.is_empty() { fail Refusal.widens(loosened) }
 
-  replace_rules(edit state, edit tx, source, field, demands.restrictions())
+  wanted = demands.restrictions()
+  replace_rules(edit state, edit tx, source, field, wanted)
   own = state.own_rules(source, field)
   prove if (old state).keeps_rules_under_their_ids() {
     every rule in own { state.standards.row(rule.id)?.source == source }
@@ -34,8 +37,9 @@ pub fn set_demands(edit state: State, edit tx: Tx, source: Source, field: Field,
   grant_exemptions(edit state, tx, own, demands.waivers)
   refuse_any(clashes.on_field(state, field))
 
-  // A contradiction that every future hotel of this source would inherit is refused now too.
-  if clashing_rules(inherited + own) is some(named) {
+  // A contradiction that every future hotel of this source would inherit is refused now too. If the
+  // rules are only loosened, it was the group that made it, and the source may ease them in steps.
+  if not only_loosens(wanted, current) and clashing_rules(inherited + own) is some(named) {
     fail Refusal.clash([Clash { rules: named, hotels: [] }])
   }
 }
@@ -77,7 +81,8 @@ pub fn withdraw_demands(edit state: State, edit tx: Tx, source: Source, field: F
   replace_rules(edit state, edit tx, source, field, [])
 }
 
-// A restriction that hasn't changed keeps its rule, and so its id.
+// A restriction that hasn't changed keeps its rule, and so its id. A looser one gets a new rule,
+// with the old one's waivers.
 fn replace_rules(
   edit state: State,
   edit tx: Tx,
@@ -100,18 +105,22 @@ fn replace_rules(
     every hotel_id: Text, id: Text {
       state.waivers.row((hotel_id, id)) == (old state.waivers).row((hotel_id, id))
         or (old state.standards).row(id)?.source == source
+        or state.standards.row(id)?.source == source
     }
   }
 
   current = state.own_rules(source, field)
-  for rule in current {
-    if not wanted.has(rule.restriction) { state.remove_rule(rule.id) }
-  }
-
   for restriction in wanted {
     if current.any(rule => rule.restriction == restriction) { continue }
     id = tx.new_id()
     state.standards.insert(id, Rule { id, source, field, restriction })
+    for rule in current {
+      if loosens(restriction, rule.restriction) { waiving.carry(edit state, rule.id, id) }
+    }
+  }
+
+  for rule in current {
+    if not wanted.has(rule.restriction) { state.remove_rule(rule.id) }
   }
 }
 

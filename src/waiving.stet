@@ -1,5 +1,5 @@
-// Granting and ending waivers. These may fail after an edit, so call them inside a change, which
-// then saves nothing.
+// Granting, carrying and ending waivers. These may fail after an edit, so call them inside a
+// change, which then saves nothing.
 import error
 import server/saved_state { Tx }
 import ./clashes
@@ -28,6 +28,13 @@ pub fn grant(edit state: State, tx: Tx, hotel_id: Str, rule: Rule, reason: Reaso
   waiver = Waiver { reason, granted_by: tx.user_id, granted_at: tx.now }
   state.waivers.put((hotel_id, rule.id), waiver)
   waiver
+}
+
+// Gives the rule with id `to` each waiver that `from` has, as it was granted.
+pub fn carry(edit state: State, from: Str, to: Str) {
+  for ((hotel_id, _), waiver) in take state.waivers.all_with_key(it => it.rule, from).to_list() {
+    state.waivers.put((hotel_id, to), waiver)
+  }
 }
 
 pub fn revoke(edit state: State, hotel_id: Str, rule_id: Str) {

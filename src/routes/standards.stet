@@ -6,8 +6,9 @@ import server/verbs { Verbs }
 import ../access
 import ../amending
 import ../demands { Demands }
+import ../loosening { loosens }
 import ../names { Slug }
-import ../rules { Field, Source }
+import ../rules { Field, Rule, Source }
 import ../state { database }
 import ./limits
 import ./paging { PageView, Paging, page_view }
@@ -39,8 +40,27 @@ fn list(
   })
 }
 
-data EndedWaiver { hotel: Text, rule: Text }
-data Amended is Json { rules: List<RuleView>, ended_waivers: List<EndedWaiver> }
+data WaiverKey { hotel: Text, rule: Text }
+
+data Amended is Json {
+  rules: List<RuleView>,
+  ended_waivers: List<WaiverKey>,
+  carried_waivers: List<WaiverKey>,
+}
+
+// `former` has each rule that the source had before `own`, with the hotels that were let off it.
+fn amended(former: [(Rule, List<Text>)], own: [Rule]) -> Amended {
+  var reply = Amended { rules: own.map(rule_view), ended_waivers: [], carried_waivers: [] }
+  for (rule, hotels) in former {
+    if own.first_where(new => loosens(new.restriction, rule.restriction)) is some(looser) {
+      reply.carried_waivers += hotels.map(hotel => WaiverKey { hotel, rule: looser.id })
+    } else if not own.any(kept => kept.id == rule.id) {
+      reply.ended_waivers += hotels.map(hotel => WaiverKey { hotel, rule: rule.id })
+    }
+  }
+
+  reply
+}
 
 fn set(
   caller: SignedIn<Text>,
@@ -57,16 +77,9 @@ fn set(
       fail error.not_found()
     }
 
-    waived = state.own_rules(source, field).flat_map(rule => {
-      state.hotels_let_off(rule.id).map(hotel => EndedWaiver { hotel, rule: rule.id })
-    })
-
+    former = state.own_rules(source, field).map(rule => (rule, state.hotels_let_off(rule.id)))
     amending.set_demands(edit state, edit tx, source, field, demands)
-    ended_waivers = waived.filter(waiver => not state.standards.has(waiver.rule))
-    http.json_of(200, Amended {
-      rules: state.own_rules(source, field).map(rule_view),
-      ended_waivers,
-    })
+    http.json_of(200, amended(former, state.own_rules(source, field)))
   }))
 }
 

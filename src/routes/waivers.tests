@@ -65,7 +65,7 @@ test "a new rule can come with waivers for the hotels where it would clash" {
   })
 }
 
-test "a waiver ends when its restriction changes, and no sooner" {
+test "a waiver ends when its restriction is tightened, and no sooner" {
   with_server(() => {
     admin = set_up_rooms()
     beds = demand(admin, "chain:lux", "bed", `{"choices":["king","queen"]}`).text_at("rules.0.id")
