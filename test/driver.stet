@@ -87,3 +87,18 @@ pub fn choice_list(is_chosen: fn(Int) -> Bool) -> Text {
   choices = List.filled_by(500, i => i).filter(is_chosen).map(i => i.zero_pad(120))
   json.object().put("kind", "text").put("required", true).put("choices", choices).finish()
 }
+
+// Lets this many hotels off both bounds and a list, for the longest reason, and loosens all three.
+pub fn Admin.try_carrying_waivers(self, count: Int) {
+  path: Url = "/standards/chain:1/amenity/stars"
+  added = @call("PUT", path, `{"kind":"integer","min":3,"max":4,"choices":[3]}`, 200)
+  reason = json.object().put("reason", "🏨".repeat(2_000)).finish()
+  for at in 1..=3 {
+    rule = added.at("rules").item(at).at("id").text()
+    _ = tasks.map_index(count, 32, i => @put("/hotels/{i}/waivers/{rule}", reason, 201))
+  }
+
+  eased = @call("PUT", path, `{"kind":"integer","min":2,"max":5,"choices":[3,4]}`, 200)
+  check(eased.at("carried_waivers").items().count() == 3 * count, "every waiver is carried")
+  _ = @call("DELETE", path, "", 204)
+}

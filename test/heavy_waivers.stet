@@ -107,5 +107,6 @@ fn main() {
   }
 
   try_ending_most_waivers(admin)
+  admin.try_carrying_waivers(3_000)  // That writes 72 MB. slow/largest.stet tries every hotel.
   check(exec.stop(server, :term, 10s) is :exited(0), "the server stops cleanly")
 }
