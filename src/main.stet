@@ -13,6 +13,7 @@ import ./access
 import ./routes/accounts
 import ./routes/catalogs
 import ./routes/hotels
+import ./routes/limits
 import ./routes/people
 import ./routes/standards
 import ./routes/waivers
@@ -53,7 +54,7 @@ pub fn main() {
 
   // Check the settings first, since opening the data may upgrade it, and that can't be undone.
   http_config.validate(host)
-  with saved_state.Store = database.open() {
+  with saved_state.Store = database.open(limits.storage) {
     members.add_admin_from_env("ADMIN_NAME", "ADMIN_PASSWORD", database)
     cores.each(config.core_count(port), _ => {
       http.serve(

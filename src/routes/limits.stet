@@ -1,6 +1,13 @@
 // What a request may use, where the server's defaults are too little for the quotas.
+import system
 import server/http
+import server/saved_state
 
-// For a change that may search every hotel, end 100,000 waivers or remove 20,000 records. It has to
-// be saved whole, and at the quotas it takes a few seconds, where the default allows one.
-pub const sweeping = http.Options { cpu: 20s }
+// For a change that may search every hotel, carry 60,000 waivers or remove 20,000 records. It has
+// to be saved whole, and at the quotas it takes a few seconds, where the default allows one.
+pub const sweeping = http.Options { cpu: 20s, memory: system.no_limit }
+
+// Carried waivers are saved again with their reasons, which can come to 500 MB. A change only
+// rewrites or removes what's stored already, beyond its own small body, so the quotas are what
+// limit its size.
+pub const storage = saved_state.Options { max_change_bytes: system.no_limit }
