@@ -1,3 +1,4 @@
+import tasks
 import server/scenarios
 import ../scenes {
   demand, manager, place_hotel, rule_id, rules_at, set_up_rooms, waive, with_server,
@@ -76,5 +77,64 @@ test "a waiver ends when its restriction is tightened, and no sooner" {
     changed = demand(admin, "chain:lux", "bed", `{"choices":["king"]}`)
     expect changed.text_at("ended_waivers.0.hotel") == "paris"
     expect admin.get("/hotels/paris/waivers").int_at("items.size") == 0
+  })
+}
+
+const waivable: List<Text> = ["required", "min", "max", "choices", "fixed"]
+
+// Demands five restrictions, each with a waiver for Paris.
+fn five_waived() -> Text {
+  waivers = waivable.map(name => `{"hotel":"paris","reason":"Old","restriction":"` + name + `"}`)
+  five_from(1).trim_suffix("}") + `,"waivers":[` + waivers.join(",") + "]}"
+}
+
+fn five_from(least: Int) -> Text {
+  `{"kind":"integer","required":true,"max":9,"choices":[1],"fixed":1,"min":` + "{least}}"
+}
+
+test "a source that fills its room for waivers at a hotel takes none of the others'" {
+  with_server(() => {
+    admin = set_up_rooms()
+    inn = manager(admin, "ann", "chain:inn")
+    for i in 0..200 {
+      expect demand(inn, "chain:inn", "f{i}", five_waived()).status() == 200
+    }
+
+    for source in ["chain:lux", "country:fr", "group"] {
+      own = demand(admin, source, "fee", `{"kind":"integer","max":9}`).text_at("rules.1.id")
+      expect waive(admin, "paris", own).status() == 201
+    }
+
+    extra = demand(inn, "chain:inn", "area", `{"min":30}`).text_at("rules.0.id")
+    for refused in [
+      waive(inn, "paris", extra),
+      waive(admin, "paris", extra),
+      demand(inn, "chain:inn", "f200", five_waived()),
+    ] {
+      expect refused.status() == 409
+      expect refused.text_at("message") == "A source can have 1,000 waivers at each hotel."
+    }
+
+    expect waive(inn, "nice", extra).status() == 201
+    eased = demand(inn, "chain:inn", "f0", five_from(0))
+    expect waive(inn, "paris", eased.text_at("carried_waivers.0.rule")).status() == 200
+  })
+}
+
+test "of three grants at once for a source's last place at a hotel, one is taken" {
+  set_time_limit(5m)
+  with_server(() => {
+    admin = set_up_rooms()
+    for i in 0..199 {
+      expect demand(admin, "chain:inn", "f{i}", five_waived()).status() == 200
+    }
+
+    ids = List.filled_by(
+      7,
+      i => demand(admin, "chain:inn", "g{i}", five_from(1)).text_at("rules.1.id"),
+    )
+    for id in ids[3..] { expect waive(admin, "paris", id).status() == 201 }
+    replies = tasks.map_index(3, i => waive(admin, "paris", ids[i]))
+    expect replies.map(reply => reply.status()).sorted() == [201, 409, 409]
   })
 }
