@@ -1,6 +1,7 @@
 // These break each rule in `State.rules` on purpose. The routes never do, so nothing else would
 // notice if one were weakened.
 
+import random
 import ./rules { Restriction }
 import ./samples { area, one_of }
 import ./values { Value }
@@ -153,7 +154,7 @@ test "a record is its own hotel's to change" {
   expect allowed == (user == "bob" and hotel_id == "paris" and owner == "paris")
 }
 
-test "a hotel has at most 1,000 waivers" {
+test "a source has at most 1,000 waivers at a hotel" {
   count = each(1_000, 1_001)
   allowed = is_allowed("admin", state => {
     for i in 0..count {
@@ -163,4 +164,38 @@ test "a hotel has at most 1,000 waivers" {
   })
 
   expect allowed == (count == 1_000)
+}
+
+// Some of these have ids that are the same, or begin the same way.
+const waiving_sources: List<Source> = [
+  :group,
+  :chain("lux"),
+  :chain("lux2"),
+  :chain("fr"),
+  :country("fr"),
+]
+
+test "whether a waiver fits depends only on its own source's at that hotel" (seed: u64) {
+  set_time_limit(2m)
+  var rng = random.new(seed), before = State {}, held = List<(Source, Text, Int)>()
+  for source in waiving_sources {
+    for i in 0..=1_000 { before.put_rule("{source} {i}", source, :required) }
+    for hotel_id in ["paris", "paris2"] {
+      before.hotels.put(hotel_id, paris)
+      count = [0, 1, 999, 1_000][rng.below(4)]
+      for i in 0..count { before.put_waiver(hotel_id, "{source} {i}") }
+      held.push((source, hotel_id, count))
+    }
+  }
+
+  // Each change grants a waiver and ends one, which makes room only for its own source and hotel.
+  for (source, hotel_id, count) in held {
+    (other_source, other_hotel, _) = held[rng.below(held.size)]
+    var after = copy before, tx = saved_state.fake_tx("admin", Moment.epoch(), administrator_role)
+    after.put_waiver(hotel_id, "{source} 1000")
+    after.waivers.remove((other_hotel, "{other_source} 0"))
+    saved_state.run_rules(before, after, edit tx)
+    expect (tx.broken_rule is none)
+      == (count < 1_000 or (other_source == source and other_hotel == hotel_id))
+  }
 }
