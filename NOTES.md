@@ -4,9 +4,6 @@
 
 SPEC.md is silent on these. Each says what the service does today.
 
-- **Should each source have its own room for waivers at a hotel?** They share its 1,000. So any chain
-  or country can fill them, even at a hotel that isn't its own, and block the others' waivers until an
-  administrator revokes some.
 - **Should a hotel's records have a quota in bytes?** They have none, and can take several GB. If one
   hotel fills the server's memory, the others can't save records.
 
@@ -23,6 +20,7 @@ SPEC.md is silent on these. Each says what the service does today.
    hotel's records are seen only by those who are responsible for that hotel. Nobody else's
    replies depend on them, not even a count or a refusal.
 7. Loosening a rule never makes a record fail that passed before, and never causes a clash.
+8. No source's waivers use up another source's room.
 
 ## Other rules
 

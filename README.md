@@ -90,9 +90,16 @@ Errors have an `error` code and a `message`. These also name rules:
 | 422 | `widens` | The group's `rules` that would be loosened |
 | 422 | `breaks_rules` | The `rules` that a record breaks |
 
-The quotas are 20,000 hotels, 5,000 rules for a source, 500 choices in a list, and 20,000 records and
-1,000 waivers for a hotel. A source's choices and fixed values may take 5 MB in all, where each counts
-as its JSON and 20 bytes more. A body may have 64 KiB. Numbers are exact, with up to six places, within
+The quotas are these, and a change that would go past one gets 409:
+
+- The group may have 20,000 hotels.
+- A source may have 5,000 rules. Its choices and fixed values may take 5 MB in all, where each counts
+  as its JSON and 20 bytes more.
+- Each source may have 1,000 waivers at each hotel. A waiver counts against its rule's source, whoever
+  grants it.
+- A hotel may have 20,000 records.
+
+A body may have 64 KiB, and a list 500 choices. Numbers are exact, with up to six places, within
 ±10¹². All data is held in memory as well as on disk. The largest changes take a few seconds, and
 other writes wait for them.
 

@@ -159,6 +159,10 @@ fn State.rules_from(self, source: Source, record_type: Str?) -> List<Rule> {
   }
 }
 
+pub fn State.rule_ids_of(self, source: Source) -> List<Text> {
+  @standards.all_by(it => it.place).under("{source}").keys()
+}
+
 // Like `inherited_rules`, less those that are waived for this hotel.
 pub fn State.binding_rules(
   self,
@@ -343,14 +347,10 @@ pub State is saved_state.Stored {
       message: "A source's choices and fixed values can take 5 MB.",
     )
 
-    has_room_for_waivers = waivers.all_changes(before.waivers, ((hotel_id, _), _, _) => {
-      waivers.count_under(hotel_id) <= 1_000
-    })
-
     tx.guard_rule(
       "the waiver quota",
-      has_room_for_waivers,
-      message: "A hotel can have 1,000 waivers.",
+      has_room_for_waivers(before, after),
+      message: "A source can have 1,000 waivers at each hotel.",
     )
 
     tx.guard_rule(
@@ -377,6 +377,29 @@ fn State.narrows_group(self, rule: Rule) -> Bool {
 fn has_room_for_values(source: Source, before: State, after: State) -> Bool {
   weight = after.standards.sum_by(it => it.weight, "{source}")
   weight <= 5_000_000 or weight <= before.standards.sum_by(it => it.weight, "{source}")
+}
+
+// A waiver counts against its rule's source. Counting means trying each of that source's rules, so
+// it's only done where the source has gained waivers, and the hotel has over 1,000 in all.
+fn has_room_for_waivers(before: State, after: State) -> Bool {
+  var gains = Map<Source, Map<Text, Int>>()
+  _ = after.waivers.all_changes(before.waivers, ((hotel_id, rule_id), former, granted) => {
+    if after.waivers.count_under(hotel_id) > 1_000
+        and (after.standards.get(rule_id) else before.standards.get(rule_id)) is some(rule) {
+      edit gain = gains.get_or_insert(rule.source, Map()).get_or_insert(hotel_id, 0)
+      if former is none { gain += 1 }
+      if granted is none { gain -= 1 }
+    }
+
+    true
+  })
+
+  gains.all((source, by_hotel) => {
+    rule_ids = after.rule_ids_of(source)
+    by_hotel.all((hotel_id, gain) => {
+      gain <= 0 or rule_ids.count(id => after.waivers.has((hotel_id, id))) <= 1_000
+    })
+  })
 }
 
 fn leaves_no_stray_waiver(before: State, after: State) -> Bool {
