@@ -1,6 +1,6 @@
 // What the scripts that run the built server at its quotas share.
 import exec
-import json
+import json { Json }
 import settings
 import tasks
 import web
@@ -86,6 +86,15 @@ pub fn Admin.add_hotels(self) {
 pub fn choice_list(is_chosen: fn(Int) -> Bool) -> Text {
   choices = List.filled_by(500, i => i).filter(is_chosen).map(i => i.zero_pad(120))
   json.object().put("kind", "text").put("required", true).put("choices", choices).finish()
+}
+
+pub const waivable: List<Text> = ["required", "min", "max", "choices", "fixed"]
+
+pub data Exemption { hotel: Text, restriction: Text, reason: Text = "Old" }
+pub Exemption is Json
+
+pub fn with_waivers(demands: Str, exemptions: [Exemption]) -> Text {
+  demands.trim_suffix("}") + `,"waivers":` + json.encode(exemptions) + "}"
 }
 
 // Lets this many hotels off both bounds and a list, for the longest reason, and loosens all three.

@@ -1,10 +1,11 @@
 // Gives the built server all the hotels that it may have, and the longest choice lists. However
 // many waivers an office then grants, it mustn't stop a field from being changed.
 import exec
-import json { Json }
-import ./driver { Admin, chain_count, check, choice_list, country_count, hotel_count }
-
-data Exemption is Json { hotel: Text, restriction: Text, reason: Text = "Old" }
+import json
+import ./driver {
+  Admin, Exemption, chain_count, check, choice_list, country_count, hotel_count, waivable,
+  with_waivers,
+}
 
 // Hotels whose numbers differ by this have the same chain and country.
 const placement_count = chain_count * country_count
@@ -12,7 +13,7 @@ const placement_count = chain_count * country_count
 // Sends these demands as often as it takes for the waivers to fit in the bodies.
 fn grant(admin: Admin, path: Url, demands: Str, exemptions: [Exemption]) {
   for some_of_them in exemptions.chunks(1_000) {
-    admin.put(path, demands.trim_suffix("}") + `,"waivers":` + json.encode(some_of_them) + "}", 200)
+    admin.put(path, with_waivers(demands, some_of_them), 200)
   }
 }
 
@@ -75,10 +76,7 @@ fn try_needless_waivers(admin: Admin, source: Str) {
 // Every hotel is let off all five of a chain's rules that can be waived.
 fn waive_everything(admin: Admin, path: Url) {
   exemptions = List.filled_by(hotel_count, i => i).flat_map(hotel => {
-    ["required", "min", "max", "choices", "fixed"].map(restriction => Exemption {
-      hotel: "{hotel}",
-      restriction,
-    })
+    waivable.map(restriction => Exemption { hotel: "{hotel}", restriction })
   })
 
   demands = `{"kind":"integer","required":true,"min":1,"max":9,"choices":[1,2],"fixed":1}`
