@@ -88,7 +88,7 @@ pub fn on_field(state: State, field: Field) -> List<Clash> {
     if not contested.has(placement) { continue }
 
     rules = inherited(by_source, placement)
-    waived = waived_among(state, id, rules)
+    waived = state.waived_among(id, rules)
     prove are_waived(waived, state, id, placement, field)
     situation = (placement, copy waived)
     if cleared.has(situation) { continue }
@@ -165,19 +165,6 @@ fn contested_placements(
   }
 
   contested
-}
-
-// Returns the ids of those of `rules` that the hotel is let off.
-fn waived_among(state: State, hotel_id: Str, rules: [Rule]) -> List<Text> {
-  claim every rule in rules {
-    result.has(rule.id) == (state.waivers.row((hotel_id, rule.id)) is not none)
-  }
-
-  rules.filter_map(rule => if state.waivers.has((hotel_id, rule.id)) {
-    some(rule.id)
-  } else {
-    none
-  })
 }
 
 fn Clash.is_within(self, binding: [Rule]) -> Bool {

@@ -8,7 +8,7 @@ import server/saved_state { Tx }
 import server/store
 import ./access { Keeper, Overseer }
 import ./compliance { Record }
-import ./inheritance { Placement, in_force }
+import ./inheritance { Placement }
 import ./names { Reason, Slug, Title }
 import ./narrowing { is_wider, widens }
 import ./posts { Post }
@@ -174,15 +174,19 @@ pub fn State.binding_rules(
     is_among(rule, result) == (@binds(rule, hotel_id, placement) and is_about(rule, record_type))
   }
 
-  in_force(@inherited_rules(placement, record_type), placement, @waived_ids(hotel_id))
+  var binding = @inherited_rules(placement, record_type)
+  binding.retain(rule => not @waivers.has((hotel_id, rule.id)))
+  binding
 }
 
-pub fn State.waived_ids(self, hotel_id: Str) -> List<Text> {
-  claim every rule_id: Text {
-    result.has(rule_id) == (@waivers.row((hotel_id, rule_id)) is not none)
+// Returns the ids of those of `rules` that the hotel is let off. Always start from the rules, since
+// a hotel may have any number of waivers from sources that don't bind it.
+pub fn State.waived_among(self, hotel_id: Str, rules: [Rule]) -> List<Text> {
+  claim every rule in rules {
+    result.has(rule.id) == (@waivers.row((hotel_id, rule.id)) is not none)
   }
 
-  @waivers.all().under(hotel_id).keys().map(((_, rule_id)) => rule_id)
+  rules.filter_map(rule => if @waivers.has((hotel_id, rule.id)) { some(rule.id) } else { none })
 }
 
 pub fn State.waived_rule(self, rule_id: Str) -> Rule {
@@ -384,8 +388,7 @@ fn has_room_for_values(source: Source, before: State, after: State) -> Bool {
 fn has_room_for_waivers(before: State, after: State) -> Bool {
   var gains = Map<Source, Map<Text, Int>>()
   _ = after.waivers.all_changes(before.waivers, ((hotel_id, rule_id), former, granted) => {
-    if after.waivers.count_under(hotel_id) > 1_000
-        and (after.standards.get(rule_id) else before.standards.get(rule_id)) is some(rule) {
+    if (after.standards.get(rule_id) else before.standards.get(rule_id)) is some(rule) {
       edit gain = gains.get_or_insert(rule.source, Map()).get_or_insert(hotel_id, 0)
       if former is none { gain += 1 }
       if granted is none { gain -= 1 }
@@ -395,10 +398,11 @@ fn has_room_for_waivers(before: State, after: State) -> Bool {
   })
 
   gains.all((source, by_hotel) => {
+    crowded =
+      by_hotel.keys().filter(id => by_hotel[id] > 0 and after.waivers.count_under(id) > 1_000)
+    if crowded.is_empty() { return true }
     rule_ids = after.rule_ids_of(source)
-    by_hotel.all((hotel_id, gain) => {
-      gain <= 0 or rule_ids.count(id => after.waivers.has((hotel_id, id))) <= 1_000
-    })
+    crowded.all(hotel_id => rule_ids.count(id => after.waivers.has((hotel_id, id))) <= 1_000)
   })
 }
 

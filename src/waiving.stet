@@ -53,7 +53,7 @@ pub fn revoke(edit state: State, hotel_id: Str, rule_id: Str) {
 // unnoticed if it returns.
 pub fn end_on_move(edit state: State, hotel_id: Str, from: Placement, to: Placement) {
   left = from.sources().filter(source => not to.sources().has(source))
-  for rule_id in state.waived_ids(hotel_id) {
-    if left.has(state.waived_rule(rule_id).source) { state.waivers.remove((hotel_id, rule_id)) }
+  for rule_id in left.flat_map(source => state.rule_ids_of(source)) {
+    if state.waivers.has((hotel_id, rule_id)) { state.waivers.remove((hotel_id, rule_id)) }
   }
 }

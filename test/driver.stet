@@ -38,8 +38,12 @@ pub fn log_in() -> Admin {
 pub fn Admin.send(self, method: Str, path: Url, body: Str) -> web.Response {
   began = Clock.monotonic()
   sent: web.Body = if body.is_empty() { :empty } else { :bytes("application/json", body) }
-  :response(reply) = @client.send(path, web.Request { method, body: sent, max_body: 256 << 20 })
-    else panic("{method} {path} got no reply")
+  :response(reply) = @client.send(path, web.Request {
+    method,
+    body: sent,
+    max_body: 256 << 20,
+    timeout: 30s,
+  }) else panic("{method} {path} got no reply")
 
   took = Clock.monotonic() - began
   if took > 250ms { Console.print("{method} {Str(path)} took {took}") }

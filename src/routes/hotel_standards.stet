@@ -41,11 +41,11 @@ fn show(
     if not state.lists(:types, record_type) { fail error.not_found() }
 
     inherited = state.inherited_rules(placement, record_type)
-    waived = state.waived_ids(hotel_id)
     var fields = Map<Text, FieldView>()
     for name, on_field in inherited.group_by(rule => rule.field.name) {
       waivers =
         on_field.filter_map(rule => waiver_view(rule, try state.waivers.get((hotel_id, rule.id))))
+      waived = state.waived_among(hotel_id, on_field)
       fields[name] = field_view(in_force(on_field, placement, waived), waivers)
     }
 

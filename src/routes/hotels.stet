@@ -18,7 +18,7 @@ pub fn add_routes(edit router: http.Router<Text>) {
   router.read("GET /hotels", list)
   router.read("GET /hotels/:hotel_id", show)
   router.write("PUT /hotels/:hotel_id", save)
-  router.with(limits.sweeping, group => group.write("DELETE /hotels/:hotel_id", delete))
+  router.with(limits.hotel_removal, group => group.write("DELETE /hotels/:hotel_id", delete))
 }
 
 data HotelView { id: Text, name: Text, chain: Text?, country: Text }

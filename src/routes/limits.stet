@@ -7,6 +7,11 @@ import server/saved_state
 // to be saved whole, and at the quotas it takes a few seconds, where the default allows one.
 pub const sweeping = http.Options { cpu: 20s, memory: system.no_limit }
 
+// Removing a hotel takes about 10 ms for each source that has filled its room for waivers there,
+// and sources have no quota. With a time limit, `cpu` bounds each stretch of the work and not its
+// total.
+pub const hotel_removal = http.Options { ..sweeping, time_limit: 1h }
+
 // Carried waivers are saved again with their reasons, which can come to 500 MB. A change only
 // rewrites or removes what's stored already, beyond its own small body, so the quotas are what
 // limit its size.
