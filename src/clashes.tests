@@ -1,6 +1,9 @@
+import json
 import tasks
 import server/scenarios
-import ./scenes { demand, manager, place_hotel, rules_at, set_up_rooms, with_server }
+import ./scenes {
+  demand, manager, place_hotel, rule_at, rules_at, set_up_rooms, waive, with_server,
+}
 
 with scenarios
 
@@ -75,6 +78,45 @@ test "a long list of clashes says that it was cut short" {
       expect refused.int_at("clashes.size") == min(count, 20)
       expect refused.json_at("has_more_clashes") == "{count > 20}"
     }
+  })
+}
+
+test "each clash that's shown has all its hotels, even if the list was cut short" {
+  sorts_by_country = each(true, false)
+  with_server(() => {
+    admin = set_up_rooms()
+    var hotels = Map<Text, List<Text>>()
+    for country in 10..35 {
+      expect admin.put("/countries/{country}", `{"name":"A name"}`).status() == 201
+      expect demand(admin, "country:{country}", "area", `{"max":25}`).status() == 200
+      ids = List.filled_by(3, i => if sorts_by_country { "{country}-{i}" } else { "{i}-{country}" })
+      for id in ids {
+        expect place_hotel(admin, id, "lux", "{country}").status() == 201
+      }
+
+      hotels["country:{country}"] = ids
+    }
+
+    refused = demand(admin, "chain:lux", "area", `{"min":30}`)
+    expect refused.status() == 409 and refused.int_at("clashes.size") == 20
+    expect refused.json_at("has_more_clashes") == "true"
+    for i in 0..20 {
+      country = refused.text_at("clashes.{i}.rules.2.source")
+      expect refused.json_at("clashes.{i}.hotels") == json.encode(hotels[country])
+    }
+  })
+}
+
+test "a hotel that has two of the clashes is named in both" {
+  with_server(() => {
+    admin = set_up_rooms()
+    small = demand(admin, "country:fr", "area", `{"max":25,"fixed":20}`)
+    expect waive(admin, "paris", small.text_at("rules.0.id")).status() == 201
+    refused = demand(admin, "chain:lux", "area", `{"min":30}`)
+    expect rule_at(refused, "clashes.0.rules.2") == "country:fr max 25"
+    expect refused.json_at("clashes.0.hotels") == `["nice"]`
+    expect rule_at(refused, "clashes.1.rules.2") == "country:fr fixed 20"
+    expect refused.json_at("clashes.1.hotels") == `["nice","paris"]`
   })
 }
 
