@@ -106,23 +106,25 @@ fn clashing(clash: json.Node, changed: Model) -> List<Demand> {
   named
 }
 
-// Each hotel that would be stuck is named once for the field, beside rules that bind it.
+// Each hotel that would be stuck is named for that field. A clash is shown once, with just the
+// hotels that all its rules bind.
 fn expect_clashes(reply: Reply, changed: Model) {
-  var reported = List<(Site, Slot)>()
+  var reported = Set<(Site, Slot)>(), shown = List<List<Demand>>()
   body = json.parse(reply.body)
   for clash in body.at("clashes").items() {
     named = clashing(clash, changed)
-    hotels = clash.at("hotels").list(hotel => hotel.text())
-    expect not hotels.is_empty()
-    for hotel in hotels {
-      site = Site.from_name(hotel) else panic("there's no hotel {hotel}")
-      expect named.all(rule => changed.binding(site, named[0].slot).has(rule))
-      reported.push((site, named[0].slot))
-    }
+    expect not shown.has(named)
+    shown.push(named)
+
+    slot = named[0].slot
+    bound = Site.all.filter(site => named.all(rule => changed.binding(site, slot).has(rule)))
+    expect not bound.is_empty()
+    expect clash.at("hotels").list(hotel => hotel.text())
+      == bound.map(site => Text(site.name)).sorted()
+    for site in bound { reported.add((site, slot)) }
   }
 
-  stuck = changed.stuck()
-  expect reported.size == stuck.size and stuck.all(pair => reported.has(pair))
+  expect reported == Set.of(changed.stuck())
   expect not body.at("has_more_clashes").bool()
 }
 

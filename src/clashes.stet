@@ -53,12 +53,23 @@ spec fn Clash.is_real_in_its_hotels(self, state: State, field: Field) -> Bool {
   }
 }
 
+// The hotel is bound by every one of these rules.
+spec fn is_bound_by(state: State, hotel_id: Str, rules: [Rule]) -> Bool {
+  state.hotels.row(hotel_id) is some(hotel)
+    and every rule in rules { state.binds(rule, hotel_id, hotel.placement) }
+}
+
 // Looks at one field in every hotel.
 pub fn on_field(state: State, field: Field) -> List<Clash> {
   // No hotel is missed, and there's no false alarm.
   claim result.is_empty() == every id: Text { not is_stuck(state, id, field) }
   claim if state.keeps_rules_under_their_ids() {
     every clash in result { clash.is_real_in_its_hotels(state, field) }
+  }
+
+  // A clash names every hotel that has it, so it's gone once those are let off.
+  claim every clash in result {
+    every id: Text { clash.hotels.has(id) == is_bound_by(state, id, clash.rules) }
   }
 
   // Unless the search was cut short, every such hotel is named.
