@@ -46,7 +46,8 @@ SPEC.md is silent on these. Each says what the service does today.
   even when no hotel is affected. So is the group's, if its own rules clash. That clash lists no
   hotels. The group may still make a rule that clashes with a source whose hotels it doesn't affect.
   That source may then loosen its rules though the clash remains, if it adds or tightens none.
-- If `has_more_clashes` is true, the clashes that are shown may not list all of their hotels.
+- A clash lists every hotel that all its rules bind, so one hotel may be in several. It may have other
+  clashes on that field, which are shown once these are mended.
 - A record may have any field that some source defines for its type, so that a hotel can prepare for a
   rebranding. Its value is only held to the rules that bind the hotel. Any other field is refused,
   even one that the saved record has from before the field was withdrawn.

@@ -85,7 +85,7 @@ Errors have an `error` code and a `message`. These also name rules:
 
 | Status | `error` | Has |
 |-|-|-|
-| 409 | `clash` | Up to 20 `clashes`, each with its `rules` and `hotels`, and `has_more_clashes` |
+| 409 | `clash` | Up to 20 `clashes`, each with its `rules` and all its `hotels`, and `has_more_clashes` |
 | 409 | `field_in_use` | The `rules` that rely on a field that the group would remove |
 | 422 | `widens` | The group's `rules` that would be loosened |
 | 422 | `breaks_rules` | The `rules` that a record breaks |
@@ -118,7 +118,8 @@ whole record would fit in a request.
   end with it.
 - The search of a field finds a clash exactly when some hotel has one, and the search of a hotel
   exactly when some field has one. Unless they find more than 20, they name every such hotel or field.
-  The rules in a clash bind each hotel that it names, and no record could pass them.
+  The rules in a clash bind each hotel that it names, and no record could pass them. A clash from the
+  search of a field names every hotel that its rules bind, however many clashes there are.
 - When a clash's rules are picked, none is needless: without any one, the rest could be met.
 - A combined choice list has exactly the values that every rule allows. A combined bound is the
   tightest one, and a combined kind has exactly the values that are of every kind.

@@ -63,9 +63,7 @@ spec fn is_bound_by(state: State, hotel_id: Str, rules: [Rule]) -> Bool {
 pub fn on_field(state: State, field: Field) -> List<Clash> {
   // No hotel is missed, and there's no false alarm.
   claim result.is_empty() == every id: Text { not is_stuck(state, id, field) }
-  claim if state.keeps_rules_under_their_ids() {
-    every clash in result { clash.is_real_in_its_hotels(state, field) }
-  }
+  claim every clash in result { clash.is_real_in_its_hotels(state, field) }
 
   // A clash names every hotel that has it, so it's gone once those are let off.
   claim every clash in result {
@@ -79,17 +77,29 @@ pub fn on_field(state: State, field: Field) -> List<Clash> {
     }
   }
 
+  clashing_sets(state, field).map(rules => Clash { rules, hotels: hotels_bound_by(state, rules) })
+}
+
+// Returns the rules of each clash. A hotel that has one of them already isn't searched for another.
+fn clashing_sets(state: State, field: Field) -> List<List<Rule>> {
+  claim every rules in result { clash_somewhere(rules, state, field) }
+  claim result.size > max_reported or every id: Text {
+    if is_stuck(state, id, field) {
+      any rules in result { is_bound_by(state, id, rules) }
+    }
+  }
+
   by_source = state.rules_on(field).group_by(rule => rule.source)
   prove are_grouped(by_source, state, field)
   contested = contested_placements(state, field, by_source)
 
   // Hotels with the same placement and waivers have the same rules, so one stands for them all.
-  var found = List<Clash>(), cleared = Set<(Placement, List<Text>)>()
+  var found = List<List<Rule>>(), cleared = Set<(Placement, List<Text>)>()
   for row in state.hotels.all() {
-    invariant found.is_empty() or any other: Text { is_stuck(state, other, field) }
+    invariant every named in found { clash_somewhere(named, state, field) }
     invariant every other: Text {
       if is_stuck(state, other, field) and _rest.rows_left().get(other) is none {
-        any clash in found { clash.hotels.has(other) }
+        any named in found { is_bound_by(state, other, named) }
       }
     }
 
@@ -97,6 +107,7 @@ pub fn on_field(state: State, field: Field) -> List<Clash> {
 
     (id, placement) = (row.key(), row.value().placement)
     if not contested.has(placement) { continue }
+    if found.any(named => all_apply(state, named, id, placement)) { continue }
 
     rules = inherited(by_source, placement)
     waived = state.waived_among(id, rules)
@@ -106,19 +117,9 @@ pub fn on_field(state: State, field: Field) -> List<Clash> {
 
     binding = in_force(rules, placement, waived)
     proof impossible_just_when_stuck(binding, state, id, placement, field)
-    if edit found.first_where(clash => clash.is_within(binding)) is some(known) {
-      prove if state.keeps_rules_under_their_ids() {
-        known.is_real(state, id, placement, field)
-      } by {
-        if state.keeps_rules_under_their_ids() {
-          same_clash(known, binding, state, id, placement, field)
-        }
-      }
-
-      known.hotels.push(id)
-    } else if clashing_rules(binding) is some(named) {
-      prove every rule in named { state.binds(rule, id, placement) and rule.field == field }
-      found.push(Clash { rules: named, hotels: [id] })
+    if clashing_rules(binding) is some(named) {
+      prove is_bound_by(state, id, named)
+      found.push(named)
       if found.size > max_reported { break }
     } else {
       proof alike_hotels_are_clear(state, field, id, placement, waived)
@@ -178,8 +179,30 @@ fn contested_placements(
   contested
 }
 
-fn Clash.is_within(self, binding: [Rule]) -> Bool {
-  @rules.all(named => binding.any(rule => rule.id == named.id))
+fn hotels_bound_by(state: State, rules: [Rule]) -> List<Text> {
+  claim if every rule in rules { state.stores(rule) } {
+    every id: Text { result.has(id) == is_bound_by(state, id, rules) }
+  }
+
+  var bound = List<Text>()
+  for row in state.hotels.all() {
+    invariant if every rule in rules { state.stores(rule) } {
+      every id: Text {
+        bound.has(id) == (is_bound_by(state, id, rules) and _rest.rows_left().get(id) is none)
+      }
+    }
+
+    if all_apply(state, rules, row.key(), row.value().placement) { bound.push(row.key()) }
+  }
+
+  bound
+}
+
+// Returns whether the hotel inherits each of these rules, and is let off none.
+fn all_apply(state: State, rules: [Rule], hotel_id: Str, placement: Placement) -> Bool {
+  sources = placement.sources()
+  rules.all(rule => sources.has(rule.source))
+    and not rules.any(rule => state.waivers.has((hotel_id, rule.id)))
 }
 
 // Looks at every field of one hotel, as it would be if it had this placement.

@@ -73,20 +73,9 @@ proof fn alike_hotels_are_clear(
   claim is_clear(state, field, placement, waived)
 }
 
-// A clash that was found in other hotels is this one's too, if rules with the same ids bind it.
-proof fn same_clash(
-  known: Clash,
-  binding: [Rule],
-  state: State,
-  id: Str,
-  placement: Placement,
-  field: Field,
-) {
-  require state.keeps_rules_under_their_ids(), known.is_real_in_its_hotels(state, field)
-  require are_binding(binding, state, id, placement, field)
-  require every named in known.rules {
-    any rule in binding { rule.id == named.id }
-  }
-
-  claim known.is_real(state, id, placement, field)
+// These rules about the field can't all be met, and they all bind some hotel.
+spec fn clash_somewhere(rules: [Rule], state: State, field: Field) -> Bool {
+  is_impossible(rules)
+    and (every rule in rules { state.stores(rule) and rule.field == field })
+    and any id: Text { is_bound_by(state, id, rules) }
 }
