@@ -1,6 +1,7 @@
+import tasks
 import server/scenarios
 import ../scenes {
-  demand, manager, place_hotel, put_room, rules_at, set_up_rooms, waive, with_server,
+  demand, manager, place_hotel, put_room, rules_at, set_up_group, set_up_rooms, waive, with_server,
 }
 
 with scenarios
@@ -72,5 +73,32 @@ test "a chain loses sight of a hotel that leaves it, and a removed hotel's recor
     expect admin.delete("/hotels/paris").status() == 204
     expect place_hotel(admin, "paris", "lux", "fr").status() == 201
     expect lux.get("/hotels/paris/records/room").int_at("items.size") == 0
+  })
+}
+
+fn note_of(letters: Int) -> Text { json.object().put("note", "a".repeat(letters)).finish() }
+
+test "a hotel's records can take 50,000,000 bytes, and no more" {
+  set_time_limit(5m)
+  with_server(() => {
+    admin = set_up_group()
+    expect demand(admin, "group", "note", `{"kind":"text"}`).status() == 200
+    long = note_of(49_974)
+    for i in 0..1_000 { expect put_room(admin, "paris", "{i}", long).status() == 201 }
+
+    refused = put_room(admin, "paris", "extra", note_of(1))
+    expect refused.status() == 409
+    expect refused.text_at("message") == "A hotel's records can take 50,000,000 bytes."
+    expect put_room(admin, "paris", "0", note_of(49_975)).status() == 409
+    expect admin.get("/hotels/paris/records/room/0").json_at("values") == long
+    expect put_room(admin, "paris", "0", long).status() == 200
+    expect put_room(admin, "nice", "0", long).status() == 201
+
+    expect admin.delete("/hotels/paris/records/room/0").status() == 204
+    expect put_room(admin, "paris", "extra", note_of(1)).status() == 201
+
+    // There's room for just one of these.
+    replies = tasks.map_index(3, i => put_room(admin, "paris", "new{i}", note_of(30_000)))
+    expect replies.map(reply => reply.status()).sorted() == [201, 409, 409]
   })
 }
