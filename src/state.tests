@@ -1,6 +1,7 @@
 // These break each rule in `State.rules` on purpose. The routes never do, so nothing else would
 // notice if one were weakened.
 
+import json
 import random
 import ./rules { Restriction }
 import ./samples { area, one_of }
@@ -197,5 +198,57 @@ test "whether a waiver fits depends only on its own source's at that hotel" (see
     saved_state.run_rules(before, after, edit tx)
     expect (tx.broken_rule is none)
       == (count < 1_000 or (other_source == source and other_hotel == hotel_id))
+  }
+}
+
+// Draws a record, and works out from its JSON what it counts for.
+fn draw_record(edit rng: random.Rng) -> (Record, Int) {
+  written: List<Text> = ["0", "-2.5", "1000", "true", "false", `""`, `"é"`, `"a\n\"b"`]
+  var record = Record { values: Map() }, weight = 0
+  for name in [Slug("a"), "area", "window_count"] {
+    if rng.chance(0.4) { continue }
+    text = written[rng.below(written.size)]
+    record.values[name] = json.decode<Value>(text)
+    weight += name.size + text.size + 20
+  }
+
+  (record, weight)
+}
+
+test "a change to records is refused just if it grows its own hotel's past the quota" {
+  set_time_limit(2m)
+
+  room_left = each(0, 75, 150)
+  bulk = Record {
+    values: Map.of_pairs([(Slug("a"), Value.text("a".repeat(49_999_977 - room_left)))]),
+  }
+
+  var rng = random.new(1), state = State {}, weights = Map<(Text, Text, Text), Int>()
+  state.records.put(("paris", "bulk", "1"), Private("paris", bulk))
+  for _ in 0..2_000 {
+    hotel_id: Text = if rng.chance(0.8) { "paris" } else { "paris2" }
+    key = (hotel_id, "type{rng.below(2)}", "{rng.below(2)}")
+    (record, drawn) = draw_record(edit rng)
+    is_removal = rng.chance(0.2)
+    weight = if is_removal { 0 } else { drawn }
+    growth = weight - (weights.get(key) else 0)
+    in_paris = weights.map((other, held) => if other.0 == "paris" { held } else { 0 }).sum()
+    fits = hotel_id != "paris" or growth <= 0 or in_paris + growth <= room_left
+
+    var after = copy state, tx = saved_state.fake_tx("admin", Moment.epoch(), administrator_role)
+    if is_removal {
+      after.records.remove(key)
+    } else {
+      after.records.put(key, Private(hotel_id, record))
+    }
+
+    saved_state.run_rules(state, after, edit tx)
+    expect (tx.broken_rule is none) == fits
+
+    // Some that don't fit are kept too, as if they were older than the quota.
+    if fits or rng.chance(0.2) {
+      state = after
+      weights[key] = weight
+    }
   }
 }
