@@ -2,10 +2,7 @@
 
 ## Open questions
 
-SPEC.md is silent on these. Each says what the service does today.
-
-- **Should a hotel's records have a quota in bytes?** They have none, and can take several GB. If one
-  hotel fills the server's memory, the others can't save records.
+None.
 
 ## Rules that must always hold
 
@@ -53,6 +50,9 @@ SPEC.md is silent on these. Each says what the service does today.
   even one that the saved record has from before the field was withdrawn.
 - A chain's manager can't preview a hotel of another chain, since that would show its records.
 - A source that's over the 5 MB quota for values may make any change that doesn't add to them.
+- A hotel that's over its 50,000,000 bytes keeps its records, and may make any change that doesn't add
+  to its total.
+- The quotas count a value's JSON as the service sends it back, so `2.50` counts as `2.5`.
 - Chains, countries and record types can be renamed, but not removed.
 - A write that's repeated under its `idempotency-key` gets the first reply. If its sender has since
   lost a post, by dismissal or with a removed hotel, it gets 409.

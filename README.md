@@ -97,7 +97,8 @@ The quotas are these, and a change that would go past one gets 409:
   as its JSON and 20 bytes more.
 - Each source may have 1,000 waivers at each hotel. A waiver counts against its rule's source, whoever
   grants it.
-- A hotel may have 20,000 records.
+- A hotel may have 20,000 records, of all types together, and they may take 50,000,000 bytes. Each value
+  counts as its field's name, its JSON and 20 bytes more.
 
 A body may have 64 KiB, and a list 500 choices. Numbers are exact, with up to six places, within
 ±10¹². All data is held in memory as well as on disk. The largest changes take a few seconds, and

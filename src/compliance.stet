@@ -7,6 +7,11 @@ import ./values { Value }
 // A room, an amenity or the like, with its values by field.
 pub data Record { values: Map<Slug, Value> }
 
+// What it counts for in its hotel's quota.
+pub fn Record.weight(self) -> Int {
+  @values.map((name, value) => name.size + value.weight()).sum()
+}
+
 // It leaves out a required field, or has a value there that the rule doesn't allow.
 pub spec fn Record.breaks(self, rule: Rule) -> Bool {
   (rule.restriction is :required and not @values.has(rule.field.name))

@@ -49,6 +49,14 @@ pub ByRule is store.Indexes<(Text, Text), Waiver> {
   fn add_keys(edit self, key: (Text, Text), _row: Waiver) { @rule.add(key.1) }
 }
 
+pub data ByHotel { weight: store.Index<Text> }
+
+pub ByHotel is store.Indexes<(Text, Text, Text), Private<Record>> {
+  fn add_keys(edit self, key: (Text, Text, Text), stored: Private<Record>) {
+    @weight.add_amount(key.0, stored.read_for_index(@weight).weight())
+  }
+}
+
 pub type State {
   // By catalog and id.
   pub entries: store.Table<(Text, Text), Entry> = store.Table(),
@@ -62,7 +70,8 @@ pub type State {
   pub waivers: store.Table<(Text, Text), Waiver, store.InMemory, ByRule> = store.Table(),
   // By hotel, record type and id. Each is owned by its hotel. Routes reach them through
   // privacy.stet.
-  records: store.Table<(Text, Text, Text), Private<Record>> = store.Table(),
+  records: store.Table<(Text, Text, Text), Private<Record>, store.InMemory, ByHotel> =
+    store.Table(),
 }
 
 pub State is store.Tables
@@ -330,6 +339,12 @@ pub State is saved_state.Stored {
       message: "A hotel can have 20,000 records.",
     )
 
+    tx.guard_rule(
+      "the record size quota",
+      records_fit(before, after, 50_000_000),
+      message: "A hotel's records can take 50,000,000 bytes.",
+    )
+
     has_room_for_rules = standards.all_new_values(
       before.standards,
       rule => rule.source,
@@ -381,6 +396,14 @@ fn State.narrows_group(self, rule: Rule) -> Bool {
 fn has_room_for_values(source: Source, before: State, after: State) -> Bool {
   weight = after.standards.sum_by(it => it.weight, "{source}")
   weight <= 5_000_000 or weight <= before.standards.sum_by(it => it.weight, "{source}")
+}
+
+// A hotel that saved more before there was a quota may make any change that doesn't add to it.
+fn records_fit(before: State, after: State, quota: Int) -> Bool {
+  after.records.all_changes(before.records, ((hotel_id, _, _), _, _) => {
+    weight = after.records.sum_by(it => it.weight, hotel_id)
+    weight <= quota or weight <= before.records.sum_by(it => it.weight, hotel_id)
+  })
 }
 
 // A waiver counts against its rule's source. Counting means trying each of that source's rules, so

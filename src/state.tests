@@ -215,35 +215,27 @@ fn draw_record(edit rng: random.Rng) -> (Record, Int) {
   (record, weight)
 }
 
-test "a change to records is refused just if it grows its own hotel's past the quota" {
-  set_time_limit(2m)
-
-  room_left = each(0, 75, 150)
-  bulk = Record {
-    values: Map.of_pairs([(Slug("a"), Value.text("a".repeat(49_999_977 - room_left)))]),
-  }
-
-  var rng = random.new(1), state = State {}, weights = Map<(Text, Text, Text), Int>()
-  state.records.put(("paris", "bulk", "1"), Private("paris", bulk))
-  for _ in 0..2_000 {
-    hotel_id: Text = if rng.chance(0.8) { "paris" } else { "paris2" }
+test "a change to records is refused just if it grows its own hotel's past the quota" (seed: u64) {
+  var rng = random.new(seed), state = State {}, weights = Map<(Text, Text, Text), Int>()
+  quota = rng.below(250)
+  for _ in 0..100 {
+    hotel_id: Text = if rng.chance(0.5) { "paris" } else { "paris2" }
     key = (hotel_id, "type{rng.below(2)}", "{rng.below(2)}")
     (record, drawn) = draw_record(edit rng)
     is_removal = rng.chance(0.2)
     weight = if is_removal { 0 } else { drawn }
     growth = weight - (weights.get(key) else 0)
-    in_paris = weights.map((other, held) => if other.0 == "paris" { held } else { 0 }).sum()
-    fits = hotel_id != "paris" or growth <= 0 or in_paris + growth <= room_left
+    total = weights.map((other, held) => if other.0 == hotel_id { held } else { 0 }).sum()
+    fits = growth <= 0 or total + growth <= quota
 
-    var after = copy state, tx = saved_state.fake_tx("admin", Moment.epoch(), administrator_role)
+    var after = copy state
     if is_removal {
       after.records.remove(key)
     } else {
       after.records.put(key, Private(hotel_id, record))
     }
 
-    saved_state.run_rules(state, after, edit tx)
-    expect (tx.broken_rule is none) == fits
+    expect records_fit(state, after, quota) == fits
 
     // Some that don't fit are kept too, as if they were older than the quota.
     if fits or rng.chance(0.2) {

@@ -41,7 +41,7 @@ pub fn Value.to_json(self) -> json.Tree {
   }
 }
 
-// What it adds to the cost of a reply: the bytes of its JSON, and some for being a value at all.
+// What it counts for in a quota: the bytes of its JSON, and some for being a value at all.
 pub fn Value.weight(self) -> Int { @to_json().json().size + 20 }
 
 test "a value is sent back as it was written" {
