@@ -102,7 +102,8 @@ The quotas are these, and a change that would go past one gets 409:
 
 A body may have 64 KiB, and a list 500 choices. Numbers are exact, with up to six places, within
 ±10¹². All data is held in memory as well as on disk. The largest changes take a few seconds, and
-other writes wait for them.
+other writes wait for them. Carrying waivers needs spare memory of about three times their reasons.
+Removing a hotel takes about 10 ms for each 1,000 of its waivers.
 
 ## What's proved, and what isn't
 
@@ -117,6 +118,12 @@ whole record would fit in a request.
   that are waived for it. So every group rule binds it unless that very rule is waived.
 - Granting a waiver lifts that rule for that hotel, and nothing else for any hotel. A rule's waivers
   end with it.
+- A minimum, a maximum or a list counts as looser exactly when it allows every value that the old one
+  did, and more. When a source's rules are replaced, a waiver passes only to that source's looser rule
+  on the same field, at the same hotel, and with its reason, granter and time.
+- Replacing rules with ones that are all the same or looser makes no record fail that passed, and gives
+  no hotel a clash, in its own chain or any other. That waivers are carried when the same change
+  tightens or adds another rule is only tested.
 - The search of a field finds a clash exactly when some hotel has one, and the search of a hotel
   exactly when some field has one. Unless they find more than 20, they name every such hotel or field.
   The rules in a clash bind each hotel that it names, and no record could pass them. A clash from the
@@ -151,6 +158,7 @@ never comes to mean another restriction; a waiver has a hotel and a rule; and th
 
 **Only tested:** that routes hand the right things to those functions, accept a valid request and send
 what was decided; who may appoint or dismiss an administrator; which waivers end when a hotel moves;
+which ones a reply lists as carried or ended; that each source's room for waivers is its own;
 who may read standards and waivers; what a repeated write gets; and what survives crashes and
 simultaneous changes.
 
@@ -158,6 +166,7 @@ simultaneous changes.
   the replies with a plain model, including the rules and hotels that refusals name.
 - src/access.tests checks that an outsider is sent the same bytes by every route, whether or not
   another hotel has a record.
-- test/heavy_waivers.stet, test/bulky_rules.stet and slow/largest.stet run the server at its quotas.
+- test/heavy_waivers.stet, test/crowded_hotel.stet, test/bulky_rules.stet and slow/largest.stet run
+  the server at its quotas.
 
 NOTES.md has the decisions that the spec left open. To read the code, start at src/rules.stet.

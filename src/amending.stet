@@ -1,11 +1,15 @@
 // Changing what a source demands of a field. These may fail after an edit, so call them inside a
 // change, which then saves nothing.
+part proofs/amending
+
 import error
 import server/saved_state { Tx }
-import ./clashes { Clash }
+import ./clashes { Clash, cannot_comply }
 import ./combination { clashing_rules }
+import ./compliance { Record }
 import ./demands { Demands, Exemption }
-import ./loosening { loosens, only_loosens }
+import ./inheritance { Placement }
+import ./loosening { is_looser, loosens, only_loosens }
 import ./refusal { Refusal, refuse_any }
 import ./rules { Field, Restriction, Rule, Source, declared_kind }
 import ./state { State }
@@ -109,17 +113,41 @@ fn replace_rules(
     }
   }
 
-  current = state.own_rules(source, field)
-  for restriction in wanted {
-    if current.any(rule => rule.restriction == restriction) { continue }
-    id = tx.new_id()
-    state.standards.insert(id, Rule { id, source, field, restriction })
-    for rule in current {
-      if loosens(restriction, rule.restriction) { waiving.carry(edit state, rule.id, id) }
+  // A waiver is kept, ends with its rule, or passes as it was granted to a looser replacement.
+  claim if (old state).keeps_rules_under_their_ids() {
+    every hotel_id: Text, id: Text {
+      state.waivers.row((hotel_id, id)) == (old state.waivers).row((hotel_id, id))
+        or (state.waivers.row((hotel_id, id)) is none and state.standards.row(id) is none)
+        or is_carried(old state, state, hotel_id, id)
     }
   }
 
+  // No hotel is worse off for rules that are only loosened.
+  claim if (old state).keeps_rules_under_their_ids()
+      and tightens_nothing(old state, source, field, wanted) {
+    is_no_stricter(old state, state)
+  }
+
+  current = state.own_rules(source, field)
+  for restriction in wanted {
+    invariant if (old state).keeps_rules_under_their_ids() { only_adds(old state, state) }
+    invariant if (old state).keeps_rules_under_their_ids()
+        and tightens_nothing(old state, source, field, wanted) {
+      is_no_stricter(old state, state)
+    }
+
+    if current.any(rule => rule.restriction == restriction) { continue }
+    id = tx.new_id()
+    state.standards.insert(id, Rule { id, source, field, restriction })
+    if current.first_where(rule => loosens(restriction, rule.restriction)) is some(former) {
+      waiving.carry(edit state, former.id, id)
+    }
+  }
+
+  spec added = state
   for rule in current {
+    invariant if (old state).keeps_rules_under_their_ids() { only_removes(old state, added, state) }
+
     if not wanted.has(rule.restriction) { state.remove_rule(rule.id) }
   }
 }

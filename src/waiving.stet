@@ -32,8 +32,29 @@ pub fn grant(edit state: State, tx: Tx, hotel_id: Str, rule: Rule, reason: Reaso
 
 // Gives the rule with id `to` each waiver that `from` has, as it was granted.
 pub fn carry(edit state: State, from: Str, to: Str) {
-  for ((hotel_id, _), waiver) in take state.waivers.all_with_key(it => it.rule, from).to_list() {
-    state.waivers.put((hotel_id, to), waiver)
+  claim state.waivers.has_same_origin(old state.waivers)
+  claim every hotel_id: Text, id: Text {
+    state.waivers.row((hotel_id, id))
+      == if id == to and (old state.waivers).row((hotel_id, from)) is not none {
+        (old state.waivers).row((hotel_id, from))
+      } else {
+        (old state.waivers).row((hotel_id, id))
+      }
+  }
+
+  let_off = state.hotels_let_off(from)
+  for count, hotel in let_off {
+    invariant every hotel_id: Text, id: Text {
+      state.waivers.row((hotel_id, id))
+        == if id == to and let_off[..count].has(hotel_id) {
+          (old state.waivers).row((hotel_id, from))
+        } else {
+          (old state.waivers).row((hotel_id, id))
+        }
+    }
+
+    waiver = state.waivers.get((hotel, from)) else panic("the hotel was just found by this waiver")
+    state.waivers.put((hotel, to), waiver)
   }
 }
 
