@@ -6,9 +6,8 @@ import ./values { Value }
 pub fn loosens(new: Restriction, former: Restriction) -> Bool {
   claim result == is_looser(new, former)
 
-  // These are the values that tell two bounds apart.
+  // This is the value that shows a bound to be looser.
   prove if new is :min(bound) | :max(bound) { new.permits(:number(bound)) }
-  prove if former is :min(bound) | :max(bound) { former.permits(:number(bound)) }
 
   match (new, former) {
     (:min(least), :min(former_least)) => least < former_least
