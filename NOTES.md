@@ -23,7 +23,8 @@ None.
 
 - One server holds one group. Its chains aren't limited to twelve.
 - A restriction that's sent again unchanged keeps its id and its waivers. A changed one is a new rule,
-  and the old one's waivers end unless the new one is looser. Early waivers are carried like any other.
+  and the old one's waivers end unless the new one is looser. Then they all pass to it, even those
+  that were granted ahead of a rebranding.
 - A waiver that's sent with a looser rule replaces a carried one, which is still listed as carried.
 - A choice list is a set, so repeating or reordering its values changes nothing. Text is matched
   exactly, including its case.
@@ -55,5 +56,6 @@ None.
 - The quotas count a value's JSON as the service sends it back, so `2.50` counts as `2.5`.
 - Chains, countries and record types can be renamed, but not removed.
 - A write that's repeated under its `idempotency-key` gets the first reply. If its sender has since
-  lost a post, by dismissal or with a removed hotel, it gets 409.
+  lost a post, by dismissal or with a removed hotel, it gets 409. So it does if that reply was over
+  1 MiB, as when it listed some 10,000 to 20,000 waivers.
 - An administrator can't dismiss themselves, so there's always one.

@@ -1,6 +1,6 @@
 // Runs the built server at its quotas, and prints how long the heaviest requests take. It takes
-// about a minute. Run it in an empty folder, with the server's path in PROGRAM, a free port in PORT
-// and that port's address in URL.
+// two or three minutes. Run it in an empty folder, with the server's path in PROGRAM, a free port
+// in PORT and that port's address in URL.
 import exec
 import json
 import tasks

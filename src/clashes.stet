@@ -10,7 +10,7 @@ import ./values { Value }
 // Rules about one field that can't all be met, and the hotels that they bind.
 pub data Clash { rules: List<Rule>, hotels: List<Text> }
 
-// A search stops once it has found more than this, since other writers are waiting.
+// A search looks for no more clashes once it has more than this, since other writers are waiting.
 pub const max_reported = 20
 
 // With this placement, the hotel has to give the field a value, and there's none that it can give.
