@@ -7,17 +7,18 @@ None.
 ## Rules that must always hold
 
 1. A chain or a country can only narrow what the group allows.
-2. A waiver lifts only the restriction that it names, and only for its own hotel. It passes only to
-   that rule's looser replacement.
-3. No hotel ever has a required field with no possible value. A change that would cause that is
-   refused, and the refusal names rules that really clash.
-4. A combined choice list has every value that all the rules allow, and no other.
+2. A waiver lets through only what it says: its own rule, at its own hotel, for the records that it
+   names, as far as it allows. It passes only to that rule's looser replacement, and unchanged.
+3. No record of any hotel, named by a waiver or not, ever has a required field with no possible value.
+   A change that would cause that is refused, and the refusal names rules that really clash.
+4. A combined choice list has every value that each rule or its allowance permits, and no other.
 5. A rebranding preview lists exactly the records that would fail, and changes nothing.
 6. Only an office's own managers and the group's administrators change or waive its rules, and a
    hotel's records are seen only by those who are responsible for that hotel. Nobody else's
    replies depend on them, not even a count or a refusal.
 7. Loosening a rule never makes a record fail that passed before, and never causes a clash.
 8. No source's waivers use up another source's room.
+9. No record is worse off with a waiver than without it, even after the rule is eased.
 
 ## Other rules
 
@@ -38,14 +39,22 @@ None.
 - A record fails only by breaking a rule, and not by having a field that only its old chain defined.
 - Only an administrator waives a group rule, and nobody waives a field's kind.
 - Waivers don't expire.
+- A waiver's lists are shown in the order that they were sent, without repeats. Only the 8,000 bytes
+  limit them, so an `allow` may have over 500 values. A null `allow` or `records` wasn't given.
+- An `allow` has to suit the kind that its rule's source gives the field, or else the group's. It's
+  compared with its own rule alone, so 29.5 is looser than a minimum of 30 even for an integer.
+- An `allow` that's a lone text or boolean gets 422 `wrong_kind`. One that's neither a value nor a list
+  of values gets 400, and so does a `?record=` that's empty or malformed.
+- A standard shows its `rules` as they were set. Allowances are in its `waivers`.
 - A waiver may be granted before its rule binds the hotel, and previews count it. It ends when the
   hotel leaves that chain or country. Revoking one is refused if that would cause a clash.
 - A chain's or a country's change is refused if its rules and the group's clash, before any waiver,
   even when no hotel is affected. So is the group's, if its own rules clash. That clash lists no
   hotels. The group may still make a rule that clashes with a source whose hotels it doesn't affect.
   That source may then loosen its rules though the clash remains, if it adds or tightens none.
-- A clash lists every hotel that all its rules bind, so one hotel may be in several. It may have other
-  clashes on that field, which are shown once these are mended.
+- A clash lists every hotel that inherits all its rules and can't meet them, given its waivers, so one
+  hotel may be in several. It may have other clashes on that field, which are shown once these are
+  mended. Each of a clash's rules is needed to show it in at least one of its hotels.
 - A record may have any field that some source defines for its type, so that a hotel can prepare for a
   rebranding. Its value is only held to the rules that bind the hotel. Any other field is refused,
   even one that the saved record has from before the field was withdrawn.
