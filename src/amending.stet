@@ -4,8 +4,7 @@ part proofs/amending
 
 import error
 import server/saved_state { Tx }
-import ./clashes { Clash, cannot_comply }
-import ./combination { clashing_rules }
+import ./clashes { Clash, cannot_comply, clashing_rules }
 import ./compliance { Record }
 import ./demands { Demands, Exemption }
 import ./inheritance { Placement }
@@ -13,6 +12,7 @@ import ./loosening { is_looser, loosens, only_loosens }
 import ./refusal { Refusal, refuse_any }
 import ./rules { Field, Restriction, Rule, Source, declared_kind }
 import ./state { State }
+import ./terms { as_set }
 import ./waiving
 
 pub fn set_demands(edit state: State, edit tx: Tx, source: Source, field: Field, demands: Demands) {
@@ -43,7 +43,7 @@ pub fn set_demands(edit state: State, edit tx: Tx, source: Source, field: Field,
 
   // A contradiction that every future hotel of this source would inherit is refused now too. If the
   // rules are only loosened, it was the group that made it, and the source may ease them in steps.
-  if not only_loosens(wanted, current) and clashing_rules(inherited + own) is some(named) {
+  if not only_loosens(wanted, current) and clashing_rules(as_set(inherited + own)) is some(named) {
     fail Refusal.clash([Clash { rules: named, hotels: [] }])
   }
 }

@@ -1,10 +1,11 @@
 // Finds the hotels that have a required field with no possible value.
 part proofs/clashes
 
-import ./combination { clashing_rules, is_clash, is_impossible }
+import ./combination { clashing_terms, is_clash, is_impossible }
 import ./inheritance { Placement, in_force }
 import ./rules { Field, Rule, Source, is_among }
 import ./state { State }
+import ./terms { Term, as_set }
 import ./values { Value }
 
 // Rules about one field that can't all be met, and the hotels that they bind.
@@ -41,7 +42,7 @@ spec fn Clash.is_real(
   placement: Placement,
   field: Field,
 ) -> Bool {
-  is_impossible(@rules) and every rule in @rules {
+  is_impossible(as_set(@rules)) and every rule in @rules {
     state.binds(rule, hotel_id, placement) and rule.field == field
   }
 }
@@ -57,6 +58,11 @@ spec fn Clash.is_real_in_its_hotels(self, state: State, field: Field) -> Bool {
 spec fn is_bound_by(state: State, hotel_id: Str, rules: [Rule]) -> Bool {
   state.hotels.row(hotel_id) is some(hotel)
     and every rule in rules { state.binds(rule, hotel_id, hotel.placement) }
+}
+
+// If the terms clash, returns just enough of their rules to show it.
+pub fn clashing_rules(terms: [Term]) -> List<Rule>? {
+  (try clashing_terms(terms)).map(term => term.rule)
 }
 
 // Looks at one field in every hotel.
@@ -117,7 +123,7 @@ fn clashing_sets(state: State, field: Field) -> List<List<Rule>> {
 
     binding = in_force(rules, placement, waived)
     proof impossible_just_when_stuck(binding, state, id, placement, field)
-    if clashing_rules(binding) is some(named) {
+    if clashing_rules(as_set(binding)) is some(named) {
       prove is_bound_by(state, id, named)
       found.push(named)
       if found.size > max_reported { break }
@@ -173,7 +179,7 @@ fn contested_placements(
     placement = row.value().placement
     if seen.has(placement) { continue }
     seen.add(placement)
-    if is_clash(inherited(by_source, placement)) { contested.add(placement) }
+    if is_clash(as_set(inherited(by_source, placement))) { contested.add(placement) }
   }
 
   contested
@@ -238,7 +244,7 @@ pub fn in_hotel(state: State, id: Str, placement: Placement) -> List<Clash> {
     }
 
     proof impossible_just_when_stuck(binding, state, id, placement, field)
-    found.push(Clash { rules: clashing_rules(binding) else continue, hotels: [id] })
+    found.push(Clash { rules: clashing_rules(as_set(binding)) else continue, hotels: [id] })
     if found.size > max_reported { break }
   }
 

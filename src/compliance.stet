@@ -2,6 +2,7 @@
 import ./combination { is_impossible }
 import ./names { Slug }
 import ./rules { Rule, is_among }
+import ./terms { as_set }
 import ./values { Value }
 
 // A room, an amenity or the like, with its values by field.
@@ -36,7 +37,7 @@ fn Record.meets(self, rule: Rule) -> Bool {
 
 // A clash is never a false alarm: no record at all could pass the rules that it names.
 pub proof fn no_record_passes_a_clash(record: Record, clashing: [Rule], name: Slug) {
-  require is_impossible(clashing), every rule in clashing { rule.field.name == name }
+  require is_impossible(as_set(clashing)), every rule in clashing { rule.field.name == name }
 
   claim not record.broken_rules(clashing).is_empty()
 }

@@ -1,6 +1,7 @@
 // Which rules bind a hotel.
 import ./names { Slug }
-import ./rules { Rule, Source, all_permit, is_among, is_required }
+import ./rules { Rule, Source, is_among }
+import ./terms { all_permit, as_set, is_required }
 import ./values { Value }
 
 // Where a hotel sits in the group. It has no chain while it's unbranded.
@@ -42,8 +43,10 @@ pub fn in_force(rules: [Rule], placement: Placement, waived: [Text]) -> List<Rul
 pub proof fn only_narrows(rules: [Rule], placement: Placement, waived: [Text], value: Value) {
   claim every rule in rules {
     if rule.source is :group and not waived.has(rule.id) {
-      (rule.restriction.permits(value) or not all_permit(in_force(rules, placement, waived), value))
-        and (rule.restriction is not :required or is_required(in_force(rules, placement, waived)))
+      (rule.restriction.permits(value)
+          or not all_permit(as_set(in_force(rules, placement, waived)), value))
+        and (rule.restriction is not :required
+          or is_required(as_set(in_force(rules, placement, waived))))
     }
   }
 }

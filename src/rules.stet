@@ -79,13 +79,6 @@ pub fn Restriction.permits(self, value: Value) -> Bool {
   }
 }
 
-// `rules` are all about one field, here and wherever else they're combined.
-pub fn all_permit(rules: [Rule], value: Value) -> Bool {
-  rules.all(rule => rule.restriction.permits(value))
-}
-
-pub fn is_required(rules: [Rule]) -> Bool { rules.any(rule => rule.restriction is :required) }
-
 // Returns the kind that one source's rules give a field.
 pub fn declared_kind(rules: [Rule]) -> Kind? {
   for rule in rules {

@@ -1,5 +1,6 @@
 // Short ways to make rules in tests.
 import ./rules { Field, Restriction, Rule }
+import ./terms { Term, as_set }
 import ./values { Value }
 
 pub const area = Field { record_type: "room", name: "area" }
@@ -12,3 +13,5 @@ pub fn rules_of(restrictions: [Restriction]) -> List<Rule> {
     Rule { id: "{at}", source: :group, field: area, restriction: restrictions[at] }
   })
 }
+
+pub fn terms_of(restrictions: [Restriction]) -> List<Term> { as_set(rules_of(restrictions)) }

@@ -22,7 +22,7 @@ proof fn impossible_just_when_stuck(
   field: Field,
 ) {
   require are_binding(rules, state, hotel_id, placement, field)
-  claim is_impossible(rules) == cannot_comply(state, hotel_id, placement, field)
+  claim is_impossible(as_set(rules)) == cannot_comply(state, hotel_id, placement, field)
 }
 
 // Each of the field's rules is under its own source, and nothing else is there.
@@ -75,7 +75,7 @@ proof fn alike_hotels_are_clear(
 
 // These rules about the field can't all be met, and they all bind some hotel.
 spec fn clash_somewhere(rules: [Rule], state: State, field: Field) -> Bool {
-  is_impossible(rules)
+  is_impossible(as_set(rules))
     and (every rule in rules { state.stores(rule) and rule.field == field })
     and any id: Text { is_bound_by(state, id, rules) }
 }

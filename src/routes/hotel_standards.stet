@@ -7,8 +7,8 @@ import ../access
 import ../combination
 import ../inheritance { in_force }
 import ../names { Slug }
-import ../rules { Rule, is_required }
 import ../state { database }
+import ../terms { Term, as_set, is_required }
 import ../values { Kind, Value }
 import ./views { RuleView, WaiverView, rule_view, waiver_view }
 
@@ -46,14 +46,14 @@ fn show(
       waivers =
         on_field.filter_map(rule => waiver_view(rule, try state.waivers.get((hotel_id, rule.id))))
       waived = state.waived_among(hotel_id, on_field)
-      fields[name] = field_view(in_force(on_field, placement, waived), waivers)
+      fields[name] = field_view(as_set(in_force(on_field, placement, waived)), waivers)
     }
 
     StandardView { fields }
   })
 }
 
-fn field_view(binding: [Rule], take waivers: List<WaiverView>) -> FieldView {
+fn field_view(binding: [Term], take waivers: List<WaiverView>) -> FieldView {
   FieldView {
     kind: combination.kind(binding),
     required: is_required(binding),
@@ -61,7 +61,7 @@ fn field_view(binding: [Rule], take waivers: List<WaiverView>) -> FieldView {
     max: combination.maximum(binding).map(bound => Value.number(bound).to_json()),
     choices: combination.choices(binding).map(listed => listed.map(choice => choice.to_json())),
     has_possible_value: combination.has_possible_value(binding),
-    rules: binding.map(rule_view),
+    rules: binding.map(term => rule_view(term.rule)),
     waivers,
   }
 }

@@ -1,0 +1,42 @@
+// A rule as a record has to meet it, which is with any allowance that a waiver makes.
+import ./rules { Restriction, Rule }
+import ./values { Number, Value }
+
+// Another bound for a minimum or a maximum, or more values for a list or a fixed value.
+pub type Allowance = bound(Number) | values(Frozen<Set<Value>>)
+
+pub fn Allowance.permits(self, restriction: Restriction, value: Value) -> Bool {
+  match (self, restriction) {
+    (:bound(least), :min(_)) => value is :number(number) and number >= least
+    (:bound(most), :max(_)) => value is :number(number) and number <= most
+    (:values(extra), :choices(_) | :fixed(_)) => extra.has(value)
+    else => false
+  }
+}
+
+// The two are kept apart, since replies show both, and since merging long lists for each of 20,000
+// hotels would be slow.
+pub data Term { rule: Rule, allow: Allowance? = none }
+
+pub fn as_set(rules: [Rule]) -> List<Term> { rules.map(rule => Term { rule }) }
+
+pub fn Term.permits(self, value: Value) -> Bool {
+  @rule.restriction.permits(value)
+    or (@allow is some(allowance) and allowance.permits(@rule.restriction, value))
+}
+
+// A rule may have been eased past its allowance, so these two take whichever is looser.
+pub fn Term.minimum(self) -> Number? {
+  :min(least) = @rule.restriction else return none
+  if @allow is some(:bound(allowed)) and allowed < least { allowed } else { least }
+}
+
+pub fn Term.maximum(self) -> Number? {
+  :max(most) = @rule.restriction else return none
+  if @allow is some(:bound(allowed)) and allowed > most { allowed } else { most }
+}
+
+// `terms` are all about one field, here and wherever else they're combined.
+pub fn all_permit(terms: [Term], value: Value) -> Bool { terms.all(term => term.permits(value)) }
+
+pub fn is_required(terms: [Term]) -> Bool { terms.any(term => term.rule.restriction is :required) }
