@@ -2,19 +2,21 @@
 part proofs/clashes
 
 import ./combination { clashing_terms, is_clash, is_impossible }
-import ./inheritance { Placement, in_force }
+import ./inheritance { Placement, Waived, in_force }
 import ./rules { Field, Rule, Source, is_among }
+import ./scopes { forbids, is_lifted, requires }
 import ./state { State }
 import ./terms { Term, as_set }
 import ./values { Value }
 
-// Rules about one field that can't all be met, and the hotels that they bind.
+// Rules about one field that can't all be met, as they were set, and the hotels where that's so.
 pub data Clash { rules: List<Rule>, hotels: List<Text> }
 
 // A search looks for no more clashes once it has more than this, since other writers are waiting.
 pub const max_reported = 20
 
 // With this placement, the hotel has to give the field a value, and there's none that it can give.
+// That's for a record that no waiver names, since any other has at least as much room.
 pub spec fn cannot_comply(state: State, hotel_id: Str, placement: Placement, field: Field) -> Bool {
   (any rule: Rule {
     state.binds(rule, hotel_id, placement) and rule.field == field and rule.restriction is :required
@@ -23,7 +25,7 @@ pub spec fn cannot_comply(state: State, hotel_id: Str, placement: Placement, fie
       any rule: Rule {
         state.binds(rule, hotel_id, placement)
           and rule.field == field
-          and not rule.restriction.permits(value)
+          and forbids(rule.restriction, state.scope(hotel_id, rule.id), none, value)
       }
     }
 }
@@ -34,7 +36,29 @@ pub spec fn is_stuck(state: State, hotel_id: Str, field: Field) -> Bool {
     and cannot_comply(state, hotel_id, hotel.placement, field)
 }
 
-// These rules about the field all bind the hotel, and they can't all be met.
+// These rules all come with the placement, and they can't all be met, given the hotel's waivers.
+spec fn clash_at(rules: [Rule], state: State, hotel_id: Str, placement: Placement) -> Bool {
+  (every rule in rules { placement.inherits_from(rule.source) })
+    and (any rule in rules {
+      requires(rule.restriction, state.scope(hotel_id, rule.id), none)
+    })
+    and every value: Value {
+      any rule in rules {
+        forbids(rule.restriction, state.scope(hotel_id, rule.id), none, value)
+      }
+    }
+}
+
+// The same, for a hotel where it's placed today.
+spec fn has_clash(state: State, hotel_id: Str, rules: [Rule]) -> Bool {
+  state.hotels.row(hotel_id) is some(hotel) and clash_at(rules, state, hotel_id, hotel.placement)
+}
+
+spec fn are_about(rules: [Rule], state: State, field: Field) -> Bool {
+  every rule in rules { state.stores(rule) and rule.field == field }
+}
+
+// Its rules are about the field, and the hotel can't meet them.
 spec fn Clash.is_real(
   self,
   state: State,
@@ -42,22 +66,15 @@ spec fn Clash.is_real(
   placement: Placement,
   field: Field,
 ) -> Bool {
-  is_impossible(as_set(@rules)) and every rule in @rules {
-    state.binds(rule, hotel_id, placement) and rule.field == field
-  }
+  are_about(@rules, state, field) and clash_at(@rules, state, hotel_id, placement)
 }
 
-// It names some hotels, and it's a real clash in each of them.
-spec fn Clash.is_real_in_its_hotels(self, state: State, field: Field) -> Bool {
-  not @hotels.is_empty() and every id in @hotels {
-    state.hotels.row(id) is some(hotel) and @is_real(state, id, hotel.placement, field)
-  }
-}
-
-// The hotel is bound by every one of these rules.
-spec fn is_bound_by(state: State, hotel_id: Str, rules: [Rule]) -> Bool {
-  state.hotels.row(hotel_id) is some(hotel)
-    and every rule in rules { state.binds(rule, hotel_id, hotel.placement) }
+// Its rules are about the field, and it names some hotels, which are just those that can't meet
+// them.
+spec fn Clash.is_exact(self, state: State, field: Field) -> Bool {
+  are_about(@rules, state, field)
+    and not @hotels.is_empty()
+    and every id: Text { @hotels.has(id) == has_clash(state, id, @rules) }
 }
 
 // If the terms clash, returns just enough of their rules to show it.
@@ -69,12 +86,9 @@ pub fn clashing_rules(terms: [Term]) -> List<Rule>? {
 pub fn on_field(state: State, field: Field) -> List<Clash> {
   // No hotel is missed, and there's no false alarm.
   claim result.is_empty() == every id: Text { not is_stuck(state, id, field) }
-  claim every clash in result { clash.is_real_in_its_hotels(state, field) }
 
   // A clash names every hotel that has it, so it's gone once those are let off.
-  claim every clash in result {
-    every id: Text { clash.hotels.has(id) == is_bound_by(state, id, clash.rules) }
-  }
+  claim every clash in result { clash.is_exact(state, field) }
 
   // Unless the search was cut short, every such hotel is named.
   claim result.size > max_reported or every id: Text {
@@ -83,57 +97,55 @@ pub fn on_field(state: State, field: Field) -> List<Clash> {
     }
   }
 
-  clashing_sets(state, field).map(rules => Clash { rules, hotels: hotels_bound_by(state, rules) })
-}
-
-// Returns the rules of each clash. A hotel that has one of them already isn't searched for another.
-fn clashing_sets(state: State, field: Field) -> List<List<Rule>> {
-  claim every rules in result { clash_somewhere(rules, state, field) }
-  claim result.size > max_reported or every id: Text {
-    if is_stuck(state, id, field) {
-      any rules in result { is_bound_by(state, id, rules) }
-    }
-  }
-
   by_source = state.rules_on(field).group_by(rule => rule.source)
   prove are_grouped(by_source, state, field)
   contested = contested_placements(state, field, by_source)
 
-  // Hotels with the same placement and waivers have the same rules, so one stands for them all.
-  var found = List<List<Rule>>(), cleared = Set<(Placement, List<Text>)>()
+  // A hotel that's named in one clash isn't searched for another.
+  var found = List<Clash>(), named = Set<Text>()
+
+  // A hotel that needs no allowance stands for all those with its placement and whole waivers.
+  var cleared = Set<(Placement, List<Text>)>()
   for row in state.hotels.all() {
-    invariant every named in found { clash_somewhere(named, state, field) }
+    invariant every clash in found { clash.is_exact(state, field) }
+    invariant every other in named {
+      any clash in found { clash.hotels.has(other) }
+    }
+
     invariant every other: Text {
-      if is_stuck(state, other, field) and _rest.rows_left().get(other) is none {
-        any named in found { is_bound_by(state, other, named) }
-      }
+      if is_stuck(state, other, field) and _rest.rows_left().get(other) is none { named.has(other) }
     }
 
     invariant every seen in cleared { is_clear(state, field, seen.0, seen.1) }
 
     (id, placement) = (row.key(), row.value().placement)
-    if not contested.has(placement) { continue }
-    if found.any(named => all_apply(state, named, id, placement)) { continue }
+    if not contested.has(placement) or named.has(id) { continue }
 
     rules = inherited(by_source, placement)
     waived = state.waived_among(id, rules)
-    prove are_waived(waived, state, id, placement, field)
-    situation = (placement, copy waived)
+    situation = (placement, lifted_ids(rules, waived))
     if cleared.has(situation) { continue }
 
-    binding = in_force(rules, placement, waived)
-    proof impossible_just_when_stuck(binding, state, id, placement, field)
-    if clashing_rules(as_set(binding)) is some(named) {
-      prove is_bound_by(state, id, named)
-      found.push(named)
+    binding = in_force(rules, placement, waived, none)
+    if clashing_rules(binding) is some(blamed) {
+      hotels = hotels_with_clash(state, blamed)
+      named.extend(hotels)
+      found.push(Clash { rules: blamed, hotels })
       if found.size > max_reported { break }
-    } else {
-      proof alike_hotels_are_clear(state, field, id, placement, waived)
+    } else if binding.all(term => term.allow is none) {
       cleared.add(situation)
     }
   }
 
   found
+}
+
+fn lifted_ids(rules: [Rule], waived: Waived) -> List<Text> {
+  rules.filter_map(rule => if is_lifted_in(waived, rule) { some(rule.id) } else { none })
+}
+
+fn is_lifted_in(waived: Waived, rule: Rule) -> Bool {
+  waived.get(rule.id) is some(scope) and scope.is_whole()
 }
 
 fn inherited(by_source: Map<Source, List<Rule>>, placement: Placement) -> List<Rule> {
@@ -146,8 +158,8 @@ fn inherited(by_source: Map<Source, List<Rule>>, placement: Placement) -> List<R
   placement.sources().flat_map(source => by_source.get(source) else [])
 }
 
-// Returns the hotels' placements whose rules clash before any waiver. A waiver only takes a rule
-// away, so the other hotels can comply, however many waivers they have.
+// Returns the hotels' placements whose rules clash before any waiver. A waiver only eases a
+// rule, so the other hotels can comply, however many waivers they have.
 fn contested_placements(
   state: State,
   field: Field,
@@ -185,30 +197,53 @@ fn contested_placements(
   contested
 }
 
-fn hotels_bound_by(state: State, rules: [Rule]) -> List<Text> {
-  claim if every rule in rules { state.stores(rule) } {
-    every id: Text { result.has(id) == is_bound_by(state, id, rules) }
+// `rules` have to clash as they were set.
+fn hotels_with_clash(state: State, rules: [Rule]) -> List<Text> {
+  claim if is_impossible(as_set(rules)) {
+    every id: Text { result.has(id) == has_clash(state, id, rules) }
   }
 
-  var bound = List<Text>()
+  // A hotel that's let off one of these can meet the rest. That's usually all of them, but a clash
+  // may take more rules to show in a hotel that has an allowance.
+  needed = rules.filter(rule => not is_clash(as_set(rules.filter(other => other.id != rule.id))))
+
+  var hotels = List<Text>()
   for row in state.hotels.all() {
-    invariant if every rule in rules { state.stores(rule) } {
+    invariant if is_impossible(as_set(rules)) {
       every id: Text {
-        bound.has(id) == (is_bound_by(state, id, rules) and _rest.rows_left().get(id) is none)
+        hotels.has(id) == (has_clash(state, id, rules) and _rest.rows_left().get(id) is none)
       }
     }
 
-    if all_apply(state, rules, row.key(), row.value().placement) { bound.push(row.key()) }
+    (id, placement) = (row.key(), row.value().placement)
+    sources = placement.sources()
+    if not rules.all(rule => sources.has(rule.source)) { continue }
+
+    waived = state.waived_among(id, rules)
+    if needed.any(rule => is_lifted_in(waived, rule)) { continue }
+    if waived.is_empty() or is_clash(in_force(rules, placement, waived, none)) { hotels.push(id) }
   }
 
-  bound
+  hotels
 }
 
-// Returns whether the hotel inherits each of these rules, and is let off none.
-fn all_apply(state: State, rules: [Rule], hotel_id: Str, placement: Placement) -> Bool {
-  sources = placement.sources()
-  rules.all(rule => sources.has(rule.source))
-    and not rules.any(rule => state.waivers.has((hotel_id, rule.id)))
+// Looks at one field of one hotel.
+pub fn on_field_in(state: State, id: Str, field: Field) -> List<Clash> {
+  claim result.is_empty() == not is_stuck(state, id, field)
+  claim every clash in result {
+    clash.hotels == [Text(id)]
+      and are_about(clash.rules, state, field)
+      and has_clash(state, id, clash.rules)
+  }
+
+  hotel = state.hotels.get(id) else return []
+  rules = hotel.placement.sources().flat_map(source => state.own_rules(source, field))
+  [clash_among(rules, state, id, hotel.placement) else return []]
+}
+
+fn clash_among(rules: [Rule], state: State, id: Str, placement: Placement) -> Clash? {
+  binding = in_force(rules, placement, state.waived_among(id, rules), none)
+  Clash { rules: try clashing_rules(binding), hotels: [id] }
 }
 
 // Looks at every field of one hotel, as it would be if it had this placement.
@@ -243,8 +278,7 @@ pub fn in_hotel(state: State, id: Str, placement: Placement) -> List<Clash> {
       }
     }
 
-    proof impossible_just_when_stuck(binding, state, id, placement, field)
-    found.push(Clash { rules: clashing_rules(as_set(binding)) else continue, hotels: [id] })
+    found.push(clash_among(binding, state, id, placement) else continue)
     if found.size > max_reported { break }
   }
 

@@ -1,7 +1,8 @@
 // Which rules bind a hotel.
 import ./names { Slug }
 import ./rules { Rule, Source, is_among }
-import ./terms { all_permit, as_set, is_required }
+import ./scopes { Scope, allowance, forbids, is_lifted, requires, term_for }
+import ./terms { Term, all_permit, is_required }
 import ./values { Value }
 
 // Where a hotel sits in the group. It has no chain while it's unbranded.
@@ -25,49 +26,90 @@ pub fn Placement.sources(self) -> List<Source> {
   }
 }
 
-// Returns those of `rules` that bind a hotel which has waivers for the ids in `waived`.
-pub fn in_force(rules: [Rule], placement: Placement, waived: [Text]) -> List<Rule> {
-  claim every rule: Rule {
-    is_among(rule, result)
-      == (is_among(rule, rules)
-        and placement.inherits_from(rule.source)
-        and not waived.has(rule.id))
+// The scopes of one hotel's waivers, by their rules' ids.
+pub type Waived = Map<Text, Scope>
+
+// Returns those of `rules` that bind one of a hotel's records, each with its allowance.
+pub fn in_force(rules: [Rule], placement: Placement, waived: Waived, record: Slug?) -> List<Term> {
+  claim every term in result {
+    is_among(term.rule, rules)
+      and placement.inherits_from(term.rule.source)
+      and not is_lifted(waived.get(term.rule.id), record)
+      and identical(term.allow, allowance(waived.get(term.rule.id), record))
+  }
+
+  claim every rule in rules {
+    if placement.inherits_from(rule.source) and not is_lifted(waived.get(rule.id), record) {
+      has_term(rule, result)
+    }
   }
 
   sources = placement.sources()
-  rules.filter(rule => sources.has(rule.source) and not waived.has(rule.id))
+  rules.filter_map(rule => {
+    if sources.has(rule.source) { term_for(rule, waived.get(rule.id), record) } else { none }
+  })
 }
 
-// Whatever chains and countries demand, and whichever of their rules are waived, a hotel is allowed
-// nothing that a group rule forbids, unless that very rule is waived.
-pub proof fn only_narrows(rules: [Rule], placement: Placement, waived: [Text], value: Value) {
+pub spec fn has_term(rule: Rule, terms: [Term]) -> Bool {
+  any term in terms { identical(term.rule, rule) }
+}
+
+// Whatever chains and countries demand, and whichever of their rules are waived, a record is
+// allowed nothing that a group rule forbids, unless that very rule's waiver allows it.
+pub proof fn only_narrows(
+  rules: [Rule],
+  placement: Placement,
+  waived: Waived,
+  record: Slug?,
+  value: Value,
+) {
   claim every rule in rules {
-    if rule.source is :group and not waived.has(rule.id) {
-      (rule.restriction.permits(value)
-          or not all_permit(as_set(in_force(rules, placement, waived)), value))
-        and (rule.restriction is not :required
-          or is_required(as_set(in_force(rules, placement, waived))))
+    if rule.source is :group and forbids(rule.restriction, waived.get(rule.id), record, value) {
+      not all_permit(in_force(rules, placement, waived, record), value)
+    }
+  }
+
+  claim every rule in rules {
+    if rule.source is :group and requires(rule.restriction, waived.get(rule.id), record) {
+      is_required(in_force(rules, placement, waived, record))
     }
   }
 }
 
-// With no waivers, a hotel is bound by every rule of its own sources, and by no other.
-pub proof fn inherits_just_its_own(rules: [Rule], placement: Placement, rule: Rule) {
-  claim is_among(rule, in_force(rules, placement, []))
+// With no waivers, a hotel is bound in full by every rule of its own sources, and by no other.
+pub proof fn inherits_just_its_own(rules: [Rule], placement: Placement, record: Slug?, rule: Rule) {
+  claim has_term(rule, in_force(rules, placement, Map(), record))
     == (is_among(rule, rules) and placement.sources().has(rule.source))
+  claim every term in in_force(rules, placement, Map(), record) { term.allow is none }
 }
 
-// One more waiver takes away the rule that it names, and leaves every other as it was.
+// One more waiver leaves every other rule as it was, and its own too for a record that it doesn't
+// cover. It takes its rule away just if it has no allowance.
 pub proof fn waiver_lifts_only_its_rule(
   rules: [Rule],
   placement: Placement,
-  before: [Text],
-  after: [Text],
+  before: Waived,
+  after: Waived,
   named: Text,
+  scope: Scope,
+  record: Slug?,
   rule: Rule,
 ) {
-  require every id: Text { after.has(id) == (before.has(id) or id == named) }
+  require not before.has(named)
+  require every id: Text {
+    identical(after.get(id), if id == named { some(scope) } else { before.get(id) })
+  }
 
-  claim is_among(rule, in_force(rules, placement, after))
-    == (is_among(rule, in_force(rules, placement, before)) and rule.id != named)
+  spec is_eased = rule.id == named and scope.covers(record)
+  claim has_term(rule, in_force(rules, placement, after, record))
+    == (has_term(rule, in_force(rules, placement, before, record))
+      and not (is_eased and scope.allow is none))
+  claim every term in in_force(rules, placement, after, record) {
+    if term.rule.id == rule.id {
+      identical(
+        term.allow,
+        if is_eased { scope.allow } else { allowance(before.get(rule.id), record) },
+      )
+    }
+  }
 }

@@ -34,7 +34,8 @@ pub fn adds_no_clash(before: State, after: State) -> Bool {
         and after.keeps_rules_under_their_ids()
         and is_stuck(after, hotel_id, field)
         and not fields.has(field)
-        and not hotel_ids.has(hotel_id) {
+        and not hotel_ids.has(hotel_id)
+        and replacements_leave_room(before, after) {
       is_stuck(before, hotel_id, field)
     }
   } by {
@@ -43,6 +44,17 @@ pub fn adds_no_clash(before: State, after: State) -> Bool {
 
   fields.all(field => clashes.on_field(after, field).is_empty())
     and hotel_ids.all(id => can_comply(after, id))
+    and replacements_leave_room(before, after)
+}
+
+// A waiver that's replaced may go less far than it did. Only its own field is searched, since one
+// change may replace a thousand.
+fn replacements_leave_room(before: State, after: State) -> Bool {
+  after.waivers.all_changes(before.waivers, ((id, rule_id), former, granted) => {
+    if former is none or granted?.scope.is_whole() != false { return true }
+    rule = after.standards.get(rule_id) else return true
+    clashes.on_field_in(after, id, rule.field).is_empty()
+  })
 }
 
 fn can_comply(state: State, hotel_id: Str) -> Bool {

@@ -8,11 +8,12 @@ import server/saved_state { Tx }
 import server/store
 import ./access { Keeper, Overseer }
 import ./compliance { Record }
-import ./inheritance { Placement }
+import ./inheritance { Placement, Waived }
 import ./names { Reason, Slug, Title }
 import ./narrowing { is_wider, widens }
 import ./posts { Post }
 import ./rules { Field, Rule, Source, is_among }
+import ./scopes { Scope, is_lifted }
 import ./soundness { adds_no_clash, is_one_change, is_sound }
 
 // The lists of things that have only an id and a name.
@@ -21,7 +22,7 @@ pub type Catalog = chains | countries | types
 pub data Entry { name: Title }
 pub data Hotel { name: Title, placement: Placement }
 pub data Appointment {}
-pub data Waiver { reason: Reason, granted_by: Text, granted_at: Moment }
+pub data Waiver { reason: Reason, granted_by: Text, granted_at: Moment, scope: Scope = Scope {} }
 
 pub data ByPost { post: store.Index<Text> }
 
@@ -100,16 +101,20 @@ pub fn State.has_post(self, post: Post) -> Bool {
 
 pub fn State.holds(self, person: Str, post: Post) -> Bool { @appointments.has((person, "{post}")) }
 
-// Claims use these two, which read the tables by their keys and use no index.
+// Claims use these three, which read the tables by their keys and use no index.
 pub spec fn State.stores(self, rule: Rule) -> Bool {
   any id: Text { identical(@standards.row(id), some(rule)) }
 }
 
-// The hotel would have to meet this rule if it had this placement.
+pub spec fn State.scope(self, hotel_id: Str, rule_id: Str) -> Scope? {
+  @waivers.row((hotel_id, rule_id))?.scope
+}
+
+// The hotel would inherit this rule if it had this placement, and has no whole waiver of it.
 pub spec fn State.binds(self, rule: Rule, hotel_id: Str, placement: Placement) -> Bool {
   @stores(rule)
     and placement.inherits_from(rule.source)
-    and @waivers.row((hotel_id, rule.id)) is none
+    and not is_lifted(@scope(hotel_id, rule.id), none)
 }
 
 // So no two rules share an id.
@@ -172,7 +177,7 @@ pub fn State.rule_ids_of(self, source: Source) -> List<Text> {
   @standards.all_by(it => it.place).under("{source}").keys()
 }
 
-// Like `inherited_rules`, less those that are waived for this hotel.
+// Like `inherited_rules`, less those that this hotel has a whole waiver of.
 pub fn State.binding_rules(
   self,
   hotel_id: Str,
@@ -184,18 +189,25 @@ pub fn State.binding_rules(
   }
 
   var binding = @inherited_rules(placement, record_type)
-  binding.retain(rule => not @waivers.has((hotel_id, rule.id)))
+  binding.retain(rule => @scope_of(hotel_id, rule.id)?.is_whole() != true)
   binding
 }
 
-// Returns the ids of those of `rules` that the hotel is let off. Always start from the rules, since
-// a hotel may have any number of waivers from sources that don't bind it.
-pub fn State.waived_among(self, hotel_id: Str, rules: [Rule]) -> List<Text> {
-  claim every rule in rules {
-    result.has(rule.id) == (@waivers.row((hotel_id, rule.id)) is not none)
+fn State.scope_of(self, hotel_id: Str, rule_id: Str) -> Scope? {
+  @waivers.read((hotel_id, rule_id), waiver => waiver.scope)
+}
+
+// Returns the hotel's waivers of these rules. Always start from the rules, since a hotel may have
+// any number of waivers from sources that don't bind it.
+pub fn State.waived_among(self, hotel_id: Str, rules: [Rule]) -> Waived {
+  claim every rule in rules { identical(result.get(rule.id), @scope(hotel_id, rule.id)) }
+
+  var waived = Waived()
+  for rule in rules {
+    if @scope_of(hotel_id, rule.id) is some(scope) { waived[rule.id] = scope }
   }
 
-  rules.filter_map(rule => if @waivers.has((hotel_id, rule.id)) { some(rule.id) } else { none })
+  waived
 }
 
 pub fn State.waived_rule(self, rule_id: Str) -> Rule {

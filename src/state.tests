@@ -14,11 +14,12 @@ fn State.put_rule(edit self, id: Str, source: Source, restriction: Restriction) 
   @standards.put(id, Rule { id, source, field: area, restriction })
 }
 
-fn State.put_waiver(edit self, hotel_id: Str, rule_id: Str) {
+fn State.put_waiver(edit self, hotel_id: Str, rule_id: Str, scope: Scope = Scope {}) {
   @waivers.put((hotel_id, rule_id), Waiver {
     reason: "Old",
     granted_by: "ann",
     granted_at: Moment.epoch(),
+    scope,
   })
 }
 
@@ -132,6 +133,16 @@ test "no hotel has a required field with no possible value" {
   expect not is_allowed("admin", state => state.put_rule("new", :country("fr"), :max(29)))
   expect not is_allowed("admin", state => state.hotels.put("kyoto", lux_in_japan))
   expect not is_allowed("admin", state => state.waivers.remove(("tokyo", "lux-min")))
+}
+
+test "a waiver that's needed can't be replaced by one that leaves no value" {
+  replace_by = each(
+    (Scope { allow: :bound(25) }, true),
+    (Scope { allow: :bound(26) }, false),
+    (Scope { records: Frozen.of(Set.of([Slug("101")])) }, false),
+  )
+  expect is_allowed("admin", state => state.put_waiver("tokyo", "lux-min", replace_by.0))
+    == replace_by.1
 }
 
 test "only a rule's own source waives it" {

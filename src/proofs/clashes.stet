@@ -14,17 +14,6 @@ spec fn are_binding(
   }
 }
 
-proof fn impossible_just_when_stuck(
-  rules: [Rule],
-  state: State,
-  hotel_id: Str,
-  placement: Placement,
-  field: Field,
-) {
-  require are_binding(rules, state, hotel_id, placement, field)
-  claim is_impossible(as_set(rules)) == cannot_comply(state, hotel_id, placement, field)
-}
-
 // Each of the field's rules is under its own source, and nothing else is there.
 spec fn are_grouped(by_source: Map<Source, List<Rule>>, state: State, field: Field) -> Bool {
   every rule: Rule {
@@ -37,7 +26,7 @@ spec fn are_grouped(by_source: Map<Source, List<Rule>>, state: State, field: Fie
 }
 
 // Of the field's rules that come with this placement, these ids name just those that the hotel is
-// let off.
+// let off altogether.
 spec fn are_waived(
   waived: [Text],
   state: State,
@@ -47,35 +36,16 @@ spec fn are_waived(
 ) -> Bool {
   every rule: Rule {
     if state.stores(rule) and rule.field == field and placement.inherits_from(rule.source) {
-      waived.has(rule.id) == (state.waivers.row((hotel_id, rule.id)) is not none)
+      waived.has(rule.id) == is_lifted(state.scope(hotel_id, rule.id), none)
     }
   }
 }
 
-// Any hotel with this placement and these waivers can comply.
+// Any hotel with this placement and these whole waivers can comply.
 spec fn is_clear(state: State, field: Field, placement: Placement, waived: [Text]) -> Bool {
   every id: Text {
     if are_waived(waived, state, id, placement, field) {
       not cannot_comply(state, id, placement, field)
     }
   }
-}
-
-proof fn alike_hotels_are_clear(
-  state: State,
-  field: Field,
-  id: Str,
-  placement: Placement,
-  waived: [Text],
-) {
-  require are_waived(waived, state, id, placement, field),
-    not cannot_comply(state, id, placement, field)
-  claim is_clear(state, field, placement, waived)
-}
-
-// These rules about the field can't all be met, and they all bind some hotel.
-spec fn clash_somewhere(rules: [Rule], state: State, field: Field) -> Bool {
-  is_impossible(as_set(rules))
-    and (every rule in rules { state.stores(rule) and rule.field == field })
-    and any id: Text { is_bound_by(state, id, rules) }
 }

@@ -8,7 +8,7 @@ import ../combination
 import ../inheritance { in_force }
 import ../names { Slug }
 import ../state { database }
-import ../terms { Term, as_set, is_required }
+import ../terms { Term, is_required }
 import ../values { Kind, Value }
 import ./views { RuleView, WaiverView, rule_view, waiver_view }
 
@@ -46,7 +46,7 @@ fn show(
       waivers =
         on_field.filter_map(rule => waiver_view(rule, try state.waivers.get((hotel_id, rule.id))))
       waived = state.waived_among(hotel_id, on_field)
-      fields[name] = field_view(as_set(in_force(on_field, placement, waived)), waivers)
+      fields[name] = field_view(in_force(on_field, placement, waived, none), waivers)
     }
 
     StandardView { fields }

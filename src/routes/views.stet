@@ -44,7 +44,7 @@ pub data WaiverView { rule: RuleView, reason: Text, granted_by: Text, granted_at
 pub WaiverView is Json
 
 pub fn waiver_view(rule: Rule, waiver: Waiver) -> WaiverView {
-  Waiver { reason, granted_by, granted_at } = waiver
+  Waiver { reason, granted_by, granted_at, scope: _ } = waiver
   WaiverView { rule: rule_view(rule), reason, granted_by, granted_at }
 }
 
