@@ -30,7 +30,7 @@ pub fn Placement.sources(self) -> List<Source> {
 pub type Waived = Map<Text, Scope>
 
 // Returns those of `rules` that bind one of a hotel's records, each with its allowance.
-pub fn in_force(rules: [Rule], placement: Placement, waived: Waived, record: Slug?) -> List<Term> {
+pub fn in_force(rules: [Rule], placement: Placement, waived: Waived, record: Str?) -> List<Term> {
   claim every term in result {
     is_among(term.rule, rules)
       and placement.inherits_from(term.rule.source)
@@ -60,7 +60,7 @@ pub proof fn only_narrows(
   rules: [Rule],
   placement: Placement,
   waived: Waived,
-  record: Slug?,
+  record: Str?,
   value: Value,
 ) {
   claim every rule in rules {
@@ -77,7 +77,7 @@ pub proof fn only_narrows(
 }
 
 // With no waivers, a hotel is bound in full by every rule of its own sources, and by no other.
-pub proof fn inherits_just_its_own(rules: [Rule], placement: Placement, record: Slug?, rule: Rule) {
+pub proof fn inherits_just_its_own(rules: [Rule], placement: Placement, record: Str?, rule: Rule) {
   claim has_term(rule, in_force(rules, placement, Map(), record))
     == (is_among(rule, rules) and placement.sources().has(rule.source))
   claim every term in in_force(rules, placement, Map(), record) { term.allow is none }
@@ -92,7 +92,7 @@ pub proof fn waiver_lifts_only_its_rule(
   after: Waived,
   named: Text,
   scope: Scope,
-  record: Slug?,
+  record: Str?,
   rule: Rule,
 ) {
   require not before.has(named)

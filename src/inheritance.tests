@@ -29,6 +29,6 @@ test "a waiver that names records leaves the rule in full for the others" {
   expect in_force(rules, paris, lifting, "101").is_empty()
   expect in_force(rules, paris, allowing, "101") == [Term { rule: rules[0], allow: :bound(22) }]
 
-  other = each(none, some(Slug("10")), some(Slug("1010")))
+  other = each(none, some("10"), some("1010"))
   expect in_force(rules, paris, each(lifting, allowing), other) == [Term { rule: rules[0] }]
 }

@@ -1,4 +1,5 @@
 // A rule as a record has to meet it, which is with any allowance that a waiver makes.
+import json
 import ./rules { Restriction, Rule }
 import ./values { Number, Value }
 
@@ -11,6 +12,14 @@ pub fn Allowance.permits(self, restriction: Restriction, value: Value) -> Bool {
     (:bound(most), :max(_)) => value is :number(number) and number <= most
     (:values(extra), :choices(_) | :fixed(_)) => extra.has(value)
     else => false
+  }
+}
+
+// A reply may have thousands of these, which would take too much memory as trees.
+pub fn Allowance.to_json(self) -> json.RawJson {
+  match self {
+    :bound(number) => json.encode_raw(Value.number(number).to_json())
+    :values(extra) => json.encode_raw(extra.map(value => value.to_json()))
   }
 }
 

@@ -34,7 +34,8 @@ spec fn tightens_nothing(
   }
 }
 
-// Wherever a hotel is placed, each rule that binds it is the same as one that did, or looser.
+// Wherever a hotel is placed, each rule that binds it is the same as one that did, or looser, and
+// has the same waiver.
 spec fn is_no_stricter(before: State, after: State) -> Bool {
   every rule: Rule, hotel_id: Text, placement: Placement {
     if after.binds(rule, hotel_id, placement) {
@@ -42,6 +43,7 @@ spec fn is_no_stricter(before: State, after: State) -> Bool {
         before.binds(former, hotel_id, placement)
           and former.field == rule.field
           and is_same_or_looser(rule.restriction, former.restriction)
+          and after.scope(hotel_id, rule.id) == before.scope(hotel_id, former.id)
       }
     }
   }
@@ -54,16 +56,18 @@ pub proof fn loosening_does_no_harm(
   hotel_id: Text,
   placement: Placement,
   field: Field,
+  id: Text,
   record: Record,
 ) {
   require is_no_stricter(before, after)
 
   claim every rule: Rule {
-    if after.binds(rule, hotel_id, placement) and record.breaks(rule) {
+    if after.binds(rule, hotel_id, placement)
+        and record.breaks(id, rule, after.scope(hotel_id, rule.id)) {
       any former: Rule {
         before.binds(former, hotel_id, placement)
           and former.field == rule.field
-          and record.breaks(former)
+          and record.breaks(id, former, before.scope(hotel_id, former.id))
       }
     }
   }

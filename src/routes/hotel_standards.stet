@@ -29,11 +29,16 @@ data FieldView {
   waivers: List<WaiverView>,
 }
 
+// With no id, the standard is for a record that no waiver names.
+data Subject { record: Slug? }
+Subject is http.Query { null_is_none = false }
+
 fn show(
   caller: SignedIn<Text>,
   request: Request,
   hotel_id: Slug,
   record_type: Slug,
+  subject: Subject,
 ) -> StandardView {
   database.read(request, state => {
     access.check_appointed(state, caller)
@@ -46,7 +51,7 @@ fn show(
       waivers =
         on_field.filter_map(rule => waiver_view(rule, try state.waivers.get((hotel_id, rule.id))))
       waived = state.waived_among(hotel_id, on_field)
-      fields[name] = field_view(in_force(on_field, placement, waived, none), waivers)
+      fields[name] = field_view(in_force(on_field, placement, waived, subject.record), waivers)
     }
 
     StandardView { fields }

@@ -82,7 +82,8 @@ fn save(
     unknown = record.values.keys().filter(name => not state.has_field(Field { record_type, name }))
     if not unknown.is_empty() { fail Refusal.unknown_fields(unknown) }
 
-    broken = record.broken_rules(state.binding_rules(hotel_id, keeper.placement, record_type))
+    binding = state.binding_rules(hotel_id, keeper.placement, record_type)
+    broken = record.broken_terms(id, binding, state.waived_among(hotel_id, binding))
     if not broken.is_empty() { fail Refusal.breaks_rules(broken) }
 
     is_new = state.put_record(keeper, record_type, id, record)

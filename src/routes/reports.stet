@@ -6,7 +6,7 @@ import server/verbs { Verbs }
 import ../access { Overseer }
 import ../clashes
 import ../inheritance { Placement }
-import ../inspection { Failure, Inspection }
+import ../inspection { Failure, Inspection, Violation }
 import ../names { Slug }
 import ../state { State, database }
 import ./paging { Paging }
@@ -17,8 +17,23 @@ pub fn add_routes(edit router: http.Router<Text>) {
   router.read("GET /hotels/:hotel_id/rebranding/:chain", preview)
 }
 
+data ViolationView { field: Text, rule: Text, allow: json.RawJson? }
+data FailureView { record_type: Text, id: Text, fails_today: Bool, violations: List<ViolationView> }
+FailureView is Json { record_type as "type" }
+
+fn failure_view(take failure: Failure) -> FailureView {
+  Failure { record_type, id, fails_today, violations } = take failure
+  var views = List<ViolationView>()
+  for violation in take violations {
+    Violation { field, rule, allow } = take violation
+    views.push(ViolationView { field, rule, allow: allow?.to_json() })
+  }
+
+  FailureView { record_type, id, fails_today, violations: views }
+}
+
 // Many records tend to break the same rule, so `rules` describes each just once, under its id.
-data Failures { items: List<Failure>, rules: Map<Text, RuleView>, next: Text? }
+data Failures { items: List<FailureView>, rules: Map<Text, RuleView>, next: Text? }
 Failures is Json { writes_null = true }
 
 fn failing_today(
@@ -68,7 +83,7 @@ fn failures(state: State, overseer: Overseer, placement: Placement, wanted: Pagi
   inspector = Inspection.new(state, overseer.hotel_id, overseer.placement, placement)
   rows = state.records_of(overseer)
   page = rows.page(wanted.from, wanted.limit, ((_, record_type, id), stored) => {
-    inspector.failure(record_type, id, overseer.open(stored))
+    failure_view(try inspector.failure(record_type, id, overseer.open(stored)))
   })
 
   cited =

@@ -6,6 +6,7 @@ import ../clashes { Clash, max_reported }
 import ../refusal { Refusal }
 import ../rules { Restriction, Rule, Source }
 import ../state { Waiver }
+import ../terms { Term }
 import ../values { Value }
 
 pub data RuleView {
@@ -15,6 +16,7 @@ pub data RuleView {
   field: Text,
   restriction: Text,
   value: json.Tree,
+  allow: json.RawJson? = none,
 }
 
 pub RuleView is Json { record_type as "type" }
@@ -28,6 +30,10 @@ pub fn rule_view(rule: Rule) -> RuleView {
     restriction: rule.restriction.aspect().name,
     value: value_of(rule.restriction),
   }
+}
+
+fn term_view(term: Term) -> RuleView {
+  RuleView { ..rule_view(term.rule), allow: term.allow?.to_json() }
 }
 
 fn value_of(restriction: Restriction) -> json.Tree {
@@ -79,7 +85,7 @@ fn respond(refusal: Refusal) -> Response {
     }
     :breaks_rules(broken) => {
       body = error_body("breaks_rules", "The record breaks these rules.")
-      http.json(422, body.put("rules", broken.map(rule_view)).finish())
+      http.json(422, body.put("rules", broken.map(term_view)).finish())
     }
     :unknown_fields(names) => {
       body = error_body("unknown_fields", "No source defines these fields for this record type.")
