@@ -83,6 +83,11 @@ pub fn waive(client: TestClient, hotel: Str, rule: Str) -> Reply {
   client.put("/hotels/{hotel}/waivers/{rule}", `{"reason":"A listed building"}`)
 }
 
+// `scope` is more members for the body, such as `"allow":22`.
+pub fn waive_partly(client: TestClient, hotel: Str, rule: Str, scope: Str) -> Reply {
+  client.put("/hotels/{hotel}/waivers/{rule}", `{"reason":"A listed building",` + scope + "}")
+}
+
 pub fn put_room(client: TestClient, hotel: Str, id: Str, values: Str) -> Reply {
   client.put("/hotels/{hotel}/records/room/{id}", `{"values":` + values + "}")
 }

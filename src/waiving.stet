@@ -3,31 +3,41 @@
 import error
 import server/saved_state { Tx }
 import ./clashes
+import ./grants { Grant }
 import ./inheritance { Placement }
-import ./names { Reason }
 import ./refusal { refuse_any }
-import ./rules { Rule }
+import ./rules { Rule, declared_kind }
 import ./state { State, Waiver }
+import ./values { Kind }
 
-// The rule needn't bind the hotel yet, so that a chain can clear the way for a rebranding.
-pub fn grant(edit state: State, tx: Tx, hotel_id: Str, rule: Rule, reason: Reason) -> Waiver {
-  // It lifts this rule for this hotel, and nothing else for any hotel.
+// The rule needn't bind the hotel yet, so that a chain can clear the way for a rebranding. This may
+// replace a waiver that went further, so look for a clash afterward.
+pub fn grant(edit state: State, tx: Tx, hotel_id: Str, rule: Rule, asked: Grant) -> Waiver {
+  // It's the hotel's one waiver of this rule, and nothing else changes for any hotel.
   claim if succeeds {
-    every other: Rule, id: Text, placement: Placement {
-      state.binds(other, id, placement)
-        == ((old state).binds(other, id, placement) and (id != hotel_id or other.id != rule.id))
-    }
+    identical(state.waivers.row((hotel_id, rule.id)), some(result))
+      and state.waivers.differs_only_at(old state.waivers, (hotel_id, rule.id))
+      and identical(state.standards, old state.standards)
+      and asked.is_written_as(result.scope)
   }
 
-  claim fails == (rule.restriction is :kind(_))
+  claim if rule.restriction is :kind(_) { fails } else if asked.allow is none { succeeds }
 
   if rule.restriction is :kind(_) {
     fail error.new(422, "A field's kind can't be waived.", code: "not_waivable")
   }
 
-  waiver = Waiver { reason, granted_by: tx.user_id, granted_at: tx.now }
+  scope = asked.scope(rule.restriction, kind_under(state, rule))
+  waiver = Waiver { reason: asked.reason, granted_by: tx.user_id, granted_at: tx.now, scope }
   state.waivers.put((hotel_id, rule.id), waiver)
   waiver
+}
+
+// This is the kind that the rule's own values would have to suit.
+fn kind_under(state: State, rule: Rule) -> Kind {
+  declared_kind(state.own_rules(rule.source, rule.field))
+    else declared_kind(state.own_rules(:group, rule.field))
+    else panic("a rule's own source or the group gives its field a kind")
 }
 
 // Gives the rule with id `to` each waiver that `from` has, as it was granted.

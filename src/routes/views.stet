@@ -46,12 +46,27 @@ fn value_of(restriction: Restriction) -> json.Tree {
   }
 }
 
-pub data WaiverView { rule: RuleView, reason: Text, granted_by: Text, granted_at: Moment }
+pub data WaiverView {
+  rule: RuleView,
+  reason: Text,
+  granted_by: Text,
+  granted_at: Moment,
+  allow: json.RawJson?,
+  records: json.RawJson?,
+}
+
 pub WaiverView is Json
 
 pub fn waiver_view(rule: Rule, waiver: Waiver) -> WaiverView {
-  Waiver { reason, granted_by, granted_at, scope: _ } = waiver
-  WaiverView { rule: rule_view(rule), reason, granted_by, granted_at }
+  Waiver { reason, granted_by, granted_at, scope } = waiver
+  WaiverView {
+    rule: rule_view(rule),
+    reason,
+    granted_by,
+    granted_at,
+    allow: scope.allow?.to_json(),
+    records: scope.records.map(ids => json.encode_raw(ids)),
+  }
 }
 
 pub data ClashView { hotels: List<Text>, rules: List<RuleView> }

@@ -1,10 +1,12 @@
-// A waiver lets one hotel off one rule.
+// A waiver lets one hotel off one rule, wholly or in part.
 import error
-import json { Json }
 import server/http { Request, Response, SignedIn }
 import server/verbs { Verbs }
 import ../access
-import ../names { Reason, Slug }
+import ../clashes
+import ../grants { Grant }
+import ../names { Slug }
+import ../refusal { refuse_any }
 import ../state { database }
 import ../waiving
 import ./paging { PageView, Paging, page_view }
@@ -32,22 +34,21 @@ fn list(
   })
 }
 
-data WaiverForm is Json { reason: Reason }
-
 fn grant(
   caller: SignedIn<Text>,
   request: Request,
   hotel_id: Slug,
   rule_id: Str,
-  form: WaiverForm,
+  asked: Grant,
 ) -> Response {
-  database.write(request, caller, (state, tx) => {
+  database.write(request, caller, (state, tx) => or_refusal(() => {
     rule = access.governed_rule(state, tx, rule_id)
     if not state.hotels.has(hotel_id) { fail error.not_found() }
     is_new = not state.waivers.has((hotel_id, rule_id))
-    waiver = waiving.grant(edit state, tx, hotel_id, rule, form.reason)
+    waiver = waiving.grant(edit state, tx, hotel_id, rule, asked)
+    refuse_any(clashes.on_field_in(state, hotel_id, rule.field))
     http.json_of(if is_new { 201 } else { 200 }, waiver_view(rule, waiver))
-  })
+  }))
 }
 
 fn revoke(caller: SignedIn<Text>, request: Request, hotel_id: Slug, rule_id: Str) -> Response {

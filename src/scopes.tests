@@ -1,0 +1,223 @@
+// Waivers that go only so far, or cover only some records.
+import json
+import server/scenarios { Reply, TestClient, kill, start }
+import ./scenes {
+  demand, manager, place_hotel, put_room, rule_id, rules_at, set_up_group, waive, waive_partly,
+  with_server,
+}
+
+with scenarios
+
+// The group requires an area of 10, and Lux one of 30. `large` is the id of Lux's rule.
+data Group { admin: TestClient, lux: TestClient, large: Text }
+
+fn with_group(scene: fn(Group)) {
+  with_server(() => {
+    admin = set_up_group()
+    area = `{"kind":"decimal","required":true,"min":10}`
+    expect demand(admin, "group", "area", area).status() == 200
+    lux = manager(admin, "ann", "chain:lux")
+    large = demand(lux, "chain:lux", "area", `{"min":30}`).text_at("rules.0.id")
+    scene(Group { admin, lux, large })
+  })
+}
+
+fn Group.ease(self, hotel: Str, scope: Str) -> Reply { waive_partly(@lux, hotel, @large, scope) }
+
+fn Group.save(self, hotel: Str, id: Str, area: Str) -> Reply {
+  put_room(@admin, hotel, id, `{"area":` + area + "}")
+}
+
+fn Group.standard(self, query: Str = "") -> Reply {
+  @admin.get("/hotels/paris/standards/room?{query}")
+}
+
+// Describes the rules that a record was refused for, each with any allowance.
+fn broken(refused: Reply) -> Text {
+  expect refused.status() == 422 and refused.text_at("error") == "breaks_rules"
+  allowances = json.parse(refused.body).at("rules").list(rule => rule.get("allow")?.json() else "")
+  "{rules_at(refused, "rules")} {allowances.join(" ")}".trim()
+}
+
+test "an allowance is another bound, and other rules still bind" {
+  with_group(group => {
+    granted = group.ease("paris", `"allow":22`)
+    expect granted.status() == 201 and granted.json_at("allow") == "22"
+    expect not granted.body.contains("records")
+    expect group.save("paris", "1", "22").status() == 201
+    expect group.save("paris", "2", "31").status() == 201
+    expect broken(group.save("paris", "3", "21.9")) == "chain:lux min 30 22"
+    expect broken(group.save("nice", "1", "22")) == "chain:lux min 30"
+
+    shown = group.standard()
+    expect shown.json_at("fields.area.min") == "22"
+    expect rules_at(shown, "fields.area.rules").ends_with("chain:lux min 30")
+    expect shown.json_at("fields.area.waivers") == "[{granted.body}]"
+    kill()
+    start([])
+    expect group.standard().body == shown.body
+
+    expect group.ease("paris", `"allow":8`).status() == 200
+    expect group.standard().json_at("fields.area.min") == "10"
+    expect broken(group.save("paris", "3", "9")) == "group min 10"
+  })
+}
+
+test "a waiver covers only the records that it names, saved or not" {
+  with_group(group => {
+    granted = group.ease("paris", `"allow":22,"records":["101","102"]`)
+    expect granted.json_at("records") == `["101","102"]`
+    expect broken(group.save("paris", "101", "20")) == "chain:lux min 30 22"
+    expect group.save("paris", "101", "22").status() == 201
+    expect broken(group.save("paris", "103", "22")) == "chain:lux min 30"
+    expect group.standard().json_at("fields.area.min") == "30"
+    expect group.standard("record=102").json_at("fields.area.min") == "22"
+    for malformed in ["record=12A", "record="] { expect group.standard(malformed).status() == 400 }
+
+    expect group.admin.delete("/hotels/paris/records/room/101").status() == 204
+    expect group.admin.get("/hotels/paris/waivers").json_at("items") == "[{granted.body}]"
+    expect group.save("paris", "101", "22").status() == 201
+
+    replaced = group.ease("paris", `"records":["102"]`)
+    expect replaced.status() == 200 and not replaced.body.contains("allow")
+    expect group.admin.get("/hotels/paris/failing-records").text_at("items.0.id") == "101"
+    shown = group.standard("record=102")
+    expect shown.json_at("fields.area.min") == "10"
+    expect not rules_at(shown, "fields.area.rules").contains("chain:lux")
+    expect shown.json_at("fields.area.waivers") == "[{replaced.body}]"
+  })
+}
+
+test "an allowance adds values to a list or a fixed value" {
+  with_group(group => {
+    for (source, demands) in [
+      ("group", `{"kind":"text","choices":["king","twin","futon","bunk"]}`),
+      ("chain:lux", `{"choices":["king","twin"]}`),
+      ("country:fr", `{"choices":["king","futon","bunk"]}`),
+    ] {
+      expect demand(group.admin, source, "bed", demands).status() == 200
+    }
+
+    beds = rule_id(group.lux, "chain:lux", "bed", "choices")
+    expect waive_partly(group.lux, "paris", beds, `"allow":["futon","sofa"]`).status() == 201
+    expect group.standard().json_at("fields.bed.choices") == `["king","futon"]`
+    expect group.admin.get("/hotels/nice/standards/room").json_at("fields.bed.choices")
+      == `["king"]`
+
+    longer = demand(group.lux, "chain:lux", "bed", `{"choices":["king","twin","bunk"]}`)
+    expect longer.text_at("carried_waivers.0.hotel") == "paris"
+    expect group.standard().json_at("fields.bed.choices") == `["king","futon","bunk"]`
+
+    view = demand(group.lux, "chain:lux", "view", `{"kind":"text","fixed":"sea"}`)
+    granted = waive_partly(group.lux, "paris", view.text_at("rules.1.id"), `"allow":["garden"]`)
+    expect granted.status() == 201
+    expect group.standard().json_at("fields.view.choices") == `["sea","garden"]`
+  })
+}
+
+test "an allowance clears a clash only if it leaves every record a value" {
+  with_group(group => {
+    expect group.ease("paris", `"allow":22`).status() == 201
+    for (most, hotels) in [("25", `["nice"]`), ("20", `["nice","paris"]`)] {
+      refused = demand(group.admin, "country:fr", "area", `{"max":` + most + "}")
+      expect refused.status() == 409 and refused.int_at("clashes.size") == 1
+      expect refused.json_at("clashes.0.hotels") == hotels
+      expect rules_at(refused, "clashes.0.rules")
+        == "group required true, chain:lux min 30, country:fr max {most}"
+    }
+
+    expect waive(group.lux, "nice", group.large).status() == 201
+    expect demand(group.admin, "country:fr", "area", `{"max":25}`).status() == 200
+    before = group.standard().body
+    for scope in [`"allow":26`, `"allow":22,"records":["101"]`] {
+      refused = group.ease("paris", scope)
+      expect refused.status() == 409 and refused.json_at("clashes.0.hotels") == `["paris"]`
+      expect group.standard().body == before
+    }
+
+    expect group.ease("paris", `"allow":25`).status() == 200
+  })
+}
+
+test "a preview judges each record by the waivers that cover it" {
+  with_group(group => {
+    for (id, area) in [("1", "24"), ("2", "21"), ("3", "24")] {
+      expect group.save("osaka", id, area).status() == 201
+    }
+
+    expect demand(group.admin, "country:jp", "area", `{"max":25}`).status() == 200
+    start_of = `"fails_today":false,"violations":[{"field":"area","rule":"` + group.large
+    second = `{"type":"room","id":"2",` + start_of + `","allow":22}]}`
+    third = `{"type":"room","id":"3",` + start_of + `"}]}`
+
+    expect group.ease("osaka", `"allow":22,"records":["1","2"]`).status() == 201
+    limited = group.admin.get("/hotels/osaka/rebranding/lux")
+    expect limited.json_at("can_rebrand") == "false"
+    expect limited.json_at("failing.items") == "[{second},{third}]"
+
+    expect group.ease("osaka", `"allow":22`).status() == 200
+    general = group.admin.get("/hotels/osaka/rebranding/lux")
+    expect general.json_at("can_rebrand") == "true"
+    expect general.json_at("failing.items") == "[{second}]"
+    expect place_hotel(group.admin, "osaka", "lux", "jp").status() == 200
+  })
+}
+
+fn ids_through(last: Int) -> Text { json.encode(List.filled_by(last - 999, i => "{1000 + i}")) }
+
+test "a scope that's malformed, too large, of the wrong kind or no looser is refused" {
+  with_group(group => {
+    for (scope, status, code) in [
+      (`"allow":30`, 422, "not_looser"),
+      (`"allow":32`, 422, "not_looser"),
+      (`"allow":[22]`, 422, "wrong_kind"),
+      (`"allow":"22"`, 422, "wrong_kind"),
+    ] {
+      refused = group.ease("paris", scope)
+      expect refused.status() == status and refused.text_at("error") == code
+    }
+
+    most = `"records":` + ids_through(2141)
+    for scope in [
+      `"records":[]`,
+      `"records":["12A"]`,
+      `"allow":[]`,
+      `"allow":{}`,
+      `"records":` + ids_through(2142),
+      most + `,"allow":22.125`,
+    ] {
+      expect group.ease("paris", scope).status() == 400
+    }
+
+    expect group.admin.get("/hotels/paris/waivers").int_at("items.size") == 0
+    expect group.ease("paris", most).json_at("records").size == 7_995
+
+    // Repeats and spare zeros aren't sent back, so this comes to just 8,000.
+    full = group.ease("paris", most.trim_suffix("]") + `, "1000"],"allow":22.250000`)
+    expect full.json_at("allow") == "22.25" and full.json_at("records") == ids_through(2141)
+  })
+}
+
+test "only the size limits an allowance's list" {
+  with_group(group => {
+    floor = demand(group.lux, "chain:lux", "floor", `{"kind":"integer","fixed":0}`)
+    for (last, status) in [(2_598, 201), (2_599, 400)] {
+      allow = `"allow":` + json.encode(List.filled_by(last - 999, i => 1000 + i))
+      expect waive_partly(group.lux, "paris", floor.text_at("rules.1.id"), allow).status() == status
+    }
+  })
+}
+
+test "a waiver of required may name records, but has no allowance" {
+  with_group(group => {
+    required = rule_id(group.admin, "group", "area", "required")
+    expect waive_partly(group.admin, "paris", required, `"allow":0`).text_at("error")
+      == "wrong_kind"
+    expect waive_partly(group.admin, "paris", required, `"records":["101"]`).status() == 201
+    expect put_room(group.admin, "paris", "101", `{}`).status() == 201
+    expect broken(put_room(group.admin, "paris", "102", `{}`)) == "group required true"
+    expect broken(group.save("paris", "101", "22")) == "chain:lux min 30"
+    expect group.standard().json_at("fields.area.required") == "true"
+    expect group.standard("record=101").json_at("fields.area.required") == "false"
+  })
+}
