@@ -7,7 +7,6 @@ import server/saved_state { Tx }
 import ./clashes { Clash, cannot_comply, clashing_rules }
 import ./compliance { Record }
 import ./demands { Demands, Exemption }
-import ./grants { Grant }
 import ./inheritance { Placement }
 import ./loosening { is_looser, loosens, only_loosens }
 import ./refusal { Refusal, refuse_any }
@@ -72,7 +71,7 @@ fn exempt(edit state: State, tx: Tx, own: [Rule], exemption: Exemption) {
     fail error.new(422, "A waiver is for a hotel that doesn't exist.", code: "unknown_hotel")
   }
 
-  _ = waiving.grant(edit state, tx, exemption.hotel, rule, Grant { reason: exemption.reason })
+  _ = waiving.grant(edit state, tx, exemption.hotel, rule, exemption.grant.value)
 }
 
 pub fn withdraw_demands(edit state: State, edit tx: Tx, source: Source, field: Field) {

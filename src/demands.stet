@@ -1,6 +1,8 @@
 // What one source asks of one field, as its manager writes it.
+import format
 import json { Json }
-import ./names { Reason, Slug }
+import ./grants { Grant }
+import ./names { Slug }
 import ./narrowing { is_wider, widens }
 import ./rules { Aspect, Restriction, Rule, is_among }
 import ./values { Kind, Number, Value }
@@ -9,7 +11,7 @@ pub type Choices = List<Value> where it.size <= 500
 
 // A waiver of one of the restrictions beside it. A rule that would clash in a few hotels has to
 // come with theirs, since it has no id to waive until it's accepted.
-pub data Exemption { hotel: Slug, restriction: Aspect, reason: Reason }
+pub data Exemption { hotel: Slug, restriction: Aspect, grant: format.Flat<Grant> }
 
 pub data Demands {
   kind: Kind? = none,

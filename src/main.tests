@@ -6,7 +6,7 @@ import server/request_search
 import server/scenarios
 import ./scenes {
   demand, id_of, log_in, manager, place_hotel, put_room, rule_id, set_up_rooms, sign_up, waive,
-  with_server,
+  waive_partly, with_server,
 }
 
 fn with_group(scene: fn()) {
@@ -19,7 +19,8 @@ fn with_group(scene: fn()) {
 }
 
 const waived_range = `{"required":true,"min":12,"max":90,"choices":[20,30],"fixed":20,`
-  + `"waivers":[{"hotel":"osaka","restriction":"min","reason":"Old"}]}`
+  + `"waivers":[{"hotel":"osaka","restriction":"min","reason":"Old","allow":11,"records":["1"]},`
+  + `{"hotel":"osaka","restriction":"fixed","reason":"Old","allow":[30]}]}`
 
 const new_password = `{"password":"a long secret","new_password":"another secret"}`
 
@@ -29,6 +30,14 @@ fn set_up_hotel(name: Str) -> Customer {
   expect place_hotel(admin, name, "lux", "fr").status() == 201
   (own, spare) = (manager(admin, name, "hotel:{name}"), manager(admin, "{name}2", "hotel:{name}"))
   expect waive(admin, name, rule_id(admin, "group", "area", "min")).status() == 201
+  for (field, restriction, scope) in [
+    ("bed", "choices", `"allow":["sofa","bunk"],"records":["1","2"]`),
+    ("area", "max", `"allow":300`),
+  ] {
+    expect waive_partly(admin, name, rule_id(admin, "group", field, restriction), scope).status()
+      == 201
+  }
+
   room = json.object().put("area", 20).put("bed", "twin").put("view", "{name}'s garden")
   expect put_room(own, name, "{name}-1", room.finish()).status() == 201
   expect put_room(own, name, "{name}-2", `{"area":20,"bed":"king"}`).status() == 201

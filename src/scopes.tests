@@ -1,6 +1,7 @@
 // Waivers that go only so far, or cover only some records.
 import json
-import server/scenarios { Reply, TestClient, kill, start }
+import tasks
+import server/scenarios { Reply, TestClient, kill, start, wait }
 import ./scenes {
   demand, manager, place_hotel, put_room, rule_id, rules_at, set_up_group, waive, waive_partly,
   with_server,
@@ -219,5 +220,100 @@ test "a waiver of required may name records, but has no allowance" {
     expect broken(group.save("paris", "101", "22")) == "chain:lux min 30"
     expect group.standard().json_at("fields.area.required") == "true"
     expect group.standard("record=101").json_at("fields.area.required") == "false"
+  })
+}
+
+// Has Lux send a minimum, with a waiver of it for Paris.
+fn Group.send_with_waiver(self, least: Int, scope: Str) -> Reply {
+  waiver = `{"hotel":"paris","restriction":"min","reason":"Listed",` + scope + "}"
+  demand(@lux, "chain:lux", "area", `{"waivers":[` + waiver + `],"min":` + "{least}}")
+}
+
+// All of Paris's one waiver, apart from its rule.
+fn Group.terms_of_waiver(self) -> List<Text> {
+  listed = @admin.get("/hotels/paris/waivers")
+  ["allow", "records", "reason", "granted_by", "granted_at"].map(
+    member => listed.json_at("items.0.{member}")
+  )
+}
+
+test "a scope that's sent with a rule is carried unchanged, even past its allowance" {
+  with_group(group => {
+    expect group.send_with_waiver(35, `"allow":22,"records":["101"]`).status() == 200
+    granted = group.terms_of_waiver()
+    expect granted[..3] == [Text("22"), `["101"]`, `"Listed"`]
+    wait(1m)
+
+    for (least, named_least) in [("28", "22"), ("20", "20")] {
+      eased = demand(group.admin, "chain:lux", "area", `{"min":` + least + "}")
+      expect eased.int_at("carried_waivers.size") == 1 and group.terms_of_waiver() == granted
+      expect group.standard("record=101").json_at("fields.area.min") == named_least
+      expect group.standard("record=102").json_at("fields.area.min") == least
+    }
+
+    for id in ["101", "102"] { expect group.save("paris", id, "20").status() == 201 }
+    expect broken(group.save("paris", "101", "19")) == "chain:lux min 20 22"
+
+    raised = demand(group.lux, "chain:lux", "area", `{"min":21}`)
+    expect raised.int_at("ended_waivers.size") == 1
+    expect group.admin.get("/hotels/paris/waivers").int_at("items.size") == 0
+  })
+}
+
+test "a waiver that's refused takes the rule that it was sent with along" {
+  with_group(group => {
+    expect group.send_with_waiver(35, `"allow":36`).text_at("error") == "not_looser"
+    expect group.send_with_waiver(35, `"allow":[22]`).text_at("error") == "wrong_kind"
+    for scope in [`"records":[]`, `"records":` + ids_through(2142), `"alow":22`] {
+      expect group.send_with_waiver(35, scope).status() == 400
+    }
+
+    expect rules_at(group.lux.get("/standards/chain:lux/room"), "items") == "chain:lux min 30"
+    expect group.admin.get("/hotels/paris/waivers").int_at("items.size") == 0
+  })
+}
+
+test "a waiver that's sent with an unchanged or a looser rule can't leave a clash" {
+  least = each(30, 28)
+  with_group(group => {
+    for hotel in ["paris", "nice"] { expect waive(group.lux, hotel, group.large).status() == 201 }
+    expect demand(group.admin, "country:fr", "area", `{"max":25}`).status() == 200
+    refused = group.send_with_waiver(least, `"allow":26`)
+    expect refused.status() == 409 and refused.json_at("clashes.0.hotels") == `["paris"]`
+    expect group.send_with_waiver(least, `"allow":25`).status() == 200
+  })
+}
+
+test "a clash that takes more rules to show in one hotel lists all that can't meet them" {
+  with_group(group => {
+    beds = `{"kind":"text","choices":["king","twin"]}`
+    listed = demand(group.admin, "group", "bed", beds).text_at("rules.1.id")
+    king = demand(group.lux, "chain:lux", "bed", `{"fixed":"king"}`).text_at("rules.0.id")
+    twin = demand(group.admin, "country:fr", "bed", `{"fixed":"twin"}`).text_at("rules.0.id")
+    expect place_hotel(group.admin, "rouen", "lux", "fr").status() == 201
+
+    // Only the group's list keeps Nice from having sofas, but Paris gains nothing by being off it.
+    for rule in [king, twin] {
+      expect waive_partly(group.admin, "nice", rule, `"allow":["sofa"]`).status() == 201
+    }
+
+    expect waive(group.admin, "paris", listed).status() == 201
+    expect waive(group.admin, "rouen", king).status() == 201
+
+    refused = demand(group.lux, "chain:lux", "bed", `{"required":true,"fixed":"king"}`)
+    expect refused.int_at("clashes.size") == 1 and refused.int_at("clashes.0.rules.size") == 4
+    expect refused.json_at("clashes.0.hotels") == `["nice","paris"]`
+  })
+}
+
+test "of a smaller allowance and a new rule that clash only together, one is refused" {
+  with_group(group => {
+    for hotel in ["paris", "nice"] { expect group.ease(hotel, `"allow":22`).status() == 201 }
+    replies = simulate(only: [], () => tasks.map_index(2, i => match i {
+      0 => group.ease("paris", `"allow":26`)
+      else => demand(group.admin, "country:fr", "area", `{"max":25}`)
+    }))
+
+    expect replies.map(reply => reply.status()).sorted() == [200, 409]
   })
 }
