@@ -3,8 +3,8 @@ import json { Json }
 import random { Rng }
 import server/scenarios { Reply, TestClient, kill, start }
 import ./model {
-  Asked, Demand, Item, Model, Office, Person, Place, Sample, Seat, Site, Slot, Sort, allowed_by,
-  can_be_met, chains, countries, record_types,
+  Asked, Demand, Extra, Item, Model, Office, Person, Place, Sample, Seat, Site, Slot, Sort, Waiver,
+  allowed_by, can_be_met, chains, countries, record_ids, record_types,
 }
 import ./scenes { id_of, log_in, sign_up, with_server }
 
@@ -84,8 +84,31 @@ fn label_of(view: json.Node) -> Text {
   words.join(" ") + " " + view.at("value").json()
 }
 
+fn allowance_of(view: json.Node) -> Text { view.get("allow")?.json() else "" }
+
 fn expect_rules(views: json.Node, rules: [Demand]) {
-  expect views.list(label_of).sorted() == rules.map(rule => rule.label()).sorted()
+  expect views.list(view => "{label_of(view)} {allowance_of(view)}").sorted()
+    == rules.map(rule => "{rule.label()} {rule.allow else ""}").sorted()
+}
+
+// The members that a waiver is sent with and shown with, beside its reason.
+fn scope_of(take body: json.Writer, allow: Extra?, records: List<Text>?) -> json.Writer {
+  if allow is some(extra) { body = body.raw("allow", extra.json()) }
+  if records is some(ids) { body = body.put("records", ids) }
+  body
+}
+
+fn expect_granted(views: [json.Node], waivers: [Waiver]) {
+  shown = views.map(view => {
+    "{label_of(view.at("rule"))} {allowance_of(view)} {view.get("records")?.json() else ""}"
+  })
+
+  granted = waivers.map(waiver => {
+    records = waiver.records.map(ids => json.encode(ids))
+    "{waiver.rule.label()} {waiver.allow?.json() else ""} {records else ""}"
+  })
+
+  expect shown.sorted() == granted.sorted()
 }
 
 fn expect_error(reply: Reply, status: Int, code: Str) {
@@ -97,17 +120,20 @@ fn expect_refusal(reply: Reply, status: Int, code: Str, rules: [Demand]) {
   expect_rules(json.parse(reply.body).at("rules"), rules)
 }
 
-// Returns the rules that a clash names. They can't be met together, and none of them is needless.
+// Returns the rules that a clash names, which are shown as they were set.
 fn clashing(clash: json.Node, changed: Model) -> List<Demand> {
   labels = clash.at("rules").list(label_of)
   named = changed.demands.filter(rule => labels.has(rule.label()))
-  expect named.size == labels.size and not can_be_met(named)
-  expect named.all(rule => can_be_met(named.filter(other => other != rule)))
+  expect_rules(clash.at("rules"), named)
   named
 }
 
+fn clash_with_none_needless(rules: [Demand]) -> Bool {
+  not can_be_met(rules) and rules.all(rule => can_be_met(rules.filter(other => other != rule)))
+}
+
 // Each hotel that would be stuck is named for that field. A clash is shown once, with just the
-// hotels that all its rules bind.
+// hotels that inherit its rules and can't meet them. One of those needs them all to show it.
 fn expect_clashes(reply: Reply, changed: Model) {
   var reported = Set<(Site, Slot)>(), shown = List<List<Demand>>()
   body = json.parse(reply.body)
@@ -117,8 +143,16 @@ fn expect_clashes(reply: Reply, changed: Model) {
     shown.push(named)
 
     slot = named[0].slot
-    bound = Site.all.filter(site => named.all(rule => changed.binding(site, slot).has(rule)))
-    expect not bound.is_empty()
+    bound = Site.all.filter(site => {
+      named.all(rule => changed.inherited(site, slot).has(rule))
+        and not can_be_met(changed.eased(site, named))
+    })
+
+    expect bound.any(site => {
+      eased = changed.eased(site, named)
+      eased.size == named.size and clash_with_none_needless(eased)
+    })
+
     expect clash.at("hotels").list(hotel => hotel.text())
       == bound.map(site => Text(site.name)).sorted()
     for site in bound { reported.add((site, slot)) }
@@ -160,15 +194,49 @@ fn Run.draw_asked(edit self, office: Office, slot: Slot) -> Asked {
   }
 }
 
-data Exemption is Json { hotel: Site, restriction: Text, reason: Text = "Old" }
+// Most allowances suit their rule.
+fn Run.draw_allowance(edit self, aspect: Str, slot: Slot) -> Extra? {
+  is_stray = @rng.chance(0.06)
+  if not is_stray and (aspect is "kind" | "required" or @rng.chance(0.3)) { return none }
+  if (aspect is "min" | "max") != (is_stray and @rng.chance(0.5)) {
+    return :one(@maybe(0.05, Sample.all) else @pick(Sort.decimal.samples()))
+  }
 
-fn Run.draw_exemptions(edit self, wanted: [Demand]) -> List<Exemption> {
+  pool = (@maybe(0.1, Sort.all) else slot.usual).samples()
+  sure = @pick(pool)
+  :several(pool.filter(sample => sample == sure or @rng.chance(0.3)))
+}
+
+fn Run.draw_records(edit self) -> List<Text>? {
+  sure = try @maybe(0.35, record_ids)
+  record_ids.filter(id => id == sure or @rng.chance(0.3))
+}
+
+data Exemption { hotel: Site, restriction: Text, allow: Extra? = none, records: List<Text>? = none }
+
+fn Exemption.json(self) -> Text {
+  body = json.object().put("hotel", @hotel.name).put("restriction", @restriction)
+  scope_of(body.put("reason", "Old"), @allow, @records).finish()
+}
+
+fn Run.draw_exemptions(
+  edit self,
+  wanted: [Demand],
+  slot: Slot,
+  are_whole: Bool,
+) -> List<Exemption> {
   var drawn = List<Exemption>()
   waivable = wanted.map(rule => rule.aspect).filter(aspect => aspect != "kind")
   while @rng.chance(0.35) {
     stray = @maybe(0.08, [Text("kind"), "min"])
     restriction = (stray else @rng.choice(waivable)) else break
-    drawn.push(Exemption { hotel: @pick(Site.all), restriction })
+    var exemption = Exemption { hotel: @pick(Site.all), restriction }
+    if not are_whole and @rng.chance(0.6) {
+      exemption.allow = @draw_allowance(restriction, slot)
+      exemption.records = @draw_records()
+    }
+
+    drawn.push(exemption)
   }
 
   drawn
@@ -179,10 +247,16 @@ fn Run.ask(edit self) {
   _ = @send(office, slot, @draw_asked(office, slot))
 }
 
+// Sends an office's demands again as they were, so that any waivers with them may replace others.
+fn Run.ask_again(edit self) {
+  rule = @rng.choice(@model.waivers)?.rule else return
+  _ = @send(rule.office, rule.slot, @last_asked[(rule.office, rule.slot)])
+}
+
 // Sends an office's demands again, with wider bounds and a longer list. Whatever the model says of
 // waivers, that's never a clash, and no record starts to fail, in its own chain or another.
 fn Run.ease(edit self) {
-  rule = (@maybe(0.8, @model.waivers)?.1 else @rng.choice(@model.demands)) else return
+  rule = (@maybe(0.8, @model.waivers)?.rule else @rng.choice(@model.demands)) else return
   former = @last_asked[(rule.office, rule.slot)]
   pool = (former.sort else rule.slot.usual).samples()
   numbers = Sort.decimal.samples()
@@ -198,8 +272,13 @@ fn Run.ease(edit self) {
   if asked == former { return }
 
   failed_before = @failing_anywhere()
-  reply = @send(rule.office, rule.slot, asked)
+  reply = @send(rule.office, rule.slot, asked, has_whole_waivers: true)
   expect reply.status() != 409 and failed_before.has_all(@failing_anywhere())
+
+  // The rule may now go further than an allowance that was carried to it.
+  for waiver in @model.waivers.filter(waiver => waiver.rule.slot == rule.slot) {
+    @check_standard(waiver.site, rule.slot.record_type, waiver.records?.first())
+  }
 }
 
 // Returns the records that the server reports as failing, today or in any preview.
@@ -218,13 +297,22 @@ fn Run.failing_anywhere(self) -> Set<Text> {
   failing
 }
 
-fn Run.send(edit self, office: Office, slot: Slot, asked: Asked) -> Reply {
+fn Run.send(
+  edit self,
+  office: Office,
+  slot: Slot,
+  asked: Asked,
+  has_whole_waivers: Bool = false,
+) -> Reply {
   wanted = asked.demands(office, slot)
   var body = json.object()
   for rule in wanted { body = body.raw(rule.aspect, rule.json) }
   if asked.required == false { body = body.put("required", false) }
-  exemptions = @draw_exemptions(wanted)
-  if not exemptions.is_empty() { body = body.put("waivers", exemptions) }
+  exemptions = @draw_exemptions(wanted, slot, has_whole_waivers)
+  if not exemptions.is_empty() {
+    body = body.raw_list("waivers", exemptions.map(sent => sent.json()))
+  }
+
   @pick_caller(:office(office))
   reply = @put(standard_path(office, slot), body.finish())
   if not @is_forbidden(reply, :office(office)) {
@@ -254,8 +342,14 @@ fn Run.check_answer(
     rule = wanted.first_where(rule => rule.aspect == exemption.restriction)
       else return expect_error(reply, 422, "unknown_rule")
     if not @model.places.has(exemption.hotel) { return expect_error(reply, 422, "unknown_hotel") }
-    if rule.aspect == "kind" { return expect_error(reply, 422, "not_waivable") }
-    _ = changed.waivers.push_unique((exemption.hotel, rule))
+    waiver = Waiver {
+      site: exemption.hotel,
+      rule,
+      allow: exemption.allow,
+      records: exemption.records,
+    }
+
+    if changed.grant(waiver) is some(code) { return expect_error(reply, 422, code) }
   }
 
   with_group = changed.own(:group, slot) + wanted
@@ -265,7 +359,7 @@ fn Run.check_answer(
     expect_error(reply, 409, "clash")
     expect reply.int_at("clashes.size") == 1 and reply.json_at("clashes.0.hotels") == "[]"
     named = clashing(json.parse(reply.body).at("clashes").item(0), changed)
-    expect named.all(rule => with_group.has(rule))
+    expect named.all(rule => with_group.has(rule)) and clash_with_none_needless(named)
   } else {
     expect reply.status() == 200
     @note_amendment(json.parse(reply.body), wanted, changed)
@@ -299,8 +393,8 @@ fn standard_path(office: Office, slot: Slot) -> Text {
 fn Run.note_amendment(edit self, body: json.Doc, wanted: [Demand], changed: Model) {
   @expect_waivers(
     body.at("ended_waivers"),
-    @model.waivers.filter(((_, rule)) => {
-      not changed.demands.has(rule) and not wanted.any(new => new.eases(rule))
+    @model.waivers.filter(waiver => {
+      not changed.demands.has(waiver.rule) and not wanted.any(new => new.eases(waiver.rule))
     }),
   )
 
@@ -314,9 +408,9 @@ fn Run.note_amendment(edit self, body: json.Doc, wanted: [Demand], changed: Mode
   @expect_waivers(body.at("carried_waivers"), @model.carried_to(wanted))
 }
 
-fn Run.expect_waivers(self, shown: json.Node, waivers: [(Site, Demand)]) {
+fn Run.expect_waivers(self, shown: json.Node, waivers: [Waiver]) {
   expect shown.list(waiver => "{waiver.at("hotel").text()} {waiver.at("rule").text()}").sorted()
-    == waivers.map(((site, rule)) => "{site.name} {@id(rule)}").sorted()
+    == waivers.map(waiver => "{waiver.site.name} {@id(waiver.rule)}").sorted()
 }
 
 fn Run.place(edit self, site: Site) {
@@ -337,35 +431,45 @@ fn Run.remove_hotel(edit self, site: Site) {
   @adopt(reply, 204, @model.without_hotel(site))
 }
 
+// Some of these replace a waiver.
 fn Run.grant(edit self) {
-  site = @pick(Site.all)
-  rule = @rng.choice(@model.demands) else return
+  former = @maybe(0.35, @model.waivers)
+  site = former?.site else @pick(Site.all)
+  rule = (former?.rule else @rng.choice(@model.demands)) else return
+  waiver = Waiver {
+    site,
+    rule,
+    allow: @draw_allowance(rule.aspect, rule.slot),
+    records: @draw_records(),
+  }
+
+  body = scope_of(json.object().put("reason", "Old"), waiver.allow, waiver.records)
   @pick_caller(:office(rule.office))
-  reply = @put("/hotels/{site.name}/waivers/{@id(rule)}", `{"reason":"Old"}`)
+  reply = @put("/hotels/{site.name}/waivers/{@id(rule)}", body.finish())
   if @is_forbidden(reply, :office(rule.office)) { return }
   if not @model.places.has(site) { return expect_error(reply, 404, "not_found") }
-  if rule.aspect == "kind" { return expect_error(reply, 422, "not_waivable") }
-  expect reply.status() == if @model.waivers.has((site, rule)) { 200 } else { 201 }
-  _ = @model.waivers.push_unique((site, rule))
+
+  var changed = copy @model
+  if changed.grant(waiver) is some(code) { return expect_error(reply, 422, code) }
+  @adopt(reply, if @model.waiver(site, rule) is none { 201 } else { 200 }, changed)
+  if reply.status() < 300 { expect_granted([json.parse(reply.body).root()], [waiver]) }
 }
 
 fn Run.revoke(edit self) {
-  (site, rule) = @rng.choice(@model.waivers) else return
-  @pick_caller(:office(rule.office))
-  reply = @client().delete("/hotels/{site.name}/waivers/{@id(rule)}")
-  if @is_forbidden(reply, :office(rule.office)) { return }
-  @adopt(reply, 204, Model {
-    ..@model,
-    waivers: @model.waivers.filter(other => other != (site, rule)),
-  })
+  waiver = @rng.choice(@model.waivers) else return
+  @pick_caller(:office(waiver.rule.office))
+  reply = @client().delete("/hotels/{waiver.site.name}/waivers/{@id(waiver.rule)}")
+  if @is_forbidden(reply, :office(waiver.rule.office)) { return }
+  @adopt(reply, 204, Model { ..@model, waivers: @model.waivers.filter(other => other != waiver) })
 }
 
 fn Run.put_item(edit self) {
   (site, record_type) = (@pick(Site.all), @pick_slot().record_type)
-  var item = Item { site, record_type, id: "{@rng.below(4)}", values: Map() }
+  var item = Item { site, record_type, id: @pick(record_ids), values: Map() }
   for slot in Slot.all.filter(slot => slot.record_type == record_type) {
     is_defined = @model.demands.any(rule => rule.slot == slot)
-    fitting = @maybe(if is_defined { 0.8 } else { 0.0 }, allowed_by(@model.binding(site, slot)))
+    fitting =
+      @maybe(if is_defined { 0.8 } else { 0.0 }, allowed_by(@model.binding(site, slot, item.id)))
     item.values[slot] = (fitting else @maybe(0.3, Sample.all)) else continue
   }
 
@@ -410,8 +514,10 @@ fn item_path(item: Item) -> Text {
 fn Run.check_waivers(self, site: Site) {
   reply = @client().get("/hotels/{site.name}/waivers")
   if @is_unreadable(reply, site, false) { return }
-  expect json.parse(reply.body).at("items").list(waiver => label_of(waiver.at("rule"))).sorted()
-    == @model.waivers.filter(((at, _)) => at == site).map(((_, rule)) => rule.label()).sorted()
+  expect_granted(
+    json.parse(reply.body).at("items").items().list(),
+    @model.waivers.filter(waiver => waiver.site == site),
+  )
 }
 
 fn Run.check_records(self, site: Site, record_type: Str) {
@@ -424,26 +530,27 @@ fn Run.check_records(self, site: Site, record_type: Str) {
     == own.map(item => "{item.id} {values_of(item)}").sorted()
 }
 
-fn Run.check_standard(self, site: Site, record_type: Str) {
-  reply = @client().get("/hotels/{site.name}/standards/{record_type}")
+fn Run.check_standard(self, site: Site, record_type: Str, id: Text?) {
+  query = id.map(record => "?record={record}") else ""
+  reply = @client().get("/hotels/{site.name}/standards/{record_type}{query}")
   if @is_unreadable(reply, site, false) { return }
-  place = @model.places[site]
   body = json.parse(reply.body)
   for slot in Slot.all.filter(slot => slot.record_type == record_type) {
     shown = body.at("fields").at(slot.field)
-    inherited = @model.demands.filter(rule => rule.slot == slot and place.is_under(rule.office))
+    inherited = @model.inherited(site, slot)
     expect shown.has_value() == not inherited.is_empty()
     if inherited.is_empty() { continue }
 
-    binding = @model.binding(site, slot)
-    expect_combination(shown, binding)
-    expect shown.at("waivers").list(waiver => label_of(waiver.at("rule"))).sorted()
-      == inherited.filter(rule => not binding.has(rule)).map(rule => rule.label()).sorted()
+    expect_combination(shown, @model.binding(site, slot, id))
+    expect_granted(
+      shown.at("waivers").items().list(),
+      inherited.filter_map(rule => @model.waiver(site, rule)),
+    )
   }
 }
 
 fn expect_combination(shown: json.Node, binding: [Demand]) {
-  expect_rules(shown.at("rules"), binding)
+  expect_rules(shown.at("rules"), binding.map(rule => Demand { ..rule, allow: none }))
   expect shown.at("required").bool() == binding.any(rule => rule.aspect == "required")
   expect shown.at("has_possible_value").bool() == not allowed_by(binding).is_empty()
 
@@ -451,7 +558,13 @@ fn expect_combination(shown: json.Node, binding: [Demand]) {
   for aspect in ["kind", "min", "max"] {
     alike = binding.filter(rule => rule.aspect == aspect)
     tightest = alike.first_where(rule => rule.allowed == allowed_by(alike))
-    expect shown.get(aspect)?.json() == tightest?.json
+    expected = match aspect {
+      "min" => tightest?.allowed.first().map(sample => Text(sample.json))
+      "max" => tightest?.allowed.last().map(sample => Text(sample.json))
+      else => tightest?.json
+    }
+
+    expect shown.get(aspect)?.json() == expected
   }
 
   has_list = binding.any(rule => rule.aspect is "choices" | "fixed")
@@ -488,7 +601,8 @@ fn Run.check_report(edit self, site: Site, chain: Office?) {
   expect shown
     == failing
       .map(item => {
-        broken = proposed.broken_by(item).map(rule => "{rule.slot.field}: {rule.label()}")
+        broken = proposed.broken_by(item)
+          .map(rule => "{rule.slot.field}: {rule.label()} {rule.allow else ""}")
         "{item.record_type} {item.id} {not @model.broken_by(item).is_empty()} {broken.sorted()}"
       })
       .sorted()
@@ -496,7 +610,8 @@ fn Run.check_report(edit self, site: Site, chain: Office?) {
 
 fn failure_of(item: json.Node, rules: json.Node) -> Text {
   broken = item.at("violations").list(violation => {
-    "{violation.at("field").text()}: {label_of(rules.at(violation.at("rule").text()))}"
+    label = label_of(rules.at(violation.at("rule").text()))
+    "{violation.at("field").text()}: {label} {allowance_of(violation)}"
   })
 
   "{item.at("type").text()} {item.at("id").text()} {item.at("fails_today").bool()} {broken.sorted()}"
@@ -545,21 +660,22 @@ fn Run.take_step(edit self) {
   site = @pick(Site.all)
   former_seats = @model.seats
   @caller = @pick(Person.all)
-  match @rng.below(64) {
+  match @rng.below(76) {
     0..=15 => @ask()
     16..=17 => @withdraw()
     18..=23 => @place(site)
     24 => @remove_hotel(site)
-    25..=28 => @grant()
+    25..=28 | 61..=70 => @grant()
     29..=33 => @revoke()
     34..=42 => @put_item()
     43 => @remove_item()
     44 => @check_waivers(site)
     45 => @check_records(site, @focus.record_type)
-    46..=47 => @check_standard(site, @focus.record_type)
+    46..=47 => @check_standard(site, @focus.record_type, @maybe(0.5, record_ids))
     48..=52 => @check_report(site, @maybe(0.7, chains))
     53..=54 => @check_repeat()
     55..=60 => @ease()
+    71..=72 => @ask_again()
     else => @change_seat(site)
   }
 
@@ -590,14 +706,15 @@ test "the server agrees with a plain model" (seed: u64) with scenarios {
   set_time_limit(5m)
   with_server(() => {
     var run = set_up(seed)
-    for _ in 0..250 { run.take_step() }
+    for _ in 0..300 { run.take_step() }
     kill()
     start([])
     run.caller = :root
     for site in Site.all {
       run.check_waivers(site)
       for record_type in record_types {
-        run.check_standard(site, record_type)
+        run.check_standard(site, record_type, none)
+        for id in record_ids { run.check_standard(site, record_type, id) }
         run.check_records(site, record_type)
       }
 

@@ -54,7 +54,16 @@ pub fn Place.is_under(self, office: Office) -> Bool {
 }
 
 // `json` is the rule's value. A rule that's asked for again with the same value is the same rule.
-pub data Demand { office: Office, slot: Slot, aspect: Text, json: Text, allowed: List<Sample> }
+// In a copy that a waiver has eased, `allow` is the allowance's JSON and `allowed` has its samples
+// too.
+pub data Demand {
+  office: Office,
+  slot: Slot,
+  aspect: Text,
+  json: Text,
+  allowed: List<Sample>,
+  allow: Text? = none,
+}
 
 pub fn Demand.label(self) -> Text {
   "{@office.source} {@slot.record_type} {@slot.field} {@aspect} {@json}"
@@ -122,6 +131,44 @@ pub fn Asked.suits(self, sort: Sort) -> Bool {
     and (if @fixed is some(only) { sort.samples().has(only) } else { true })
 }
 
+pub type Extra = one(Sample) | several(List<Sample>)
+
+pub fn Extra.json(self) -> Text {
+  match self {
+    :one(sample) => sample.json
+    :several(samples) => json_list(samples)
+  }
+}
+
+// Returns what it permits, or none if it doesn't suit this aspect of a field of this sort.
+fn Extra.samples(self, aspect: Str, sort: Sort) -> List<Sample>? {
+  numbers = Sort.decimal.samples()
+  match self {
+    :one(bound) if numbers.has(bound) and sort is :integer | :decimal => match aspect {
+      "min" => numbers.filter(n => Int(n) >= Int(bound))
+      "max" => numbers.filter(n => Int(n) <= Int(bound))
+      else => none
+    }
+    :several(listed) if aspect is "choices" | "fixed" => if listed.all(
+      sample => sort.samples().has(sample)
+    ) {
+      listed
+    } else {
+      none
+    }
+    else => none
+  }
+}
+
+// `added` is what `allow` permits.
+pub data Waiver {
+  site: Site,
+  rule: Demand,
+  allow: Extra? = none,
+  records: List<Text>? = none,
+  added: List<Sample> = [],
+}
+
 pub data Item { site: Site, record_type: Text, id: Text, values: Map<Slot, Sample> }
 
 // Root is the administrator.
@@ -133,7 +180,7 @@ pub data Model {
   seats: List<(Person, Seat)> = [],
   demands: List<Demand> = [],
   places: Map<Site, Place> = Map(),
-  waivers: List<(Site, Demand)> = [],
+  waivers: List<Waiver> = [],
   items: List<Item> = [],
 }
 
@@ -160,17 +207,57 @@ pub fn Model.sort_from(self, office: Office, slot: Slot) -> Sort? {
   Sort.all.first_where(sort => sort.samples() == rule.allowed)
 }
 
-pub fn Model.binding(self, site: Site, slot: Slot) -> List<Demand> {
-  place = @places.get(site) else return []
-  @demands.filter(
-    rule => rule.slot == slot and place.is_under(rule.office) and not @waivers.has((site, rule))
-  )
+pub fn Model.waiver(self, site: Site, rule: Demand) -> Waiver? {
+  @waivers.first_where(waiver => waiver.site == site and waiver.rule == rule)
 }
 
-// Returns each hotel's required fields that have no possible value.
+// Returns what's left of these rules for one record, or for one that no waiver names.
+pub fn Model.eased(self, site: Site, rules: [Demand], id: Text? = none) -> List<Demand> {
+  rules.filter_map(rule => {
+    waiver = @waiver(site, rule) else return rule
+    if waiver.records is some(named) and not named.any(other => other == id) { return rule }
+    allow = try waiver.allow
+    allowed = Sample.all.filter(sample => rule.allowed.has(sample) or waiver.added.has(sample))
+    Demand { ..rule, allowed, allow: allow.json() }
+  })
+}
+
+pub fn Model.inherited(self, site: Site, slot: Slot) -> List<Demand> {
+  place = @places.get(site) else return []
+  @demands.filter(rule => rule.slot == slot and place.is_under(rule.office))
+}
+
+pub fn Model.binding(self, site: Site, slot: Slot, id: Text? = none) -> List<Demand> {
+  @eased(site, @inherited(site, slot), id)
+}
+
+// Adds or replaces a waiver, or else returns the code that it's refused with.
+pub fn Model.grant(edit self, take waiver: Waiver) -> Text? {
+  rule = waiver.rule
+  if rule.aspect == "kind" { return "not_waivable" }
+  if waiver.allow is some(allow) {
+    sort =
+      @sort_from(rule.office, rule.slot) else @sort_from(:group, rule.slot) else panic("no kind")
+    waiver.added = allow.samples(rule.aspect, sort) else return "wrong_kind"
+    if waiver.added.all(sample => rule.allowed.has(sample)) { return "not_looser" }
+  }
+
+  @waivers.retain(other => other.site != waiver.site or other.rule != rule)
+  @waivers.push(waiver)
+  none
+}
+
+pub const record_ids: List<Text> = ["0", "1", "2", "3"]
+
+// Returns each hotel's required fields that have no possible value, for any record at all.
 pub fn Model.stuck(self) -> List<(Site, Slot)> {
   Site.all.flat_map(site => {
-    Slot.all.filter(slot => not can_be_met(@binding(site, slot))).map(slot => (site, slot))
+    Slot.all
+      .filter(slot => {
+        not can_be_met(@binding(site, slot))
+          or record_ids.any(id => not can_be_met(@binding(site, slot, id)))
+      })
+      .map(slot => (site, slot))
   })
 }
 
@@ -192,13 +279,15 @@ pub fn Model.is_only_eased_by(self, wanted: [Demand]) -> Bool {
   not added.is_empty() and added.all(new => @demands.any(former => new.eases(former)))
 }
 
-pub fn Model.carried_to(self, wanted: [Demand]) -> List<(Site, Demand)> {
-  @waivers.filter_map(((site, former)) => (site, try wanted.first_where(new => new.eases(former))))
+pub fn Model.carried_to(self, wanted: [Demand]) -> List<Waiver> {
+  @waivers.filter_map(waiver => {
+    Waiver { ..waiver, rule: try wanted.first_where(new => new.eases(waiver.rule)) }
+  })
 }
 
 pub fn Model.with_demands(self, office: Office, slot: Slot, wanted: [Demand]) -> Model {
   demands = @demands.filter(rule => rule.office != office or rule.slot != slot) + wanted
-  kept = @waivers.filter(((_, rule)) => demands.has(rule))
+  kept = @waivers.filter(waiver => demands.has(waiver.rule))
   Model { ..self, demands, waivers: kept + @carried_to(wanted) }
 }
 
@@ -206,9 +295,11 @@ pub fn Model.with_demands(self, office: Office, slot: Slot, wanted: [Demand]) ->
 pub fn Model.with_hotel(self, site: Site, place: Place) -> Model {
   var moved = copy self
   if @places.get(site) is some(former) {
-    moved.waivers.retain(
-      ((at, rule)) => at != site or place.is_under(rule.office) or not former.is_under(rule.office)
-    )
+    moved.waivers.retain(waiver => {
+      waiver.site != site
+        or place.is_under(waiver.rule.office)
+        or not former.is_under(waiver.rule.office)
+    })
   }
 
   moved.places[site] = place
@@ -218,7 +309,7 @@ pub fn Model.with_hotel(self, site: Site, place: Place) -> Model {
 pub fn Model.without_hotel(self, site: Site) -> Model {
   var rest = copy self
   _ = rest.places.swap_remove(site)
-  rest.waivers.retain(((at, _)) => at != site)
+  rest.waivers.retain(waiver => waiver.site != site)
   rest.seats.retain(((_, seat)) => seat != :hotel(site))
   rest.items.retain(item => item.site != site)
   rest
@@ -226,6 +317,6 @@ pub fn Model.without_hotel(self, site: Site) -> Model {
 
 pub fn Model.broken_by(self, item: Item) -> List<Demand> {
   Slot.all.filter(slot => slot.record_type == item.record_type).flat_map(slot => {
-    @binding(item.site, slot).filter(rule => not rule.passes(item.values.get(slot)))
+    @binding(item.site, slot, item.id).filter(rule => not rule.passes(item.values.get(slot)))
   })
 }
