@@ -1,7 +1,7 @@
 // A rule as a record has to meet it, which is with any allowance that a waiver makes.
 import json
 import ./rules { Restriction, Rule }
-import ./values { Number, Value }
+import ./values { Number, Value, list_json }
 
 // Another bound for a minimum or a maximum, or more values for a list or a fixed value.
 pub type Allowance = bound(Number) | values(Frozen<Set<Value>>)
@@ -15,11 +15,10 @@ pub fn Allowance.permits(self, restriction: Restriction, value: Value) -> Bool {
   }
 }
 
-// A reply may have thousands of these, which would take too much memory as trees.
 pub fn Allowance.to_json(self) -> json.RawJson {
   match self {
     :bound(number) => json.encode_raw(Value.number(number).to_json())
-    :values(extra) => json.encode_raw(extra.map(value => value.to_json()))
+    :values(extra) => list_json(extra.keys())
   }
 }
 

@@ -41,6 +41,11 @@ pub fn Value.to_json(self) -> json.Tree {
   }
 }
 
+// A reply may have millions of values in lists, which would take too much memory as trees.
+pub fn list_json(listed: [Value]) -> json.RawJson {
+  json.encode_raw(listed.map(value => value.to_json()))
+}
+
 // What it counts for in a quota: the bytes of its JSON, and some for being a value at all.
 pub fn Value.weight(self) -> Int { @to_json().json().size + 20 }
 

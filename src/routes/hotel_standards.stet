@@ -9,11 +9,14 @@ import ../inheritance { in_force }
 import ../names { Slug }
 import ../state { database }
 import ../terms { Term, is_required }
-import ../values { Kind, Value }
+import ../values { Kind, Value, list_json }
+import ./limits
 import ./views { RuleView, WaiverView, rule_view, waiver_view }
 
 pub fn add_routes(edit router: http.Router<Text>) {
-  router.read("GET /hotels/:hotel_id/standards/:record_type", show)
+  router.with(limits.whole_standard, group => {
+    group.read("GET /hotels/:hotel_id/standards/:record_type", show)
+  })
 }
 
 data StandardView is Json { fields: Map<Text, FieldView> }
@@ -23,7 +26,7 @@ data FieldView {
   required: Bool,
   min: json.Tree?,
   max: json.Tree?,
-  choices: List<json.Tree>?,
+  choices: json.RawJson?,
   has_possible_value: Bool,
   rules: List<RuleView>,
   waivers: List<WaiverView>,
@@ -64,7 +67,7 @@ fn field_view(binding: [Term], take waivers: List<WaiverView>) -> FieldView {
     required: is_required(binding),
     min: combination.minimum(binding).map(bound => Value.number(bound).to_json()),
     max: combination.maximum(binding).map(bound => Value.number(bound).to_json()),
-    choices: combination.choices(binding).map(listed => listed.map(choice => choice.to_json())),
+    choices: combination.choices(binding).map(listed => list_json(listed)),
     has_possible_value: combination.has_possible_value(binding),
     rules: binding.map(term => rule_view(term.rule)),
     waivers,

@@ -12,7 +12,11 @@ pub const sweeping = http.Options { cpu: 20s, memory: system.no_limit }
 // total.
 pub const hotel_removal = http.Options { ..sweeping, time_limit: 1h }
 
-// Carried waivers are saved again with their reasons, which can come to 500 MB. A change only
+// With 3,000 of the largest waivers, a hotel's standard is 135 MB of JSON, and takes nearly the
+// default's 256 MiB to make.
+pub const whole_standard = http.Options { memory: 512 << 20 }
+
+// Carried waivers are saved again in full, which can come to 1 GB. A change only
 // rewrites or removes what's stored already, beyond its own small body, so the quotas are what
 // limit its size.
 pub const storage = saved_state.Options { max_change_bytes: system.no_limit }
