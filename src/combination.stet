@@ -85,16 +85,10 @@ pub fn choices(terms: [Term]) -> List<Value>? {
 pub fn has_possible_value(terms: [Term]) -> Bool {
   claim result == any value: Value { all_permit(terms, value) }
 
-  // This stops at the first value that fits, since it may be asked of every hotel.
-  for term in terms {
-    has_own = match term.rule.restriction {
-      :choices(listed) => listed.any(value => all_permit(terms, value))
-      :fixed(only) => all_permit(terms, only)
-      else => continue
-    }
-
-    return has_own
-      or (term.allow is some(:values(extra)) and extra.any(value => all_permit(terms, value)))
+  // This may be asked of every hotel, so it tries only the shortest list, up to the first fit.
+  if terms.min_by(term => term.listed_count() else Int.max_value()) is some(shortest)
+      and shortest.listed_count() is not none {
+    return shortest.lists_any(value => all_permit(terms, value))
   }
 
   // With no list, any text or boolean is as good as another. If any number fits then the least one

@@ -2,6 +2,7 @@
 // value. It only looks at what the change touched, which is proved to be enough.
 import ./clashes { is_stuck }
 import ./rules { Field, Rule }
+import ./scopes { forbids }
 import ./state { State }
 import ./values { Value }
 
@@ -28,14 +29,14 @@ pub fn adds_no_clash(before: State, after: State) -> Bool {
     result == all_can_comply(after)
   }
 
-  (fields, hotel_ids) = at_risk(before, after)
+  (fields, hotel_ids, replaced) = at_risk(before, after)
   prove every hotel_id: Text, field: Field {
     if is_one_change(before, after)
         and after.keeps_rules_under_their_ids()
         and is_stuck(after, hotel_id, field)
         and not fields.has(field)
         and not hotel_ids.has(hotel_id)
-        and replacements_leave_room(before, after) {
+        and not replaced.has((hotel_id, field)) {
       is_stuck(before, hotel_id, field)
     }
   } by {
@@ -44,17 +45,7 @@ pub fn adds_no_clash(before: State, after: State) -> Bool {
 
   fields.all(field => clashes.on_field(after, field).is_empty())
     and hotel_ids.all(id => can_comply(after, id))
-    and replacements_leave_room(before, after)
-}
-
-// A waiver that's replaced may go less far than it did. Only its own field is searched, since one
-// change may replace a thousand.
-fn replacements_leave_room(before: State, after: State) -> Bool {
-  after.waivers.all_changes(before.waivers, ((id, rule_id), former, granted) => {
-    if former is none or granted?.scope.is_whole() != false { return true }
-    rule = after.standards.get(rule_id) else return true
-    clashes.on_field_in(after, id, rule.field).is_empty()
-  })
+    and replaced.all(((id, field)) => clashes.on_field_in(after, id, field).is_empty())
 }
 
 fn can_comply(state: State, hotel_id: Str) -> Bool {
@@ -64,8 +55,10 @@ fn can_comply(state: State, hotel_id: Str) -> Bool {
   clashes.in_hotel(state, hotel_id, hotel.placement).is_empty()
 }
 
-// Returns each field that has gained a rule, and each hotel that was saved or has lost a waiver.
-fn at_risk(before: State, after: State) -> (Set<Field>, Set<Text>) {
+// Returns each field that has gained a rule, and each hotel that was saved or has lost a waiver. A
+// waiver that's replaced may go less far than it did. That puts just one field of its hotel at
+// risk, which matters since a change may replace a thousand.
+fn at_risk(before: State, after: State) -> (Set<Field>, Set<Text>, Set<(Text, Field)>) {
   claim if is_one_change(before, after) {
     every id: Text {
       if after.standards.row(id) is some(rule) {
@@ -83,13 +76,15 @@ fn at_risk(before: State, after: State) -> (Set<Field>, Set<Text>) {
   claim if is_one_change(before, after) {
     every id: Text, rule_id: Text {
       if before.waivers.row((id, rule_id)) is not none
-          and after.standards.row(rule_id) is not none {
-        result.1.has(id) or after.waivers.row((id, rule_id)) is not none
+          and after.standards.row(rule_id) is some(rule) {
+        result.1.has(id)
+          or result.2.has((id, rule.field))
+          or keeps_waiver(before, after, id, rule_id)
       }
     }
   }
 
-  var fields = Set<Field>(), hotel_ids = Set<Text>()
+  var fields = Set<Field>(), hotel_ids = Set<Text>(), replaced = Set<(Text, Field)>()
   _ = all_at_risk(
     before,
     after,
@@ -101,14 +96,29 @@ fn at_risk(before: State, after: State) -> (Set<Field>, Set<Text>) {
       hotel_ids.add(id)
       true
     },
+    (id, field) => {
+      replaced.add((id, field))
+      true
+    },
   )
 
   // A proof can't follow what that pass collects, so a second one confirms that it missed nothing.
-  if not all_at_risk(before, after, field => fields.has(field), id => hotel_ids.has(id)) {
-    panic("both passes visit the same changes")
-  }
+  is_complete = all_at_risk(
+    before,
+    after,
+    field => fields.has(field),
+    id => hotel_ids.has(id),
+    (id, field) => replaced.has((id, field)),
+  )
+  if not is_complete { panic("both passes visit the same changes") }
 
-  (fields, hotel_ids)
+  (fields, hotel_ids, replaced)
+}
+
+// The hotel's waiver of this rule has the scope that it had, or is now whole.
+spec fn keeps_waiver(before: State, after: State, hotel_id: Str, rule_id: Str) -> Bool {
+  after.scope(hotel_id, rule_id) is some(scope)
+    and (scope.is_whole() or before.scope(hotel_id, rule_id) == scope)
 }
 
 inline fn all_at_risk(
@@ -116,17 +126,21 @@ inline fn all_at_risk(
   after: State,
   test_field: fn(Field) -> Bool,
   test_hotel: fn(Text) -> Bool,
+  test_replaced: fn(Text, Field) -> Bool,
 ) -> Bool {
   after.standards.all_changes(before.standards, (_, _, added) => {
     if added is some(rule) { test_field(rule.field) } else { true }
   })
     and after.hotels.all_changes(before.hotels, (id, _, _) => test_hotel(id))
-    and after.waivers.all_changes(before.waivers, ((id, rule_id), _, granted) => {
-      granted is not none or not after.standards.has(rule_id) or test_hotel(id)
+    and after.waivers.all_changes(before.waivers, ((id, rule_id), former, granted) => {
+      waiver = granted else return not after.standards.has(rule_id) or test_hotel(id)
+      if former is none or waiver.scope.is_whole() { return true }
+      rule = after.standards.get(rule_id) else return true
+      test_replaced(id, rule.field)
     })
 }
 
-// A hotel that hasn't moved, gained a rule or lost a waiver is no worse off than it was.
+// A hotel that hasn't moved, gained a rule, or lost any of a waiver is no worse off than it was.
 proof fn was_stuck_already(before: State, after: State, hotel_id: Str, field: Field) {
   require after.keeps_rules_under_their_ids(), is_stuck(after, hotel_id, field)
   require after.hotels.row(hotel_id) == before.hotels.row(hotel_id)
@@ -134,7 +148,7 @@ proof fn was_stuck_already(before: State, after: State, hotel_id: Str, field: Fi
     if after.standards.row(id) is some(rule) and rule.field == field {
       before.standards.row(id) == rule
         and (before.waivers.row((hotel_id, id)) is none
-          or after.waivers.row((hotel_id, id)) is not none)
+          or keeps_waiver(before, after, hotel_id, id))
     }
   }
 
@@ -149,7 +163,9 @@ proof fn was_stuck_already(before: State, after: State, hotel_id: Str, field: Fi
           and same.field == field
           and (same.restriction is :required) == (rule.restriction is :required)
           and every value: Value {
-            same.restriction.permits(value) == rule.restriction.permits(value)
+            if forbids(rule.restriction, after.scope(hotel_id, rule.id), none, value) {
+              forbids(same.restriction, before.scope(hotel_id, rule.id), none, value)
+            }
           }
       }
     }

@@ -44,6 +44,23 @@ pub fn Term.maximum(self) -> Number? {
   if @allow is some(:bound(allowed)) and allowed > most { allowed } else { most }
 }
 
+// Returns how many values its rule and its allowance list, or none if it isn't a list or a fixed
+// value.
+pub fn Term.listed_count(self) -> Int? {
+  extra = if @allow is some(:values(allowed)) { allowed.size } else { 0 }
+  match @rule.restriction {
+    :choices(listed) => listed.size + extra
+    :fixed(_) => 1 + extra
+    else => none
+  }
+}
+
+pub inline fn Term.lists_any(self, test: fn(Value) -> Bool) -> Bool {
+  (@rule.restriction is :choices(listed) and listed.any(value => test(value)))
+    or (@rule.restriction is :fixed(only) and test(only))
+    or (@allow is some(:values(extra)) and extra.any(value => test(value)))
+}
+
 // `terms` are all about one field, here and wherever else they're combined.
 pub fn all_permit(terms: [Term], value: Value) -> Bool { terms.all(term => term.permits(value)) }
 

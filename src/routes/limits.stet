@@ -4,8 +4,8 @@ import server/http
 import server/saved_state
 
 // For a change that may search every hotel, carry 60,000 waivers or remove 20,000 records. It has
-// to be saved whole, and at the quotas it takes a few seconds, where the default allows one.
-pub const sweeping = http.Options { cpu: 20s, memory: system.no_limit }
+// to be saved whole, and at the quotas it takes up to 12 s, where the default allows one.
+pub const sweeping = http.Options { cpu: 30s, memory: system.no_limit }
 
 // Removing a hotel takes about 10 ms for each source that has filled its room for waivers there,
 // and sources have no quota. With a time limit, `cpu` bounds each stretch of the work and not its
