@@ -4,7 +4,8 @@ part proofs/amending
 
 import error
 import server/saved_state { Tx }
-import ./clashes { Clash, cannot_comply, clashing_rules }
+import ./clashes { Clash, cannot_comply }
+import ./combination { clashing_terms }
 import ./compliance { Record }
 import ./demands { Demands, Exemption }
 import ./inheritance { Placement }
@@ -43,8 +44,8 @@ pub fn set_demands(edit state: State, edit tx: Tx, source: Source, field: Field,
 
   // A contradiction that every future hotel of this source would inherit is refused now too. If the
   // rules are only loosened, it was the group that made it, and the source may ease them in steps.
-  if not only_loosens(wanted, current) and clashing_rules(as_set(inherited + own)) is some(named) {
-    fail Refusal.clash([Clash { rules: named, hotels: [] }])
+  if not only_loosens(wanted, current) and clashing_terms(as_set(inherited + own)) is some(named) {
+    fail Refusal.clash([Clash { rules: named.map(term => term.rule), hotels: [] }])
   }
 }
 
@@ -53,7 +54,7 @@ fn grant_exemptions(edit state: State, tx: Tx, own: [Rule], exemptions: [Exempti
 
   // No other rule is waived.
   claim every hotel_id: Text, id: Text {
-    state.waivers.row((hotel_id, id)) == (old state.waivers).row((hotel_id, id))
+    identical(state.waivers.row((hotel_id, id)), (old state.waivers).row((hotel_id, id)))
       or any rule in own { rule.id == id }
   }
 
@@ -107,7 +108,7 @@ fn replace_rules(
 
   claim if (old state).keeps_rules_under_their_ids() {
     every hotel_id: Text, id: Text {
-      state.waivers.row((hotel_id, id)) == (old state.waivers).row((hotel_id, id))
+      identical(state.waivers.row((hotel_id, id)), (old state.waivers).row((hotel_id, id)))
         or (old state.standards).row(id)?.source == source
         or state.standards.row(id)?.source == source
     }
@@ -116,7 +117,7 @@ fn replace_rules(
   // A waiver is kept, ends with its rule, or passes as it was granted to a looser replacement.
   claim if (old state).keeps_rules_under_their_ids() {
     every hotel_id: Text, id: Text {
-      state.waivers.row((hotel_id, id)) == (old state.waivers).row((hotel_id, id))
+      identical(state.waivers.row((hotel_id, id)), (old state.waivers).row((hotel_id, id)))
         or (state.waivers.row((hotel_id, id)) is none and state.standards.row(id) is none)
         or is_carried(old state, state, hotel_id, id)
     }
@@ -137,10 +138,22 @@ fn replace_rules(
     }
 
     if current.any(rule => rule.restriction == restriction) { continue }
+    spec earlier = state
     id = tx.new_id()
     state.standards.insert(id, Rule { id, source, field, restriction })
     if current.first_where(rule => loosens(restriction, rule.restriction)) is some(former) {
       waiving.carry(edit state, former.id, id)
+      prove if (old state).keeps_rules_under_their_ids() and is_no_stricter(old state, earlier) {
+        is_no_stricter(old state, state)
+      } by {
+        carrying_is_no_stricter(
+          old state,
+          earlier,
+          state,
+          Rule { id, source, field, restriction },
+          former,
+        )
+      }
     }
   }
 

@@ -1,12 +1,12 @@
 // Finds the hotels that have a required field with no possible value.
 part proofs/clashes
 
-import ./combination { clashing_terms, is_clash, is_impossible }
-import ./inheritance { Placement, Waived, in_force }
+import ./combination { cannot_be_met, clash_as_set, clashing_terms, is_clash, is_impossible }
+import ./inheritance { Placement, Waived, has_term, in_force }
 import ./rules { Field, Rule, Source, is_among }
-import ./scopes { forbids, is_lifted, requires }
+import ./scopes { allowance, forbids, is_lifted, requires }
 import ./state { State }
-import ./terms { Term, as_set }
+import ./terms { Term }
 import ./values { Value }
 
 // Rules about one field that can't all be met, as they were set, and the hotels where that's so.
@@ -36,17 +36,50 @@ pub spec fn is_stuck(state: State, hotel_id: Str, field: Field) -> Bool {
     and cannot_comply(state, hotel_id, hotel.placement, field)
 }
 
-// These rules all come with the placement, and they can't all be met, given the hotel's waivers.
-spec fn clash_at(rules: [Rule], state: State, hotel_id: Str, placement: Placement) -> Bool {
-  (every rule in rules { placement.inherits_from(rule.source) })
-    and (any rule in rules {
-      requires(rule.restriction, state.scope(hotel_id, rule.id), none)
-    })
+// If a hotel can comply, then under any id a record may leave the field out, or has a value to give
+// it.
+pub proof fn named_records_can_comply(
+  state: State,
+  hotel_id: Text,
+  placement: Placement,
+  field: Field,
+  record: Text,
+) {
+  require not cannot_comply(state, hotel_id, placement, field)
+
+  claim (every rule: Rule {
+    if state.stores(rule) and placement.inherits_from(rule.source) and rule.field == field {
+      not requires(rule.restriction, state.scope(hotel_id, rule.id), record)
+    }
+  })
+    or any value: Value {
+      every rule: Rule {
+        if state.stores(rule) and placement.inherits_from(rule.source) and rule.field == field {
+          not forbids(rule.restriction, state.scope(hotel_id, rule.id), record, value)
+        }
+      }
+    }
+}
+
+// These rules can't all be met, given the hotel's waivers.
+spec fn are_unmet(rules: [Rule], state: State, hotel_id: Str) -> Bool {
+  (any rule in rules {
+    requires(rule.restriction, state.scope(hotel_id, rule.id), none)
+  })
     and every value: Value {
       any rule in rules {
         forbids(rule.restriction, state.scope(hotel_id, rule.id), none, value)
       }
     }
+}
+
+spec fn come_with(rules: [Rule], placement: Placement) -> Bool {
+  every rule in rules { placement.inherits_from(rule.source) }
+}
+
+// With this placement, the hotel inherits these rules and can't meet them.
+spec fn clash_at(rules: [Rule], state: State, hotel_id: Str, placement: Placement) -> Bool {
+  come_with(rules, placement) and are_unmet(rules, state, hotel_id)
 }
 
 // The same, for a hotel where it's placed today.
@@ -75,11 +108,6 @@ spec fn Clash.is_exact(self, state: State, field: Field) -> Bool {
   are_about(@rules, state, field)
     and not @hotels.is_empty()
     and every id: Text { @hotels.has(id) == has_clash(state, id, @rules) }
-}
-
-// If the terms clash, returns just enough of their rules to show it.
-pub fn clashing_rules(terms: [Term]) -> List<Rule>? {
-  (try clashing_terms(terms)).map(term => term.rule)
 }
 
 // Looks at one field in every hotel.
@@ -124,20 +152,40 @@ pub fn on_field(state: State, field: Field) -> List<Clash> {
     rules = inherited(by_source, placement)
     waived = state.waived_among(id, rules)
     situation = (placement, lifted_ids(rules, waived))
+    prove are_waived(situation.1, state, id, placement, field)
     if cleared.has(situation) { continue }
 
-    binding = in_force(rules, placement, waived, none)
-    if clashing_rules(binding) is some(blamed) {
+    proof unmet_just_when_stuck(rules, state, id, placement, field)
+    if clashing_rules(rules, state, id, placement) is some(blamed) {
+      proof waivers_only_ease(blamed, state, id)
       hotels = hotels_with_clash(state, blamed)
+      prove hotels.has(id) and are_about(blamed, state, field)
       named.extend(hotels)
       found.push(Clash { rules: blamed, hotels })
       if found.size > max_reported { break }
-    } else if binding.all(term => term.allow is none) {
+    } else if rules.all(rule => waived.get(rule.id)?.allow is none) {
+      proof alike_hotels_are_clear(state, field, id, placement, situation.1)
       cleared.add(situation)
     }
   }
 
   found
+}
+
+// If the hotel can't meet these rules, returns just enough of them to show it.
+fn clashing_rules(rules: [Rule], state: State, id: Str, placement: Placement) -> List<Rule>? {
+  claim if come_with(rules, placement) { (result is not none) == are_unmet(rules, state, id) }
+  claim if result is some(blamed) {
+    clash_at(blamed, state, id, placement) and every rule in blamed { is_among(rule, rules) }
+  }
+
+  binding = in_force(rules, placement, state.waived_among(id, rules), none)
+  proof impossible_just_when_unmet(binding, rules, state, id)
+  needed = try clashing_terms(binding)
+  blamed = needed.map(term => term.rule)
+  prove are_terms(needed, blamed, state, id)
+  proof impossible_just_when_unmet(needed, blamed, state, id)
+  blamed
 }
 
 fn lifted_ids(rules: [Rule], waived: Waived) -> List<Text> {
@@ -191,7 +239,7 @@ fn contested_placements(
     placement = row.value().placement
     if seen.has(placement) { continue }
     seen.add(placement)
-    if is_clash(as_set(inherited(by_source, placement))) { contested.add(placement) }
+    if clash_as_set(inherited(by_source, placement)) { contested.add(placement) }
   }
 
   contested
@@ -199,32 +247,64 @@ fn contested_placements(
 
 // `rules` have to clash as they were set.
 fn hotels_with_clash(state: State, rules: [Rule]) -> List<Text> {
-  claim if is_impossible(as_set(rules)) {
+  claim if cannot_be_met(rules) {
     every id: Text { result.has(id) == has_clash(state, id, rules) }
   }
 
-  // A hotel that's let off one of these can meet the rest. That's usually all of them, but a clash
-  // may take more rules to show in a hotel that has an allowance.
-  needed = rules.filter(rule => not is_clash(as_set(rules.filter(other => other.id != rule.id))))
-
+  needed = needed_rules(rules)
   var hotels = List<Text>()
   for row in state.hotels.all() {
-    invariant if is_impossible(as_set(rules)) {
+    invariant if cannot_be_met(rules) {
       every id: Text {
         hotels.has(id) == (has_clash(state, id, rules) and _rest.rows_left().get(id) is none)
       }
     }
 
-    (id, placement) = (row.key(), row.value().placement)
-    sources = placement.sources()
-    if not rules.all(rule => sources.has(rule.source)) { continue }
-
-    waived = state.waived_among(id, rules)
-    if needed.any(rule => is_lifted_in(waived, rule)) { continue }
-    if waived.is_empty() or is_clash(in_force(rules, placement, waived, none)) { hotels.push(id) }
+    if shares_clash(rules, needed, state, row.key(), row.value().placement) {
+      hotels.push(row.key())
+    }
   }
 
   hotels
+}
+
+// Returns the rules without which the rest can be met. That's usually all of a clash's, but one may
+// take more rules to show in a hotel that has an allowance.
+fn needed_rules(rules: [Rule]) -> List<Rule> {
+  claim every rule in result { is_among(rule, rules) and is_needed(rule, rules) }
+
+  rules.filter(rule => not clash_without(rule, rules))
+}
+
+fn clash_without(dropped: Rule, rules: [Rule]) -> Bool {
+  claim result or is_needed(dropped, rules)
+
+  clash_as_set(rules.filter(rule => rule.id != dropped.id))
+}
+
+// Only a hotel's allowances, or its waivers of rules that aren't needed, call for another search.
+fn shares_clash(
+  rules: [Rule],
+  needed: [Rule],
+  state: State,
+  id: Str,
+  placement: Placement,
+) -> Bool {
+  claim if cannot_be_met(rules)
+      and every rule in needed { is_among(rule, rules) and is_needed(rule, rules) } {
+    result == clash_at(rules, state, id, placement)
+  }
+
+  sources = placement.sources()
+  if not rules.all(rule => sources.has(rule.source)) { return false }
+
+  waived = state.waived_among(id, rules)
+  if waived.is_empty() { return true }
+  if needed.any(rule => is_lifted_in(waived, rule)) { return false }
+
+  binding = in_force(rules, placement, waived, none)
+  proof impossible_just_when_unmet(binding, rules, state, id)
+  is_clash(binding)
 }
 
 // Looks at one field of one hotel.
@@ -238,12 +318,9 @@ pub fn on_field_in(state: State, id: Str, field: Field) -> List<Clash> {
 
   hotel = state.hotels.get(id) else return []
   rules = hotel.placement.sources().flat_map(source => state.own_rules(source, field))
-  [clash_among(rules, state, id, hotel.placement) else return []]
-}
-
-fn clash_among(rules: [Rule], state: State, id: Str, placement: Placement) -> Clash? {
-  binding = in_force(rules, placement, state.waived_among(id, rules), none)
-  Clash { rules: try clashing_rules(binding), hotels: [id] }
+  proof unmet_just_when_stuck(rules, state, id, hotel.placement, field)
+  blamed = clashing_rules(rules, state, id, hotel.placement) else return []
+  [Clash { rules: blamed, hotels: [id] }]
 }
 
 // Looks at every field of one hotel, as it would be if it had this placement.
@@ -278,7 +355,9 @@ pub fn in_hotel(state: State, id: Str, placement: Placement) -> List<Clash> {
       }
     }
 
-    found.push(clash_among(binding, state, id, placement) else continue)
+    proof unmet_just_when_stuck(binding, state, id, placement, field)
+    blamed = clashing_rules(binding, state, id, placement) else continue
+    found.push(Clash { rules: blamed, hotels: [id] })
     if found.size > max_reported { break }
   }
 

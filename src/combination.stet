@@ -1,5 +1,6 @@
 // What several rules about one field allow together, and whether they clash.
-import ./terms { Term, all_permit, is_required }
+import ./rules { Rule }
+import ./terms { Term, all_permit, as_set, is_required }
 import ./values { Kind, Number, Value, max_number, round_up }
 
 spec fn is_of_every_kind(value: Value, terms: [Term]) -> Bool {
@@ -61,21 +62,18 @@ pub fn choices(terms: [Term]) -> List<Value>? {
   }
 
   listing = try terms.first_where(term => term.rule.restriction is :choices(_) | :fixed(_))
-  var combined = List<Value>()
-  match listing.rule.restriction {
-    :choices(listed) => for value in listed {
-      if all_permit(terms, value) { combined.push(value) }
-    }
-    :fixed(only) => if all_permit(terms, only) { combined.push(only) }
-    else => {}
+  var combined: List<Value> = match listing.rule.restriction {
+    :choices(listed) =>
+      listed.filter_map(value => if all_permit(terms, value) { some(value) } else { none })
+    :fixed(only) if all_permit(terms, only) => [only]
+    else => []
   }
 
   if listing.allow is some(:values(extra)) {
-    for value in extra {
-      if not listing.rule.restriction.permits(value) and all_permit(terms, value) {
-        combined.push(value)
-      }
-    }
+    combined += extra.filter_map(value => {
+      is_new = not listing.rule.restriction.permits(value)
+      if is_new and all_permit(terms, value) { some(value) } else { none }
+    })
   }
 
   combined
@@ -111,6 +109,19 @@ pub fn is_clash(terms: [Term]) -> Bool {
   claim result == is_impossible(terms)
 
   is_required(terms) and not has_possible_value(terms)
+}
+
+// The same two for rules as they were set.
+pub spec fn cannot_be_met(rules: [Rule]) -> Bool {
+  (any rule in rules { rule.restriction is :required }) and every value: Value {
+    any rule in rules { not rule.restriction.permits(value) }
+  }
+}
+
+pub fn clash_as_set(rules: [Rule]) -> Bool {
+  claim result == cannot_be_met(rules)
+
+  is_clash(as_set(rules))
 }
 
 // If the rules clash, returns just enough of them to show it: without any one, the rest could be

@@ -1,10 +1,10 @@
 // Checks a record against the rules for its type.
-import ./combination { is_impossible }
+import ./combination { cannot_be_met }
 import ./inheritance { Waived, has_term }
 import ./names { Slug }
 import ./rules { Rule, is_among }
 import ./scopes { Scope, allowance, forbids, requires, term_for }
-import ./terms { Term, as_set }
+import ./terms { Term }
 import ./values { Value }
 
 // A room, an amenity or the like, with its values by field.
@@ -53,7 +53,38 @@ fn Record.meets(self, rule: Rule) -> Bool {
 
 // A clash is never a false alarm: no record at all could pass the rules that it names.
 pub proof fn no_record_passes_a_clash(record: Record, id: Text, clashing: [Rule], name: Slug) {
-  require is_impossible(as_set(clashing)), every rule in clashing { rule.field.name == name }
+  require cannot_be_met(clashing), every rule in clashing { rule.field.name == name }
 
   claim not record.broken_terms(id, clashing, Map()).is_empty()
+}
+
+// Whatever its waivers say, a record breaks no rule that it would meet without them.
+pub proof fn waivers_do_no_harm(record: Record, id: Text, binding: [Rule], waived: Waived) {
+  claim every term in record.broken_terms(id, binding, waived) {
+    has_term(term.rule, record.broken_terms(id, binding, Map()))
+  }
+}
+
+// A record gets past a rule that it would break only by a waiver of that very rule, which doesn't
+// leave it out, and whose allowance, if it has one, has the record's value.
+pub proof fn waivers_go_no_further(
+  record: Record,
+  id: Slug,
+  binding: [Rule],
+  waived: Waived,
+  rule: Rule,
+) {
+  claim if has_term(rule, record.broken_terms(id, binding, Map()))
+      and not has_term(rule, record.broken_terms(id, binding, waived)) {
+    waived.get(rule.id) is some(scope)
+      and (if scope.records is some(named) { named.has(id) })
+      and match (scope.allow, record.values.get(rule.field.name)) {
+        (none, _) => true
+        (some(:values(extra)), some(value)) => extra.has(value)
+        (some(:bound(bound)), some(:number(number))) => (rule.restriction is :min(_)
+            and number >= bound)
+          or (rule.restriction is :max(_) and number <= bound)
+        else => false
+      }
+  }
 }

@@ -227,20 +227,24 @@ pub fn State.remove_rule(edit self, id: Str) {
 
   // Its waivers all end with it, and no other rule's do.
   claim every hotel_id: Text, rule_id: Text {
-    @waivers.row((hotel_id, rule_id))
-      == if rule_id == id { none } else { (old @waivers).row((hotel_id, rule_id)) }
+    identical(
+      @waivers.row((hotel_id, rule_id)),
+      if rule_id == id { none } else { (old @waivers).row((hotel_id, rule_id)) },
+    )
   }
 
   @standards.remove(id)
   let_off = @hotels_let_off(id)
   for count, hotel in let_off {
     invariant every hotel_id: Text, rule_id: Text {
-      @waivers.row((hotel_id, rule_id))
-        == if rule_id == id and let_off[..count].has(hotel_id) {
+      identical(
+        @waivers.row((hotel_id, rule_id)),
+        if rule_id == id and let_off[..count].has(hotel_id) {
           none
         } else {
           (old @waivers).row((hotel_id, rule_id))
-        }
+        },
+      )
     }
 
     @waivers.remove((hotel, id))

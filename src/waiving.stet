@@ -44,23 +44,27 @@ fn kind_under(state: State, rule: Rule) -> Kind {
 pub fn carry(edit state: State, from: Str, to: Str) {
   claim state.waivers.has_same_origin(old state.waivers)
   claim every hotel_id: Text, id: Text {
-    state.waivers.row((hotel_id, id))
-      == if id == to and (old state.waivers).row((hotel_id, from)) is not none {
+    identical(
+      state.waivers.row((hotel_id, id)),
+      if id == to and (old state.waivers).row((hotel_id, from)) is not none {
         (old state.waivers).row((hotel_id, from))
       } else {
         (old state.waivers).row((hotel_id, id))
-      }
+      },
+    )
   }
 
   let_off = state.hotels_let_off(from)
   for count, hotel in let_off {
     invariant every hotel_id: Text, id: Text {
-      state.waivers.row((hotel_id, id))
-        == if id == to and let_off[..count].has(hotel_id) {
+      identical(
+        state.waivers.row((hotel_id, id)),
+        if id == to and let_off[..count].has(hotel_id) {
           (old state.waivers).row((hotel_id, from))
         } else {
           (old state.waivers).row((hotel_id, id))
-        }
+        },
+      )
     }
 
     waiver = state.waivers.get((hotel, from)) else panic("the hotel was just found by this waiver")

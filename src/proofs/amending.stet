@@ -9,7 +9,7 @@ spec fn is_carried(before: State, after: State, hotel_id: Str, id: Str) -> Bool 
       and former.source == new.source
       and former.field == new.field
       and is_looser(new.restriction, former.restriction)
-      and after.waivers.row((hotel_id, id)) == before.waivers.row((hotel_id, former.id))
+      and identical(after.waivers.row((hotel_id, id)), before.waivers.row((hotel_id, former.id)))
   }
 }
 
@@ -35,7 +35,7 @@ spec fn tightens_nothing(
 }
 
 // Wherever a hotel is placed, each rule that binds it is the same as one that did, or looser, and
-// has the same waiver.
+// has any waiver that that one had, with the same scope.
 spec fn is_no_stricter(before: State, after: State) -> Bool {
   every rule: Rule, hotel_id: Text, placement: Placement {
     if after.binds(rule, hotel_id, placement) {
@@ -43,10 +43,41 @@ spec fn is_no_stricter(before: State, after: State) -> Bool {
         before.binds(former, hotel_id, placement)
           and former.field == rule.field
           and is_same_or_looser(rule.restriction, former.restriction)
-          and after.scope(hotel_id, rule.id) == before.scope(hotel_id, former.id)
+          and (before.scope(hotel_id, former.id) is none
+            or identical(after.scope(hotel_id, rule.id), before.scope(hotel_id, former.id)))
       }
     }
   }
+}
+
+// Since `earlier`, a rule that loosens `former` has been added, and given that one's waivers.
+proof fn carrying_is_no_stricter(
+  before: State,
+  earlier: State,
+  after: State,
+  new: Rule,
+  former: Rule,
+) {
+  require is_no_stricter(before, earlier), earlier.keeps_rules_under_their_ids()
+  require before.stores(former), former.source == new.source, former.field == new.field
+  require is_looser(new.restriction, former.restriction), earlier.standards.row(new.id) is none
+  require every id: Text {
+    identical(
+      after.standards.row(id),
+      if id == new.id { some(new) } else { earlier.standards.row(id) },
+    )
+  }
+
+  require every hotel_id: Text, id: Text {
+    id == new.id or identical(after.scope(hotel_id, id), earlier.scope(hotel_id, id))
+  }
+
+  require every hotel_id: Text {
+    before.scope(hotel_id, former.id) is none
+      or identical(after.scope(hotel_id, new.id), before.scope(hotel_id, former.id))
+  }
+
+  claim is_no_stricter(before, after)
 }
 
 // Then a record fails only on a field where it did, and there's no new clash, under any chain.
@@ -83,7 +114,7 @@ spec fn only_adds(before: State, after: State) -> Bool {
     before.standards.row(id) is none or identical(after.standards.row(id), before.standards.row(id))
   })
     and every hotel_id: Text, id: Text {
-      after.waivers.row((hotel_id, id)) == before.waivers.row((hotel_id, id))
+      identical(after.waivers.row((hotel_id, id)), before.waivers.row((hotel_id, id)))
         or is_carried(before, after, hotel_id, id)
     }
 }
@@ -92,7 +123,7 @@ spec fn only_adds(before: State, after: State) -> Bool {
 spec fn only_removes(before: State, added: State, after: State) -> Bool {
   every hotel_id: Text, id: Text {
     (identical(after.standards.row(id), added.standards.row(id))
-        and after.waivers.row((hotel_id, id)) == added.waivers.row((hotel_id, id)))
+        and identical(after.waivers.row((hotel_id, id)), added.waivers.row((hotel_id, id))))
       or (before.standards.row(id) is not none
         and after.standards.row(id) is none
         and after.waivers.row((hotel_id, id)) is none)

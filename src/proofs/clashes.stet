@@ -14,6 +14,53 @@ spec fn are_binding(
   }
 }
 
+// The rules are the field's that come with the placement, with or without any that are lifted.
+proof fn unmet_just_when_stuck(
+  rules: [Rule],
+  state: State,
+  hotel_id: Str,
+  placement: Placement,
+  field: Field,
+) {
+  require are_about(rules, state, field), come_with(rules, placement)
+  require every rule: Rule {
+    if state.binds(rule, hotel_id, placement) and rule.field == field { is_among(rule, rules) }
+  }
+
+  claim are_unmet(rules, state, hotel_id) == cannot_comply(state, hotel_id, placement, field)
+}
+
+// These terms are what the hotel's waivers leave of these rules.
+spec fn are_terms(terms: [Term], rules: [Rule], state: State, hotel_id: Str) -> Bool {
+  (every term in terms {
+    is_among(term.rule, rules)
+      and not is_lifted(state.scope(hotel_id, term.rule.id), none)
+      and identical(term.allow, allowance(state.scope(hotel_id, term.rule.id), none))
+  })
+    and every rule in rules {
+      is_lifted(state.scope(hotel_id, rule.id), none) or has_term(rule, terms)
+    }
+}
+
+proof fn impossible_just_when_unmet(terms: [Term], rules: [Rule], state: State, hotel_id: Str) {
+  claim if are_terms(terms, rules, state, hotel_id) {
+    is_impossible(terms) == are_unmet(rules, state, hotel_id)
+  }
+}
+
+proof fn waivers_only_ease(rules: [Rule], state: State, hotel_id: Str) {
+  require are_unmet(rules, state, hotel_id)
+  claim cannot_be_met(rules)
+}
+
+// Without this rule, the rest can be met as they were set.
+spec fn is_needed(dropped: Rule, rules: [Rule]) -> Bool {
+  (every rule in rules { rule.id == dropped.id or rule.restriction is not :required })
+    or any value: Value {
+      every rule in rules { rule.id == dropped.id or rule.restriction.permits(value) }
+    }
+}
+
 // Each of the field's rules is under its own source, and nothing else is there.
 spec fn are_grouped(by_source: Map<Source, List<Rule>>, state: State, field: Field) -> Bool {
   every rule: Rule {
@@ -48,4 +95,22 @@ spec fn is_clear(state: State, field: Field, placement: Placement, waived: [Text
       not cannot_comply(state, id, placement, field)
     }
   }
+}
+
+proof fn alike_hotels_are_clear(
+  state: State,
+  field: Field,
+  id: Str,
+  placement: Placement,
+  waived: [Text],
+) {
+  require are_waived(waived, state, id, placement, field),
+    not cannot_comply(state, id, placement, field)
+  require every rule: Rule {
+    if state.binds(rule, id, placement) and rule.field == field {
+      allowance(state.scope(id, rule.id), none) is none
+    }
+  }
+
+  claim is_clear(state, field, placement, waived)
 }
