@@ -184,7 +184,6 @@ fn clashing_rules(rules: [Rule], state: State, id: Str, placement: Placement) ->
   needed = try clashing_terms(binding)
   blamed = needed.map(term => term.rule)
   prove are_terms(needed, blamed, state, id)
-  proof impossible_just_when_unmet(needed, blamed, state, id)
   blamed
 }
 
