@@ -27,6 +27,7 @@ None.
   and the old one's waivers end unless the new one is looser. Then they all pass to it, even those
   that were granted ahead of a rebranding.
 - A waiver that's sent with a looser rule replaces a carried one, which is still listed as carried.
+  Like any replacement, it's refused if it goes less far and so causes a clash.
 - A choice list is a set, so repeating or reordering its values changes nothing. Text is matched
   exactly, including its case.
 - A combined choice list also leaves out what a range, a kind or a fixed value rules out.

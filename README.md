@@ -55,14 +55,16 @@ countries, types, hotels, fields and records, from `a-z 0-9 - _`.
 | `GET /chains`, `/countries`, `/types`, `/hotels`, `/hotels/:hotel` | | Any manager |
 | `GET /standards/:source/:type` | | Any manager |
 | `PUT DELETE /standards/:source/:type/:field` | See below | The source's managers |
-| `GET /hotels/:hotel/standards/:type`, `/hotels/:hotel/waivers` | | Any manager |
-| `PUT DELETE /hotels/:hotel/waivers/:rule` | `reason` | Managers of the rule's source |
+| `GET /hotels/:hotel/standards/:type`, or with `?record=ID` | | Any manager |
+| `GET /hotels/:hotel/waivers` | | Any manager |
+| `PUT DELETE /hotels/:hotel/waivers/:rule` | `reason`, and maybe `allow` and `records` | Managers of the rule's source |
 | `PUT DELETE /hotels/:hotel/records/:type/:id` | `values` | The hotel's managers |
 | `GET /hotels/:hotel/records/:type`, or with `/:id` | | Managers of the hotel, its chain or its country |
 | `GET /hotels/:hotel/failing-records` | | The same |
 | `GET /hotels/:hotel/rebranding/:chain` | | The same |
 
-Lists and reports come in pages. Pass `limit`, and a page's `next` as `from`.
+Lists and reports come in pages. Pass `limit`, and a page's `next` as `from`. A page of large items may
+end early.
 
 A PUT to `/standards` replaces all that the source demands of that field. Each of these members
 becomes a rule with its own id:
@@ -76,10 +78,23 @@ becomes a rule with its own id:
 If a new rule would clash in a few hotels, send their waivers with it, as in
 `{"min":30,"waivers":[{"hotel":"osaka","restriction":"min","reason":"A listed building"}]}`.
 
+A waiver lifts its rule for the whole hotel, unless it has one or both of these. A second grant
+replaces all of it, and gets 409 if that would cause a clash.
+
+- `allow` is another inclusive bound for a `min` or a `max`, or a list of extra values for `choices` or
+  `fixed`. A value meets the rule if either permits it, and all other rules still bind. An `allow` gets
+  422 `wrong_kind` if it doesn't suit the rule or the field, and 422 `not_looser` if it adds nothing.
+- `records` lists the ids that the waiver covers, saved or not. Other records get the rule in full.
+
+Neither list may be empty, and the two may take 8,000 bytes of JSON together, as they're sent back.
+An allowance that covers a record and falls short is shown as `allow`, on the rule in `breaks_rules`
+and on the violation in a report. Clashes are judged for a record that no waiver names, and so is a
+hotel's standard, unless you pass `?record=ID`.
+
 A lower `min`, a higher `max`, or `choices` with every old value and more is *looser*. It gets a new
-id, and the old rule's waivers pass to it, each with its reason, granter and time. The reply lists
-them as `carried_waivers`, by `hotel` and new `rule`. Any other change to a rule ends its waivers, and
-those are its `ended_waivers`.
+id, and the old rule's waivers pass to it, each with its `allow`, `records`, reason, granter and time.
+The reply lists them as `carried_waivers`, by `hotel` and new `rule`. Any other change to a rule ends
+its waivers, and those are its `ended_waivers`.
 
 Errors have an `error` code and a `message`. These also name rules:
 
@@ -101,43 +116,50 @@ The quotas are these, and a change that would go past one gets 409:
   counts as its field's name, its JSON and 20 bytes more.
 
 A body may have 64 KiB, and a list 500 choices. Numbers are exact, with up to six places, within
-±10¹². All data is held in memory as well as on disk. The largest changes take a few seconds, and
-other writes wait for them. Carrying waivers needs spare memory of about three times their reasons.
+±10¹². All data is held in memory as well as on disk. The largest changes take about 12 seconds, and
+other writes wait for them. A waiver with 8,000 bytes of short ids or values takes about 110 KB of
+memory. Carrying waivers needs spare memory of about three times their reasons, and as much again as
+their lists take.
 Removing a hotel takes about 10 ms for each 1,000 of its waivers.
 
 ## What's proved, and what isn't
 
-**No hotel has a required field with no possible value.** This is checked on every write, whichever
-route makes it, and the check is proved. A new server has no such hotel, and no change that passes the
-check makes one. The check objects to no other change. It judges each field alone, and not whether a
-whole record would fit in a request.
+**No hotel has a required field with no possible value,** for any record, named by a waiver or not.
+This is checked on every write, whichever route makes it, and the check is proved. A new server has no
+such hotel, and no change that passes the check makes one. The check objects to no other change. It
+judges each field alone, and not whether a whole record would fit in a request.
 
 **Proved,** for all rules, hotels and waivers, about the functions that decide:
 
-- A hotel is bound by exactly the stored rules of the group, its chain and its country, less those
-  that are waived for it. So every group rule binds it unless that very rule is waived.
-- Granting a waiver lifts that rule for that hotel, and nothing else for any hotel. A rule's waivers
-  end with it.
+- A record is bound by exactly the stored rules of the group, its chain and its country, less those
+  that are lifted for it, and each has just the allowance that covers it. So every group rule binds it
+  as far as that very rule isn't waived.
+- Granting a waiver stores just the `allow` and `records` that were sent, for that rule and that hotel,
+  and changes no other waiver or rule. A rule's waivers end with it.
+- A record gets past a rule only by a waiver of that rule which covers it, and only as far as any
+  allowance goes. It breaks no rule with its waivers that it would meet without them.
 - A minimum, a maximum or a list counts as looser exactly when it allows every value that the old one
   did, and more. When a source's rules are replaced, a waiver passes only to that source's looser rule
-  on the same field, at the same hotel, and with its reason, granter and time.
+  on the same field, at the same hotel, and with all of it unchanged.
 - Replacing rules with ones that are all the same or looser makes no record fail that passed, and gives
   no hotel a clash, in its own chain or any other. That waivers are carried when the same change
   tightens or adds another rule is only tested.
 - The search of a field finds a clash exactly when some hotel has one, and the search of a hotel
   exactly when some field has one. Unless they find more than 20, they name every such hotel or field.
-  The rules in a clash bind each hotel that it names, and no record could pass them. A clash from the
-  search of a field names every hotel that its rules bind, however many clashes there are.
-- When a clash's rules are picked, none is needless: without any one, the rest could be met.
-- A combined choice list has exactly the values that every rule allows. A combined bound is the
-  tightest one, and a combined kind has exactly the values that are of every kind.
+  Each hotel that a clash names inherits its rules and can't meet them, given its waivers. A clash from
+  the search of a field names every such hotel, however many clashes there are.
+- When a clash's rules are picked, none is needless: without any one, the rest could be met, with the
+  allowances of the hotel that they were picked for.
+- A combined choice list has exactly the values that every rule or its allowance permits. A combined
+  bound lets in exactly the numbers that every such bound or its allowance does, and a combined kind
+  has exactly the values that are of every kind.
 - A change loosens a group rule exactly when it says that a required field isn't, or has a new
   restriction that allows a value which that rule forbids. A list or a fixed value is compared with
   every group rule, and a minimum, a maximum or a kind with the group's rule of the same sort.
-- Checking a record names every rule that it breaks, and no other.
+- Checking a record names every rule that it breaks, given the waivers that cover it, and no other.
 - A preview's verdict on a record is right. It fails exactly when it breaks a rule that would bind the
-  hotel, just those rules are named, and `fails_today` says the same of today's rules. Walking the
-  records in pages is only tested.
+  hotel, given the waivers that cover it. Just those rules are named, each with any allowance that fell
+  short, and `fails_today` says the same of today's rules. Walking the records in pages is only tested.
 - A hotel's records are opened to exactly the administrators and the managers of that hotel, its chain
   or its country. For anyone else, a record makes no difference to looking up any record, or to the
   refusal, and a walk has only the rows of the hotel that it was allowed for.
@@ -146,9 +168,9 @@ whole record would fit in a request.
 hotels, or appoint and dismiss managers; only a rule's own source or an administrator adds, removes or
 waives it; and only a hotel's managers or an administrator change its records.
 
-These proofs take as given what a single rule allows, which is only tested, and that the store's
-tables and indexes work as documented. They stop short of the JSON, and say nothing of a request that
-panics or of how long a reply takes.
+These proofs take as given what a single rule or allowance permits, which is only tested, and that the
+store's tables and indexes work as documented. They stop short of the JSON, and say nothing of a request
+that panics or of how long a reply takes.
 
 **Enforced by the compiler:** a route can't reach or count records without a permission for their
 hotel, apart from an administrator's removing the hotel, and a preview saves nothing.
@@ -158,7 +180,8 @@ never comes to mean another restriction; a waiver has a hotel and a rule; and th
 
 **Only tested:** that routes hand the right things to those functions, accept a valid request and send
 what was decided; who may appoint or dismiss an administrator; which waivers end when a hotel moves;
-which ones a reply lists as carried or ended; that each source's room for waivers is its own;
+which ones a reply lists as carried or ended; which `allow` and `records` are refused;
+that each source's room for waivers is its own;
 who may read standards and waivers; what a repeated write gets; and what survives crashes and
 simultaneous changes.
 
@@ -166,7 +189,7 @@ simultaneous changes.
   the replies with a plain model, including the rules and hotels that refusals name.
 - src/access.tests checks that an outsider is sent the same bytes by every route, whether or not
   another hotel has a record.
-- test/heavy_waivers.stet, test/crowded_hotel.stet, test/bulky_rules.stet and slow/largest.stet run
-  the server at its quotas.
+- test/heavy_waivers.stet, test/crowded_hotel.stet, test/bulky_rules.stet, test/varied_allowances.stet,
+  test/widest_waivers.stet and slow/largest.stet run the server at its quotas.
 
 NOTES.md has the decisions that the spec left open. To read the code, start at src/rules.stet.
