@@ -111,7 +111,7 @@ pub fn is_clash(terms: [Term]) -> Bool {
   is_required(terms) and not has_possible_value(terms)
 }
 
-// The same two for rules as they were set.
+// Like `is_impossible`, for rules as they were set.
 pub spec fn cannot_be_met(rules: [Rule]) -> Bool {
   (any rule in rules { rule.restriction is :required }) and every value: Value {
     any rule in rules { not rule.restriction.permits(value) }

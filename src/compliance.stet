@@ -51,7 +51,8 @@ fn Record.meets(self, rule: Rule) -> Bool {
   }
 }
 
-// A clash is never a false alarm: no record at all could pass the rules that it names.
+// A clash is never a false alarm: no record at all could pass the rules that it names, as they were
+// set.
 pub proof fn no_record_passes_a_clash(record: Record, id: Text, clashing: [Rule], name: Slug) {
   require cannot_be_met(clashing), every rule in clashing { rule.field.name == name }
 

@@ -95,7 +95,7 @@ pub proof fn waiver_lifts_only_its_rule(
   record: Str?,
   rule: Rule,
 ) {
-  require not before.has(named)
+  require rule.id != named or not before.has(named)
   require every id: Text {
     identical(after.get(id), if id == named { some(scope) } else { before.get(id) })
   }
