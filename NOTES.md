@@ -2,7 +2,10 @@
 
 ## Open questions
 
-None.
+- Should a manager who can't read a hotel's records see its waivers' `needed_by`? Any manager may list
+  waivers, and a chain may grant one before a hotel joins it. But the count tells of the records, and
+  with a chosen `allow` and `records` it would give away their values. So rule 6 wins, and such a
+  manager gets the waivers without `needed_by`.
 
 ## Rules that must always hold
 
@@ -19,6 +22,9 @@ None.
 7. Loosening a rule never makes a record fail that passed before, and never causes a clash.
 8. No source's waivers use up another source's room.
 9. No record is worse off with a waiver than without it, even after the rule is eased.
+10. A waiver's `needed_by`, where it's shown, is exactly the number of the hotel's saved records that
+    break its rule as it's set, and meet it with that waiver.
+11. Counting changes no waiver, no record and no verdict on a record.
 
 ## Other rules
 
@@ -39,7 +45,7 @@ None.
 - Saved records hold up no change. They're kept, and reported as failing.
 - A record fails only by breaking a rule, and not by having a field that only its old chain defined.
 - Only an administrator waives a group rule, and nobody waives a field's kind.
-- Waivers don't expire.
+- Waivers don't expire, even when no record needs them.
 - A waiver's lists are shown in the order that they were sent, without repeats. Only the 8,000 bytes
   limit them, so an `allow` may have over 500 values. A null `allow` or `records` wasn't given.
 - An `allow` has to suit the kind that its rule's source gives the field, or else the group's. It's
@@ -68,4 +74,6 @@ None.
 - A write that's repeated under its `idempotency-key` gets the first reply. If its sender has since
   lost a post, by dismissal or with a removed hotel, it gets 409. So it does if that reply was over
   1 MiB, as when it listed some 10,000 to 20,000 waivers.
+- A repeated grant has the `needed_by` of its first reply, which was exact when it was granted. That's
+  left out if its sender no longer oversees the hotel, as when it has been rebranded or removed.
 - An administrator can't dismiss themselves, so there's always one.
