@@ -72,6 +72,11 @@ pub fn overseer_for(state: State, caller: http.SignedIn<Text>, hotel_id: Slug) -
   Overseer { hotel_id, placement: hotel.placement, reader: private_rows.read_as(hotel_id) }
 }
 
+// For a reply that others get too, without the part that depends on the hotel's records.
+pub fn overseer_if_allowed(state: State, caller: http.SignedIn<Text>, hotel_id: Slug) -> Overseer? {
+  overseer_for(state, caller, hotel_id) catch _ { none }
+}
+
 pub fn Overseer.open(self, stored: Private<Record>) -> read Record {
   stored.read(@reader) else panic("a route reached for another hotel's record")
 }

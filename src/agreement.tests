@@ -98,14 +98,18 @@ fn scope_of(take body: json.Writer, allow: Extra?, records: List<Text>?) -> json
   body
 }
 
-fn expect_granted(views: [json.Node], waivers: [Waiver]) {
+// Where a reply has counts, they're only for a caller who oversees the hotel.
+fn Run.expect_granted(self, views: [json.Node], waivers: [Waiver], has_counts: Bool) {
   shown = views.map(view => {
-    "{label_of(view.at("rule"))} {allowance_of(view)} {view.get("records")?.json() else ""}"
+    (records, count) = (view.get("records")?.json(), view.get("needed_by")?.json())
+    "{label_of(view.at("rule"))} {allowance_of(view)} {records else ""} {count else ""}"
   })
 
   granted = waivers.map(waiver => {
     records = waiver.records.map(ids => json.encode(ids))
-    "{waiver.rule.label()} {waiver.allow?.json() else ""} {records else ""}"
+    is_counted = has_counts and @model.oversees(@caller, waiver.site)
+    count = if is_counted { "{@model.needed_by(waiver)}" } else { "" }
+    "{waiver.rule.label()} {waiver.allow?.json() else ""} {records else ""} {count}"
   })
 
   expect shown.sorted() == granted.sorted()
@@ -452,7 +456,9 @@ fn Run.grant(edit self) {
   var changed = copy @model
   if changed.grant(waiver) is some(code) { return expect_error(reply, 422, code) }
   @adopt(reply, if @model.waiver(site, rule) is none { 201 } else { 200 }, changed)
-  if reply.status() < 300 { expect_granted([json.parse(reply.body).root()], [waiver]) }
+  if reply.status() < 300 {
+    @expect_granted([json.parse(reply.body).root()], [waiver], has_counts: false)
+  }
 }
 
 fn Run.revoke(edit self) {
@@ -489,6 +495,7 @@ fn Run.put_item(edit self) {
   others = @model.items.filter(other => item_path(other) != item_path(item))
   expect reply.status() == if others.size == @model.items.size { 201 } else { 200 }
   @model.items = others + [item]
+  @check_waivers(site)
 }
 
 fn Run.remove_item(edit self) {
@@ -514,9 +521,10 @@ fn item_path(item: Item) -> Text {
 fn Run.check_waivers(self, site: Site) {
   reply = @client().get("/hotels/{site.name}/waivers")
   if @is_unreadable(reply, site, false) { return }
-  expect_granted(
+  @expect_granted(
     json.parse(reply.body).at("items").items().list(),
     @model.waivers.filter(waiver => waiver.site == site),
+    has_counts: true,
   )
 }
 
@@ -542,9 +550,10 @@ fn Run.check_standard(self, site: Site, record_type: Str, id: Text?) {
     if inherited.is_empty() { continue }
 
     expect_combination(shown, @model.binding(site, slot, id))
-    expect_granted(
+    @expect_granted(
       shown.at("waivers").items().list(),
       inherited.filter_map(rule => @model.waiver(site, rule)),
+      has_counts: false,
     )
   }
 }

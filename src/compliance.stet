@@ -44,6 +44,13 @@ pub fn Record.broken_terms(self, id: Str, binding: [Rule], waived: Waived) -> Li
   })
 }
 
+// Under this id, it breaks the rule as it's set, and meets it with this waiver.
+pub fn Record.needs(self, id: Str, rule: Rule, waiver: Scope) -> Bool {
+  if not waiver.covers(id) or @meets(rule) { return false }
+  allow = waiver.allow else return true
+  @values.get(rule.field.name) is some(value) and allow.permits(rule.restriction, value)
+}
+
 fn Record.meets(self, rule: Rule) -> Bool {
   match @values.get(rule.field.name) {
     some(value) => rule.restriction.permits(value)

@@ -315,6 +315,17 @@ pub fn Model.without_hotel(self, site: Site) -> Model {
   rest
 }
 
+// Counts the hotel's records that break the waiver's rule as it's set, and meet it with the waiver.
+pub fn Model.needed_by(self, waiver: Waiver) -> Int {
+  rule = waiver.rule
+  @items.count(item => {
+    value = item.values.get(rule.slot)
+    (item.site, item.record_type) == (waiver.site, rule.slot.record_type)
+      and not rule.passes(value)
+      and @eased(item.site, [rule], item.id).all(left => left.passes(value))
+  })
+}
+
 pub fn Model.broken_by(self, item: Item) -> List<Demand> {
   Slot.all.filter(slot => slot.record_type == item.record_type).flat_map(slot => {
     @binding(item.site, slot, item.id).filter(rule => not rule.passes(item.values.get(slot)))

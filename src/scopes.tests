@@ -76,7 +76,8 @@ test "a waiver covers only the records that it names, saved or not" {
     for malformed in ["record=12A", "record="] { expect group.standard(malformed).status() == 400 }
 
     expect group.admin.delete("/hotels/paris/records/room/101").status() == 204
-    expect group.admin.get("/hotels/paris/waivers").json_at("items") == "[{granted.body}]"
+    expect group.admin.get("/hotels/paris/waivers").json_at("items")
+      == "[" + granted.body.trim_suffix("}") + `,"needed_by":0}]`
     expect group.save("paris", "101", "22").status() == 201
 
     replaced = group.ease("paris", `"records":["102"]`)

@@ -193,7 +193,7 @@ pub fn State.binding_rules(
   binding
 }
 
-fn State.scope_of(self, hotel_id: Str, rule_id: Str) -> Scope? {
+pub fn State.scope_of(self, hotel_id: Str, rule_id: Str) -> Scope? {
   @waivers.read((hotel_id, rule_id), waiver => waiver.scope)
 }
 

@@ -53,6 +53,7 @@ pub data WaiverView {
   granted_at: Moment,
   allow: json.RawJson?,
   records: json.RawJson?,
+  needed_by: Int? = none,
 }
 
 pub WaiverView is Json

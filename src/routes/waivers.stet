@@ -6,8 +6,9 @@ import ../access
 import ../clashes
 import ../grants { Grant }
 import ../names { Slug }
+import ../needs
 import ../refusal { refuse_any }
-import ../state { database }
+import ../state { State, database }
 import ../waiving
 import ./paging { PageView, Paging, page_view }
 import ./views { WaiverView, or_refusal, waiver_view }
@@ -28,10 +29,24 @@ fn list(
     access.check_appointed(state, caller)
     if not state.hotels.has(hotel_id) { fail error.not_found() }
     granted = state.waivers.all().under(hotel_id)
-    page_view(granted.page(wanted.from, wanted.limit, ((_, rule_id), waiver) => {
+    var page = page_view(granted.page(wanted.from, wanted.limit, ((_, rule_id), waiver) => {
       waiver_view(state.waived_rule(rule_id), waiver)
     }))
+
+    add_counts(state, caller, hotel_id, edit page.items)
+    page
   })
+}
+
+// A count tells of the hotel's records, so it's only for a caller who may read those.
+fn add_counts(state: State, caller: SignedIn<Text>, hotel_id: Slug, edit views: [WaiverView]) {
+  overseer = access.overseer_if_allowed(state, caller, hotel_id) else return
+  waivers = views.map(view => {
+    scope = state.scope_of(hotel_id, view.rule.id) else panic("each view is of a stored waiver")
+    (state.waived_rule(view.rule.id), scope)
+  })
+
+  for at, count in needs.counts(state, overseer, waivers) { views[at].needed_by = count }
 }
 
 fn grant(

@@ -1,0 +1,146 @@
+// How many records still need each waiver, and who is told.
+import json
+import server/scenarios { Reply, TestClient, kill, start }
+import ./scenes {
+  demand, manager, put_room, rule_id, set_up_group, waive, waive_partly, with_server,
+}
+
+with scenarios
+
+// The group requires an area of 10, and Lux one of 30. `large` is the id of Lux's rule.
+data Group { admin: TestClient, lux: TestClient, large: Text }
+
+fn with_group(scene: fn(Group)) {
+  with_server(() => {
+    admin = set_up_group()
+    area = `{"kind":"decimal","required":true,"min":10}`
+    expect demand(admin, "group", "area", area).status() == 200
+    lux = manager(admin, "ann", "chain:lux")
+    large = demand(lux, "chain:lux", "area", `{"min":30}`).text_at("rules.0.id")
+    scene(Group { admin, lux, large })
+  })
+}
+
+// Saves new rooms with these areas, numbered from 101.
+fn Group.add_rooms(self, hotel: Str, areas: [Str]) {
+  for at, area in areas {
+    expect put_room(@admin, hotel, "{101 + at}", `{"area":` + area + "}").status() == 201
+  }
+}
+
+// Returns the count that Lux's manager is shown in the list, for the waiver of this rule.
+fn Group.needed_by(self, hotel: Str, rule: Str) -> Int {
+  listed = json.parse(@lux.get("/hotels/{hotel}/waivers").body)
+  for waiver in listed.at("items").items() {
+    if waiver.at("rule").at("id").text() == rule { return waiver.at("needed_by").int() }
+  }
+
+  panic("there's no such waiver")
+}
+
+test "a count follows the records, and a waiver that none needs stays" {
+  with_group(group => {
+    expect waive(group.lux, "paris", group.large).status() == 201
+    group.add_rooms("paris", ["22", "29.9", "30"])
+    expect group.needed_by("paris", group.large) == 2
+    expect put_room(group.admin, "paris", "101", `{"area":31}`).status() == 200
+    expect group.needed_by("paris", group.large) == 1
+    expect group.admin.delete("/hotels/paris/records/room/102").status() == 204
+    expect group.needed_by("paris", group.large) == 0
+    expect group.lux.delete("/hotels/paris/waivers/{group.large}").status() == 204
+  })
+}
+
+test "each waiver is judged by its own rule alone" {
+  with_group(group => {
+    least = rule_id(group.admin, "group", "area", "min")
+    expect waive(group.admin, "paris", least).status() == 201
+    expect waive(group.lux, "paris", group.large).status() == 201
+    group.add_rooms("paris", ["8", "22", "31"])
+    expect group.needed_by("paris", least) == 1 and group.needed_by("paris", group.large) == 2
+
+    expect group.admin.delete("/hotels/paris/waivers/{least}").status() == 204
+    failing = group.lux.get("/hotels/paris/failing-records")
+    expect failing.int_at("items.size") == 1 and failing.text_at("items.0.id") == "101"
+    expect group.needed_by("paris", group.large) == 2
+    expect group.lux.get("/hotels/paris/failing-records").body == failing.body
+  })
+}
+
+test "a missing value needs only a waiver of required, and another type's record needs none" {
+  with_group(group => {
+    required = rule_id(group.admin, "group", "area", "required")
+    expect waive(group.admin, "paris", required).status() == 201
+    expect waive(group.lux, "paris", group.large).status() == 201
+    expect put_room(group.admin, "paris", "101", `{}`).status() == 201
+    expect group.admin.put("/types/terrace", `{"name":"Terrace"}`).status() == 201
+    expect group.admin.put("/standards/group/terrace/area", `{"kind":"decimal"}`).status() == 200
+    for (id, record) in [("1", `{"values":{"area":12}}`), ("2", `{"values":{}}`)] {
+      expect group.admin.put("/hotels/paris/records/terrace/{id}", record).status() == 201
+    }
+
+    expect group.needed_by("paris", required) == 1 and group.needed_by("paris", group.large) == 0
+  })
+}
+
+test "a carried waiver is counted by its eased rule, and a standard shows no count" {
+  with_group(group => {
+    expect waive_partly(group.lux, "paris", group.large, `"allow":22`).status() == 201
+    group.add_rooms("paris", ["22", "26", "29"])
+    expect group.needed_by("paris", group.large) == 3
+
+    eased = demand(group.lux, "chain:lux", "area", `{"min":26}`)
+    expect not eased.contains("needed_by")
+    expect group.needed_by("paris", eased.text_at("rules.0.id")) == 1
+    kill()
+    start([])
+    expect group.needed_by("paris", eased.text_at("rules.0.id")) == 1
+
+    easiest = demand(group.lux, "chain:lux", "area", `{"min":20}`).text_at("rules.0.id")
+    expect group.needed_by("paris", easiest) == 0
+    standard = group.lux.get("/hotels/paris/standards/room")
+    expect standard.int_at("fields.area.waivers.size") == 1 and not standard.contains("needed_by")
+  })
+}
+
+test "each hotel counts its own records" {
+  with_group(group => {
+    all_beds = `{"kind":"text","choices":["king","twin","futon"]}`
+    expect demand(group.admin, "group", "bed", all_beds).status() == 200
+    beds =
+      demand(group.lux, "chain:lux", "bed", `{"choices":["king","twin"]}`).text_at("rules.0.id")
+    for hotel in ["paris", "nice"] {
+      expect waive_partly(group.lux, hotel, beds, `"allow":["futon"]`).status() == 201
+    }
+
+    for (hotel, id, bed) in [
+      ("paris", "1", "futon"),
+      ("paris", "2", "futon"),
+      ("paris", "3", "king"),
+      ("nice", "1", "futon"),
+    ] {
+      room = json.object().put("area", 31).put("bed", bed).finish()
+      expect put_room(group.admin, hotel, id, room).status() == 201
+    }
+
+    expect group.needed_by("paris", beds) == 2 and group.needed_by("nice", beds) == 1
+  })
+}
+
+test "only those who oversee a hotel are shown its counts" {
+  with_group(group => {
+    expect waive(group.lux, "paris", group.large).status() == 201
+    group.add_rooms("paris", ["22"])
+    for (name, post, oversees) in [
+      ("bob", "hotel:paris", true),
+      ("cat", "country:fr", true),
+      ("dan", "hotel:nice", false),
+      ("eve", "chain:inn", false),
+      ("fay", "country:jp", false),
+    ] {
+      listed = json.parse(manager(group.admin, name, post).get("/hotels/paris/waivers").body)
+      expect listed.at("items").list(waiver => waiver.at("needed_by").opt_int())
+        == [if oversees { some(1) } else { none }]
+    }
+  })
+}
