@@ -457,7 +457,7 @@ fn Run.grant(edit self) {
   if changed.grant(waiver) is some(code) { return expect_error(reply, 422, code) }
   @adopt(reply, if @model.waiver(site, rule) is none { 201 } else { 200 }, changed)
   if reply.status() < 300 {
-    @expect_granted([json.parse(reply.body).root()], [waiver], has_counts: false)
+    @expect_granted([json.parse(reply.body).root()], [waiver], has_counts: true)
   }
 }
 
@@ -649,11 +649,18 @@ fn Run.change_seat(edit self, site: Site) {
   if not is_held { @model.seats.push((person, seat)) }
 }
 
-// Someone who has lost no seat since their last write gets the same reply to a repeat of it.
+// Someone who has lost no seat since their last write gets the same reply to a repeat of it, less
+// any count for a hotel that they no longer oversee.
 fn Run.check_repeat(self) {
   write = @last_writes.get(@caller) else return
   repeated = write.repeat()
-  expect repeated.status() == write.reply.status() and repeated.body == write.reply.body
+  is_hidden = Site.all.any(site => {
+    write.path.starts_with("/hotels/{site.name}/waivers/") and not @model.oversees(@caller, site)
+  })
+
+  (uncounted, count) = write.reply.body.cut_text(`,"needed_by":`)
+  expected = if is_hidden and count is not none { uncounted + "}" } else { write.reply.body }
+  expect repeated.status() == write.reply.status() and repeated.body == expected
 }
 
 // However someone lost a seat, they can't get an earlier reply again.

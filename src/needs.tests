@@ -1,8 +1,9 @@
 // How many records still need each waiver, and who is told.
 import json
+import tasks
 import server/scenarios { Reply, TestClient, kill, start }
 import ./scenes {
-  demand, manager, put_room, rule_id, set_up_group, waive, waive_partly, with_server,
+  demand, manager, place_hotel, put_room, rule_id, set_up_group, waive, waive_partly, with_server,
 }
 
 with scenarios
@@ -40,7 +41,8 @@ fn Group.needed_by(self, hotel: Str, rule: Str) -> Int {
 
 test "a count follows the records, and a waiver that none needs stays" {
   with_group(group => {
-    expect waive(group.lux, "paris", group.large).status() == 201
+    granted = waive(group.lux, "paris", group.large)
+    expect granted.status() == 201 and granted.int_at("needed_by") == 0
     group.add_rooms("paris", ["22", "29.9", "30"])
     expect group.needed_by("paris", group.large) == 2
     expect put_room(group.admin, "paris", "101", `{"area":31}`).status() == 200
@@ -48,6 +50,22 @@ test "a count follows the records, and a waiver that none needs stays" {
     expect group.admin.delete("/hotels/paris/records/room/102").status() == 204
     expect group.needed_by("paris", group.large) == 0
     expect group.lux.delete("/hotels/paris/waivers/{group.large}").status() == 204
+  })
+}
+
+test "a replaced waiver counts only the records that it covers and lets through" {
+  with_group(group => {
+    expect waive(group.lux, "paris", group.large).status() == 201
+    group.add_rooms("paris", ["22", "29.9", "30"])
+    for (scope, count) in [
+      (`"allow":25`, 1),
+      (`"records":["101","103","999"]`, 1),
+      (`"allow":25,"records":["101"]`, 0),
+    ] {
+      replaced = waive_partly(group.lux, "paris", group.large, scope)
+      expect replaced.status() == 200 and replaced.int_at("needed_by") == count
+      expect group.needed_by("paris", group.large) == count
+    }
   })
 }
 
@@ -124,6 +142,58 @@ test "each hotel counts its own records" {
     }
 
     expect group.needed_by("paris", beds) == 2 and group.needed_by("nice", beds) == 1
+  })
+}
+
+test "a waiver ahead of a rebranding is counted as though its rule bound the hotel" {
+  with_group(group => {
+    group.add_rooms("osaka", ["24", "21", "35"])
+    granted = waive_partly(group.admin, "osaka", group.large, `"allow":22`)
+    expect granted.status() == 201 and granted.int_at("needed_by") == 1
+
+    // Until it has the hotel, Lux could otherwise learn a room's area by trying allowances.
+    probe = waive_partly(group.lux, "osaka", group.large, `"allow":22`)
+    expect probe.status() == 200 and not probe.contains("needed_by")
+    expect not group.lux.get("/hotels/osaka/waivers").contains("needed_by")
+
+    expect place_hotel(group.admin, "osaka", "lux", "jp").status() == 200
+    expect group.needed_by("osaka", group.large) == 1
+  })
+}
+
+test "a repeated grant has its first count, for as long as its sender oversees the hotel" {
+  with_group(group => {
+    expect waive(group.lux, "paris", group.large).status() == 201
+    group.add_rooms("paris", ["22"])
+    lux = group.lux.with_header("idempotency-key", "once")
+    grant = `{"reason":"An \"é\"\n","allow":20.5}`
+    path = "/hotels/paris/waivers/{group.large}"
+    first = lux.put(path, grant)
+    expect first.int_at("needed_by") == 1
+    expect group.admin.delete("/hotels/paris/records/room/101").status() == 204
+    expect lux.put(path, grant).body == first.body
+
+    expect place_hotel(group.admin, "paris", "inn", "fr").status() == 200
+    repeated = lux.put(path, grant)
+    expect repeated.status() == 200 and repeated.header("x-already-done") != ""
+    expect repeated.body == first.body.replace(`,"needed_by":1`, "")
+    expect group.admin.get("/hotels/paris/waivers").int_at("items.size") == 0
+  })
+}
+
+test "a grant that's made while its hotel is rebranded has a count only if it came first" {
+  with_group(group => {
+    expect waive(group.lux, "paris", group.large).status() == 201
+    group.add_rooms("paris", ["22", "29"])
+    replies = simulate(only: [], () => tasks.map_index(3, i => match i {
+      0 => waive(group.lux, "paris", group.large)
+      1 => place_hotel(group.admin, "paris", "inn", "fr")
+      else => put_room(group.admin, "paris", "103", `{"area":35}`)
+    }))
+
+    // The move ends the first waiver, so a grant that comes after it is a new one.
+    count = json.parse(replies[0].body).at("needed_by").opt_int()
+    expect (replies[0].status(), count) is (200, some(2)) | (201, none)
   })
 }
 

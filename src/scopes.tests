@@ -40,6 +40,9 @@ fn broken(refused: Reply) -> Text {
   "{rules_at(refused, "rules")} {allowances.join(" ")}".trim()
 }
 
+// A standard shows a waiver as it was granted, without its count. No record needs these.
+fn as_in_standard(granted: Reply) -> Text { "[" + granted.body.replace(`,"needed_by":0`, "") + "]" }
+
 test "an allowance is another bound, and other rules still bind" {
   with_group(group => {
     granted = group.ease("paris", `"allow":22`)
@@ -53,7 +56,7 @@ test "an allowance is another bound, and other rules still bind" {
     shown = group.standard()
     expect shown.json_at("fields.area.min") == "22"
     expect rules_at(shown, "fields.area.rules").ends_with("chain:lux min 30")
-    expect shown.json_at("fields.area.waivers") == "[{granted.body}]"
+    expect shown.json_at("fields.area.waivers") == as_in_standard(granted)
     kill()
     start([])
     expect group.standard().body == shown.body
@@ -76,8 +79,7 @@ test "a waiver covers only the records that it names, saved or not" {
     for malformed in ["record=12A", "record="] { expect group.standard(malformed).status() == 400 }
 
     expect group.admin.delete("/hotels/paris/records/room/101").status() == 204
-    expect group.admin.get("/hotels/paris/waivers").json_at("items")
-      == "[" + granted.body.trim_suffix("}") + `,"needed_by":0}]`
+    expect group.admin.get("/hotels/paris/waivers").json_at("items") == "[{granted.body}]"
     expect group.save("paris", "101", "22").status() == 201
 
     replaced = group.ease("paris", `"records":["102"]`)
@@ -86,7 +88,7 @@ test "a waiver covers only the records that it names, saved or not" {
     shown = group.standard("record=102")
     expect shown.json_at("fields.area.min") == "10"
     expect not rules_at(shown, "fields.area.rules").contains("chain:lux")
-    expect shown.json_at("fields.area.waivers") == "[{replaced.body}]"
+    expect shown.json_at("fields.area.waivers") == as_in_standard(replaced)
   })
 }
 

@@ -1,5 +1,6 @@
 // A waiver lets one hotel off one rule, wholly or in part.
 import error
+import json
 import server/http { Request, Response, SignedIn }
 import server/verbs { Verbs }
 import ../access
@@ -56,14 +57,31 @@ fn grant(
   rule_id: Str,
   asked: Grant,
 ) -> Response {
-  database.write(request, caller, (state, tx) => or_refusal(() => {
+  response = database.write(request, caller, (state, tx) => or_refusal(() => {
     rule = access.governed_rule(state, tx, rule_id)
     if not state.hotels.has(hotel_id) { fail error.not_found() }
     is_new = not state.waivers.has((hotel_id, rule_id))
     waiver = waiving.grant(edit state, tx, hotel_id, rule, asked)
     refuse_any(clashes.on_field_in(state, hotel_id, rule.field))
-    http.json_of(if is_new { 201 } else { 200 }, waiver_view(rule, waiver))
+    var shown = [waiver_view(rule, waiver)]
+    add_counts(state, caller, hotel_id, edit shown)
+    http.json_of(if is_new { 201 } else { 200 }, shown[0])
   }))
+
+  // A repeat gets the stored reply, though the hotel may since have left its sender's chain or
+  // country.
+  if response.is_repeat and access.overseer_if_allowed(database.state(), caller, hotel_id) is none {
+    without_count(response)
+  } else {
+    response
+  }
+}
+
+fn without_count(take repeated: Response) -> Response {
+  stored = repeated.bytes()?.utf8() else panic("a grant's reply is text")
+  var body = json.Tree.read_json(stored) else panic("a grant's reply is JSON")
+  if body.remove("needed_by") is none { return repeated }
+  http.json(repeated.status, body.json()).as_repeat()
 }
 
 fn revoke(caller: SignedIn<Text>, request: Request, hotel_id: Slug, rule_id: Str) -> Response {
