@@ -74,8 +74,13 @@ pub fn overseer_for(state: State, caller: http.SignedIn<Text>, hotel_id: Slug) -
 
 // For a reply that others get too, without the part that depends on the hotel's records.
 pub fn overseer_if_allowed(state: State, caller: http.SignedIn<Text>, hotel_id: Slug) -> Overseer? {
+  claim (result is not none) == oversees(state, caller, hotel_id)
+  claim if result is some(overseer) { overseer.hotel_id == hotel_id }
+
   overseer_for(state, caller, hotel_id) catch _ { none }
 }
+
+pub spec fn Overseer.sees(self, stored: Private<Record>) -> Record? { stored.read(@reader) }
 
 pub fn Overseer.open(self, stored: Private<Record>) -> read Record {
   stored.read(@reader) else panic("a route reached for another hotel's record")

@@ -46,6 +46,8 @@ pub fn Record.broken_terms(self, id: Str, binding: [Rule], waived: Waived) -> Li
 
 // Under this id, it breaks the rule as it's set, and meets it with this waiver.
 pub fn Record.needs(self, id: Str, rule: Rule, waiver: Scope) -> Bool {
+  claim result == (@breaks(id, rule, none) and not @breaks(id, rule, waiver))
+
   if not waiver.covers(id) or @meets(rule) { return false }
   allow = waiver.allow else return true
   @values.get(rule.field.name) is some(value) and allow.permits(rule.restriction, value)
@@ -70,6 +72,30 @@ pub proof fn no_record_passes_a_clash(record: Record, id: Text, clashing: [Rule]
 pub proof fn waivers_do_no_harm(record: Record, id: Text, binding: [Rule], waived: Waived) {
   claim every term in record.broken_terms(id, binding, waived) {
     has_term(term.rule, record.broken_terms(id, binding, Map()))
+  }
+}
+
+// A count of 0 is safe to act on: ending a waiver makes a record break no further rule, unless the
+// record needs that waiver.
+pub proof fn revoking_harms_only_what_needs_it(
+  record: Record,
+  id: Text,
+  binding: [Rule],
+  before: Waived,
+  after: Waived,
+  ended: Text,
+) {
+  require every other: Text {
+    other == ended or identical(after.get(other), before.get(other))
+  }
+
+  require not after.has(ended)
+
+  claim every term in record.broken_terms(id, binding, after) {
+    has_term(term.rule, record.broken_terms(id, binding, before))
+      or (term.rule.id == ended
+        and before.get(ended) is some(scope)
+        and record.needs(id, term.rule, scope))
   }
 }
 
