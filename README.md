@@ -91,6 +91,12 @@ An allowance that covers a record and falls short is shown as `allow`, on the ru
 and on the violation in a report. Clashes are judged for a record that no waiver names, and so is a
 hotel's standard, unless you pass `?record=ID`.
 
+In a hotel's list of waivers, and in the reply to a grant, each waiver has `needed_by`. That's how many
+of the hotel's saved records break its rule as it's set, and meet it with this waiver. Other rules make
+no difference, and nor does whether this one binds the hotel yet. A waiver that shows 0 stays until it's
+ended, and revoking it may still be refused for a clash. The count is only for those who may read the
+hotel's records, so other managers get the waiver without it.
+
 A lower `min`, a higher `max`, or `choices` with every old value and more is *looser*. It gets a new
 id, and the old rule's waivers pass to it, each with its `allow`, `records`, reason, granter and time.
 The reply lists them as `carried_waivers`, by `hotel` and new `rule`. Any other change to a rule ends
@@ -120,7 +126,9 @@ A body may have 64 KiB, and a list 500 choices. Numbers are exact, with up to si
 other writes wait for them. A waiver with 8,000 bytes of short ids or values takes about 110 KB of
 memory. Carrying waivers needs spare memory of about three times their reasons, and as much again as
 their lists take.
-Removing a hotel takes about 10 ms for each 1,000 of its waivers.
+Removing a hotel takes about 10 ms for each 1,000 of its waivers. At a hotel with 20,000 records,
+counting takes up to 40 ms for a grant, and about half a second for a page of 500 waivers. That page
+takes 10 seconds if all its waivers are of lists on one field that holds the hotel's whole 50 MB.
 
 ## What's proved, and what isn't
 
@@ -160,6 +168,9 @@ judges each field alone, and not whether a whole record would fit in a request.
 - A preview's verdict on a record is right. It fails exactly when it breaks a rule that would bind the
   hotel, given the waivers that cover it. Just those rules are named, each with any allowance that fell
   short, and `fails_today` says the same of today's rules. Walking the records in pages is only tested.
+- A waiver's count is exactly the number of the hotel's saved records, of its rule's type, that break
+  the rule as it's set and meet it with the waiver. Ending a waiver makes a record break no further rule
+  unless it needs that waiver. Putting each count on its own waiver in a reply is only tested.
 - A hotel's records are opened to exactly the administrators and the managers of that hotel, its chain
   or its country. For anyone else, a record makes no difference to looking up any record, or to the
   refusal, and a walk has only the rows of the hotel that it was allowed for.
@@ -173,7 +184,8 @@ store's tables and indexes work as documented. They stop short of the JSON, and 
 that panics or of how long a reply takes.
 
 **Enforced by the compiler:** a route can't reach or count records without a permission for their
-hotel, apart from an administrator's removing the hotel, and a preview saves nothing.
+hotel, apart from an administrator's removing the hotel, a preview saves nothing, and counting the
+records that need a waiver changes nothing.
 
 **Only checked on every write:** a chain's or a country's new rule narrows the group's; a rule's id
 never comes to mean another restriction; a waiver has a hotel and a rule; and the quotas.
@@ -190,6 +202,6 @@ simultaneous changes.
 - src/access.tests checks that an outsider is sent the same bytes by every route, whether or not
   another hotel has a record.
 - test/heavy_waivers.stet, test/crowded_hotel.stet, test/bulky_rules.stet, test/varied_allowances.stet,
-  test/widest_waivers.stet and slow/largest.stet run the server at its quotas.
+  test/widest_waivers.stet, test/needed_waivers.stet and the scripts in slow/ run the server at its quotas.
 
 NOTES.md has the decisions that the spec left open. To read the code, start at src/rules.stet.
