@@ -133,69 +133,92 @@ takes 10 seconds if all its waivers are of lists on one field that holds the hot
 ## What's proved, and what isn't
 
 **No hotel has a required field with no possible value,** for any record, named by a waiver or not.
-This is checked on every write, whichever route makes it, and the check is proved. A new server has no
-such hotel, and no change that passes the check makes one. The check objects to no other change. It
-judges each field alone, and not whether a whole record would fit in a request.
+This is checked on every write, whichever route makes it. The check is proved to stop exactly the
+changes that would leave a hotel with such a field. It judges each field alone, and not whether a whole
+record would fit in a request.
 
-**Proved,** for all rules, hotels and waivers, about the functions that decide:
+**Proved of every route,** and checked on every write too:
 
-- A record is bound by exactly the stored rules of the group, its chain and its country, less those
-  that are lifted for it, and each has just the allowance that covers it. So every group rule binds it
-  as far as that very rule isn't waived.
-- Granting a waiver stores just the `allow` and `records` that were sent, for that rule and that hotel,
-  and changes no other waiver or rule. A rule's waivers end with it.
+- Only administrators change chains, countries, types and hotels, or appoint and dismiss managers.
+- Only a rule's own source or an administrator adds, removes or waives it.
+- Only a hotel's managers or an administrator change its records.
+
+**Proved of the functions that decide,** for all rules, hotels and waivers. That each route asks them the
+right question, acts on the answer and sends it is only tested.
+
+*Standards*
+
+- A record is bound by exactly the rules of the group, its chain and its country, as eased by the
+  waivers that cover it.
+- A combined choice list has exactly the values that every rule, or its allowance, permits. A combined
+  minimum, maximum or kind is exact too.
+- A chain's or a country's change counts as widening exactly when it calls a field optional that the
+  group requires, or has a new restriction that allows a value which the group's forbids. A list or a
+  fixed value is compared with every group rule. A minimum, a maximum or a kind is compared only with
+  the group's rule of the same sort.
+
+*Clashes*
+
+- A search for clashes finds one exactly when there is one. Unless it finds more than 20, it names every
+  hotel that has a clash on the field in question, or every such field of the hotel in question.
+- Each hotel that a clash names inherits its rules and can't meet them, given its waivers. When a field's
+  rules change, each clash names every such hotel.
+- The step that picks a clash's rules for a hotel picks none that's needless: without any one, that
+  hotel could meet the rest. That a search names no more rules than those is only tested.
+
+*Waivers*
+
+- Granting a waiver stores just the `allow` and `records` that were sent, for that rule and that hotel.
+  It changes no other waiver or rule.
 - A record gets past a rule only by a waiver of that rule which covers it, and only as far as any
-  allowance goes. It breaks no rule with its waivers that it would meet without them.
+  allowance goes. A waiver never makes a record break a rule.
 - A minimum, a maximum or a list counts as looser exactly when it allows every value that the old one
-  did, and more. When a source's rules are replaced, a waiver passes only to that source's looser rule
-  on the same field, at the same hotel, and with all of it unchanged.
+  did, and more.
+- A rule's waivers end with it, or pass unchanged to that source's looser rule on the same field. They
+  never pass to another hotel.
 - Replacing rules with ones that are all the same or looser makes no record fail that passed, and gives
-  no hotel a clash, in its own chain or any other. That waivers are carried when the same change
-  tightens or adds another rule is only tested.
-- The search of a field finds a clash exactly when some hotel has one, and the search of a hotel
-  exactly when some field has one. Unless they find more than 20, they name every such hotel or field.
-  Each hotel that a clash names inherits its rules and can't meet them, given its waivers. A clash from
-  the search of a field names every such hotel, however many clashes there are.
-- When a clash's rules are picked, none is needless: without any one, the rest could be met, with the
-  allowances of the hotel that they were picked for.
-- A combined choice list has exactly the values that every rule or its allowance permits. A combined
-  bound lets in exactly the numbers that every such bound or its allowance does, and a combined kind
-  has exactly the values that are of every kind.
-- A change loosens a group rule exactly when it says that a required field isn't, or has a new
-  restriction that allows a value which that rule forbids. A list or a fixed value is compared with
-  every group rule, and a minimum, a maximum or a kind with the group's rule of the same sort.
-- Checking a record names every rule that it breaks, given the waivers that cover it, and no other.
-- A preview's verdict on a record is right. It fails exactly when it breaks a rule that would bind the
-  hotel, given the waivers that cover it. Just those rules are named, each with any allowance that fell
-  short, and `fails_today` says the same of today's rules. Walking the records in pages is only tested.
+  no hotel a clash, in its own chain or any other. This leaves out waivers that are sent with the
+  change, which may go less far than the ones they replace. That waivers are carried when the same
+  change tightens or adds another rule is only tested.
 - A waiver's count is exactly the number of the hotel's saved records, of its rule's type, that break
-  the rule as it's set and meet it with the waiver. Ending a waiver makes a record break no further rule
-  unless it needs that waiver. Putting each count on its own waiver in a reply is only tested.
-- A hotel's records are opened to exactly the administrators and the managers of that hotel, its chain
-  or its country. For anyone else, a record makes no difference to looking up any record, or to the
-  refusal, and a walk has only the rows of the hotel that it was allowed for.
+  the rule as it's set and meet it with the waiver. If the waiver ends, only those records can break a
+  further rule.
 
-**Proved of every route,** and checked on every write too: only administrators change catalogs and
-hotels, or appoint and dismiss managers; only a rule's own source or an administrator adds, removes or
-waives it; and only a hotel's managers or an administrator change its records.
+*Records*
 
-These proofs take as given what a single rule or allowance permits, which is only tested, and that the
-store's tables and indexes work as documented. They stop short of the JSON, and say nothing of a request
-that panics or of how long a reply takes.
+- Checking a record names every rule that it breaks, given the waivers that cover it, and no other.
+- A preview fails a record exactly when it would break a rule under the other chain, given the waivers
+  that cover it. It names just those rules, each with any allowance that fell short, and `fails_today`
+  is exact too. That the pages leave out no record is only tested.
+- Permission to read or count a hotel's records goes to exactly the administrators and the managers of
+  that hotel, its chain or its country, and it reaches no other hotel's. Anyone else who looks up a
+  record gets the same refusal, whether or not it exists.
 
-**Enforced by the compiler:** a route can't reach or count records without a permission for their
-hotel, apart from an administrator's removing the hotel, a preview saves nothing, and counting the
-records that need a waiver changes nothing.
+All these proofs take as given what a single rule or allowance permits, which is only tested, and that
+the store's tables and indexes work as documented. They don't cover reading or writing JSON, and they
+don't promise that a request gets an answer: it could still panic, or run out of time or memory.
+
+**Enforced by the compiler:**
+
+- A route can't reach or count records without a permission for their hotel, except when an
+  administrator removes the hotel.
+- A preview saves nothing, and counting the records that need a waiver changes nothing.
 
 **Only checked on every write:** a chain's or a country's new rule narrows the group's; a rule's id
 never comes to mean another restriction; a waiver has a hotel and a rule; and the quotas.
 
-**Only tested:** that routes hand the right things to those functions, accept a valid request and send
-what was decided; who may appoint or dismiss an administrator; which waivers end when a hotel moves;
-which ones a reply lists as carried or ended; which `allow` and `records` are refused;
-that each source's room for waivers is its own;
-who may read standards and waivers; what a repeated write gets; and what survives crashes and
-simultaneous changes.
+**Only tested:**
+
+- That a valid request is accepted, and that a record which breaks a rule isn't saved.
+- That a change is also refused when its source's rules and the group's clash before any waiver, even
+  if no hotel is affected.
+- Who may appoint or dismiss an administrator, and who may read standards and waivers.
+- Which waivers end when a hotel moves, and which ones a reply lists as carried or ended.
+- Which `allow` and `records` are refused, and that each source's room for waivers is its own.
+- That each count in a reply is on the right waiver.
+- What a repeated write gets, and what survives crashes and simultaneous changes.
+
+The broadest tests are these:
 
 - src/agreement.tests sends random requests as administrators, managers and outsiders, and compares
   the replies with a plain model, including the rules and hotels that refusals name.
