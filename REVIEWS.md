@@ -64,3 +64,72 @@ README.md or NOTES.md allows for each of these, but they could hurt a user. Each
    `unknown_fields` until the note is thrown away.
 6. **A chain that grants a waiver ahead of a rebranding gets no `needed_by`.** That's the open question in
    NOTES.md. The ticket asks for a count in the reply to a grant, and rule 6 forbids this one.
+
+## 2027-01-08, at 627dcb7
+
+A second look at the same code, where the review above didn't go. Two bugs, which show only once over
+half of the server's memory is in use. No wrong verdict, lost write or leak was found. The bug above is
+still open, and wasn't tried again.
+
+**Tried,** all on the built server:
+
+- Filling its memory with waivers, large records or small ones, and then restarting, logging in,
+  repeating a write, easing a rule and removing data.
+- Being demoted, dismissed or logged out while a request's body is still arriving. Repeats after a
+  demotion or under another person's key, and malformed waivers that are sent with a rule.
+- Writes that the disk refuses, a second server on the same folder, a folder reached through a link, each
+  data file missing in turn, and kills while 20,000 waivers are carried.
+- Paging a preview across deletions and a restart. Reports on 20,000 records, 40 at once and beside other
+  traffic, and saves during a rule change at 20,000 hotels that each have three allowances.
+- Renaming, rebranding and revoking at a hotel with 2,900 of the widest allowances.
+
+### Bug: after a clean stop, the server can't start again on waivers that it accepted
+
+**Input.** Start it with `STET_MEMORY=1G`. The group's `room` has a required decimal `area` with `min` 10,
+and Lux has `min` 30. Paris and 8,200 other hotels are in Lux.
+
+1. Lux's manager waives that minimum at each of the 8,200, with `"reason":"x"` and the ids "1000" to
+   "2141" as `records`. All get 201.
+2. Paris's manager saves a room of 40, and gets 201. No request has been refused.
+3. Send SIGTERM, which ends it with status 0. Start it again with the same settings.
+
+**Right answer.** It starts, and serves what it served before. SPEC.md asks for a service that stores its
+data, and all of this is within the quotas and was accepted under the same memory limit.
+
+**What it did.** It exited with status 2, every time, so no hotel is served and no waiver can be revoked:
+
+    error: the loaded data leaves no room to serve requests within the 1024 MiB memory limit. Raise STET_MEMORY or the machine's limit to at least 1292 MiB
+
+Nothing is lost: with 2G it starts, and has every waiver. With fewer waivers it starts, but refuses
+work. In each of these, Paris saved a room just before the restart:
+
+| Waivers | After the restart |
+|-|-|
+| 6,000 | Paris can save a room. |
+| 6,500 | Saving a room gets 507. |
+| 7,000 | So does a manager's login. |
+| 8,000 | Saving a room and withdrawing Lux's rule get 507, and every login gets 503, even an administrator's. A session that's still open can revoke a waiver. |
+
+It also fails to start when the lists are sent as `allow` on a text's choices, until grants get 507. With
+2G and 16,000 waivers, saving gets 507 after the restart. A server that was filled with records until it
+gave 507 did start again. This makes question 1 above more pressing, since one chain's manager can cause it.
+
+### Bug, minor: a repeated write gets 409 in place of its first reply, once memory is half full
+
+**Input.** As above, with 6,000 waivers, an optional text `note` and no restart. Paris's manager saves a
+room with a note of 3,000 letters under an `idempotency-key`, gets 201, and sends the same request again.
+
+**Right answer.** The same 201. NOTES.md promises the first reply, unless its sender has lost a post or it
+was over 1 MiB.
+
+**What it did.** 409 `already_done`. The same repeat got 201 before the waivers were granted, and one with
+a note of 100 letters still does. The write isn't made twice, so it may be enough to correct NOTES.md.
+
+### For the owner to decide
+
+7. **A rule can have too many waivers to be eased.** With 1 GB and 5,000 of the waivers above, the server
+   takes under 500 MB and saves records as usual. But lowering Lux's minimum to 28 got 503 "low on memory
+   right now" four times in four, for an administrator too, and changed nothing. With 3,000 it gets 200.
+   README.md says that carrying needs spare memory, but the reply suggests that waiting would help, and
+   withdrawing the rule would end every waiver. Should a grant be refused once its rule could no longer
+   be eased?
