@@ -1,3 +1,4 @@
+import random
 import server/scenarios { TestClient }
 import ../scenes { put_room, set_up_rooms, with_server }
 
@@ -37,5 +38,33 @@ test "a PUT whose own id is malformed is told what an id may contain, and saves 
     expect put_room(admin, "paris", "12a", room).status() == 201
     expect put_room(admin, "rome", "12a", room).status() == 404
     expect put_room(admin, "Paris", "12a", room).status() == 404
+  })
+}
+
+// These include each neighbor of the characters that an id may have, but for the slash, which the
+// library refuses in any path.
+const allowed = "abmz059-_"
+const stray = "AZ`\{:,.^ +%é🏨"
+
+test "a PUT is saved if its own id is valid, and is otherwise told why not" (seed: u64) {
+  with_server(() => {
+    admin = set_up_rooms()
+    var rng = random.new(seed)
+    for thing in Thing.all {
+      size = [3, 4, 63, 64, 65, 200][rng.below(6)]
+      var letters = List.filled_by(size, _ => allowed.char_list()[rng.below(allowed.size)])
+      has_stray = rng.chance(0.5)
+      if has_stray {
+        letters[rng.below(size)] = stray.char_list()[rng.below(stray.char_count())]
+      }
+
+      id = letters.map(letter => "{letter}").join("")
+      if has_stray or size > 64 {
+        expect_malformed(admin, thing, id)
+      } else {
+        expect admin.put("{thing.path}/{id}", thing.body).status() is 200 | 201
+        expect admin.get(thing.path).contains("\"{id}\"")
+      }
+    }
   })
 }
