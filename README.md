@@ -41,7 +41,8 @@ api PUT /hotels/osaka '{"name":"Osaka","chain":"lux","country":"jp"}'   # refuse
 
 A *source* of rules is `group`, `chain:ID` or `country:ID`. A *post* is a source or `hotel:ID`, and
 those who hold `group` are the administrators, who may call everything. You choose the ids of chains,
-countries, types, hotels, fields and records, from `a-z 0-9 - _`.
+countries, types, hotels, fields and records, from 1 to 64 of `a-z 0-9 - _`. A PUT whose own id is
+malformed gets 400, and any other id in a path gets 404 if it names nothing.
 
 | Route | Body | Who else may call it |
 |-|-|-|

@@ -5,6 +5,7 @@ import server/verbs { Verbs }
 import ../access
 import ../names { Slug, Title }
 import ../state { Catalog, Entry, database }
+import ./ids { own_id }
 import ./paging { PageView, Paging, page_view }
 
 pub fn add_routes(edit router: http.Router<Text>) {
@@ -20,16 +21,16 @@ pub fn add_routes(edit router: http.Router<Text>) {
     list(caller, request, :types, wanted)
   })
 
-  router.write("PUT /chains/:id", (by: Staff<Text>, request: Request, id: Slug, new: Named) => {
-    save(by, request, :chains, id, new)
+  router.write("PUT /chains/:id", (by: Staff<Text>, request: Request, id: Str, new: Named) => {
+    save(by, request, :chains, own_id(id), new)
   })
 
-  router.write("PUT /countries/:id", (by: Staff<Text>, request: Request, id: Slug, new: Named) => {
-    save(by, request, :countries, id, new)
+  router.write("PUT /countries/:id", (by: Staff<Text>, request: Request, id: Str, new: Named) => {
+    save(by, request, :countries, own_id(id), new)
   })
 
-  router.write("PUT /types/:id", (by: Staff<Text>, request: Request, id: Slug, new: Named) => {
-    save(by, request, :types, id, new)
+  router.write("PUT /types/:id", (by: Staff<Text>, request: Request, id: Str, new: Named) => {
+    save(by, request, :types, own_id(id), new)
   })
 }
 

@@ -6,7 +6,7 @@ test "only an administrator adds a chain, and it survives a crash" with scenario
     admin = log_in("root")
     expect anonymous().put("/chains/lux", `{"name":"Lux"}`).status() == 401
     expect sign_up("ann").put("/chains/lux", `{"name":"Lux"}`).status() == 403
-    expect admin.put("/chains/LUX", `{"name":"Lux"}`).status() == 404
+    expect admin.put("/chains/LUX", `{"name":"Lux"}`).status() == 400
     expect admin.put("/chains/lux", `{"name":"Lux"}`).status() == 201
 
     kill()

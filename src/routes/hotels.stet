@@ -10,6 +10,7 @@ import ../names { Slug, Title }
 import ../refusal { refuse_any }
 import ../state { Hotel, database }
 import ../waiving
+import ./ids { own_id }
 import ./limits
 import ./paging { PageView, Paging, page_view }
 import ./views { or_refusal }
@@ -47,7 +48,8 @@ fn show(caller: SignedIn<Text>, request: Request, hotel_id: Slug) -> HotelView {
 // `chain` has to be sent, even as null, so that nobody unbrands a hotel by leaving it out.
 data HotelForm is Json { name: Title, chain: Slug??, country: Slug }
 
-fn save(caller: Staff<Text>, request: Request, hotel_id: Slug, form: HotelForm) -> Response {
+fn save(caller: Staff<Text>, request: Request, hotel_id: Str, form: HotelForm) -> Response {
+  id = own_id(hotel_id)
   chain = error.check_field("chain", form.chain, "is needed, and is null for an unbranded hotel")
   hotel = Hotel { name: form.name, placement: Placement { chain, country: form.country } }
   database.write(request, caller, (state, _) => or_refusal(() => {
@@ -55,14 +57,12 @@ fn save(caller: Staff<Text>, request: Request, hotel_id: Slug, form: HotelForm) 
       fail error.new(422, "There's no such chain or country.", code: "unknown_source")
     }
 
-    refuse_any(clashes.in_hotel(state, hotel_id, hotel.placement))
-    former = state.hotels.get(hotel_id)?.placement
-    if former is some(from) {
-      waiving.end_on_move(edit state, hotel_id, from, hotel.placement)
-    }
+    refuse_any(clashes.in_hotel(state, id, hotel.placement))
+    former = state.hotels.get(id)?.placement
+    if former is some(from) { waiving.end_on_move(edit state, id, from, hotel.placement) }
 
-    state.hotels.put(hotel_id, hotel)
-    http.json_of(if former is none { 201 } else { 200 }, hotel_view(hotel_id, hotel))
+    state.hotels.put(id, hotel)
+    http.json_of(if former is none { 201 } else { 200 }, hotel_view(id, hotel))
   }))
 }
 

@@ -10,6 +10,7 @@ import ../refusal { Refusal }
 import ../rules { Field }
 import ../state { database }
 import ../values { Value }
+import ./ids { own_id }
 import ./paging { PageView, Paging, page_view }
 import ./views { or_refusal }
 
@@ -70,9 +71,10 @@ fn save(
   request: Request,
   hotel_id: Slug,
   record_type: Slug,
-  id: Slug,
+  id: Str,
   form: RecordForm,
 ) -> Response {
+  record_id = own_id(id)
   record = Record { values: form.values }
   database.write(request, caller, (state, tx) => or_refusal(() => {
     keeper = access.keeper_for(state, tx, hotel_id)
@@ -83,11 +85,11 @@ fn save(
     if not unknown.is_empty() { fail Refusal.unknown_fields(unknown) }
 
     binding = state.binding_rules(hotel_id, keeper.placement, record_type)
-    broken = record.broken_terms(id, binding, state.waived_among(hotel_id, binding))
+    broken = record.broken_terms(record_id, binding, state.waived_among(hotel_id, binding))
     if not broken.is_empty() { fail Refusal.breaks_rules(broken) }
 
-    is_new = state.put_record(keeper, record_type, id, record)
-    http.json_of(if is_new { 201 } else { 200 }, record_view(id, record))
+    is_new = state.put_record(keeper, record_type, record_id, record)
+    http.json_of(if is_new { 201 } else { 200 }, record_view(record_id, record))
   }))
 }
 

@@ -10,6 +10,7 @@ import ../loosening { loosens }
 import ../names { Slug }
 import ../rules { Field, Rule, Source }
 import ../state { database }
+import ./ids { own_id }
 import ./limits
 import ./paging { PageView, Paging, page_view }
 import ./views { RuleView, or_refusal, rule_view }
@@ -67,10 +68,10 @@ fn set(
   request: Request,
   source: Source,
   record_type: Slug,
-  name: Slug,
+  name: Str,
   demands: Demands,
 ) -> Response {
-  field = Field { record_type, name }
+  field = Field { record_type, name: own_id(name) }
   database.write(request, caller, (state, tx) => or_refusal(() => {
     access.check_governs(state, tx, source)
     if not state.has_source(source) or not state.lists(:types, record_type) {
