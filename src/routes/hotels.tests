@@ -1,5 +1,8 @@
 import server/scenarios
-import ../scenes { manager, put_room, set_up_group, set_up_rooms, with_server }
+import ../scenes {
+  demand, manager, place_hotel, put_room, rule_id, set_up_group, set_up_rooms, waive, waive_partly,
+  with_server,
+}
 
 test "a hotel needs a known country, and a known chain or none" with scenarios {
   with_server(() => {
@@ -36,5 +39,32 @@ test "a removed hotel's manager isn't sent its record again by repeating a write
 
     repeated = put_room(ann, "paris", "1", room)
     expect repeated.status() == 409 and repeated.text_at("error") == "already_done"
+  })
+}
+
+fn osakas(rule_ids: [Text]) -> Text {
+  "[" + rule_ids.map(id => `{"hotel":"osaka","rule":"` + id + `"}`).join(",") + "]"
+}
+
+test "a preview and a move list the waivers that the move ends" with scenarios {
+  with_server(() => {
+    admin = set_up_rooms()
+    groups = rule_id(admin, "group", "area", "min")
+    luxs = demand(admin, "chain:lux", "area", `{"min":30}`).text_at("rules.0.id")
+    japans = demand(admin, "country:jp", "area", `{"max":25}`).text_at("rules.0.id")
+    expect waive_partly(admin, "osaka", luxs, `"allow":22`).status() == 201
+    expect place_hotel(admin, "osaka", "lux", "jp").json_at("ended_waivers") == "[]"
+    for id in [groups, japans] { expect waive(admin, "osaka", id).status() == 201 }
+
+    expect admin.get("/hotels/osaka/rebranding/inn").json_at("ended_waivers") == osakas([luxs])
+    expect admin.get("/hotels/osaka/rebranding/lux").json_at("ended_waivers") == "[]"
+    renamed = admin.put("/hotels/osaka", `{"name":"Umeda","chain":"lux","country":"jp"}`)
+    expect renamed.json_at("ended_waivers") == "[]"
+    expect admin.get("/hotels/osaka/waivers").int_at("items.size") == 3
+
+    moved = place_hotel(admin, "osaka", "inn", "fr")
+    expect moved.status() == 200 and moved.json_at("ended_waivers") == osakas([luxs, japans])
+    left = admin.get("/hotels/osaka/waivers")
+    expect left.int_at("items.size") == 1 and left.text_at("items.0.rule.id") == groups
   })
 }
