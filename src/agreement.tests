@@ -424,7 +424,15 @@ fn Run.place(edit self, site: Site) {
   @pick_caller(:office(:group))
   reply = @put("/hotels/{site.name}", body.finish())
   if @is_forbidden(reply, :office(:group)) { return }
-  @adopt(reply, if @model.places.has(site) { 200 } else { 201 }, @model.with_hotel(site, place))
+  moved = @model.with_hotel(site, place)
+  if reply.status() < 300 { @expect_ended(json.parse(reply.body), moved) }
+  @adopt(reply, if @model.places.has(site) { 200 } else { 201 }, moved)
+}
+
+// A reply about a move lists just the waivers that are there now, and are gone once it's made.
+fn Run.expect_ended(self, body: json.Doc, moved: Model) {
+  ended = @model.waivers.filter(waiver => not moved.waivers.has(waiver))
+  @expect_waivers(body.at("ended_waivers"), ended)
 }
 
 fn Run.remove_hotel(edit self, site: Site) {
@@ -598,6 +606,7 @@ fn Run.check_report(edit self, site: Site, chain: Office?) {
     if chain is not none {
       expect body.at("can_rebrand").bool() == proposed.stuck().is_empty()
       expect_clashes(reply, proposed)
+      @expect_ended(body, proposed)
     }
 
     page = if chain is none { body.root() } else { body.at("failing") }
