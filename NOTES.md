@@ -15,7 +15,8 @@
 3. No record of any hotel, named by a waiver or not, ever has a required field with no possible value.
    A change that would cause that is refused, and the refusal names rules that really clash.
 4. A combined choice list has every value that each rule or its allowance permits, and no other.
-5. A rebranding preview lists exactly the records that would fail, and changes nothing.
+5. A rebranding preview lists exactly the records that would fail, and exactly the waivers that the
+   move then ends. It changes nothing.
 6. Only an office's own managers and the group's administrators change or waive its rules, and a
    hotel's records are seen only by those who are responsible for that hotel. Nobody else's
    replies depend on them, not even a count or a refusal.
@@ -65,6 +66,7 @@
 - A record may have any field that some source defines for its type, so that a hotel can prepare for a
   rebranding. Its value is only held to the rules that bind the hotel. Any other field is refused,
   even one that the saved record has from before the field was withdrawn.
+- A preview lists the waivers that would end even when a clash would stop the move.
 - A chain's manager can't preview a hotel of another chain, since that would show its records.
 - A source that's over the 5 MB quota for values may make any change that doesn't add to them.
 - A hotel that's over its 50,000,000 bytes keeps its records, and may make any change that doesn't add

@@ -103,6 +103,9 @@ id, and the old rule's waivers pass to it, each with its `allow`, `records`, rea
 The reply lists them as `carried_waivers`, by `hotel` and new `rule`. Any other change to a rule ends
 its waivers, and those are its `ended_waivers`.
 
+A hotel loses its waivers from a chain or a country that it leaves. The reply to its PUT lists them as
+`ended_waivers` too, and every page of a preview lists those that the rebranding would end.
+
 Errors have an `error` code and a `message`. These also name rules:
 
 | Status | `error` | Has |

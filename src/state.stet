@@ -174,6 +174,8 @@ fn State.rules_from(self, source: Source, record_type: Str?) -> List<Rule> {
 }
 
 pub fn State.rule_ids_of(self, source: Source) -> List<Text> {
+  claim every id: Text { result.has(id) == (@standards.row(id)?.source == source) }
+
   @standards.all_by(it => it.place).under("{source}").keys()
 }
 

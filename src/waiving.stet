@@ -84,11 +84,50 @@ pub fn revoke(edit state: State, hotel_id: Str, rule_id: Str) {
   refuse_any(clashes.in_hotel(state, hotel_id, hotel.placement))
 }
 
-// Ends the waivers from a chain or a country that the hotel leaves, so that they don't come back
-// unnoticed if it returns.
-pub fn end_on_move(edit state: State, hotel_id: Str, from: Placement, to: Placement) {
-  left = from.sources().filter(source => not to.sources().has(source))
-  for rule_id in left.flat_map(source => state.rule_ids_of(source)) {
-    if state.waivers.has((hotel_id, rule_id)) { state.waivers.remove((hotel_id, rule_id)) }
+// A hotel loses its waivers from a chain or a country that it leaves, so that they don't come back
+// unnoticed if it returns. Returns their rules' ids.
+pub fn ended_by_move(state: State, hotel_id: Str, from: Placement, to: Placement) -> List<Text> {
+  claim every id: Text {
+    result.has(id)
+      == (state.waivers.row((hotel_id, id)) is not none
+        and state.standards.row(id) is some(rule)
+        and from.inherits_from(rule.source)
+        and not to.inherits_from(rule.source))
   }
+
+  left = from.sources().filter(source => not to.sources().has(source))
+  left.flat_map(source => state.rule_ids_of(source)).filter(id => state.waivers.has((hotel_id, id)))
+}
+
+// Ends the waivers that a preview of this move lists, and returns their rules' ids.
+pub fn end_on_move(edit state: State, hotel_id: Str, from: Placement, to: Placement) -> List<Text> {
+  claim result == ended_by_move(old state, hotel_id, from, to)
+  claim every hotel: Text, id: Text {
+    identical(
+      state.waivers.row((hotel, id)),
+      if hotel == hotel_id and result.has(id) {
+        none
+      } else {
+        (old state.waivers).row((hotel, id))
+      },
+    )
+  }
+
+  ended = ended_by_move(state, hotel_id, from, to)
+  for count, rule_id in ended {
+    invariant every hotel: Text, id: Text {
+      identical(
+        state.waivers.row((hotel, id)),
+        if hotel == hotel_id and ended[..count].has(id) {
+          none
+        } else {
+          (old state.waivers).row((hotel, id))
+        },
+      )
+    }
+
+    state.waivers.remove((hotel_id, rule_id))
+  }
+
+  ended
 }

@@ -1,5 +1,6 @@
 // The group's hotels. Giving one another chain is a rebranding.
 import error
+import format
 import json { Json }
 import server/http { Request, Response, SignedIn, Staff }
 import server/verbs { Verbs }
@@ -13,7 +14,7 @@ import ../waiving
 import ./ids { own_id }
 import ./limits
 import ./paging { PageView, Paging, page_view }
-import ./views { or_refusal }
+import ./views { WaiverKey, or_refusal }
 
 pub fn add_routes(edit router: http.Router<Text>) {
   router.read("GET /hotels", list)
@@ -48,6 +49,8 @@ fn show(caller: SignedIn<Text>, request: Request, hotel_id: Slug) -> HotelView {
 // `chain` has to be sent, even as null, so that nobody unbrands a hotel by leaving it out.
 data HotelForm is Json { name: Title, chain: Slug??, country: Slug }
 
+data Saved is Json { hotel: format.Flat<HotelView>, ended_waivers: List<WaiverKey> }
+
 fn save(caller: Staff<Text>, request: Request, hotel_id: Str, form: HotelForm) -> Response {
   id = own_id(hotel_id)
   chain = error.check_field("chain", form.chain, "is needed, and is null for an unbranded hotel")
@@ -59,10 +62,12 @@ fn save(caller: Staff<Text>, request: Request, hotel_id: Str, form: HotelForm) -
 
     refuse_any(clashes.in_hotel(state, id, hotel.placement))
     former = state.hotels.get(id)?.placement
-    if former is some(from) { waiving.end_on_move(edit state, id, from, hotel.placement) }
-
+    ended = waiving.end_on_move(edit state, id, former else hotel.placement, hotel.placement)
     state.hotels.put(id, hotel)
-    http.json_of(if former is none { 201 } else { 200 }, hotel_view(id, hotel))
+    http.json_of(if former is none { 201 } else { 200 }, Saved {
+      hotel: format.Flat { value: hotel_view(id, hotel) },
+      ended_waivers: ended.map(rule => WaiverKey { hotel: id, rule }),
+    })
   }))
 }
 

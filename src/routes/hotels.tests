@@ -10,7 +10,9 @@ test "a hotel needs a known country, and a known chain or none" with scenarios {
     expect admin.put("/hotels/a", `{"name":"A","chain":"fr","country":"fr"}`).status() == 422
     expect admin.put("/hotels/a", `{"name":"A","chain":"lux","country":"xx"}`).status() == 422
     expect admin.put("/hotels/a", `{"name":"A","country":"fr"}`).status() == 400
-    expect admin.put("/hotels/a", `{"name":"A","chain":null,"country":"fr"}`).status() == 201
+    added = admin.put("/hotels/a", `{"name":"A","chain":null,"country":"fr"}`)
+    expect added.status() == 201
+    expect added.body == `{"id":"a","name":"A","chain":null,"country":"fr","ended_waivers":[]}`
     expect admin.get("/hotels/a").body == `{"id":"a","name":"A","chain":null,"country":"fr"}`
 
     next = admin.get("/hotels?limit=3").text_at("next")

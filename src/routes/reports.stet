@@ -9,8 +9,9 @@ import ../inheritance { Placement }
 import ../inspection { Failure, Inspection, Violation }
 import ../names { Slug }
 import ../state { State, database }
+import ../waiving
 import ./paging { Paging }
-import ./views { ClashView, RuleView, clash_views, rule_view }
+import ./views { ClashView, RuleView, WaiverKey, clash_views, rule_view }
 
 pub fn add_routes(edit router: http.Router<Text>) {
   router.read("GET /hotels/:hotel_id/failing-records", failing_today)
@@ -53,6 +54,7 @@ data Preview is Json {
   can_rebrand: Bool,
   clashes: List<ClashView>,
   has_more_clashes: Bool,
+  ended_waivers: List<WaiverKey>,
   failing: Failures,
 }
 
@@ -69,10 +71,12 @@ fn preview(
 
     rebranded = Placement { ..overseer.placement, chain }
     found = clashes.in_hotel(state, hotel_id, rebranded)
+    ended = waiving.ended_by_move(state, hotel_id, overseer.placement, rebranded)
     Preview {
       can_rebrand: found.is_empty(),
       clashes: clash_views(found),
       has_more_clashes: found.size > clashes.max_reported,
+      ended_waivers: ended.map(rule => WaiverKey { hotel: hotel_id, rule }),
       failing: failures(state, overseer, rebranded, wanted),
     }
   })

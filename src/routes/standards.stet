@@ -13,7 +13,7 @@ import ../state { database }
 import ./ids { own_id }
 import ./limits
 import ./paging { PageView, Paging, page_view }
-import ./views { RuleView, or_refusal, rule_view }
+import ./views { RuleView, WaiverKey, or_refusal, rule_view }
 
 pub fn add_routes(edit router: http.Router<Text>) {
   router.read("GET /standards/:source/:record_type", list)
@@ -40,8 +40,6 @@ fn list(
     page_view(own.page(wanted.from, wanted.limit, (_, rule) => rule_view(rule)))
   })
 }
-
-data WaiverKey { hotel: Text, rule: Text }
 
 data Amended is Json {
   rules: List<RuleView>,

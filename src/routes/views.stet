@@ -70,6 +70,9 @@ pub fn waiver_view(rule: Rule, waiver: Waiver) -> WaiverView {
   }
 }
 
+// How a reply lists a waiver that ends, or is carried.
+pub data WaiverKey { hotel: Text, rule: Text }
+
 pub data ClashView { hotels: List<Text>, rules: List<RuleView> }
 pub ClashView is Json
 
