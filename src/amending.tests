@@ -1,7 +1,9 @@
 // What becomes of a rule's waivers when it's replaced.
+import json
 import server/scenarios { Reply, TestClient, kill, start, wait }
 import ./scenes {
-  demand, id_of, manager, place_hotel, put_room, rules_at, set_up_group, waive, with_server,
+  demand, id_of, manager, place_hotel, put_room, rules_at, set_up_group, waive, waive_partly,
+  with_server,
 }
 
 with scenarios
@@ -147,4 +149,45 @@ test "a waived rule that the group has since contradicted can be loosened, but n
     expect refused.status() == 409 and refused.json_at("clashes.0.hotels") == "[]"
     expect place_hotel(admin, "osaka", "lux", "jp").status() == 409
   })
+}
+
+fn beds(names: [Str]) -> Text { json.object().put("choices", names).finish() }
+
+fn beds_at(admin: TestClient, hotel: Str) -> List<Text> {
+  standard = json.parse(admin.get("/hotels/{hotel}/standards/room").body)
+  standard.at("fields").at("bed").at("choices").list(choice => choice.text())
+}
+
+test "a list can be added to, and keep its waivers, after the group has dropped one of its values" {
+  with_server(() => {
+    admin = set_up_area()
+    groups = `{"kind":"text","choices":["king","twin","futon","bunk"]}`
+    expect demand(admin, "group", "bed", groups).status() == 200
+    listed = demand(admin, "chain:lux", "bed", beds(["king", "futon"])).text_at("rules.0.id")
+    expect waive_partly(admin, "paris", listed, `"allow":["bunk"]`).status() == 201
+    expect put_room(admin, "paris", "1", `{"area":31,"bed":"bunk"}`).status() == 201
+    expect demand(admin, "group", "bed", groups.replace(`"futon",`, "")).status() == 200
+
+    added = demand(admin, "chain:lux", "bed", beds(["king", "futon", "twin"]))
+    expect added.status() == 200 and added.json_at("ended_waivers") == "[]"
+    carried = only("paris", added.text_at("rules.0.id"))
+    expect added.json_at("carried_waivers") == carried
+    expect admin.get("/hotels/paris/failing-records").int_at("items.size") == 0
+    expect beds_at(admin, "paris") == ["king", "twin", "bunk"]
+    expect beds_at(admin, "nice") == ["king", "twin"]
+    futon = put_room(admin, "nice", "1", `{"area":31,"bed":"futon"}`)
+    expect futon.status() == 422 and futon.text_at("error") == "breaks_rules"
+
+    // Only a value that's in the source's own list right now is let be.
+    expect_widens(demand(admin, "chain:lux", "bed", beds(["king", "futon", "twin", "sofa"])))
+    expect_widens(demand(admin, "chain:lux", "bed", `{"fixed":"futon"}`))
+    expect_widens(demand(admin, "country:fr", "bed", beds(["king", "futon"])))
+    shortened = demand(admin, "chain:lux", "bed", beds(["king", "twin"]))
+    expect shortened.status() == 200 and shortened.json_at("ended_waivers") == carried
+    expect_widens(demand(admin, "chain:lux", "bed", beds(["king", "twin", "futon"])))
+  })
+}
+
+fn expect_widens(reply: Reply) {
+  expect reply.status() == 422 and reply.text_at("error") == "widens"
 }
