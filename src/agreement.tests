@@ -285,6 +285,23 @@ fn Run.ease(edit self) {
   }
 }
 
+// The group rules out one of the values in an office's list, and the office then redraws its list.
+fn Run.outdate_list(edit self) {
+  lists = @model.demands.filter(rule => rule.aspect == "choices" and rule.office is not :group)
+  rule = @rng.choice(lists) else return
+  dropped = @rng.choice(rule.allowed) else return
+  sort = @model.sort_from(:group, rule.slot) else return
+  others = sort.samples().filter(sample => sample != dropped)
+  _ = @send(:group, rule.slot, Asked { ..@last_asked[(:group, rule.slot)], choices: others })
+
+  redrawn =
+    sort.samples().filter(sample => @rng.chance(if rule.allowed.has(sample) { 0.9 } else { 0.5 }))
+  _ = @send(rule.office, rule.slot, Asked {
+    ..@last_asked[(rule.office, rule.slot)],
+    choices: redrawn,
+  })
+}
+
 // Returns the records that the server reports as failing, today or in any preview.
 fn Run.failing_anywhere(self) -> Set<Text> {
   var failing = Set<Text>()
@@ -685,7 +702,7 @@ fn Run.take_step(edit self) {
   site = @pick(Site.all)
   former_seats = @model.seats
   @caller = @pick(Person.all)
-  match @rng.below(76) {
+  match @rng.below(80) {
     0..=15 => @ask()
     16..=17 => @withdraw()
     18..=23 => @place(site)
@@ -701,6 +718,7 @@ fn Run.take_step(edit self) {
     53..=54 => @check_repeat()
     55..=60 => @ease()
     71..=72 => @ask_again()
+    73..=76 => @outdate_list()
     else => @change_seat(site)
   }
 

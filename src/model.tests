@@ -261,14 +261,16 @@ pub fn Model.stuck(self) -> List<(Site, Slot)> {
   })
 }
 
-// Returns the group's rules that an office would loosen.
+// Returns the group's rules that an office would loosen. A value may stay in the office's list.
 pub fn Model.loosened(self, office: Office, slot: Slot, asked: Asked) -> List<Demand> {
   if office is :group { return [] }
   added = asked.demands(office, slot).filter(rule => not @demands.has(rule))
+  listed = @own(office, slot).first_where(rule => rule.aspect == "choices")?.allowed else []
   @own(:group, slot).filter(base => {
     (base.aspect == "required" and asked.required == false) or added.any(new => {
+      offered = new.allowed.filter(sample => new.aspect != "choices" or not listed.has(sample))
       (new.aspect is "choices" | "fixed" or new.aspect == base.aspect)
-        and new.allowed.any(sample => not base.allowed.has(sample))
+        and offered.any(sample => not base.allowed.has(sample))
     })
   })
 }

@@ -2,7 +2,7 @@
 //
 // A hotel has to meet both, so such a restriction couldn't widen anything. It's refused so that its
 // author doesn't believe that it has.
-import ./rules { Restriction }
+import ./rules { Restriction, Rule }
 import ./values { Kind, Value }
 
 pub fn widens(own: Restriction, group: Restriction) -> Bool {
@@ -26,6 +26,17 @@ pub fn widens(own: Restriction, group: Restriction) -> Bool {
 pub spec fn is_wider(own: Restriction, group: Restriction) -> Bool {
   are_comparable(own, group)
     and any value: Value { own.permits(value) and not group.permits(value) }
+}
+
+// The same, for a restriction that replaces a source's `current` rules on a field. A value that's
+// in its list may stay there, since the group may have ruled it out later.
+pub spec fn adds_forbidden(own: Restriction, group: Restriction, current: [Rule]) -> Bool {
+  are_comparable(own, group) and any value: Value {
+    own.permits(value)
+      and not group.permits(value)
+      and not (own is :choices(_)
+        and any rule in current { rule.restriction is :choices(listed) and listed.has(value) })
+  }
 }
 
 spec fn are_comparable(own: Restriction, group: Restriction) -> Bool {
