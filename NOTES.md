@@ -6,10 +6,14 @@
   waivers, and a chain may grant one before a hotel joins it. But the count tells of the records, and
   with a chosen `allow` and `records` it would give away their values. So rule 6 wins, and such a
   manager gets the waivers without `needed_by`.
+- May a value stay in a source's list once it no longer suits the field's kind, as 2.5 doesn't when the
+  group makes a decimal an integer? The ticket lets listed values stay, but leaves kinds unchanged. So
+  such a list still gets 422 `wrong_kind`, unless it's sent with a `kind` that the source already has.
 
 ## Rules that must always hold
 
-1. A chain or a country can only narrow what the group allows.
+1. A chain or a country can only narrow what the group allows. None gives a hotel a value that the
+   group forbids it, even one that's still in its own list.
 2. A waiver lets through only what it says: its own rule, at its own hotel, for the records that it
    names, as far as it allows. It passes only to that rule's looser replacement, and unchanged.
 3. No record of any hotel, named by a waiver or not, ever has a required field with no possible value.

@@ -101,7 +101,8 @@ hotel's records, so other managers get the waiver without it.
 A lower `min`, a higher `max`, or `choices` with every old value and more is *looser*. It gets a new
 id, and the old rule's waivers pass to it, each with its `allow`, `records`, reason, granter and time.
 The reply lists them as `carried_waivers`, by `hotel` and new `rule`. Any other change to a rule ends
-its waivers, and those are its `ended_waivers`.
+its waivers, and those are its `ended_waivers`. A value may stay in a source's list after the group has
+ruled it out, though hotels don't get it, so only a value that's added to the list can get `widens`.
 
 A hotel loses its waivers from a chain or a country that it leaves. The reply to its PUT lists them as
 `ended_waivers` too, and every page of a preview lists those that the rebranding would end.
@@ -154,11 +155,13 @@ right question, acts on the answer and sends it is only tested.
 
 - A record is bound by exactly the rules of the group, its chain and its country, as eased by the
   waivers that cover it.
+- No chain or country gives a hotel a value that the group forbids it, whatever its own list has.
 - A combined choice list has exactly the values that every rule, or its allowance, permits. A combined
   minimum, maximum or kind is exact too.
 - A chain's or a country's change counts as widening exactly when it calls a field optional that the
-  group requires, or has a new restriction that allows a value which the group's forbids. A list or a
-  fixed value is compared with every group rule. A minimum, a maximum or a kind is compared only with
+  group requires, or has a new restriction that allows a value which the group's forbids. A fixed
+  value, or a value that's added to a list, is compared with every group rule, and one that stays in the
+  source's list with none. A minimum, a maximum or a kind is compared only with
   the group's rule of the same sort.
 
 *Clashes*

@@ -3,7 +3,7 @@ import format
 import json { Json }
 import ./grants { Grant }
 import ./names { Slug }
-import ./narrowing { adds_forbidden, widens }
+import ./narrowing { is_wider, widens }
 import ./rules { Aspect, Restriction, Rule, is_among }
 import ./values { Kind, Number, Value }
 
@@ -65,7 +65,7 @@ spec fn is_new(restriction: Restriction, current: [Rule]) -> Bool {
 // These demands say that a required field isn't, or newly allow a value that `base` forbids.
 spec fn Demands.loosen(self, base: Restriction, current: [Rule]) -> Bool {
   (base is :required and @required == false) or any own: Restriction {
-    @ask_for(own) and is_new(own, current) and adds_forbidden(own, base, current)
+    @ask_for(own) and is_new(own, current) and is_wider(own, base, current)
   }
 }
 
@@ -83,6 +83,6 @@ pub fn Demands.loosened(self, group: [Rule], current: [Rule]) -> List<Rule> {
   added = @restrictions().filter(own => not current.any(rule => rule.restriction == own))
   group.filter(rule => {
     (rule.restriction is :required and @required == false)
-      or added.any(own => widens(own, rule.restriction))
+      or added.any(own => widens(own, rule.restriction, current))
   })
 }

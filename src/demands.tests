@@ -12,8 +12,13 @@ test "every group rule that's loosened is named" {
   expect loosened_ids(Demands {}, []) == "" and loosened_ids(Demands { choices: [] }, []) == ""
 }
 
-test "a restriction that the group has tightened past is let be only while it's unchanged" {
+test "a value that the group has tightened past may stay in its list, and nothing else may" {
   current = [one_of([:number(5), :number(20)])]
   expect loosened_ids(Demands { choices: [:number(20), :number(5), :number(5)] }, current) == ""
-  expect loosened_ids(Demands { choices: [:number(5)] }, current) == "1"
+  expect loosened_ids(Demands { choices: [:number(5)] }, current) == ""
+  expect loosened_ids(Demands { choices: [:number(5), :number(201)] }, current) == "2"
+  expect loosened_ids(Demands { fixed: :number(5) }, current) == "1"
+  expect loosened_ids(Demands { choices: [:number(5)] }, [:fixed(:number(5)), :min(5)]) == "1"
+  expect loosened_ids(Demands { min: 5 }, [:min(5)]) == ""
+  expect loosened_ids(Demands { min: 6 }, [:min(5)]) == "1"
 }

@@ -5,15 +5,19 @@
 import ./rules { Restriction, Rule }
 import ./values { Kind, Value }
 
-pub fn widens(own: Restriction, group: Restriction) -> Bool {
-  claim result == is_wider(own, group)
+// `current` is the source's rules on the field, before it sets `own`. The group may have ruled out
+// a value since the source listed it. That value may stay, since dropping it would end the list's
+// waivers.
+pub fn widens(own: Restriction, group: Restriction, current: [Rule]) -> Bool {
+  claim result == is_wider(own, group, current)
 
   // These are the values that show a bound or a kind to be wider.
   prove if own is :min(bound) | :max(bound) { own.permits(:number(bound)) }
   prove if own is :kind(kind) { own.permits(example_of(kind)) }
 
   match (own, group) {
-    (:choices(listed), _) => listed.any(value => not group.permits(value))
+    (:choices(listed), _) =>
+      listed.any(value => not group.permits(value) and not is_listed(value, current))
     (:fixed(only), _) => not group.permits(only)
     (:min(bound), :min(_)) | (:max(bound), :max(_)) => not group.permits(:number(bound))
     (:kind(kind), :kind(group_kind)) => not kind.is_within(group_kind)
@@ -21,22 +25,21 @@ pub fn widens(own: Restriction, group: Restriction) -> Bool {
   }
 }
 
-// It allows a value that the group's doesn't. A minimum isn't blamed for lacking the group's
-// maximum, and so on.
-pub spec fn is_wider(own: Restriction, group: Restriction) -> Bool {
-  are_comparable(own, group)
-    and any value: Value { own.permits(value) and not group.permits(value) }
+fn is_listed(value: Value, rules: [Rule]) -> Bool {
+  rules.any(rule => rule.restriction is :choices(listed) and listed.has(value))
 }
 
-// The same, for a restriction that replaces a source's `current` rules on a field. A value that's
-// in its list may stay there, since the group may have ruled it out later.
-pub spec fn adds_forbidden(own: Restriction, group: Restriction, current: [Rule]) -> Bool {
+// It allows a value that the group's doesn't, other than by keeping it in the source's list. A
+// minimum isn't blamed for lacking the group's maximum, and so on.
+pub spec fn is_wider(own: Restriction, group: Restriction, current: [Rule]) -> Bool {
   are_comparable(own, group) and any value: Value {
-    own.permits(value)
-      and not group.permits(value)
-      and not (own is :choices(_)
-        and any rule in current { rule.restriction is :choices(listed) and listed.has(value) })
+    own.permits(value) and not group.permits(value) and not stays_listed(value, own, current)
   }
+}
+
+spec fn stays_listed(value: Value, own: Restriction, current: [Rule]) -> Bool {
+  own is :choices(_)
+    and any rule in current { rule.restriction is :choices(listed) and listed.has(value) }
 }
 
 spec fn are_comparable(own: Restriction, group: Restriction) -> Bool {

@@ -312,7 +312,11 @@ pub State is saved_state.Stored {
 
     // The group may tighten past an office's rule later, so each is only tested as it's added.
     only_narrows = standards.all_changes(before.standards, (_, _, added) => {
-      if added is some(rule) { after.narrows_group(rule) } else { true }
+      if added is some(rule) {
+        after.narrows_group(rule, before.own_rules(rule.source, rule.field))
+      } else {
+        true
+      }
     })
 
     tx.guard_rule("a chain or a country only narrows the group's rules", only_narrows)
@@ -398,16 +402,17 @@ pub State is saved_state.Stored {
   }
 }
 
-fn State.narrows_group(self, rule: Rule) -> Bool {
+fn State.narrows_group(self, rule: Rule, former: [Rule]) -> Bool {
   claim result
     == (rule.source is :group or every base: Rule {
       if @stores(base) and base.source is :group and base.field == rule.field {
-        not is_wider(rule.restriction, base.restriction)
+        not is_wider(rule.restriction, base.restriction, former)
       }
     })
 
   rule.source is :group
-    or not @own_rules(:group, rule.field).any(base => widens(rule.restriction, base.restriction))
+    or not @own_rules(:group, rule.field)
+      .any(base => widens(rule.restriction, base.restriction, former))
 }
 
 // A source that saved more before there was a quota may still shorten its lists.

@@ -80,6 +80,19 @@ test "a chain or a country only narrows the group's rules" {
   expect allowed == (source is :group or restriction == :max(200))
 }
 
+test "a new list may keep a value that the group forbids only if its source had listed it" {
+  var before = State {}
+  before.put_rule("group-max", :group, :max(200))
+  before.put_rule("old", :chain("lux"), one_of([:number(201)]))
+  (source, number) =
+    (each(Source.chain("lux"), :country("lux")), each(Value.number(201), :number(202)))
+  var after = copy before, tx = saved_state.fake_tx("admin", Moment.epoch(), administrator_role)
+  after.remove_rule("old")
+  after.put_rule("new", source, one_of([:number(50), number]))
+  saved_state.run_rules(before, after, edit tx)
+  expect (tx.broken_rule is none) == (source is :chain(_) and number == :number(201))
+}
+
 test "the group may tighten past a chain's rule" {
   expect is_allowed("admin", state => {
     state.put_rule("new", :group, :min(40))
