@@ -1,0 +1,58 @@
+// Takes one hotel's three sources near their quotas for both lists and waivers. The built server
+// must send that hotel's whole standard every time, before a restart and after.
+import exec
+import json
+import tasks
+import ./driver { Admin, check, hotel }
+
+const sources: List<Text> = ["group", "chain:0", "country:0"]
+const field_count = 3_000
+const choice_count = 206
+const allowed_count = 1_843
+
+fn fill(admin: Admin) {
+  demands = json.object()
+    .put("kind", "integer")
+    .put("required", true)
+    .put("choices", List.filled_by(choice_count, i => 5_000 + i))
+    .finish()
+  grant = json.object()
+    .put("reason", "🏨".repeat(2_000))
+    .put("allow", List.filled_by(allowed_count, i => i - 99))
+    .finish()
+  _ = tasks.map_index(field_count, 16, i => {
+    set = admin.call("PUT", "/standards/{sources[i % 3]}/room/{i}", demands, 200)
+    admin.put("/hotels/0/waivers/{set.at("rules").item(2).at("id").text()}", grant, 201)
+  })
+}
+
+fn check_standard(admin: Admin, times: Int) {
+  standard = admin.get("/hotels/0/standards/room")
+  whole = standard.at("fields").entries().filter(field => {
+    field.value.at("choices").items().count() == choice_count + allowed_count
+      and field.value.at("waivers").item(0).at("allow").items().count() == allowed_count
+  })
+
+  check(whole.size == field_count, "the standard has every field and waiver")
+  sent = standard.root().json()
+  for _ in 1..times {
+    again = admin.send("GET", "/hotels/0/standards/room", "")
+    check(again.status == 200 and again.body == sent.bytes, "the standard comes every time")
+  }
+}
+
+pub fn ask_for_standard(times: Int) {
+  var server = driver.start()
+  admin = driver.log_in()
+  admin.add_catalogs()
+  admin.put("/hotels/0", hotel(0, 0), 201)
+  fill(admin)
+  check_standard(admin, times)
+
+  check(exec.stop(server, :term, 10s) is :exited(0), "the server stops cleanly")
+  server = driver.start()
+  check_standard(admin, times)
+  check(exec.stop(server, :term, 10s) is :exited(0), "the server stops cleanly")
+}
+
+fn main() { ask_for_standard(3) }  // slow/repeated_standard.stet asks 16 times.
