@@ -102,5 +102,5 @@ fn main() {
   server = driver.start()
   try_rebranding(admin)
   _ = admin.call("DELETE", "/hotels/0", "", 204)
-  check(exec.stop(server, :term, 10s) is :exited(0), "the server stops cleanly")
+  driver.stop(server)
 }

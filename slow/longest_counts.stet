@@ -1,7 +1,6 @@
 // Has the built server count the slowest page of waivers that there can be. Run it as
 // largest.stet says.
-import exec
-import ../test/driver { check }
+import ../test/driver
 import ../test/needed_waivers { try_longest_values }
 
 fn main() {
@@ -9,5 +8,5 @@ fn main() {
   admin = driver.log_in()
   admin.add_catalogs()
   try_longest_values(admin, 500)
-  check(exec.stop(server, :term, 10s) is :exited(0), "the server stops cleanly")
+  driver.stop(server)
 }

@@ -1,6 +1,5 @@
 // Gives each of a hotel's sources all the values that the built server takes, in several shapes.
 // Every reply that describes those rules must still be whole.
-import exec
 import json
 import tasks
 import ./driver { Admin, check, hotel }
@@ -81,5 +80,5 @@ fn main() {
     for path in added { _ = admin.call("DELETE", path, "", 204) }
   }
 
-  check(exec.stop(server, :term, 10s) is :exited(0), "the server stops cleanly")
+  driver.stop(server)
 }

@@ -1,6 +1,5 @@
 // Has the group and every chain and country fill their room for waivers at one hotel. The built
 // server must still answer for that hotel, move it and remove it.
-import exec
 import tasks
 import ./driver {
   Admin, Exemption, chain_count, check, country_count, hotel, waivable, with_waivers,
@@ -65,5 +64,5 @@ fn main() {
   _ = admin.call("DELETE", "/hotels/0", "", 204)
   admin.put("/hotels/0", hotel(0, 0), 201)
   check(admin.get("/hotels/0/waivers").at("items").items().count() == 0, "its waivers are gone")
-  check(exec.stop(server, :term, 10s) is :exited(0), "the server stops cleanly")
+  driver.stop(server)
 }

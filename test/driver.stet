@@ -1,5 +1,6 @@
 // What the scripts that run the built server at its quotas share.
 import exec
+import io
 import json { Json }
 import settings
 import tasks
@@ -13,6 +14,7 @@ pub fn start() -> exec.Child {
   program = settings.program("PROGRAM") else panic("PROGRAM isn't set")
   options = exec.Start {
     output: :pipe,
+    error: :file("server.log", :append),
     env: [
       exec.Variable { name: "ADMIN_NAME", value: "root" },
       exec.Variable { name: "ADMIN_PASSWORD", value: "a long secret" },
@@ -23,6 +25,18 @@ pub fn start() -> exec.Child {
   :started(server) = exec.start(program, options) else panic("the server didn't start")
   if Exec.stream(server, :output)?.next() is none { panic("the server didn't start") }
   server
+}
+
+// A read that goes past its CPU limit may still be answered, and then gets 500 on a slower or
+// busier machine. The server logs each one, so this finds them on any machine.
+pub fn stop(take server: exec.Child) {
+  check(exec.stop(server, :term, 10s) is :exited(0), "the server stops cleanly")
+  log = io.read("server.log").utf8_lossy()
+  if log.lines().first_where(line => line.contains("http: GET") and line.contains("its CPU limit"))
+      is some(line) {
+    Console.print(line)
+    panic("a read needs more CPU time than its route allows")
+  }
 }
 
 pub type Admin { client: web.Client }

@@ -1,6 +1,5 @@
 // Gives the built server all the hotels that it may have, and the longest choice lists. However
 // many waivers an office then grants, it mustn't stop a field from being changed.
-import exec
 import json
 import ./driver {
   Admin, Exemption, chain_count, check, choice_list, country_count, hotel_count, waivable,
@@ -106,5 +105,5 @@ fn main() {
 
   try_ending_most_waivers(admin)
   admin.try_carrying_waivers(3_000)  // That writes 72 MB. slow/largest.stet tries every hotel.
-  check(exec.stop(server, :term, 10s) is :exited(0), "the server stops cleanly")
+  driver.stop(server)
 }

@@ -1,6 +1,5 @@
 // Takes one hotel's three sources near their quotas for both lists and waivers. The built server
 // must send that hotel's whole standard every time, before a restart and after.
-import exec
 import json
 import tasks
 import ./driver { Admin, check, hotel }
@@ -49,10 +48,10 @@ pub fn ask_for_standard(times: Int) {
   fill(admin)
   check_standard(admin, times)
 
-  check(exec.stop(server, :term, 10s) is :exited(0), "the server stops cleanly")
+  driver.stop(server)
   server = driver.start()
   check_standard(admin, times)
-  check(exec.stop(server, :term, 10s) is :exited(0), "the server stops cleanly")
+  driver.stop(server)
 }
 
 fn main() { ask_for_standard(3) }  // slow/repeated_standard.stet asks 16 times.

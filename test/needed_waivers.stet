@@ -1,6 +1,5 @@
 // Gives a hotel all the records that it may have, in the shapes that are slowest to count, and
 // several full pages of waivers that they need. Every count must still come, and be exact.
-import exec
 import json
 import tasks
 import ./driver { Admin, Exemption, check, hotel, waivable, with_waivers }
@@ -83,5 +82,5 @@ fn main() {
   admin.add_catalogs()
   try_most_values(admin)
   try_longest_values(admin, 100)  // slow/longest_counts.stet fills the largest page.
-  check(exec.stop(server, :term, 10s) is :exited(0), "the server stops cleanly")
+  driver.stop(server)
 }

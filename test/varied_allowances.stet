@@ -1,6 +1,5 @@
 // Gives each of the built server's 20,000 hotels its own allowance, and has them all need it. The
 // rules must still be changed, eased and refused.
-import exec
 import json
 import tasks
 import ./driver { Admin, chain_count, check, choice_list, country_count, hotel_count }
@@ -78,5 +77,5 @@ fn main() {
   admin.add_hotels()
   try_bounds(admin)
   try_lists(admin)
-  check(exec.stop(server, :term, 10s) is :exited(0), "the server stops cleanly")
+  driver.stop(server)
 }

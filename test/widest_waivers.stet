@@ -1,6 +1,5 @@
 // Fills one hotel's room for waivers from its three sources, each with the longest reason and the
 // most values that fit in an allowance. Every reply that shows those must still be whole.
-import exec
 import json
 import tasks
 import ./driver { Admin, check, hotel }
@@ -78,5 +77,5 @@ fn main() {
   _ = admin.call("DELETE", "/hotels/0/waivers/{first}", "", 204)
   admin.put("/hotels/0", hotel(1, 1), 200)
   _ = admin.call("DELETE", "/hotels/0", "", 204)
-  check(exec.stop(server, :term, 10s) is :exited(0), "the server stops cleanly")
+  driver.stop(server)
 }
