@@ -12,9 +12,13 @@ pub const sweeping = http.Options { cpu: 30s, memory: system.no_limit }
 // total.
 pub const hotel_removal = http.Options { ..sweeping, time_limit: 1h }
 
+// For a reply that may describe all of a hotel's rules and waivers, or look at all its records. The
+// default's 250 ms isn't always enough even to write one out, which can't be done in slices.
+pub const hotel_wide = http.Options { cpu: 30s }
+
 // With 3,000 of the largest waivers, a hotel's standard is 135 MB of JSON, and takes nearly the
 // default's 256 MiB to make.
-pub const whole_standard = http.Options { memory: 512 << 20 }
+pub const whole_standard = http.Options { ..hotel_wide, memory: 512 << 20 }
 
 // Carried waivers are saved again in full, which can come to 1 GB. A change only
 // rewrites or removes what's stored already, beyond its own small body, so the quotas are what

@@ -11,14 +11,19 @@ import ../rules { Field }
 import ../state { database }
 import ../values { Value }
 import ./ids { own_id }
+import ./limits
 import ./paging { PageView, Paging, page_view }
 import ./views { or_refusal }
 
 pub fn add_routes(edit router: http.Router<Text>) {
   router.read("GET /hotels/:hotel_id/records/:record_type", list)
   router.read("GET /hotels/:hotel_id/records/:record_type/:id", show)
-  router.write("PUT /hotels/:hotel_id/records/:record_type/:id", save)
   router.write("DELETE /hotels/:hotel_id/records/:record_type/:id", delete)
+
+  // A refusal may name every rule, each with its list and its allowance.
+  router.with(limits.hotel_wide, group => {
+    group.write("PUT /hotels/:hotel_id/records/:record_type/:id", save)
+  })
 }
 
 data RecordView is Json { id: Text, values: Map<Text, json.Tree> }

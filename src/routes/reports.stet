@@ -10,12 +10,15 @@ import ../inspection { Failure, Inspection, Violation }
 import ../names { Slug }
 import ../state { State, database }
 import ../waiving
+import ./limits
 import ./paging { Paging }
 import ./views { ClashView, RuleView, WaiverKey, clash_views, rule_view }
 
 pub fn add_routes(edit router: http.Router<Text>) {
-  router.read("GET /hotels/:hotel_id/failing-records", failing_today)
-  router.read("GET /hotels/:hotel_id/rebranding/:chain", preview)
+  router.with(limits.hotel_wide, group => {
+    group.read("GET /hotels/:hotel_id/failing-records", failing_today)
+    group.read("GET /hotels/:hotel_id/rebranding/:chain", preview)
+  })
 }
 
 data ViolationView { field: Text, rule: Text, allow: json.RawJson? }

@@ -11,11 +11,12 @@ import ../needs
 import ../refusal { refuse_any }
 import ../state { State, database }
 import ../waiving
+import ./limits
 import ./paging { PageView, Paging, page_view }
 import ./views { WaiverView, or_refusal, waiver_view }
 
 pub fn add_routes(edit router: http.Router<Text>) {
-  router.read("GET /hotels/:hotel_id/waivers", list)
+  router.with(limits.hotel_wide, group => group.read("GET /hotels/:hotel_id/waivers", list))
   router.write("PUT /hotels/:hotel_id/waivers/:rule_id", grant)
   router.write("DELETE /hotels/:hotel_id/waivers/:rule_id", revoke)
 }
