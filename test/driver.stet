@@ -10,9 +10,10 @@ pub const hotel_count = 20_000
 pub const chain_count = 12
 pub const country_count = 199
 
-pub fn start() -> exec.Child {
+// `memory` is its limit, as in "1G".
+pub fn start(memory: Str? = none) -> exec.Child {
   program = settings.program("PROGRAM") else panic("PROGRAM isn't set")
-  options = exec.Start {
+  var options = exec.Start {
     output: :pipe,
     error: :file("server.log", :append),
     env: [
@@ -20,6 +21,10 @@ pub fn start() -> exec.Child {
       exec.Variable { name: "ADMIN_PASSWORD", value: "a long secret" },
     ],
     overrides: exec.any_environment(),
+  }
+
+  if memory is some(value) {
+    options.env.push(exec.Variable { name: "STET_MEMORY", value })
   }
 
   :started(server) = exec.start(program, options) else panic("the server didn't start")
@@ -41,12 +46,22 @@ pub fn stop(take server: exec.Child) {
 
 pub type Admin { client: web.Client }
 
-pub fn log_in() -> Admin {
+pub fn log_in(name: Str = "root") -> Admin { enter("/login", name, 200) }
+
+fn enter(path: Url, name: Str, status: Int) -> Admin {
   url = settings.url("URL") else panic("URL isn't set")
   var admin = Admin { client: web.Client { site: web.site(url) } }
-  login = admin.call("POST", "/login", `{"name":"root","password":"a long secret"}`, 200)
+  form = json.object().put("name", name).put("password", "a long secret")
+  login = admin.call("POST", path, form.finish(), status)
   admin.client.auth = web.bearer_from_secret(login.at("token").text(), url)
   admin
+}
+
+// Signs someone up and appoints them. They get the same kind of client as an administrator.
+pub fn Admin.appoint(self, name: Str, post: Str) -> Admin {
+  manager = enter("/join", name, 200)
+  @put("/people/{manager.get("/me").at("id").text()}/posts/{post}", "", 204)
+  manager
 }
 
 pub fn Admin.send(self, method: Str, path: Url, body: Str) -> web.Response {
@@ -92,9 +107,9 @@ pub fn Admin.add_catalogs(self) {
   for i in 0..country_count { @put("/countries/{i}", `{"name":"Country"}`, 201) }
 }
 
-pub fn Admin.add_hotels(self) {
+pub fn Admin.add_hotels(self, count: Int = hotel_count) {
   _ = tasks.map_index(
-    hotel_count,
+    count,
     32,
     i => @put("/hotels/{i}", hotel(i % chain_count, i % country_count), 201),
   )
@@ -128,4 +143,38 @@ pub fn Admin.try_carrying_waivers(self, count: Int) {
   eased = @call("PUT", path, `{"kind":"integer","min":2,"max":5,"choices":[3,4]}`, 200)
   check(eased.at("carried_waivers").items().count() == 3 * count, "every waiver is carried")
   _ = @call("DELETE", path, "", 204)
+}
+
+// Gives rooms an area of at least 10.
+pub fn Admin.add_area(self) {
+  @put("/standards/group/room/area", `{"kind":"decimal","required":true,"min":10}`, 200)
+}
+
+// Returns the id of the last rule that these demands make.
+pub fn Admin.add_rule(self, path: Url, demands: Str) -> Text {
+  rules = @call("PUT", path, demands, 200).at("rules").list(rule => rule.at("id").text())
+  rules[rules.size - 1]
+}
+
+// The ids from "1000" up. A waiver has room for 1,142.
+pub fn four_digit_ids(count: Int) -> List<Text> { List.filled_by(count, i => "{1_000 + i}") }
+
+pub fn naming_records(count: Int, reason: Str = "x") -> Text {
+  json.object().put("reason", reason).put("records", four_digit_ids(count)).finish()
+}
+
+// Puts the body at one numbered path after another, and returns how many were taken.
+pub fn Admin.put_until_refused(self, body: Str, refusals: [Int], path: fn(Int) -> Url) -> Int {
+  var count = 0
+  loop {
+    status = Int(@send("PUT", path(count), body).status)
+    if refusals.has(status) { return count }
+    if status >= 300 { panic("{path(count)} got {status}") }
+    count += 1
+  }
+}
+
+// Returns the ids of the rules that a hotel is let off, from its first page of waivers.
+pub fn Admin.waived_at(self, hotel_id: Int) -> List<Text> {
+  @get("/hotels/{hotel_id}/waivers").at("items").list(waiver => waiver.at("rule").at("id").text())
 }
