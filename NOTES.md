@@ -30,6 +30,7 @@
 10. A waiver's `needed_by`, where it's shown, is exactly the number of the hotel's saved records that
     break its rule as it's set, and meet it with that waiver.
 11. Counting changes no waiver, no record and no verdict on a record.
+12. The server starts again, with the same settings, on whatever it accepted.
 
 ## Other rules
 

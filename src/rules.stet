@@ -1,6 +1,6 @@
 // Rules, and what each one allows. The claims in the other modules are in terms of `permits`.
 import ./names { Slug }
-import ./values { Kind, Number, Value }
+import ./values { Kind, Number, Value, without_spare_room }
 
 // Who sets a rule. It's written as "group", "chain:lux" or "country:fr".
 pub type Source = group | chain(Slug) | country(Slug)
@@ -63,6 +63,24 @@ pub data Field { record_type: Slug, name: Slug }
 
 // One restriction on one field. A rule is never edited: another restriction is another rule.
 pub data Rule { id: Text, source: Source, field: Field, restriction: Restriction }
+
+// A rule as it's read from disk.
+pub data SavedRule { id: Text, source: Source, field: Field, restriction: Restriction }
+
+pub Rule is StandIn {
+  is_lossless = true
+
+  fn stand_in(self) -> SavedRule {
+    Rule { id, source, field, restriction } = self
+    SavedRule { id, source, field, restriction }
+  }
+
+  fn from_stand_in(take saved: SavedRule) -> Rule? {
+    SavedRule { id, source, field, restriction } = take saved
+    :choices(listed) = restriction else return Rule { id, source, field, restriction }
+    Rule { id, source, field, restriction: :choices(without_spare_room(listed)) }
+  }
+}
 
 pub spec fn is_among(rule: Rule, rules: [Rule]) -> Bool {
   any other in rules { identical(other, rule) }

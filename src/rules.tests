@@ -24,3 +24,7 @@ test "choices and fixed values are matched exactly" {
   expect restriction.permits(:text("king"))
   expect not restriction.permits(:text("King")) and not restriction.permits(:number(1))
 }
+
+test "a rule is loaded as it was saved" (rule: Rule) {
+  expect Rule.from_stand_in(rule.stand_in()) == rule
+}

@@ -3,10 +3,28 @@
 import ./names { Slug }
 import ./rules { Restriction, Rule }
 import ./terms { Allowance, Term }
-import ./values { Value }
+import ./values { Value, without_spare_room }
 
 // With no allowance it lifts its rule altogether, and with no list it covers every record.
 pub data Scope { allow: Allowance? = none, records: Frozen<Set<Slug>>? = none }
+
+// A scope as it's read from disk.
+pub data SavedScope { allow: Allowance? = none, records: Frozen<Set<Slug>>? = none }
+
+pub Scope is StandIn {
+  is_lossless = true
+
+  fn stand_in(self) -> SavedScope {
+    Scope { allow, records } = self
+    SavedScope { allow, records }
+  }
+
+  fn from_stand_in(take saved: SavedScope) -> Scope? {
+    records = saved.records.map(ids => without_spare_room(ids))
+    :values(extra) = saved.allow else return Scope { allow: saved.allow, records }
+    Scope { allow: :values(without_spare_room(extra)), records }
+  }
+}
 
 pub fn Scope.is_whole(self) -> Bool { @allow is none and @records is none }
 

@@ -320,3 +320,7 @@ test "of a smaller allowance and a new rule that clash only together, one is ref
     expect replies.map(reply => reply.status()).sorted() == [200, 409]
   })
 }
+
+test "a scope is loaded as it was saved" (scope: Scope) {
+  expect Scope.from_stand_in(scope.stand_in()) == scope
+}

@@ -46,6 +46,13 @@ pub fn list_json(listed: [Value]) -> json.RawJson {
   json.encode_raw(listed.map(value => value.to_json()))
 }
 
+// A set that's read from disk has spare room, which the store leaves there if it's in a Frozen. So
+// a stored row passes each such set through this as it's loaded. Otherwise the data would need more
+// memory after a restart than when it was accepted.
+pub fn without_spare_room<T: Key + Copy + Owned>(set: Frozen<Set<T>>) -> Frozen<Set<T>> {
+  Frozen.of(copy set.value)
+}
+
 // What it counts for in a quota: the bytes of its JSON, and some for being a value at all.
 pub fn Value.weight(self) -> Int { @to_json().json().size + 20 }
 
