@@ -1,0 +1,66 @@
+// Takes one source to its quota for waivers, on a built server that has 1 GB. Everything must still
+// work, for that source and for the others, and after a restart.
+import io
+import ./driver { Admin, check, naming_records }
+
+const lux_area: Url = "/standards/chain:0/room/area"
+const room = `{"values":{"area":40}}`
+
+// Returns the administrator. Hotel 0 is in Lux, which is chain 0, and Inn is chain 1.
+fn set_up(hotel_count: Int) -> Admin {
+  admin = driver.log_in()
+  admin.add_catalogs()
+  admin.add_area()
+  admin.add_hotels(hotel_count)
+  admin
+}
+
+fn try_one_chains_waivers() {
+  var server = driver.start("1G")
+  admin = set_up(8_200)
+  (lux, paris) = (admin.appoint("lux", "chain:0"), admin.appoint("paris", "hotel:0"))
+  luxs = lux.add_rule(lux_area, `{"min":30}`)
+  grant = naming_records(1_142)
+  count = lux.put_until_refused(grant, [409], i => "/hotels/{i}/waivers/{luxs}")
+  check(count >= 1_000, "there's room for 1,000")
+  paris.put("/hotels/0/records/room/1", room, 201)
+
+  driver.stop(server)
+  server = driver.start("1G")
+  for i in 0..=count {
+    check(admin.waived_at(i).size == Int(i < count), "just the accepted waivers are there")
+  }
+
+  driver.log_in("paris").put("/hotels/0/records/room/2", room, 201)
+  eased = lux.call("PUT", lux_area, `{"min":28}`, 200)
+  check(eased.at("carried_waivers").items().count() == count, "every waiver is carried")
+  driver.stop(server)
+}
+
+fn try_another_chains_waivers() {
+  io.remove_tree("data")
+  server = driver.start("1G")
+  admin = set_up(0)
+  for i in 0..3 { admin.put("/hotels/{i}", driver.hotel(0, 0), 201) }
+  (lux, inn) = (admin.appoint("lux", "chain:0"), admin.appoint("inn", "chain:1"))
+  inns = List.filled_by(
+    900,
+    i => inn.add_rule("/standards/chain:1/room/{i}", `{"kind":"integer","min":1}`),
+  )
+  grant = naming_records(1_142)
+  count = inn.put_until_refused(grant, [409], i => "/hotels/{i % 3}/waivers/{inns[i / 3]}")
+  refused: Url = "/hotels/{count % 3}/waivers/{inns[count / 3]}"
+  message = admin.call("PUT", refused, grant, 409).at("message").text()
+  check(message.contains("at all hotels together"), "an administrator meets Inn's quota too")
+
+  admin.appoint("paris", "hotel:0").put("/hotels/0/records/room/1", room, 201)
+  lux.put("/hotels/0/waivers/{lux.add_rule(lux_area, `{"min":30}`)}", grant, 201)
+  _ = inn.call("DELETE", "/hotels/0/waivers/{inns[0]}", "", 204)
+  inn.put(refused, grant, 201)
+  driver.stop(server)
+}
+
+fn main() {
+  try_one_chains_waivers()
+  try_another_chains_waivers()
+}
