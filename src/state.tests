@@ -6,6 +6,7 @@ import random
 import ./rules { Restriction }
 import ./samples { area, one_of }
 import ./values { Value }
+import ./waiving
 
 const paris = Hotel { name: "Paris", placement: Placement { chain: "lux", country: "fr" } }
 const lux_in_japan = Hotel { name: "Lux", placement: Placement { chain: "lux", country: "jp" } }
@@ -222,6 +223,81 @@ test "whether a waiver fits depends only on its own source's at that hotel" (see
     saved_state.run_rules(before, after, edit tx)
     expect (tx.broken_rule is none)
       == (count < 1_000 or (other_source == source and other_hotel == hotel_id))
+  }
+}
+
+// With `put_waiver`'s reason, a waiver with this scope counts for this much of the quota.
+fn scope_weighing(weight: Int) -> Scope {
+  Scope {
+    allow: :values(Frozen.of(Set.of([
+      Value.number(1),
+      :text("é".repeat(50) + "a".repeat(weight - 381)),
+    ]))),
+    records: Frozen.of(Set.of([Slug("101")])),
+  }
+}
+
+// The weight of each waiver, by its rule's source, its hotel and its rule's id.
+type Weights = Map<(Source, Text, Text), Int>
+
+fn total_of(weights: Weights, source: Source) -> Int {
+  weights.map((key, weight) => if key.0 == source { weight } else { 0 }).sum()
+}
+
+test "a change to waivers is refused just if it grows their own source's past the quota" (
+  seed: u64,
+) {
+  set_time_limit(2m)
+  sizes = [
+    (scope_weighing(12_000_000), 12_000_000),
+    (scope_weighing(12_000_001), 12_000_001),
+    (Scope {}, 203),
+  ]
+  sources: List<Source> = [:chain("fr"), :country("fr")]
+  var rng = random.new(seed), state = State {}, weights = Weights()
+  for hotel_id in ["0", "1", "2", "3"] { state.hotels.put(hotel_id, paris) }
+  for source in sources {
+    for i in 0..2 { state.put_rule("{source} {i}", source, :min(0)) }
+  }
+
+  for step in 0..60 {
+    var after = copy state, changed = copy weights
+    for edit_number in 0..=rng.below(3) {
+      (source, hotel_id) = (sources[rng.below(2)], "{rng.below(4)}")
+      rule_id = after.rule_ids_of(source)[rng.below(2)]
+      match rng.below(10) {
+        0 => {
+          after.waivers.remove((hotel_id, rule_id))
+          _ = changed.swap_remove((source, hotel_id, rule_id))
+        }
+        1 => {
+          new_id = "{step} {edit_number}"
+          after.put_rule(new_id, source, :min(0))
+          waiving.carry(edit after, rule_id, new_id)
+          after.remove_rule(rule_id)
+          changed = Map.of_pairs(changed.map(((from, at, id), weight) => {
+            ((from, at, if id == rule_id { new_id } else { id }), weight)
+          }))
+        }
+        else => {
+          (scope, weight) = sizes[[0, 0, 0, 0, 1, 2][rng.below(6)]]
+          after.put_waiver(hotel_id, rule_id, scope)
+          changed[(source, hotel_id, rule_id)] = weight
+        }
+      }
+    }
+
+    fits =
+      sources.all(source => total_of(changed, source) <= max(60_000_000, total_of(weights, source)))
+    var tx = saved_state.fake_tx("admin", Moment.epoch(), administrator_role)
+    saved_state.run_rules(state, after, edit tx)
+    expect (tx.broken_rule is none) == fits
+
+    // Some that don't fit are kept too, as if they were older than the quota.
+    if fits or rng.chance(0.1) {
+      state = after
+      weights = changed
+    }
   }
 }
 
