@@ -25,7 +25,7 @@
    hotel's records are seen only by those who are responsible for that hotel. Nobody else's
    replies depend on them, not even a count or a refusal.
 7. Loosening a rule never makes a record fail that passed before, and never causes a clash.
-8. No source's waivers use up another source's room.
+8. No source's waivers use up another source's quota, at one hotel or in all.
 9. No record is worse off with a waiver than without it, even after the rule is eased.
 10. A waiver's `needed_by`, where it's shown, is exactly the number of the hotel's saved records that
     break its rule as it's set, and meet it with that waiver.
@@ -74,6 +74,8 @@
 - A preview lists the waivers that would end even when a clash would stop the move.
 - A chain's manager can't preview a hotel of another chain, since that would show its records.
 - A source that's over the 5 MB quota for values may make any change that doesn't add to them.
+- A source that's over its 60,000,000 bytes of waivers keeps them, and may make any change that doesn't
+  add to their total, such as easing their rule.
 - A hotel that's over its 50,000,000 bytes keeps its records, and may make any change that doesn't add
   to its total.
 - The quotas count a value's JSON as the service sends it back, so `2.50` counts as `2.5`.

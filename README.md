@@ -123,17 +123,24 @@ The quotas are these, and a change that would go past one gets 409:
   as its JSON and 20 bytes more.
 - Each source may have 1,000 waivers at each hotel. A waiver counts against its rule's source, whoever
   grants it.
+- A source's waivers may take 60,000,000 bytes at all hotels together, including any that are sent with
+  a rule. Each counts as its reason's bytes and 200 more. Each id or value in its lists adds 25, and the
+  bytes of its text if it has any. That's room for 1,000 of the largest waivers, or 20,000 with
+  200-letter reasons and 50 four-digit ids.
 - A hotel may have 20,000 records, of all types together, and they may take 50,000,000 bytes. Each value
   counts as its field's name, its JSON and 20 bytes more.
 
 A body may have 64 KiB, and a list 500 choices. Numbers are exact, with up to six places, within
-±10¹². All data is held in memory as well as on disk. The largest changes take about 12 seconds, and
-other writes wait for them. A waiver with 8,000 bytes of short ids or values takes about 110 KB of
-memory. Carrying waivers needs spare memory of about three times their reasons, and as much again as
-their lists take.
+±10¹². The largest changes take about 12 seconds, and other writes wait for them.
 Removing a hotel takes about 10 ms for each 1,000 of its waivers. At a hotel with 20,000 records,
 counting takes up to 40 ms for a grant, and about half a second for a page of 500 waivers. That page
 takes 10 seconds if all its waivers are of lists on one field that holds the hotel's whole 50 MB.
+
+All data is held in memory as well as on disk, and `STET_MEMORY` sets the limit. **A source at its quota
+for waivers takes up to 210 MB, and easing a rule needs up to 300 MB more while it's carried out.** So
+1 GB serves one such source with room to spare. Add 280 MB for each further one, since writes that add
+data get 507 once three quarters of the limit is in use. An administrator's go on a little longer, and
+managers then can't log in until something is removed. A restart needs no more memory than the data had.
 
 ## What's proved, and what isn't
 

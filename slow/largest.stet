@@ -96,7 +96,7 @@ fn main() {
   try_largest_records(admin)
   try_most_failures(admin)
   try_most_waivers(admin)
-  admin.try_carrying_waivers(hotel_count)
+  admin.try_carrying_waivers(hotel_count, reason_length: 200)  // That fills a chain's quota.
 
   _ = exec.stop(server, :kill, 0s)
   server = driver.start()

@@ -24,6 +24,9 @@ pub data Hotel { name: Title, placement: Placement }
 pub data Appointment {}
 pub data Waiver { reason: Reason, granted_by: Text, granted_at: Moment, scope: Scope = Scope {} }
 
+// What it counts for in its source's quota.
+fn Waiver.weight(self) -> Int { 200 + @reason.size + @scope.weight() }
+
 pub data ByPost { post: store.Index<Text> }
 
 pub ByPost is store.Indexes<(Text, Text), Appointment> {
@@ -47,7 +50,9 @@ pub RuleIndexes is store.Indexes<Text, Rule> {
 pub data ByRule { rule: store.Index<Text> }
 
 pub ByRule is store.Indexes<(Text, Text), Waiver> {
-  fn add_keys(edit self, key: (Text, Text), _row: Waiver) { @rule.add(key.1) }
+  fn add_keys(edit self, key: (Text, Text), waiver: Waiver) {
+    @rule.add_amount(key.1, waiver.weight())
+  }
 }
 
 pub data ByHotel { weight: store.Index<Text> }
@@ -394,6 +399,13 @@ pub State is saved_state.Stored {
       message: "A source can have 1,000 waivers at each hotel.",
     )
 
+    // This is what lets a server with 1 GB hold one source's waivers, and carry them all.
+    tx.guard_rule(
+      "the waiver size quota",
+      waivers_fit(before, after),
+      message: "A source's waivers can take 60,000,000 bytes, at all hotels together.",
+    )
+
     tx.guard_rule(
       "the hotel quota",
       hotels.size() <= 20_000,
@@ -449,6 +461,24 @@ fn has_room_for_waivers(before: State, after: State) -> Bool {
     if crowded.is_empty() { return true }
     rule_ids = after.rule_ids_of(source)
     crowded.all(hotel_id => rule_ids.count(id => after.waivers.has((hotel_id, id))) <= 1_000)
+  })
+}
+
+// A source that was granted more before there was a quota may make any change that doesn't add to
+// its waivers.
+fn waivers_fit(before: State, after: State) -> Bool {
+  var gains = Map<Source, Int>()
+  _ = after.waivers.all_changes(before.waivers, ((_, rule_id), former, granted) => {
+    if (after.standards.get(rule_id) else before.standards.get(rule_id)) is some(rule) {
+      gains.get_or_insert(rule.source, 0) += (granted?.weight() else 0) - (former?.weight() else 0)
+    }
+
+    true
+  })
+
+  gains.all((source, gain) => {
+    gain <= 0
+      or after.rule_ids_of(source).sum(id => after.waivers.sum_by(it => it.rule, id)) <= 60_000_000
   })
 }
 

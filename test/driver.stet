@@ -130,11 +130,11 @@ pub fn with_waivers(demands: Str, exemptions: [Exemption]) -> Text {
   demands.trim_suffix("}") + `,"waivers":` + json.encode(exemptions) + "}"
 }
 
-// Lets this many hotels off both bounds and a list, for the longest reason, and loosens all three.
-pub fn Admin.try_carrying_waivers(self, count: Int) {
+// Lets this many hotels off both bounds and a list, and loosens all three.
+pub fn Admin.try_carrying_waivers(self, count: Int, reason_length: Int) {
   path: Url = "/standards/chain:1/amenity/stars"
   added = @call("PUT", path, `{"kind":"integer","min":3,"max":4,"choices":[3]}`, 200)
-  reason = json.object().put("reason", "🏨".repeat(2_000)).finish()
+  reason = json.object().put("reason", "🏨".repeat(reason_length)).finish()
   for at in 1..=3 {
     rule = added.at("rules").item(at).at("id").text()
     _ = tasks.map_index(count, 32, i => @put("/hotels/{i}/waivers/{rule}", reason, 201))

@@ -104,6 +104,8 @@ fn main() {
   }
 
   try_ending_most_waivers(admin)
-  admin.try_carrying_waivers(3_000)  // That writes 72 MB. slow/largest.stet tries every hotel.
+
+  // That fills a chain's quota with the longest reasons. slow/largest.stet tries every hotel.
+  admin.try_carrying_waivers(2_439, reason_length: 2_000)
   driver.stop(server)
 }

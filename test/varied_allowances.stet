@@ -35,7 +35,7 @@ fn try_bounds(admin: Admin) {
 }
 
 // The chains' lists and the countries' have only the last choice in common, and the group's lacks
-// it. It comes last in each hotel's allowance, which is nearly 8,000 bytes.
+// it. It comes last in each hotel's allowance, and those nearly fill the group's quota.
 fn try_lists(admin: Admin) {
   path: Url = "/standards/group/room/brand"
   optional = choice_list(_ => true).replace("true", "false")
@@ -53,7 +53,7 @@ fn try_lists(admin: Admin) {
   shorter = admin.call("PUT", path, choice_list(n => n < 498).replace("true", "false"), 200)
   allow_each(admin, shorter.at("rules").item(1).at("id").text(), i => {
     json.encode(
-      List.filled_by(65, n => (if n < 64 { 500 + 64 * i + n } else { 499 }).zero_pad(120))
+      List.filled_by(17, n => (if n < 16 { 500 + 16 * i + n } else { 499 }).zero_pad(120))
     )
   })
 
