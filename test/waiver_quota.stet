@@ -1,17 +1,19 @@
 // Takes one source to its quota for waivers, on a built server that has 1 GB. Everything must still
 // work, for that source and for the others, and after a restart.
 import io
-import ./driver { Admin, check, naming_records }
+import json
+import tasks
+import ./driver { Admin, check, hotel_count, naming_records }
 
 const lux_area: Url = "/standards/chain:0/room/area"
 const room = `{"values":{"area":40}}`
 
 // Returns the administrator. Hotel 0 is in Lux, which is chain 0, and Inn is chain 1.
-fn set_up(hotel_count: Int) -> Admin {
+fn set_up(count: Int) -> Admin {
   admin = driver.log_in()
   admin.add_catalogs()
   admin.add_area()
-  admin.add_hotels(hotel_count)
+  admin.add_hotels(count)
   admin
 }
 
@@ -53,14 +55,63 @@ fn try_another_chains_waivers() {
   message = admin.call("PUT", refused, grant, 409).at("message").text()
   check(message.contains("at all hotels together"), "an administrator meets Inn's quota too")
 
+  exemption = `{"hotel":"0","restriction":"min",` + grant.trim_prefix("\{")
+  inn.put(
+    "/standards/chain:1/amenity/fee",
+    `{"kind":"integer","min":1,"waivers":[` + exemption + "]}",
+    409,
+  )
+  check(
+    inn.get("/standards/chain:1/amenity").at("items").items().count() == 0,
+    "a rule isn't saved without its waiver",
+  )
+
   admin.appoint("paris", "hotel:0").put("/hotels/0/records/room/1", room, 201)
   lux.put("/hotels/0/waivers/{lux.add_rule(lux_area, `{"min":30}`)}", grant, 201)
   _ = inn.call("DELETE", "/hotels/0/waivers/{inns[0]}", "", 204)
   inn.put(refused, grant, 201)
+
+  _ = inn.call("DELETE", refused, "", 204)
+  statuses =
+    tasks.map_index(3, i => Int(inn.send("PUT", "/hotels/{i}/waivers/{inns[899]}", grant).status))
+  check(statuses.sorted() == [201, 409, 409], "one of three grants at once gets the last place")
+  driver.stop(server)
+}
+
+// Returns each grant with how many of it have to fit. The first two are the sizes that README.md
+// promises, and the last is the one that takes the most memory for what it counts.
+fn heaviest_grants() -> List<(Text, Int)> {
+  letters = "abcdefghijklmnopqrstuvwxyz0123456789-_".char_list()
+  short_ids = letters.flat_map(first => letters.map(second => "{first}{second}"))
+  most_values = List.filled_by(1_843, i => i - 99)
+  [
+    (json.object().put("reason", "🏨".repeat(2_000)).put("allow", most_values).finish(), 1_000),
+    (naming_records(50, "🏨".repeat(200)), hotel_count),
+    (json.object().put("reason", "x").put("records", short_ids[..1_025]).finish(), 1_000),
+  ]
+}
+
+fn try_heaviest_grants() {
+  io.remove_tree("data")
+  server = driver.start("1G")
+  admin = set_up(hotel_count)
+  path: Url = "/standards/chain:0/amenity/floor"
+  for (grant, promised) in heaviest_grants() {
+    rule = admin.add_rule(path, `{"kind":"integer","choices":[5000]}`)
+    _ = tasks.map_index(promised, 32, i => admin.put("/hotels/{i}/waivers/{rule}", grant, 201))
+
+    // The 404 is for running out of hotels.
+    more = admin.put_until_refused(grant, [404, 409], i => "/hotels/{promised + i}/waivers/{rule}")
+    eased = admin.call("PUT", path, `{"kind":"integer","choices":[5000,5001]}`, 200)
+    check(eased.at("carried_waivers").items().count() == promised + more, "every waiver is carried")
+    _ = admin.call("DELETE", path, "", 204)
+  }
+
   driver.stop(server)
 }
 
 fn main() {
   try_one_chains_waivers()
   try_another_chains_waivers()
+  try_heaviest_grants()
 }
