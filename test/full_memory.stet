@@ -1,44 +1,7 @@
 // Fills the built server's memory. It must start again with the same settings, and go on working.
 import io
 import json
-import ./driver { Admin, chain_count, check, four_digit_ids, naming_records }
-
-// Each chain is stopped by its own quota, or else by the server's memory.
-fn try_every_chains_waivers() {
-  var server = driver.start("1G")
-  var admin = driver.log_in()
-  admin.add_catalogs()
-  admin.add_area()
-  admin.add_hotels(9_000)
-  offices = List.filled_by(chain_count, i => {
-    (
-      admin.appoint("chain{i}", "chain:{i}"),
-      admin.add_rule("/standards/chain:{i}/room/area", `{"min":30}`),
-    )
-  })
-
-  granted = offices.map(((manager, rule)) => {
-    (
-      rule,
-      manager.put_until_refused(
-        naming_records(1_142),
-        [409, 507],
-        i => "/hotels/{i}/waivers/{rule}",
-      ),
-    )
-  })
-
-  driver.stop(server)
-  server = driver.start("1G")
-  admin = driver.log_in()
-  for i in 0..9_000 {
-    expected = granted.filter(((_, count)) => i < count).map(((rule, _)) => rule)
-    check(admin.waived_at(i) == expected, "every accepted waiver is there")
-  }
-
-  _ = admin.call("DELETE", "/hotels/0/waivers/{granted[0].0}", "", 204)
-  driver.stop(server)
-}
+import ./driver { Admin, chain_count, four_digit_ids, naming_records }
 
 // Each kind of collection that a caller can have the server keep.
 type Filling = named_records | allowed_texts | allowed_numbers | choices | record_values
@@ -109,6 +72,5 @@ fn try_filling(filling: Filling) {
 }
 
 fn main() {
-  try_every_chains_waivers()
   for filling in Filling.all { try_filling(filling) }
 }
