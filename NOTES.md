@@ -2,10 +2,6 @@
 
 ## Open questions
 
-- Should a manager who can't read a hotel's records see its waivers' `needed_by`? Any manager may list
-  waivers, and a chain may grant one before a hotel joins it. But the count tells of the records, and
-  with a chosen `allow` and `records` it would give away their values. So rule 6 wins, and such a
-  manager gets the waivers without `needed_by`.
 - May a value stay in a source's list once it no longer suits the field's kind, as 2.5 doesn't when the
   group makes a decimal an integer? The ticket lets listed values stay, but leaves kinds unchanged. So
   such a list still gets 422 `wrong_kind`, unless it's sent with a `kind` that the source already has.
@@ -82,7 +78,10 @@
 - Chains, countries and record types can be renamed, but not removed.
 - A write that's repeated under its `idempotency-key` gets the first reply. If its sender has since
   lost a post, by dismissal or with a removed hotel, it gets 409. So it does if that reply was over
-  1 MiB, as when it listed some 10,000 to 20,000 waivers.
+  1 MiB, as when it listed some 10,000 to 20,000 waivers. It may also get 409 `already_done` when memory
+  is short, as for a reply of over 2,000 bytes once half is in use. The owner has settled that.
+- Only those who oversee a hotel see its waivers' `needed_by`, even in the reply to their own grant,
+  since a count tells of the hotel's records. The owner has settled that, and the next line too.
 - A repeated grant has the `needed_by` of its first reply, which was exact when it was granted. That's
   left out if its sender no longer oversees the hotel, as when it has been rebranded or removed.
 - An administrator can't dismiss themselves, so there's always one.

@@ -194,6 +194,8 @@ right question, acts on the answer and sends it is only tested.
   no hotel a clash, in its own chain or any other. This leaves out waivers that are sent with the
   change, which may go less far than the ones they replace. That waivers are carried when the same
   change tightens or adds another rule is only tested.
+- A move ends exactly the hotel's waivers from the chain or country that it leaves. Those are the ones
+  that are worked out for a preview of the same move, and for the move's reply.
 - A waiver's count is exactly the number of the hotel's saved records, of its rule's type, that break
   the rule as it's set and meet it with the waiver. If the waiver ends, only those records can break a
   further rule.
@@ -227,9 +229,10 @@ never comes to mean another restriction; a waiver has a hotel and a rule; and th
 - That a change is also refused when its source's rules and the group's clash before any waiver, even
   if no hotel is affected.
 - Who may appoint or dismiss an administrator, and who may read standards and waivers.
-- Which waivers end when a hotel moves, and which ones a reply lists as carried or ended.
-- Which `allow` and `records` are refused, and that each source's room for waivers is its own.
+- Which waivers the reply to a rule change lists as carried or ended.
+- Which `allow` and `records` are refused, and that each source's quotas for waivers are its own.
 - That each count in a reply is on the right waiver.
+- That the server starts again on whatever it accepted, and how much memory and time the quotas need.
 - What a repeated write gets, and what survives crashes and simultaneous changes.
 
 The broadest tests are these:
@@ -239,6 +242,9 @@ The broadest tests are these:
 - src/access.tests checks that an outsider is sent the same bytes by every route, whether or not
   another hotel has a record.
 - test/heavy_waivers.stet, test/crowded_hotel.stet, test/bulky_rules.stet, test/varied_allowances.stet,
-  test/widest_waivers.stet, test/needed_waivers.stet and the scripts in slow/ run the server at its quotas.
+  test/widest_waivers.stet, test/needed_waivers.stet, test/largest_standard.stet and the scripts in slow/
+  run the server at its quotas.
+- test/waiver_quota.stet, test/twelve_chains.stet and test/full_memory.stet run it under a memory limit,
+  and restart it there.
 
 NOTES.md has the decisions that the spec left open. To read the code, start at src/rules.stet.

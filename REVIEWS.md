@@ -1,5 +1,8 @@
 # Reviews
 
+The ticket "Five faults" has since fixed both the failing standard and the restart, and dealt with
+questions 1, 2, 4, 6 and 7 and the repeated write. Questions 3 and 5 are still open.
+
 ## 2027-01-08, at f71ef3e
 
 One bug, which shows only near the quotas. No wrong verdict, wrong count, lost write or leak was found.
