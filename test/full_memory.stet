@@ -8,7 +8,6 @@ type Filling = named_records | allowed_texts | allowed_numbers | choices | recor
 
 // Just past a power of two, a collection that has grown by doubling has the most spare room.
 const item_count = 257
-const hotel_count = 1_000
 
 fn Filling.body(self) -> Text {
   texts = four_digit_ids(item_count)
@@ -41,7 +40,7 @@ fn Filling.prepare(self, admin: Admin) -> List<Text> {
 fn Filling.path(self, rules: [Text], i: Int) -> Url {
   match self {
     :choices => "/standards/chain:{i % chain_count}/amenity/list{i}"
-    :record_values => "/hotels/{i % hotel_count}/records/amenity/{i}"
+    :record_values => "/hotels/0/records/amenity/{i}"
     else => "/hotels/{i / chain_count}/waivers/{rules[i % chain_count]}"
   }
 }
@@ -58,16 +57,25 @@ fn try_filling(filling: Filling) {
   admin = driver.log_in()
   admin.add_catalogs()
   admin.add_area()
-  admin.add_hotels(hotel_count)
-  _ = admin.appoint("paris", "hotel:0")
+  admin.add_hotels(1_000)
+  manager = admin.appoint("paris", "hotel:0")
+  person = manager.get("/me").at("id").text()
+  for i in 0..chain_count { admin.put("/people/{person}/posts/chain:{i}", "", 204) }
   rules = filling.prepare(admin)
-  count = admin.put_until_refused(filling.body(), [507], i => filling.path(rules, i))
-  for i in count - count / 10..count { _ = admin.call("DELETE", filling.path(rules, i), "", 204) }
+  count = manager.put_until_refused(filling.body(), [507], i => filling.path(rules, i))
+  kept = count - count / 10
+  for i in kept..count { _ = admin.call("DELETE", filling.path(rules, i), "", 204) }
   save_room(1)
 
   driver.stop(server)
   server = driver.start("160M")
   save_room(2)
+
+  // An administrator's changes may go on into the server's reserve.
+  _ = admin.put_until_refused(filling.body(), [507], i => filling.path(rules, kept + i))
+  driver.stop(server)
+  server = driver.start("160M")
+  _ = driver.log_in().call("DELETE", filling.path(rules, 0), "", 204)
   driver.stop(server)
 }
 
