@@ -114,20 +114,7 @@ pub fn end_on_move(edit state: State, hotel_id: Str, from: Placement, to: Placem
   }
 
   ended = ended_by_move(state, hotel_id, from, to)
-  for count, rule_id in ended {
-    invariant every hotel: Text, id: Text {
-      identical(
-        state.waivers.row((hotel, id)),
-        if hotel == hotel_id and ended[..count].has(id) {
-          none
-        } else {
-          (old state.waivers).row((hotel, id))
-        },
-      )
-    }
-
-    state.waivers.remove((hotel_id, rule_id))
-  }
+  for rule_id in ended { state.waivers.remove((hotel_id, rule_id)) }
 
   ended
 }
