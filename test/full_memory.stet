@@ -6,16 +6,19 @@ import ./driver { Admin, chain_count, four_digit_ids, naming_records }
 // Each kind of collection that a caller can have the server keep.
 type Filling = named_records | allowed_texts | allowed_numbers | choices | record_values
 
-// Just past a power of two, a collection that has grown by doubling has the most spare room.
-const item_count = 257
+// Just past a power of two, a collection that has grown by doubling has the most spare room. A rule
+// can't list over 500.
+fn Filling.size(self) -> Int {
+  if self is :choices { 257 } else { 1_025 }
+}
 
 fn Filling.body(self) -> Text {
-  texts = four_digit_ids(item_count)
+  texts = four_digit_ids(@size())
   grant = json.object().put("reason", "x")
   match self {
-    :named_records => naming_records(item_count)
+    :named_records => naming_records(@size())
     :allowed_texts => grant.put("allow", texts).finish()
-    :allowed_numbers => grant.put("allow", List.filled_by(item_count, i => i)).finish()
+    :allowed_numbers => grant.put("allow", List.filled_by(@size(), i => i)).finish()
     :choices => json.object().put("kind", "text").put("choices", texts).finish()
     :record_values => json.object().put("values", Map.of(texts, name => (name, name))).finish()
   }
@@ -23,8 +26,10 @@ fn Filling.body(self) -> Text {
 
 // Adds the fields that a record needs, and returns a rule of each chain's to waive.
 fn Filling.prepare(self, admin: Admin) -> List<Text> {
-  for name in four_digit_ids(item_count) {
-    admin.put("/standards/group/amenity/{name}", `{"kind":"text"}`, 200)
+  if self is :record_values {
+    for name in four_digit_ids(@size()) {
+      admin.put("/standards/group/amenity/{name}", `{"kind":"text"}`, 200)
+    }
   }
 
   demands = if self is :allowed_numbers {
@@ -57,7 +62,7 @@ fn try_filling(filling: Filling) {
   admin = driver.log_in()
   admin.add_catalogs()
   admin.add_area()
-  admin.add_hotels(1_000)
+  admin.add_hotels(300)
   manager = admin.appoint("paris", "hotel:0")
   person = manager.get("/me").at("id").text()
   for i in 0..chain_count { admin.put("/people/{person}/posts/chain:{i}", "", 204) }
