@@ -141,6 +141,8 @@ for waivers takes up to 210 MB, and easing a rule needs up to 300 MB more while 
 1 GB serves one such source with room to spare. Add 280 MB for each further one, since writes that add
 data get 507 once three quarters of the limit is in use. An administrator's go on a little longer, and
 managers then can't log in until something is removed. A restart needs no more memory than the data had.
+A source that was over its quota before there was one needs more in proportion, and until there's that
+much to spare, easing its rule gets 503 or 507.
 
 ## What's proved, and what isn't
 
@@ -168,8 +170,8 @@ right question, acts on the answer and sends it is only tested.
 - A chain's or a country's change counts as widening exactly when it calls a field optional that the
   group requires, or has a new restriction that allows a value which the group's forbids. A fixed
   value, or a value that's added to a list, is compared with every group rule, and one that stays in the
-  source's list with none. A minimum, a maximum or a kind is compared only with
-  the group's rule of the same sort.
+  source's list with none. A minimum, a maximum or a kind is compared only with the group's rule of the
+  same sort.
 
 *Clashes*
 

@@ -20,7 +20,7 @@ pub const hotel_wide = http.Options { cpu: 30s }
 // default's 256 MiB to make.
 pub const whole_standard = http.Options { ..hotel_wide, memory: 512 << 20 }
 
-// Carried waivers are saved again in full, which can come to 1 GB. A change only
-// rewrites or removes what's stored already, beyond its own small body, so the quotas are what
-// limit its size.
+// Carried waivers are saved again in full, and a source may have more than its quota from before
+// there was one. A change only rewrites or removes what's stored already, beyond its own small
+// body, so it needs no limit of its own.
 pub const storage = saved_state.Options { max_change_bytes: system.no_limit }
