@@ -1,11 +1,5 @@
 # Notes
 
-## Open questions
-
-- May a value stay in a source's list once it no longer suits the field's kind, as 2.5 doesn't when the
-  group makes a decimal an integer? The ticket lets listed values stay, but leaves kinds unchanged. So
-  such a list still gets 422 `wrong_kind`, unless it's sent with a `kind` that the source already has.
-
 ## Rules that must always hold
 
 1. A chain or a country can only narrow what the group allows. None gives a hotel a value that the
@@ -60,7 +54,12 @@
 - A chain's or a country's change is refused if its rules and the group's clash, before any waiver,
   even when no hotel is affected. So is the group's, if its own rules clash. That clash lists no
   hotels. The group may still make a rule that clashes with a source whose hotels it doesn't affect.
-  That source may then loosen its rules though the clash remains, if it adds or tightens none.
+- While a source's rules clash with the group's, a change that leaves the clash is accepted only if it
+  makes at least one rule looser, and has nothing else that's new. Just dropping a rule or resending
+  them gets 409.
+- A listed value that no longer suits the field's kind gets 422 `wrong_kind`, as 2.5 does once the group
+  has made a decimal an integer. It may stay if the list is sent with a `kind` that it suits, and that
+  the source already has.
 - A clash lists every hotel that inherits all its rules and can't meet them, given its waivers, so one
   hotel may be in several. It may have other clashes on that field, which are shown once these are
   mended. Each of a clash's rules is needed to show it in at least one of its hotels.
