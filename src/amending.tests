@@ -2,18 +2,11 @@
 import json
 import server/scenarios { Reply, TestClient, kill, start, wait }
 import ./scenes {
-  demand, id_of, manager, place_hotel, put_room, rules_at, set_up_group, waive, waive_partly,
+  demand, id_of, manager, place_hotel, put_room, rules_at, set_up_area, waive, waive_partly,
   with_server,
 }
 
 with scenarios
-
-fn set_up_area() -> TestClient {
-  admin = set_up_group()
-  area = `{"kind":"decimal","required":true,"min":10}`
-  expect demand(admin, "group", "area", area).status() == 200
-  admin
-}
 
 // Sets Lux's rules on a field, and waives them all for one hotel.
 fn demand_and_waive(client: TestClient, field: Str, demands: Str, hotel: Str) -> Reply {

@@ -9,7 +9,7 @@ import ./scenes {
   waive_partly, with_server,
 }
 
-fn with_group(scene: fn()) {
+fn with_room_rules(scene: fn()) {
   with_server(() => {
     admin = set_up_rooms()
     expect demand(admin, "chain:inn", "bed", `{"choices":["king"]}`).status() == 200
@@ -82,7 +82,7 @@ fn set_up_hotel(name: Str) -> Customer {
 
 test "each route keeps hotels apart" with scenarios {
   set_time_limit(5m)
-  access_test.run(with_group, set_up_hotel, [
+  access_test.run(with_room_rules, set_up_hotel, [
     :shared("GET /chains"),
     :shared("GET /countries"),
     :shared("GET /types"),
@@ -95,7 +95,7 @@ test "each route keeps hotels apart" with scenarios {
 }
 
 test "no sequence of requests breaks a rule" (seed: request_search.Seed) with scenarios {
-  request_search.run(with_group, seed, set_up_hotel)
+  request_search.run(with_room_rules, seed, set_up_hotel)
 }
 
 test "whatever fails, a rule and its waivers are saved together, and are kept once acknowledged"

@@ -3,24 +3,10 @@ import json
 import tasks
 import server/scenarios { Reply, TestClient, kill, start }
 import ./scenes {
-  demand, manager, place_hotel, put_room, rule_id, set_up_group, waive, waive_partly, with_server,
+  Group, demand, manager, place_hotel, put_room, rule_id, waive, waive_partly, with_lux_minimum,
 }
 
 with scenarios
-
-// The group requires an area of 10, and Lux one of 30. `large` is the id of Lux's rule.
-data Group { admin: TestClient, lux: TestClient, large: Text }
-
-fn with_group(scene: fn(Group)) {
-  with_server(() => {
-    admin = set_up_group()
-    area = `{"kind":"decimal","required":true,"min":10}`
-    expect demand(admin, "group", "area", area).status() == 200
-    lux = manager(admin, "ann", "chain:lux")
-    large = demand(lux, "chain:lux", "area", `{"min":30}`).text_at("rules.0.id")
-    scene(Group { admin, lux, large })
-  })
-}
 
 // Saves new rooms with these areas, numbered from 101.
 fn Group.add_rooms(self, hotel: Str, areas: [Str]) {
@@ -40,7 +26,7 @@ fn Group.needed_by(self, hotel: Str, rule: Str) -> Int {
 }
 
 test "a count follows the records, and a waiver that none needs stays" {
-  with_group(group => {
+  with_lux_minimum(group => {
     granted = waive(group.lux, "paris", group.large)
     expect granted.status() == 201 and granted.int_at("needed_by") == 0
     group.add_rooms("paris", ["22", "29.9", "30"])
@@ -54,7 +40,7 @@ test "a count follows the records, and a waiver that none needs stays" {
 }
 
 test "a replaced waiver counts only the records that it covers and lets through" {
-  with_group(group => {
+  with_lux_minimum(group => {
     expect waive(group.lux, "paris", group.large).status() == 201
     group.add_rooms("paris", ["22", "29.9", "30"])
     for (scope, count) in [
@@ -70,7 +56,7 @@ test "a replaced waiver counts only the records that it covers and lets through"
 }
 
 test "each waiver is judged by its own rule alone" {
-  with_group(group => {
+  with_lux_minimum(group => {
     least = rule_id(group.admin, "group", "area", "min")
     expect waive(group.admin, "paris", least).status() == 201
     expect waive(group.lux, "paris", group.large).status() == 201
@@ -86,7 +72,7 @@ test "each waiver is judged by its own rule alone" {
 }
 
 test "a missing value needs only a waiver of required, and another type's record needs none" {
-  with_group(group => {
+  with_lux_minimum(group => {
     required = rule_id(group.admin, "group", "area", "required")
     expect waive(group.admin, "paris", required).status() == 201
     expect waive(group.lux, "paris", group.large).status() == 201
@@ -102,7 +88,7 @@ test "a missing value needs only a waiver of required, and another type's record
 }
 
 test "a carried waiver is counted by its eased rule, and a standard shows no count" {
-  with_group(group => {
+  with_lux_minimum(group => {
     expect waive_partly(group.lux, "paris", group.large, `"allow":22`).status() == 201
     group.add_rooms("paris", ["22", "26", "29"])
     expect group.needed_by("paris", group.large) == 3
@@ -122,7 +108,7 @@ test "a carried waiver is counted by its eased rule, and a standard shows no cou
 }
 
 test "each hotel counts its own records" {
-  with_group(group => {
+  with_lux_minimum(group => {
     all_beds = `{"kind":"text","choices":["king","twin","futon"]}`
     expect demand(group.admin, "group", "bed", all_beds).status() == 200
     beds =
@@ -146,7 +132,7 @@ test "each hotel counts its own records" {
 }
 
 test "a waiver ahead of a rebranding is counted as though its rule bound the hotel" {
-  with_group(group => {
+  with_lux_minimum(group => {
     group.add_rooms("osaka", ["24", "21", "35"])
     granted = waive_partly(group.admin, "osaka", group.large, `"allow":22`)
     expect granted.status() == 201 and granted.int_at("needed_by") == 1
@@ -162,7 +148,7 @@ test "a waiver ahead of a rebranding is counted as though its rule bound the hot
 }
 
 test "a repeated grant has its first count, for as long as its sender oversees the hotel" {
-  with_group(group => {
+  with_lux_minimum(group => {
     expect waive(group.lux, "paris", group.large).status() == 201
     group.add_rooms("paris", ["22"])
     lux = group.lux.with_header("idempotency-key", "once")
@@ -182,7 +168,7 @@ test "a repeated grant has its first count, for as long as its sender oversees t
 }
 
 test "a grant that's made while its hotel is rebranded has a count only if it came first" {
-  with_group(group => {
+  with_lux_minimum(group => {
     expect waive(group.lux, "paris", group.large).status() == 201
     group.add_rooms("paris", ["22", "29"])
     replies = simulate(only: [], () => tasks.map_index(3, i => match i {
@@ -198,7 +184,7 @@ test "a grant that's made while its hotel is rebranded has a count only if it ca
 }
 
 test "only those who oversee a hotel are shown its counts" {
-  with_group(group => {
+  with_lux_minimum(group => {
     expect waive(group.lux, "paris", group.large).status() == 201
     group.add_rooms("paris", ["22"])
     for (name, post, oversees) in [

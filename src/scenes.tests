@@ -58,6 +58,27 @@ pub fn set_up_rooms() -> TestClient {
   admin
 }
 
+// Like `set_up_group`, and the group requires an area of at least 10.
+pub fn set_up_area() -> TestClient {
+  admin = set_up_group()
+  area = `{"kind":"decimal","required":true,"min":10}`
+  expect demand(admin, "group", "area", area).status() == 200
+  admin
+}
+
+// `lux` is Lux's manager, and `large` is the id of Lux's minimum.
+pub data Group { admin: TestClient, lux: TestClient, large: Text }
+
+// Runs a scene after `set_up_area`, once Lux has set a minimum area of 30.
+pub fn with_lux_minimum(scene: fn(Group)) {
+  with_server(() => {
+    admin = set_up_area()
+    lux = manager(admin, "ann", "chain:lux")
+    large = demand(lux, "chain:lux", "area", `{"min":30}`).text_at("rules.0.id")
+    scene(Group { admin, lux, large })
+  })
+}
+
 // Describes a rule in a reply, as in "chain:lux min 30".
 pub fn rule_at(reply: Reply, path: Str) -> Text {
   (source, restriction) = (reply.text_at("{path}.source"), reply.text_at("{path}.restriction"))

@@ -3,25 +3,11 @@ import json
 import tasks
 import server/scenarios { Reply, TestClient, kill, start, wait }
 import ./scenes {
-  demand, manager, place_hotel, put_room, rule_id, rules_at, set_up_group, waive, waive_partly,
-  with_server,
+  Group, demand, manager, place_hotel, put_room, rule_id, rules_at, waive, waive_partly,
+  with_lux_minimum,
 }
 
 with scenarios
-
-// The group requires an area of 10, and Lux one of 30. `large` is the id of Lux's rule.
-data Group { admin: TestClient, lux: TestClient, large: Text }
-
-fn with_group(scene: fn(Group)) {
-  with_server(() => {
-    admin = set_up_group()
-    area = `{"kind":"decimal","required":true,"min":10}`
-    expect demand(admin, "group", "area", area).status() == 200
-    lux = manager(admin, "ann", "chain:lux")
-    large = demand(lux, "chain:lux", "area", `{"min":30}`).text_at("rules.0.id")
-    scene(Group { admin, lux, large })
-  })
-}
 
 fn Group.ease(self, hotel: Str, scope: Str) -> Reply { waive_partly(@lux, hotel, @large, scope) }
 
@@ -44,7 +30,7 @@ fn broken(refused: Reply) -> Text {
 fn as_in_standard(granted: Reply) -> Text { "[" + granted.body.replace(`,"needed_by":0`, "") + "]" }
 
 test "an allowance is another bound, and other rules still bind" {
-  with_group(group => {
+  with_lux_minimum(group => {
     granted = group.ease("paris", `"allow":22`)
     expect granted.status() == 201 and granted.json_at("allow") == "22"
     expect not granted.body.contains("records")
@@ -68,7 +54,7 @@ test "an allowance is another bound, and other rules still bind" {
 }
 
 test "a waiver covers only the records that it names, saved or not" {
-  with_group(group => {
+  with_lux_minimum(group => {
     granted = group.ease("paris", `"allow":22,"records":["101","102"]`)
     expect granted.json_at("records") == `["101","102"]`
     expect broken(group.save("paris", "101", "20")) == "chain:lux min 30 22"
@@ -93,7 +79,7 @@ test "a waiver covers only the records that it names, saved or not" {
 }
 
 test "an allowance adds values to a list or a fixed value" {
-  with_group(group => {
+  with_lux_minimum(group => {
     for (source, demands) in [
       ("group", `{"kind":"text","choices":["king","twin","futon","bunk"]}`),
       ("chain:lux", `{"choices":["king","twin"]}`),
@@ -120,7 +106,7 @@ test "an allowance adds values to a list or a fixed value" {
 }
 
 test "an allowance clears a clash only if it leaves every record a value" {
-  with_group(group => {
+  with_lux_minimum(group => {
     expect group.ease("paris", `"allow":22`).status() == 201
     for (most, hotels) in [("25", `["nice"]`), ("20", `["nice","paris"]`)] {
       refused = demand(group.admin, "country:fr", "area", `{"max":` + most + "}")
@@ -144,7 +130,7 @@ test "an allowance clears a clash only if it leaves every record a value" {
 }
 
 test "a preview judges each record by the waivers that cover it" {
-  with_group(group => {
+  with_lux_minimum(group => {
     for (id, area) in [("1", "24"), ("2", "21"), ("3", "24")] {
       expect group.save("osaka", id, area).status() == 201
     }
@@ -170,7 +156,7 @@ test "a preview judges each record by the waivers that cover it" {
 fn ids_through(last: Int) -> Text { json.encode(List.filled_by(last - 999, i => "{1000 + i}")) }
 
 test "a scope that's malformed, too large, of the wrong kind or no looser is refused" {
-  with_group(group => {
+  with_lux_minimum(group => {
     for (scope, status, code) in [
       (`"allow":30`, 422, "not_looser"),
       (`"allow":32`, 422, "not_looser"),
@@ -203,7 +189,7 @@ test "a scope that's malformed, too large, of the wrong kind or no looser is ref
 }
 
 test "only the size limits an allowance's list" {
-  with_group(group => {
+  with_lux_minimum(group => {
     floor = demand(group.lux, "chain:lux", "floor", `{"kind":"integer","fixed":0}`)
     for (last, status) in [(2_598, 201), (2_599, 400)] {
       allow = `"allow":` + json.encode(List.filled_by(last - 999, i => 1000 + i))
@@ -213,7 +199,7 @@ test "only the size limits an allowance's list" {
 }
 
 test "a waiver of required may name records, but has no allowance" {
-  with_group(group => {
+  with_lux_minimum(group => {
     required = rule_id(group.admin, "group", "area", "required")
     expect waive_partly(group.admin, "paris", required, `"allow":0`).text_at("error")
       == "wrong_kind"
@@ -241,7 +227,7 @@ fn Group.terms_of_waiver(self) -> List<Text> {
 }
 
 test "a scope that's sent with a rule is carried unchanged, even past its allowance" {
-  with_group(group => {
+  with_lux_minimum(group => {
     expect group.send_with_waiver(35, `"allow":22,"records":["101"]`).status() == 200
     granted = group.terms_of_waiver()
     expect granted[..3] == [Text("22"), `["101"]`, `"Listed"`]
@@ -264,7 +250,7 @@ test "a scope that's sent with a rule is carried unchanged, even past its allowa
 }
 
 test "a waiver that's refused takes the rule that it was sent with along" {
-  with_group(group => {
+  with_lux_minimum(group => {
     expect group.send_with_waiver(35, `"allow":36`).text_at("error") == "not_looser"
     expect group.send_with_waiver(35, `"allow":[22]`).text_at("error") == "wrong_kind"
     for scope in [`"records":[]`, `"records":` + ids_through(2142), `"alow":22`] {
@@ -278,7 +264,7 @@ test "a waiver that's refused takes the rule that it was sent with along" {
 
 test "a waiver that's sent with an unchanged or a looser rule can't leave a clash" {
   least = each(30, 28)
-  with_group(group => {
+  with_lux_minimum(group => {
     for hotel in ["paris", "nice"] { expect waive(group.lux, hotel, group.large).status() == 201 }
     expect demand(group.admin, "country:fr", "area", `{"max":25}`).status() == 200
     refused = group.send_with_waiver(least, `"allow":26`)
@@ -288,7 +274,7 @@ test "a waiver that's sent with an unchanged or a looser rule can't leave a clas
 }
 
 test "a clash that takes more rules to show in one hotel lists all that can't meet them" {
-  with_group(group => {
+  with_lux_minimum(group => {
     beds = `{"kind":"text","choices":["king","twin"]}`
     listed = demand(group.admin, "group", "bed", beds).text_at("rules.1.id")
     king = demand(group.lux, "chain:lux", "bed", `{"fixed":"king"}`).text_at("rules.0.id")
@@ -310,7 +296,7 @@ test "a clash that takes more rules to show in one hotel lists all that can't me
 }
 
 test "of a smaller allowance and a new rule that clash only together, one is refused" {
-  with_group(group => {
+  with_lux_minimum(group => {
     for hotel in ["paris", "nice"] { expect group.ease(hotel, `"allow":22`).status() == 201 }
     replies = simulate(only: [], () => tasks.map_index(2, i => match i {
       0 => group.ease("paris", `"allow":26`)
