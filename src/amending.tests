@@ -3,7 +3,7 @@ import json
 import server/scenarios { Reply, TestClient, kill, start, wait }
 import ./scenes {
   demand, id_of, manager, place_hotel, put_room, rules_at, set_up_area, waive, waive_partly,
-  with_server,
+  with_lux_minimum, with_server,
 }
 
 with scenarios
@@ -141,6 +141,60 @@ test "a waived rule that the group has since contradicted can be loosened, but n
     refused = demand(admin, "chain:lux", "area", `{"min":27,"max":24}`)
     expect refused.status() == 409 and refused.json_at("clashes.0.hotels") == "[]"
     expect place_hotel(admin, "osaka", "lux", "jp").status() == 409
+  })
+}
+
+test "a source that the group has contradicted may loosen a rule, but not just drop or resend one" {
+  with_lux_minimum(group => {
+    admin = group.admin
+    expect admin.put("/chains/new", `{"name":"No hotels yet"}`).status() == 201
+    expect demand(admin, "chain:new", "area", `{"min":20,"max":30}`).status() == 200
+    raised = `{"kind":"decimal","required":true,"min":40}`
+    expect demand(admin, "group", "area", raised).status() == 200
+    for demands in [`{"max":30}`, `{"min":20,"max":30}`] {
+      refused = demand(admin, "chain:new", "area", demands)
+      expect refused.status() == 409 and refused.text_at("error") == "clash"
+      expect refused.int_at("clashes.size") == 1 and refused.json_at("clashes.0.hotels") == "[]"
+    }
+
+    expect demand(admin, "chain:new", "area", `{"max":31}`).status() == 200
+    expect admin.delete("/standards/chain:new/room/area").status() == 204
+  })
+}
+
+test "a withdrawn rule's waivers don't come back when it's set again" {
+  with_lux_minimum(group => {
+    expect waive(group.lux, "paris", group.large).status() == 201
+    expect put_room(group.admin, "paris", "101", `{"area":22}`).status() == 201
+    expect group.lux.delete("/standards/chain:lux/room/area").status() == 204
+    expect group.lux.get("/hotels/paris/waivers").json_at("items") == "[]"
+
+    again = demand(group.lux, "chain:lux", "area", `{"min":30}`)
+    expect again.text_at("rules.0.id") != group.large
+    expect again.json_at("carried_waivers") == "[]" and again.json_at("ended_waivers") == "[]"
+    expect group.lux.get("/hotels/paris/failing-records").text_at("items.0.id") == "101"
+    expect waive(group.lux, "paris", group.large).status() == 404
+  })
+}
+
+test "a listed value that no longer suits the field's kind may stay only with the source's own kind" {
+  with_lux_minimum(group => {
+    admin = group.admin
+    for (source, demands) in [
+      ("group", `{"kind":"decimal"}`),
+      ("chain:lux", `{"choices":[1,2.5]}`),
+      ("country:fr", `{"kind":"decimal","choices":[1,2.5]}`),
+      ("group", `{"kind":"integer"}`),
+    ] {
+      expect demand(admin, source, "baths", demands).status() == 200
+    }
+
+    refused = demand(admin, "chain:lux", "baths", `{"choices":[1,2.5,3]}`)
+    expect refused.status() == 422 and refused.text_at("error") == "wrong_kind"
+    with_kind = `{"kind":"decimal","choices":[1,2.5,3]}`
+    expect_widens(demand(admin, "chain:lux", "baths", with_kind))
+    expect demand(admin, "country:fr", "baths", with_kind).status() == 200
+    expect admin.get("/hotels/paris/standards/room").json_at("fields.baths.choices") == "[1]"
   })
 }
 

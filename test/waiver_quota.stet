@@ -39,6 +39,30 @@ fn try_one_chains_waivers() {
   driver.stop(server)
 }
 
+// Each of these grants counts as 33,319 bytes, so just 1,800 fit.
+fn try_the_last_place() {
+  io.remove_tree("data")
+  server = driver.start("1G")
+  admin = set_up(0)
+  _ = tasks.map_index(1_801, 32, i => admin.put("/hotels/{i}", driver.hotel(0, 0), 201))
+  lux = admin.appoint("lux", "chain:0")
+  luxs = lux.add_rule(lux_area, `{"min":30}`)
+  grant = naming_records(1_142)
+  for i in 0..1_800 { lux.put("/hotels/{i}/waivers/{luxs}", grant, 201) }
+
+  last: Url = "/hotels/1800/waivers/{luxs}"
+  check(
+    lux.call("PUT", last, grant, 409).at("message").text()
+      == "A source's waivers can take 60,000,000 bytes, at all hotels together.",
+    "the refusal gives the quota",
+  )
+
+  lux.put("/hotels/0/waivers/{luxs}", grant, 200)
+  _ = admin.call("DELETE", "/hotels/0", "", 204)
+  lux.put(last, grant, 201)
+  driver.stop(server)
+}
+
 fn try_another_chains_waivers() {
   io.remove_tree("data")
   server = driver.start("1G")
@@ -112,6 +136,7 @@ fn try_heaviest_grants() {
 
 fn main() {
   try_one_chains_waivers()
+  try_the_last_place()
   try_another_chains_waivers()
   try_heaviest_grants()
 }

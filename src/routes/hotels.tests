@@ -1,7 +1,7 @@
 import server/scenarios
 import ../scenes {
   demand, manager, place_hotel, put_room, rule_id, set_up_group, set_up_rooms, waive, waive_partly,
-  with_server,
+  with_lux_minimum, with_server,
 }
 
 test "a hotel needs a known country, and a known chain or none" with scenarios {
@@ -68,5 +68,27 @@ test "a preview and a move list the waivers that the move ends" with scenarios {
     expect moved.status() == 200 and moved.json_at("ended_waivers") == osakas([luxs, japans])
     left = admin.get("/hotels/osaka/waivers")
     expect left.int_at("items.size") == 1 and left.text_at("items.0.rule.id") == groups
+  })
+}
+
+test "a move that's refused ends no waiver, and unbranding ends just the chain's" with scenarios {
+  with_lux_minimum(group => {
+    admin = group.admin
+    expect demand(admin, "country:jp", "area", `{"max":25}`).status() == 200
+    inns = demand(admin, "chain:inn", "area", `{"min":15}`).text_at("rules.0.id")
+    expect waive(admin, "osaka", inns).status() == 201
+
+    preview = admin.get("/hotels/osaka/rebranding/lux")
+    expect preview.json_at("can_rebrand") == "false"
+    expect preview.json_at("ended_waivers") == osakas([inns])
+    refused = place_hotel(admin, "osaka", "lux", "jp")
+    expect refused.status() == 409 and refused.text_at("error") == "clash"
+    expect admin.get("/hotels/osaka/waivers").text_at("items.0.rule.id") == inns
+
+    expect waive(group.lux, "osaka", group.large).status() == 201
+    unbranded = admin.put("/hotels/osaka", `{"name":"Osaka","chain":null,"country":"jp"}`)
+    expect unbranded.status() == 200 and unbranded.json_at("ended_waivers") == osakas([inns])
+    left = admin.get("/hotels/osaka/waivers")
+    expect left.int_at("items.size") == 1 and left.text_at("items.0.rule.id") == group.large
   })
 }

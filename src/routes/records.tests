@@ -1,7 +1,8 @@
 import tasks
 import server/scenarios
 import ../scenes {
-  demand, manager, place_hotel, put_room, rules_at, set_up_group, set_up_rooms, waive, with_server,
+  demand, manager, place_hotel, put_room, rules_at, set_up_group, set_up_rooms, waive,
+  with_lux_minimum, with_server,
 }
 
 with scenarios
@@ -38,6 +39,22 @@ test "a record may have any field that some source defines" {
     expect put_room(admin, "osaka", "1", room).json_at("fields") == `["safe"]`
     expect demand(admin, "chain:lux", "safe", `{"kind":"boolean"}`).status() == 200
     expect put_room(admin, "osaka", "1", room).status() == 201
+  })
+}
+
+test "a record keeps a withdrawn field, but can't be saved with it again" {
+  with_lux_minimum(group => {
+    admin = group.admin
+    expect demand(group.lux, "chain:lux", "note", `{"kind":"text"}`).status() == 200
+    expect put_room(admin, "paris", "101", `{"area":31,"note":"Quiet"}`).status() == 201
+    expect group.lux.delete("/standards/chain:lux/room/note").status() == 204
+    expect admin.get("/hotels/paris/records/room/101").text_at("values.note") == "Quiet"
+    expect admin.get("/hotels/paris/failing-records").json_at("items") == "[]"
+
+    refused = put_room(admin, "paris", "101", `{"area":32,"note":"Quiet"}`)
+    expect refused.status() == 422 and refused.text_at("error") == "unknown_fields"
+    expect refused.json_at("fields") == `["note"]`
+    expect put_room(admin, "paris", "101", `{"area":32}`).status() == 200
   })
 }
 
