@@ -10,11 +10,6 @@ import ./values { Value }
 // A room, an amenity or the like, with its values by field.
 pub data Record { values: Map<Slug, Value> }
 
-// What it counts for in its hotel's quota.
-pub fn Record.weight(self) -> Int {
-  @values.map((name, value) => name.size + value.weight()).sum()
-}
-
 // Under this id, it leaves out a required field, or has a value there that neither the rule nor its
 // waiver allows.
 pub spec fn Record.breaks(self, id: Str, rule: Rule, waiver: Scope?) -> Bool {

@@ -50,15 +50,6 @@ pub fn Restriction.aspect(self) -> Aspect {
   }
 }
 
-// The weight of the values that it lists or fixes.
-pub fn Restriction.weight(self) -> Int {
-  match self {
-    :choices(listed) => listed.map(choice => choice.weight()).sum()
-    :fixed(only) => only.weight()
-    :kind(_) | :required | :min(_) | :max(_) => 0
-  }
-}
-
 pub data Field { record_type: Slug, name: Slug }
 
 // One restriction on one field. A rule is never edited: another restriction is another rule.

@@ -28,17 +28,6 @@ pub Scope is StandIn {
 
 pub fn Scope.is_whole(self) -> Bool { @allow is none and @records is none }
 
-// What its lists count for in a quota. That's worked out whenever a waiver is stored, loaded or
-// removed, so unlike `Value.weight` it writes no JSON.
-pub fn Scope.weight(self) -> Int {
-  var weight = @records?.map(id => 25 + id.size).sum() else 0
-  if @allow is some(:values(extra)) {
-    weight += extra.map(value => if value is :text(text) { 25 + text.size } else { 25 }).sum()
-  }
-
-  weight
-}
-
 pub fn Scope.covers(self, record: Str?) -> Bool {
   named = @records else return true
   record is some(id) and named.has(id)

@@ -1,5 +1,5 @@
 // The stored data, and the rules that every change to it has to pass.
-part privacy
+part privacy, quotas
 
 import error
 import server/http
@@ -12,9 +12,10 @@ import ./inheritance { Placement, Waived }
 import ./names { Reason, Slug, Title }
 import ./narrowing { is_wider, widens }
 import ./posts { Post }
-import ./rules { Field, Rule, Source, is_among }
+import ./rules { Field, Restriction, Rule, Source, is_among }
 import ./scopes { Scope, is_lifted }
 import ./soundness { adds_no_clash, is_one_change, is_sound }
+import ./values { Value }
 
 // The lists of things that have only an id and a name.
 pub type Catalog = chains | countries | types
@@ -23,9 +24,6 @@ pub data Entry { name: Title }
 pub data Hotel { name: Title, placement: Placement }
 pub data Appointment {}
 pub data Waiver { reason: Reason, granted_by: Text, granted_at: Moment, scope: Scope = Scope {} }
-
-// What it counts for in its source's quota.
-fn Waiver.weight(self) -> Int { 200 + @reason.size + @scope.weight() }
 
 pub data ByPost { post: store.Index<Text> }
 
@@ -43,7 +41,7 @@ pub RuleIndexes is store.Indexes<Text, Rule> {
   fn add_keys(edit self, _id: Text, rule: Rule) {
     @place.add(("{rule.source}", rule.field.record_type, rule.field.name))
     @field.add((rule.field.record_type, rule.field.name))
-    @weight.add_amount("{rule.source}", rule.restriction.weight())
+    @weight.add_amount("{rule.source}", restriction_weight(rule.restriction))
   }
 }
 
@@ -51,7 +49,7 @@ pub data ByRule { rule: store.Index<Text> }
 
 pub ByRule is store.Indexes<(Text, Text), Waiver> {
   fn add_keys(edit self, key: (Text, Text), waiver: Waiver) {
-    @rule.add_amount(key.1, waiver.weight())
+    @rule.add_amount(key.1, waiver_weight(waiver))
   }
 }
 
@@ -59,7 +57,7 @@ pub data ByHotel { weight: store.Index<Text> }
 
 pub ByHotel is store.Indexes<(Text, Text, Text), Private<Record>> {
   fn add_keys(edit self, key: (Text, Text, Text), stored: Private<Record>) {
-    @weight.add_amount(key.0, stored.read_for_index(@weight).weight())
+    @weight.add_amount(key.0, record_weight(stored.read_for_index(@weight)))
   }
 }
 
@@ -355,62 +353,7 @@ pub State is saved_state.Stored {
     kept_by_own_hotel = tx.keeps_rule("a record is its own hotel's to change", by_own_hotel)
     proved require kept_by_own_hotel
 
-    has_room_for_records = records.all_new_values(
-      before.records,
-      row => row.owner,
-      hotel_id => { records.count_under(hotel_id) <= 20_000 },
-    )
-    tx.guard_rule(
-      "the record quota",
-      has_room_for_records,
-      message: "A hotel can have 20,000 records.",
-    )
-
-    tx.guard_rule(
-      "the record size quota",
-      records_fit(before, after, 50_000_000),
-      message: "A hotel's records can take 50,000,000 bytes.",
-    )
-
-    has_room_for_rules = standards.all_new_values(
-      before.standards,
-      rule => rule.source,
-      source => {
-        standards.all_by(it => it.place).under("{source}").count() <= 5_000
-      },
-    )
-    tx.guard_rule("the rule quota", has_room_for_rules, message: "A source can have 5,000 rules.")
-
-    // A hotel's standard, a report and a refusal may each have all of three sources' values.
-    values_fit = standards.all_new_values(
-      before.standards,
-      rule => rule.source,
-      source => has_room_for_values(source, before, after),
-    )
-    tx.guard_rule(
-      "the value quota",
-      values_fit,
-      message: "A source's choices and fixed values can take 5 MB.",
-    )
-
-    tx.guard_rule(
-      "the waiver quota",
-      has_room_for_waivers(before, after),
-      message: "A source can have 1,000 waivers at each hotel.",
-    )
-
-    // This is what lets a server with 1 GB hold one source's waivers, and carry them all.
-    tx.guard_rule(
-      "the waiver size quota",
-      waivers_fit(before, after),
-      message: "A source's waivers can take 60,000,000 bytes, at all hotels together.",
-    )
-
-    tx.guard_rule(
-      "the hotel quota",
-      hotels.size() <= 20_000,
-      message: "A group can have 20,000 hotels.",
-    )
+    guard_quotas(before, after, edit tx)
   }
 }
 
@@ -425,61 +368,6 @@ fn State.narrows_group(self, rule: Rule, former: [Rule]) -> Bool {
   rule.source is :group
     or not @own_rules(:group, rule.field)
       .any(base => widens(rule.restriction, base.restriction, former))
-}
-
-// A source that saved more before there was a quota may still shorten its lists.
-fn has_room_for_values(source: Source, before: State, after: State) -> Bool {
-  weight = after.standards.sum_by(it => it.weight, "{source}")
-  weight <= 5_000_000 or weight <= before.standards.sum_by(it => it.weight, "{source}")
-}
-
-// A hotel that saved more before there was a quota may make any change that doesn't add to it.
-fn records_fit(before: State, after: State, quota: Int) -> Bool {
-  after.records.all_changes(before.records, ((hotel_id, _, _), _, _) => {
-    weight = after.records.sum_by(it => it.weight, hotel_id)
-    weight <= quota or weight <= before.records.sum_by(it => it.weight, hotel_id)
-  })
-}
-
-// A waiver counts against its rule's source. Counting means trying each of that source's rules, so
-// it's only done where the source has gained waivers, and the hotel has over 1,000 in all.
-fn has_room_for_waivers(before: State, after: State) -> Bool {
-  var gains = Map<Source, Map<Text, Int>>()
-  _ = after.waivers.all_changes(before.waivers, ((hotel_id, rule_id), former, granted) => {
-    if (after.standards.get(rule_id) else before.standards.get(rule_id)) is some(rule) {
-      edit gain = gains.get_or_insert(rule.source, Map()).get_or_insert(hotel_id, 0)
-      if former is none { gain += 1 }
-      if granted is none { gain -= 1 }
-    }
-
-    true
-  })
-
-  gains.all((source, by_hotel) => {
-    crowded =
-      by_hotel.keys().filter(id => by_hotel[id] > 0 and after.waivers.count_under(id) > 1_000)
-    if crowded.is_empty() { return true }
-    rule_ids = after.rule_ids_of(source)
-    crowded.all(hotel_id => rule_ids.count(id => after.waivers.has((hotel_id, id))) <= 1_000)
-  })
-}
-
-// A source that was granted more before there was a quota may make any change that doesn't add to
-// its waivers.
-fn waivers_fit(before: State, after: State) -> Bool {
-  var gains = Map<Source, Int>()
-  _ = after.waivers.all_changes(before.waivers, ((_, rule_id), former, granted) => {
-    if (after.standards.get(rule_id) else before.standards.get(rule_id)) is some(rule) {
-      gains.get_or_insert(rule.source, 0) += (granted?.weight() else 0) - (former?.weight() else 0)
-    }
-
-    true
-  })
-
-  gains.all((source, gain) => {
-    gain <= 0
-      or after.rule_ids_of(source).sum(id => after.waivers.sum_by(it => it.rule, id)) <= 60_000_000
-  })
 }
 
 fn leaves_no_stray_waiver(before: State, after: State) -> Bool {

@@ -137,9 +137,9 @@ test "a source that's already over the value quota can shrink, but not grow" {
 
 test "a source has room for a list of 50 names on each of the 2,500 fields that it can add" {
   names = one_of(List.filled_by(50, i => Value.text("A brand named {i}")))
-  var state = State {}
-  for i in 0..2_500 { state.put_rule("{i}", :group, names) }
-  expect has_room_for_values(:group, State {}, state)
+  expect is_allowed("admin", state => {
+    for i in 0..2_500 { state.put_rule("{i}", :chain("inn"), names) }
+  })
 }
 
 test "no hotel has a required field with no possible value" {
@@ -335,7 +335,7 @@ test "a change to records is refused just if it grows its own hotel's past the q
       after.records.put(key, Private(hotel_id, record))
     }
 
-    expect records_fit(state, after, quota) == fits
+    expect record_sizes_fit(state, after, quota) == fits
 
     // Some that don't fit are kept too, as if they were older than the quota.
     if fits or rng.chance(0.2) {
@@ -343,4 +343,11 @@ test "a change to records is refused just if it grows its own hotel's past the q
       weights[key] = weight
     }
   }
+}
+
+test "each quota's message gives its limit" {
+  quota =
+    each(record_quota, record_size_quota, rule_quota, waiver_quota, waiver_size_quota, hotel_quota)
+  expect quota.message.contains(" {quota.limit.with_commas()} ")
+  expect value_quota.message.ends_with(" {F64(value_quota.limit) / 1e6} MB.")
 }

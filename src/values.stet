@@ -53,9 +53,6 @@ pub fn without_spare_room<T: Key + Copy + Owned>(set: Frozen<Set<T>>) -> Frozen<
   Frozen.of(copy set.value)
 }
 
-// What it counts for in a quota: the bytes of its JSON, and some for being a value at all.
-pub fn Value.weight(self) -> Int { @to_json().json().size + 20 }
-
 test "a value is sent back as it was written" {
   written = each("0", "100", "-2.5", "0.000001", "999999999999.999999", "true", `"2"`, `""`)
   expect json.decode<Value>(written).to_json().json() == written
