@@ -3,7 +3,7 @@
 part of state
 
 // A change that would go past `limit` gets 409 with `message`. The store only takes a literal for
-// that, so it can't be made from the limit, and a test checks that the two agree.
+// that, so it can't be made from the limit, and quotas.tests checks that the two agree.
 type Quota { name: Literal, limit: Int, message: Literal }
 
 // A change that breaks several is refused for the first.
