@@ -286,49 +286,19 @@ pub State is saved_state.Stored {
       is_sound(after)
     }
 
-    // A new table won't compile until it's listed here.
-    State { entries, hotels, appointments, standards, waivers, records } = after
-    is_administrator = tx.role >= administrator_role
+    // A new table won't compile until it's listed here. Give it a rule on who may write it.
+    State { entries: _, hotels: _, appointments: _, standards: _, waivers: _, records: _ } = after
 
-    by_administrator = entries.all_changes(before.entries, (_, _, _) => is_administrator)
-      and hotels.all_changes(before.hotels, (_, _, _) => is_administrator)
-      and appointments.all_changes(before.appointments, (_, _, _) => is_administrator)
+    // Who may write what is proved of every route, which only works in this function itself.
     kept_by_administrator = tx.keeps_rule(
       "only administrators change catalogs, hotels and appointments",
-      by_administrator,
+      may_change_directory(before, after, tx),
     )
     proved require kept_by_administrator
 
-    by_own_source = standards.all_changes(before.standards, (_, removed, added) => {
-      is_administrator
-        or ((added else removed) is some(rule) and before.holds(tx.user_id, :office(rule.source)))
-    })
-
+    by_own_source = may_change_standards(before, after, tx)
     tx.guard_rule("only a rule's own source adds or removes it", by_own_source)
-
-    // A waiver names a rule by its id, so an id has to mean one restriction for good.
-    ids_are_fixed = standards.all_changes(before.standards, (id, removed, added) => {
-      added is none or (removed is none and added?.id == id)
-    })
-
-    tx.guard_rule("a rule is never edited", ids_are_fixed)
-
-    // The group may tighten past an office's rule later, so each is only tested as it's added.
-    only_narrows = standards.all_changes(before.standards, (_, _, added) => {
-      if added is some(rule) {
-        after.narrows_group(rule, before.own_rules(rule.source, rule.field))
-      } else {
-        true
-      }
-    })
-
-    tx.guard_rule("a chain or a country only narrows the group's rules", only_narrows)
-
-    waived_by_source = waivers.all_changes(before.waivers, ((_, rule_id), _, _) => {
-      named = standards.get(rule_id) else before.standards.get(rule_id)
-      is_administrator or (named is some(rule) and before.holds(tx.user_id, :office(rule.source)))
-    })
-
+    waived_by_source = may_change_waivers(before, after, tx)
     tx.guard_rule("only a rule's own source grants or ends a waiver of it", waived_by_source)
 
     // A rule is removed and waived by its id, so these two proofs need it to be stored under that.
@@ -337,24 +307,72 @@ pub State is saved_state.Stored {
       proved require if before.keeps_rules_under_their_ids() { waived_by_source }
     }
 
-    tx.guard_rule("a waiver has a hotel and a rule", leaves_no_stray_waiver(before, after))
-
-    tx.guard_rule(
-      "no hotel has a required field with no possible value",
-      adds_no_clash(before, after),
-    )
-
-    by_own_hotel = records.all_changes(before.records, ((hotel_id, _, _), _, saved) => {
-      (saved is none or saved?.owner == hotel_id)
-        and (is_administrator
-          or (Slug.of(hotel_id) is some(id) and before.holds(tx.user_id, :hotel(id))))
-    })
-
-    kept_by_own_hotel = tx.keeps_rule("a record is its own hotel's to change", by_own_hotel)
+    kept_by_own_hotel =
+      tx.keeps_rule("a record is its own hotel's to change", may_change_records(before, after, tx))
     proved require kept_by_own_hotel
 
+    guard_what_holds(before, after, edit tx)
     guard_quotas(before, after, edit tx)
   }
+}
+
+// The directory is the catalogs, the hotels and the appointments.
+inline fn may_change_directory(before: State, after: State, tx: Tx) -> Bool {
+  is_administrator = tx.role >= administrator_role
+  after.entries.all_changes(before.entries, (_, _, _) => is_administrator)
+    and after.hotels.all_changes(before.hotels, (_, _, _) => is_administrator)
+    and after.appointments.all_changes(before.appointments, (_, _, _) => is_administrator)
+}
+
+inline fn may_change_standards(before: State, after: State, tx: Tx) -> Bool {
+  after.standards.all_changes(before.standards, (_, removed, added) => {
+    tx.role >= administrator_role
+      or ((added else removed) is some(rule) and before.holds(tx.user_id, :office(rule.source)))
+  })
+}
+
+inline fn may_change_waivers(before: State, after: State, tx: Tx) -> Bool {
+  after.waivers.all_changes(before.waivers, ((_, rule_id), _, _) => {
+    named = after.standards.get(rule_id) else before.standards.get(rule_id)
+    tx.role >= administrator_role
+      or (named is some(rule) and before.holds(tx.user_id, :office(rule.source)))
+  })
+}
+
+inline fn may_change_records(before: State, after: State, tx: Tx) -> Bool {
+  after.records.all_changes(before.records, ((hotel_id, _, _), _, saved) => {
+    (saved is none or saved?.owner == hotel_id)
+      and (tx.role >= administrator_role
+        or (Slug.of(hotel_id) is some(id) and before.holds(tx.user_id, :hotel(id))))
+  })
+}
+
+// What has to hold of the rules and the waivers, whoever changes them.
+fn guard_what_holds(before: State, after: State, edit tx: Tx) {
+  // A waiver names a rule by its id, so an id has to mean one restriction for good.
+  ids_are_fixed = after.standards.all_changes(before.standards, (id, removed, added) => {
+    added is none or (removed is none and added?.id == id)
+  })
+
+  tx.guard_rule("a rule is never edited", ids_are_fixed)
+
+  // The group may tighten past an office's rule later, so each is only tested as it's added.
+  only_narrows = after.standards.all_changes(before.standards, (_, _, added) => {
+    if added is some(rule) {
+      after.narrows_group(rule, before.own_rules(rule.source, rule.field))
+    } else {
+      true
+    }
+  })
+
+  tx.guard_rule("a chain or a country only narrows the group's rules", only_narrows)
+
+  tx.guard_rule("a waiver has a hotel and a rule", leaves_no_stray_waiver(before, after))
+
+  tx.guard_rule(
+    "no hotel has a required field with no possible value",
+    adds_no_clash(before, after),
+  )
 }
 
 fn State.narrows_group(self, rule: Rule, former: [Rule]) -> Bool {
