@@ -16,7 +16,7 @@
    replies depend on them, not even a count or a refusal.
 7. Loosening a rule never makes a record fail that passed before, and never causes a clash.
 8. No source's waivers use up another source's quota, at one hotel or in all.
-9. No record is worse off with a waiver than without it, even after the rule is eased.
+9. No record is worse off with a waiver than without it, even after the rule is loosened.
 10. A waiver's `needed_by`, where it's shown, is exactly the number of the hotel's saved records that
     break its rule as it's set, and meet it with that waiver.
 11. Counting changes no waiver, no record and no verdict on a record.
@@ -62,7 +62,7 @@
   the source already has.
 - A clash lists every hotel that inherits all its rules and can't meet them, given its waivers, so one
   hotel may be in several. It may have other clashes on that field, which are shown once these are
-  mended. Each of a clash's rules is needed to show it in at least one of its hotels.
+  mended. Each of a clash's rules is essential to it in at least one of its hotels.
 - A record may have any field that some source defines for its type, so that a hotel can prepare for a
   rebranding. Its value is only held to the rules that bind the hotel. Any other field is refused,
   even one that the saved record has from before the field was withdrawn.
@@ -70,7 +70,7 @@
 - A chain's manager can't preview a hotel of another chain, since that would show its records.
 - A source that's over the 5 MB quota for values may make any change that doesn't add to them.
 - A source that's over its 60,000,000 bytes of waivers keeps them, and may make any change that doesn't
-  add to their total, such as easing their rule.
+  add to their total, such as loosening their rule.
 - A hotel that's over its 50,000,000 bytes keeps its records, and may make any change that doesn't add
   to its total.
 - The quotas count a value's JSON as the service sends it back, so `2.50` counts as `2.5`.

@@ -113,7 +113,7 @@ Errors have an `error` code and a `message`. These also name rules:
 |-|-|-|
 | 409 | `clash` | Up to 20 `clashes`, each with its `rules` and all its `hotels`, and `has_more_clashes` |
 | 409 | `field_in_use` | The `rules` that rely on a field that the group would remove |
-| 422 | `widens` | The group's `rules` that would be loosened |
+| 422 | `widens` | The group's `rules` that would be widened |
 | 422 | `breaks_rules` | The `rules` that a record breaks |
 
 The quotas are these, and a change that would go past one gets 409:
@@ -137,12 +137,12 @@ counting takes up to 40 ms for a grant, and about half a second for a page of 50
 takes 10 seconds if all its waivers are of lists on one field that holds the hotel's whole 50 MB.
 
 All data is held in memory as well as on disk, and `STET_MEMORY` sets the limit. **A source at its quota
-for waivers takes up to 210 MB, and easing a rule needs up to 300 MB more while it's carried out.** So
+for waivers takes up to 210 MB, and loosening a rule needs up to 300 MB more while it's carried out.** So
 1 GB serves one such source with room to spare. Add 280 MB for each further one, since writes that add
 data get 507 once three quarters of the limit is in use. An administrator's go on a little longer, and
 managers then can't log in until something is removed. A restart needs no more memory than the data had.
 A source that was over its quota before there was one needs more in proportion, and until there's that
-much to spare, easing its rule gets 503 or 507.
+much to spare, loosening its rule gets 503 or 507.
 
 ## What's proved, and what isn't
 
@@ -162,8 +162,8 @@ right question, acts on the answer and sends it is only tested.
 
 *Standards*
 
-- A record is bound by exactly the rules of the group, its chain and its country, as eased by the
-  waivers that cover it.
+- A record is bound by exactly the rules of the group, its chain and its country, less what the
+  waivers that cover it allow.
 - No chain or country gives a hotel a value that the group forbids it, whatever its own list has.
 - A combined choice list has exactly the values that every rule, or its allowance, permits. A combined
   minimum, maximum or kind is exact too.
@@ -179,7 +179,7 @@ right question, acts on the answer and sends it is only tested.
   hotel that has a clash on the field in question, or every such field of the hotel in question.
 - Each hotel that a clash names inherits its rules and can't meet them, given its waivers. When a field's
   rules change, each clash names every such hotel.
-- The step that picks a clash's rules for a hotel picks none that's needless: without any one, that
+- The step that picks a clash's rules for a hotel picks only essential ones: without any one, that
   hotel could meet the rest. That a search names no more rules than those is only tested.
 
 *Waivers*

@@ -132,12 +132,12 @@ fn clashing(clash: json.Node, changed: Model) -> List<Demand> {
   named
 }
 
-fn clash_with_none_needless(rules: [Demand]) -> Bool {
+fn clash_with_all_essential(rules: [Demand]) -> Bool {
   not can_be_met(rules) and rules.all(rule => can_be_met(rules.filter(other => other != rule)))
 }
 
 // Each hotel that would be stuck is named for that field. A clash is shown once, with just the
-// hotels that inherit its rules and can't meet them. One of those needs them all to show it.
+// hotels that inherit its rules and can't meet them. In one of those, each rule is essential.
 fn expect_clashes(reply: Reply, changed: Model) {
   var reported = Set<(Site, Slot)>(), shown = List<List<Demand>>()
   body = json.parse(reply.body)
@@ -149,12 +149,12 @@ fn expect_clashes(reply: Reply, changed: Model) {
     slot = named[0].slot
     bound = Site.all.filter(site => {
       named.all(rule => changed.inherited(site, slot).has(rule))
-        and not can_be_met(changed.eased(site, named))
+        and not can_be_met(changed.after_waivers(site, named))
     })
 
     expect bound.any(site => {
-      eased = changed.eased(site, named)
-      eased.size == named.size and clash_with_none_needless(eased)
+      left = changed.after_waivers(site, named)
+      left.size == named.size and clash_with_all_essential(left)
     })
 
     expect clash.at("hotels").list(hotel => hotel.text())
@@ -257,9 +257,9 @@ fn Run.ask_again(edit self) {
   _ = @send(rule.office, rule.slot, @last_asked[(rule.office, rule.slot)])
 }
 
-// Sends an office's demands again, with wider bounds and a longer list. Whatever the model says of
+// Sends an office's demands again, with looser bounds and a longer list. Whatever the model says of
 // waivers, that's never a clash, and no record starts to fail, in its own chain or another.
-fn Run.ease(edit self) {
+fn Run.loosen(edit self) {
   rule = (@maybe(0.8, @model.waivers)?.rule else @rng.choice(@model.demands)) else return
   former = @last_asked[(rule.office, rule.slot)]
   pool = (former.sort else rule.slot.usual).samples()
@@ -355,8 +355,8 @@ fn Run.check_answer(
   inherited = if office is :group { none } else { @model.sort_from(:group, slot) }
   sort = (asked.sort else inherited) else return expect_error(reply, 422, "kind_needed")
   if not asked.suits(sort) { return expect_error(reply, 422, "wrong_kind") }
-  loosened = @model.loosened(office, slot, asked)
-  if not loosened.is_empty() { return expect_refusal(reply, 422, "widens", loosened) }
+  widened = @model.widened(office, slot, asked)
+  if not widened.is_empty() { return expect_refusal(reply, 422, "widens", widened) }
 
   var changed = @model.with_demands(office, slot, wanted)
   for exemption in exemptions {
@@ -376,11 +376,11 @@ fn Run.check_answer(
   with_group = changed.own(:group, slot) + wanted
   if not changed.stuck().is_empty() {
     @adopt(reply, 200, changed)
-  } else if not can_be_met(with_group) and not @model.is_only_eased_by(wanted) {
+  } else if not can_be_met(with_group) and not @model.is_only_loosened_by(wanted) {
     expect_error(reply, 409, "clash")
     expect reply.int_at("clashes.size") == 1 and reply.json_at("clashes.0.hotels") == "[]"
     named = clashing(json.parse(reply.body).at("clashes").item(0), changed)
-    expect named.all(rule => with_group.has(rule)) and clash_with_none_needless(named)
+    expect named.all(rule => with_group.has(rule)) and clash_with_all_essential(named)
   } else {
     expect reply.status() == 200
     @note_amendment(json.parse(reply.body), wanted, changed)
@@ -410,12 +410,12 @@ fn standard_path(office: Office, slot: Slot) -> Text {
 }
 
 // Just the rules that were there already keep their ids. The others' waivers end, or pass to a rule
-// that eases them.
+// that loosens them.
 fn Run.note_amendment(edit self, body: json.Doc, wanted: [Demand], changed: Model) {
   @expect_waivers(
     body.at("ended_waivers"),
     @model.waivers.filter(waiver => {
-      not changed.demands.has(waiver.rule) and not wanted.any(new => new.eases(waiver.rule))
+      not changed.demands.has(waiver.rule) and not wanted.any(new => new.loosens(waiver.rule))
     }),
   )
 
@@ -716,7 +716,7 @@ fn Run.take_step(edit self) {
     46..=47 => @check_standard(site, @focus.record_type, @maybe(0.5, record_ids))
     48..=52 => @check_report(site, @maybe(0.7, chains))
     53..=54 => @check_repeat()
-    55..=60 => @ease()
+    55..=60 => @loosen()
     71..=72 => @ask_again()
     73..=76 => @outdate_list()
     else => @change_seat(site)

@@ -29,8 +29,8 @@ pub fn set_demands(edit state: State, edit tx: Tx, source: Source, field: Field,
   }
 
   current = state.own_rules(source, field)
-  loosened = demands.loosened(inherited, current)
-  if not loosened.is_empty() { fail Refusal.widens(loosened) }
+  widened = demands.widened(inherited, current)
+  if not widened.is_empty() { fail Refusal.widens(widened) }
 
   wanted = demands.restrictions()
   replace_rules(edit state, edit tx, source, field, wanted)
@@ -43,7 +43,7 @@ pub fn set_demands(edit state: State, edit tx: Tx, source: Source, field: Field,
   refuse_any(clashes.on_field(state, field))
 
   // A contradiction that every future hotel of this source would inherit is refused now too. If the
-  // rules are only loosened, it was the group that made it, and the source may ease them in steps.
+  // rules are only loosened, it was the group that made it, and the source may mend it in steps.
   if not only_loosens(wanted, current) and clashing_terms(as_set(inherited + own)) is some(named) {
     fail Refusal.clash([Clash { rules: named.map(term => term.rule), hotels: [] }])
   }

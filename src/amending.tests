@@ -37,13 +37,13 @@ test "a lower minimum keeps the old one's waivers, as they were granted" {
     granted = grant_at(admin, "paris")
     wait(1m)
 
-    eased = demand(admin, "chain:lux", "area", `{"min":28}`)
+    loosened = demand(admin, "chain:lux", "area", `{"min":28}`)
     expect put_room(admin, "paris", "1", `{"area":22}`).status() == 200
     expect put_room(admin, "nice", "1", `{"area":22}`).text_at("error") == "breaks_rules"
-    new_id = eased.text_at("rules.0.id")
-    expect eased.status() == 200 and new_id != first.text_at("rules.0.id")
-    expect eased.json_at("carried_waivers") == only("paris", new_id)
-    expect eased.json_at("ended_waivers") == "[]" and first.json_at("carried_waivers") == "[]"
+    new_id = loosened.text_at("rules.0.id")
+    expect loosened.status() == 200 and new_id != first.text_at("rules.0.id")
+    expect loosened.json_at("carried_waivers") == only("paris", new_id)
+    expect loosened.json_at("ended_waivers") == "[]" and first.json_at("carried_waivers") == "[]"
     expect grant_at(admin, "paris") == granted
 
     kill()
@@ -90,9 +90,9 @@ test "a waiver that was granted ahead of a rebranding is carried too" {
     admin = set_up_area()
     expect demand(admin, "country:jp", "area", `{"min":70}`).status() == 200
     _ = demand_and_waive(admin, "area", `{"max":50}`, "osaka")
-    eased = demand(admin, "chain:lux", "area", `{"max":60}`)
+    loosened = demand(admin, "chain:lux", "area", `{"max":60}`)
     expect place_hotel(admin, "osaka", "lux", "jp").status() == 200
-    expect eased.json_at("carried_waivers") == only("osaka", eased.text_at("rules.0.id"))
+    expect loosened.json_at("carried_waivers") == only("osaka", loosened.text_at("rules.0.id"))
   })
 }
 
@@ -102,9 +102,9 @@ test "a waiver that's sent with a looser rule replaces the carried one, which is
     _ = demand_and_waive(manager(admin, "ann", "chain:lux"), "area", `{"min":30}`, "paris")
     sent = `{"min":28,"waivers":[{"hotel":"paris","restriction":"min","reason":"New"},`
       + `{"hotel":"nice","restriction":"min","reason":"New"}]}`
-    eased = demand(admin, "chain:lux", "area", sent)
-    expect eased.json_at("carried_waivers") == only("paris", eased.text_at("rules.0.id"))
-    expect eased.json_at("ended_waivers") == "[]"
+    loosened = demand(admin, "chain:lux", "area", sent)
+    expect loosened.json_at("carried_waivers") == only("paris", loosened.text_at("rules.0.id"))
+    expect loosened.json_at("ended_waivers") == "[]"
     expect grant_at(admin, "paris")[..2] == [Text("New"), id_of(admin)]
   })
 }
@@ -120,8 +120,8 @@ test "a rule whose waivers 2,000 hotels need can be loosened, but not past the g
     }
 
     expect demand(admin, "country:jp", "area", `{"max":25}`).status() == 200
-    eased = demand(admin, "chain:lux", "area", `{"min":28}`)
-    expect eased.status() == 200 and eased.int_at("carried_waivers.size") == 2_000
+    loosened = demand(admin, "chain:lux", "area", `{"min":28}`)
+    expect loosened.status() == 200 and loosened.int_at("carried_waivers.size") == 2_000
 
     waivers = List.filled_by(2_000, i => admin.get("/hotels/{i}/waivers").body)
     refused = demand(admin, "chain:lux", "area", `{"min":8}`)

@@ -157,7 +157,7 @@ pub fn on_field(state: State, field: Field) -> List<Clash> {
 
     proof unmet_just_when_stuck(rules, state, id, placement, field)
     if clashing_rules(rules, state, id, placement) is some(blamed) {
-      proof waivers_only_ease(blamed, state, id)
+      proof waivers_add_no_clash(blamed, state, id)
       hotels = hotels_with_clash(state, blamed)
       prove hotels.has(id) and are_about(blamed, state, field)
       named.extend(hotels)
@@ -181,9 +181,9 @@ fn clashing_rules(rules: [Rule], state: State, id: Str, placement: Placement) ->
 
   binding = in_force(rules, placement, state.waived_among(id, rules), none)
   proof impossible_just_when_unmet(binding, rules, state, id)
-  needed = try clashing_terms(binding)
-  blamed = needed.map(term => term.rule)
-  prove are_terms(needed, blamed, state, id)
+  terms = try clashing_terms(binding)
+  blamed = terms.map(term => term.rule)
+  prove are_terms(terms, blamed, state, id)
   blamed
 }
 
@@ -205,8 +205,8 @@ fn inherited(by_source: Map<Source, List<Rule>>, placement: Placement) -> List<R
   placement.sources().flat_map(source => by_source.get(source) else [])
 }
 
-// Returns the hotels' placements whose rules clash before any waiver. A waiver only eases a
-// rule, so the other hotels can comply, however many waivers they have.
+// Returns the hotels' placements whose rules clash before any waiver. A waiver never forbids
+// anything, so the other hotels can comply, however many waivers they have.
 fn contested_placements(
   state: State,
   field: Field,
@@ -250,7 +250,7 @@ fn hotels_with_clash(state: State, rules: [Rule]) -> List<Text> {
     every id: Text { result.has(id) == has_clash(state, id, rules) }
   }
 
-  needed = needed_rules(rules)
+  essential = essential_rules(rules)
   var hotels = List<Text>()
   for row in state.hotels.all() {
     invariant if cannot_be_met(rules) {
@@ -259,7 +259,7 @@ fn hotels_with_clash(state: State, rules: [Rule]) -> List<Text> {
       }
     }
 
-    if shares_clash(rules, needed, state, row.key(), row.value().placement) {
+    if shares_clash(rules, essential, state, row.key(), row.value().placement) {
       hotels.push(row.key())
     }
   }
@@ -269,28 +269,29 @@ fn hotels_with_clash(state: State, rules: [Rule]) -> List<Text> {
 
 // Returns the rules without which the rest can be met. That's usually all of a clash's, but one may
 // take more rules to show in a hotel that has an allowance.
-fn needed_rules(rules: [Rule]) -> List<Rule> {
-  claim every rule in result { is_among(rule, rules) and is_needed(rule, rules) }
+fn essential_rules(rules: [Rule]) -> List<Rule> {
+  claim every rule in result { is_among(rule, rules) and is_essential(rule, rules) }
 
   rules.filter(rule => not clash_without(rule, rules))
 }
 
 fn clash_without(dropped: Rule, rules: [Rule]) -> Bool {
-  claim result or is_needed(dropped, rules)
+  claim result or is_essential(dropped, rules)
 
   clash_as_set(rules.filter(rule => rule.id != dropped.id))
 }
 
-// Only a hotel's allowances, or its waivers of rules that aren't needed, call for another search.
+// Only a hotel's allowances, or its waivers of rules that aren't essential, call for another
+// search.
 fn shares_clash(
   rules: [Rule],
-  needed: [Rule],
+  essential: [Rule],
   state: State,
   id: Str,
   placement: Placement,
 ) -> Bool {
   claim if cannot_be_met(rules)
-      and every rule in needed { is_among(rule, rules) and is_needed(rule, rules) } {
+      and every rule in essential { is_among(rule, rules) and is_essential(rule, rules) } {
     result == clash_at(rules, state, id, placement)
   }
 
@@ -299,7 +300,7 @@ fn shares_clash(
 
   waived = state.waived_among(id, rules)
   if waived.is_empty() { return true }
-  if needed.any(rule => is_lifted_in(waived, rule)) { return false }
+  if essential.any(rule => is_lifted_in(waived, rule)) { return false }
 
   binding = in_force(rules, placement, waived, none)
   proof impossible_just_when_unmet(binding, rules, state, id)

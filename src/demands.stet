@@ -63,21 +63,21 @@ spec fn is_new(restriction: Restriction, current: [Rule]) -> Bool {
 }
 
 // These demands say that a required field isn't, or newly allow a value that `base` forbids.
-spec fn Demands.loosen(self, base: Restriction, current: [Rule]) -> Bool {
+spec fn Demands.widen(self, base: Restriction, current: [Rule]) -> Bool {
   (base is :required and @required == false) or any own: Restriction {
     @ask_for(own) and is_new(own, current) and is_wider(own, base, current)
   }
 }
 
-// Returns the group's rules that these demands try to loosen. A restriction that's already one of
+// Returns the group's rules that these demands try to widen. A restriction that's already one of
 // the source's `current` rules is let be, since the group may have tightened past it.
-pub fn Demands.loosened(self, group: [Rule], current: [Rule]) -> List<Rule> {
+pub fn Demands.widened(self, group: [Rule], current: [Rule]) -> List<Rule> {
   claim every rule in group {
-    if @loosen(rule.restriction, current) { is_among(rule, result) }
+    if @widen(rule.restriction, current) { is_among(rule, result) }
   }
 
   claim every named in result {
-    is_among(named, group) and @loosen(named.restriction, current)
+    is_among(named, group) and @widen(named.restriction, current)
   }
 
   added = @restrictions().filter(own => not current.any(rule => rule.restriction == own))

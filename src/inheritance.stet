@@ -100,15 +100,15 @@ pub proof fn waiver_lifts_only_its_rule(
     identical(after.get(id), if id == named { some(scope) } else { before.get(id) })
   }
 
-  spec is_eased = rule.id == named and scope.covers(record)
+  spec is_waived = rule.id == named and scope.covers(record)
   claim has_term(rule, in_force(rules, placement, after, record))
     == (has_term(rule, in_force(rules, placement, before, record))
-      and not (is_eased and scope.allow is none))
+      and not (is_waived and scope.allow is none))
   claim every term in in_force(rules, placement, after, record) {
     if term.rule.id == rule.id {
       identical(
         term.allow,
-        if is_eased { scope.allow } else { allowance(before.get(rule.id), record) },
+        if is_waived { scope.allow } else { allowance(before.get(rule.id), record) },
       )
     }
   }

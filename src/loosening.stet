@@ -1,5 +1,6 @@
 // Whether a source's new restriction is a looser one than it had. The old rule's waivers pass to
-// such a rule, so that no hotel is worse off for it.
+// such a rule, so that no hotel is worse off for it. To allow what the group forbids is another
+// matter, called widening, which narrowing.stet refuses.
 import ./rules { Restriction, Rule }
 import ./values { Value }
 

@@ -54,7 +54,7 @@ pub fn Place.is_under(self, office: Office) -> Bool {
 }
 
 // `json` is the rule's value. A rule that's asked for again with the same value is the same rule.
-// In a copy that a waiver has eased, `allow` is the allowance's JSON and `allowed` has its samples
+// In a copy that has an allowance, `allow` is the allowance's JSON and `allowed` has its samples
 // too.
 pub data Demand {
   office: Office,
@@ -75,7 +75,7 @@ pub fn Demand.passes(self, value: Sample?) -> Bool {
 
 // It's the same office's bound or list on the same field, and allows all that `former` does and
 // more.
-pub fn Demand.eases(self, former: Demand) -> Bool {
+pub fn Demand.loosens(self, former: Demand) -> Bool {
   (@office, @slot, @aspect) == (former.office, former.slot, former.aspect)
     and @aspect is "min" | "max" | "choices"
     and former.allowed.all(sample => @allowed.has(sample))
@@ -212,7 +212,7 @@ pub fn Model.waiver(self, site: Site, rule: Demand) -> Waiver? {
 }
 
 // Returns what's left of these rules for one record, or for one that no waiver names.
-pub fn Model.eased(self, site: Site, rules: [Demand], id: Text? = none) -> List<Demand> {
+pub fn Model.after_waivers(self, site: Site, rules: [Demand], id: Text? = none) -> List<Demand> {
   rules.filter_map(rule => {
     waiver = @waiver(site, rule) else return rule
     if waiver.records is some(named) and not named.any(other => other == id) { return rule }
@@ -228,7 +228,7 @@ pub fn Model.inherited(self, site: Site, slot: Slot) -> List<Demand> {
 }
 
 pub fn Model.binding(self, site: Site, slot: Slot, id: Text? = none) -> List<Demand> {
-  @eased(site, @inherited(site, slot), id)
+  @after_waivers(site, @inherited(site, slot), id)
 }
 
 // Adds or replaces a waiver, or else returns the code that it's refused with.
@@ -261,8 +261,8 @@ pub fn Model.stuck(self) -> List<(Site, Slot)> {
   })
 }
 
-// Returns the group's rules that an office would loosen. A value may stay in the office's list.
-pub fn Model.loosened(self, office: Office, slot: Slot, asked: Asked) -> List<Demand> {
+// Returns the group's rules that an office would widen. A value may stay in the office's list.
+pub fn Model.widened(self, office: Office, slot: Slot, asked: Asked) -> List<Demand> {
   if office is :group { return [] }
   added = asked.demands(office, slot).filter(rule => not @demands.has(rule))
   listed = @own(office, slot).first_where(rule => rule.aspect == "choices")?.allowed else []
@@ -275,15 +275,15 @@ pub fn Model.loosened(self, office: Office, slot: Slot, asked: Asked) -> List<De
   })
 }
 
-// Some rule is eased, and there's no other new one.
-pub fn Model.is_only_eased_by(self, wanted: [Demand]) -> Bool {
+// Some rule is loosened, and there's no other new one.
+pub fn Model.is_only_loosened_by(self, wanted: [Demand]) -> Bool {
   added = wanted.filter(rule => not @demands.has(rule))
-  not added.is_empty() and added.all(new => @demands.any(former => new.eases(former)))
+  not added.is_empty() and added.all(new => @demands.any(former => new.loosens(former)))
 }
 
 pub fn Model.carried_to(self, wanted: [Demand]) -> List<Waiver> {
   @waivers.filter_map(waiver => {
-    Waiver { ..waiver, rule: try wanted.first_where(new => new.eases(waiver.rule)) }
+    Waiver { ..waiver, rule: try wanted.first_where(new => new.loosens(waiver.rule)) }
   })
 }
 
@@ -324,7 +324,7 @@ pub fn Model.needed_by(self, waiver: Waiver) -> Int {
     value = item.values.get(rule.slot)
     (item.site, item.record_type) == (waiver.site, rule.slot.record_type)
       and not rule.passes(value)
-      and @eased(item.site, [rule], item.id).all(left => left.passes(value))
+      and @after_waivers(item.site, [rule], item.id).all(left => left.passes(value))
   })
 }
 

@@ -87,21 +87,21 @@ test "a missing value needs only a waiver of required, and another type's record
   })
 }
 
-test "a carried waiver is counted by its eased rule, and a standard shows no count" {
+test "a carried waiver is counted by its loosened rule, and a standard shows no count" {
   with_lux_minimum(group => {
     expect waive_partly(group.lux, "paris", group.large, `"allow":22`).status() == 201
     group.add_rooms("paris", ["22", "26", "29"])
     expect group.needed_by("paris", group.large) == 3
 
-    eased = demand(group.lux, "chain:lux", "area", `{"min":26}`)
-    expect not eased.contains("needed_by")
-    expect group.needed_by("paris", eased.text_at("rules.0.id")) == 1
+    loosened = demand(group.lux, "chain:lux", "area", `{"min":26}`)
+    expect not loosened.contains("needed_by")
+    expect group.needed_by("paris", loosened.text_at("rules.0.id")) == 1
     kill()
     start([])
-    expect group.needed_by("paris", eased.text_at("rules.0.id")) == 1
+    expect group.needed_by("paris", loosened.text_at("rules.0.id")) == 1
 
-    easiest = demand(group.lux, "chain:lux", "area", `{"min":20}`).text_at("rules.0.id")
-    expect group.needed_by("paris", easiest) == 0
+    loosest = demand(group.lux, "chain:lux", "area", `{"min":20}`).text_at("rules.0.id")
+    expect group.needed_by("paris", loosest) == 0
     standard = group.lux.get("/hotels/paris/standards/room")
     expect standard.int_at("fields.area.waivers.size") == 1 and not standard.contains("needed_by")
   })

@@ -5,7 +5,7 @@ import ./rules { Rule }
 import ./terms { Term }
 
 pub type Refusal =
-  | widens(List<Rule>)        // These are the group's rules that would be loosened.
+  | widens(List<Rule>)        // These are the group's rules that would be widened.
   | field_in_use(List<Rule>)  // These rely on the field that the group would remove.
   | clash(List<Clash>)
   | breaks_rules(List<Term>)

@@ -9,7 +9,9 @@ import ./scenes {
 
 with scenarios
 
-fn Group.ease(self, hotel: Str, scope: Str) -> Reply { waive_partly(@lux, hotel, @large, scope) }
+fn Group.waive_large(self, hotel: Str, scope: Str) -> Reply {
+  waive_partly(@lux, hotel, @large, scope)
+}
 
 fn Group.save(self, hotel: Str, id: Str, area: Str) -> Reply {
   put_room(@admin, hotel, id, `{"area":` + area + "}")
@@ -31,7 +33,7 @@ fn as_in_standard(granted: Reply) -> Text { "[" + granted.body.replace(`,"needed
 
 test "an allowance is another bound, and other rules still bind" {
   with_lux_minimum(group => {
-    granted = group.ease("paris", `"allow":22`)
+    granted = group.waive_large("paris", `"allow":22`)
     expect granted.status() == 201 and granted.json_at("allow") == "22"
     expect not granted.body.contains("records")
     expect group.save("paris", "1", "22").status() == 201
@@ -47,7 +49,7 @@ test "an allowance is another bound, and other rules still bind" {
     start([])
     expect group.standard().body == shown.body
 
-    expect group.ease("paris", `"allow":8`).status() == 200
+    expect group.waive_large("paris", `"allow":8`).status() == 200
     expect group.standard().json_at("fields.area.min") == "10"
     expect broken(group.save("paris", "3", "9")) == "group min 10"
   })
@@ -55,7 +57,7 @@ test "an allowance is another bound, and other rules still bind" {
 
 test "a waiver covers only the records that it names, saved or not" {
   with_lux_minimum(group => {
-    granted = group.ease("paris", `"allow":22,"records":["101","102"]`)
+    granted = group.waive_large("paris", `"allow":22,"records":["101","102"]`)
     expect granted.json_at("records") == `["101","102"]`
     expect broken(group.save("paris", "101", "20")) == "chain:lux min 30 22"
     expect group.save("paris", "101", "22").status() == 201
@@ -68,7 +70,7 @@ test "a waiver covers only the records that it names, saved or not" {
     expect group.admin.get("/hotels/paris/waivers").json_at("items") == "[{granted.body}]"
     expect group.save("paris", "101", "22").status() == 201
 
-    replaced = group.ease("paris", `"records":["102"]`)
+    replaced = group.waive_large("paris", `"records":["102"]`)
     expect replaced.status() == 200 and not replaced.body.contains("allow")
     expect group.admin.get("/hotels/paris/failing-records").text_at("items.0.id") == "101"
     shown = group.standard("record=102")
@@ -107,7 +109,7 @@ test "an allowance adds values to a list or a fixed value" {
 
 test "an allowance clears a clash only if it leaves every record a value" {
   with_lux_minimum(group => {
-    expect group.ease("paris", `"allow":22`).status() == 201
+    expect group.waive_large("paris", `"allow":22`).status() == 201
     for (most, hotels) in [("25", `["nice"]`), ("20", `["nice","paris"]`)] {
       refused = demand(group.admin, "country:fr", "area", `{"max":` + most + "}")
       expect refused.status() == 409 and refused.int_at("clashes.size") == 1
@@ -120,12 +122,12 @@ test "an allowance clears a clash only if it leaves every record a value" {
     expect demand(group.admin, "country:fr", "area", `{"max":25}`).status() == 200
     before = group.standard().body
     for scope in [`"allow":26`, `"allow":22,"records":["101"]`] {
-      refused = group.ease("paris", scope)
+      refused = group.waive_large("paris", scope)
       expect refused.status() == 409 and refused.json_at("clashes.0.hotels") == `["paris"]`
       expect group.standard().body == before
     }
 
-    expect group.ease("paris", `"allow":25`).status() == 200
+    expect group.waive_large("paris", `"allow":25`).status() == 200
   })
 }
 
@@ -140,12 +142,12 @@ test "a preview judges each record by the waivers that cover it" {
     second = `{"type":"room","id":"2",` + start_of + `","allow":22}]}`
     third = `{"type":"room","id":"3",` + start_of + `"}]}`
 
-    expect group.ease("osaka", `"allow":22,"records":["1","2"]`).status() == 201
+    expect group.waive_large("osaka", `"allow":22,"records":["1","2"]`).status() == 201
     limited = group.admin.get("/hotels/osaka/rebranding/lux")
     expect limited.json_at("can_rebrand") == "false"
     expect limited.json_at("failing.items") == "[{second},{third}]"
 
-    expect group.ease("osaka", `"allow":22`).status() == 200
+    expect group.waive_large("osaka", `"allow":22`).status() == 200
     general = group.admin.get("/hotels/osaka/rebranding/lux")
     expect general.json_at("can_rebrand") == "true"
     expect general.json_at("failing.items") == "[{second}]"
@@ -163,7 +165,7 @@ test "a scope that's malformed, too large, of the wrong kind or no looser is ref
       (`"allow":[22]`, 422, "wrong_kind"),
       (`"allow":"22"`, 422, "wrong_kind"),
     ] {
-      refused = group.ease("paris", scope)
+      refused = group.waive_large("paris", scope)
       expect refused.status() == status and refused.text_at("error") == code
     }
 
@@ -176,14 +178,14 @@ test "a scope that's malformed, too large, of the wrong kind or no looser is ref
       `"records":` + ids_through(2142),
       most + `,"allow":22.125`,
     ] {
-      expect group.ease("paris", scope).status() == 400
+      expect group.waive_large("paris", scope).status() == 400
     }
 
     expect group.admin.get("/hotels/paris/waivers").int_at("items.size") == 0
-    expect group.ease("paris", most).json_at("records").size == 7_995
+    expect group.waive_large("paris", most).json_at("records").size == 7_995
 
     // Repeats and spare zeros aren't sent back, so this comes to just 8,000.
-    full = group.ease("paris", most.trim_suffix("]") + `, "1000"],"allow":22.250000`)
+    full = group.waive_large("paris", most.trim_suffix("]") + `, "1000"],"allow":22.250000`)
     expect full.json_at("allow") == "22.25" and full.json_at("records") == ids_through(2141)
   })
 }
@@ -234,8 +236,8 @@ test "a scope that's sent with a rule is carried unchanged, even past its allowa
     wait(1m)
 
     for (least, named_least) in [("28", "22"), ("20", "20")] {
-      eased = demand(group.admin, "chain:lux", "area", `{"min":` + least + "}")
-      expect eased.int_at("carried_waivers.size") == 1 and group.terms_of_waiver() == granted
+      loosened = demand(group.admin, "chain:lux", "area", `{"min":` + least + "}")
+      expect loosened.int_at("carried_waivers.size") == 1 and group.terms_of_waiver() == granted
       expect group.standard("record=101").json_at("fields.area.min") == named_least
       expect group.standard("record=102").json_at("fields.area.min") == least
     }
@@ -297,9 +299,12 @@ test "a clash that takes more rules to show in one hotel lists all that can't me
 
 test "of a smaller allowance and a new rule that clash only together, one is refused" {
   with_lux_minimum(group => {
-    for hotel in ["paris", "nice"] { expect group.ease(hotel, `"allow":22`).status() == 201 }
+    for hotel in ["paris", "nice"] {
+      expect group.waive_large(hotel, `"allow":22`).status() == 201
+    }
+
     replies = simulate(only: [], () => tasks.map_index(2, i => match i {
-      0 => group.ease("paris", `"allow":26`)
+      0 => group.waive_large("paris", `"allow":26`)
       else => demand(group.admin, "country:fr", "area", `{"max":25}`)
     }))
 

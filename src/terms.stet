@@ -33,7 +33,7 @@ pub fn Term.permits(self, value: Value) -> Bool {
     or (@allow is some(allowance) and allowance.permits(@rule.restriction, value))
 }
 
-// A rule may have been eased past its allowance, so these two take whichever is looser.
+// A rule may have been loosened past its allowance, so these two take whichever goes further.
 pub fn Term.minimum(self) -> Number? {
   :min(least) = @rule.restriction else return none
   if @allow is some(:bound(allowed)) and allowed < least { allowed } else { least }

@@ -140,8 +140,8 @@ pub fn Admin.try_carrying_waivers(self, count: Int, reason_length: Int) {
     _ = tasks.map_index(count, 32, i => @put("/hotels/{i}/waivers/{rule}", reason, 201))
   }
 
-  eased = @call("PUT", path, `{"kind":"integer","min":2,"max":5,"choices":[3,4]}`, 200)
-  check(eased.at("carried_waivers").items().count() == 3 * count, "every waiver is carried")
+  loosened = @call("PUT", path, `{"kind":"integer","min":2,"max":5,"choices":[3,4]}`, 200)
+  check(loosened.at("carried_waivers").items().count() == 3 * count, "every waiver is carried")
   _ = @call("DELETE", path, "", 204)
 }
 

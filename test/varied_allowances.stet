@@ -1,5 +1,5 @@
 // Gives each of the built server's 20,000 hotels its own allowance, and has them all need it. The
-// rules must still be changed, eased and refused.
+// rules must still be changed, loosened and refused.
 import json
 import tasks
 import ./driver { Admin, chain_count, check, choice_list, country_count, hotel_count }
@@ -27,8 +27,8 @@ fn try_bounds(admin: Admin) {
   }
 
   admin.put(path, `{"kind":"decimal","required":true,"min":30}`, 200)
-  eased = admin.call("PUT", path, `{"kind":"decimal","required":true,"min":28}`, 200)
-  check(eased.at("carried_waivers").items().count() == hotel_count, "every bound is carried")
+  loosened = admin.call("PUT", path, `{"kind":"decimal","required":true,"min":28}`, 200)
+  check(loosened.at("carried_waivers").items().count() == hotel_count, "every bound is carried")
 
   refused = admin.call("PUT", path, `{"kind":"decimal","required":true,"min":28,"max":21}`, 409)
   check(count_listed(refused) == 9_999, "just the hotels that are allowed over 21 are listed")
@@ -58,8 +58,8 @@ fn try_lists(admin: Admin) {
   })
 
   admin.put(path, choice_list(n => n < 498), 200)
-  eased = admin.call("PUT", path, choice_list(n => n < 499), 200)
-  check(eased.at("carried_waivers").items().count() == hotel_count, "every list is carried")
+  loosened = admin.call("PUT", path, choice_list(n => n < 499), 200)
+  check(loosened.at("carried_waivers").items().count() == hotel_count, "every list is carried")
 
   refused = admin.call(
     "PUT",

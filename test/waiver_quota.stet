@@ -34,8 +34,8 @@ fn try_one_chains_waivers() {
   }
 
   driver.log_in("paris").put("/hotels/0/records/room/2", room, 201)
-  eased = lux.call("PUT", lux_area, `{"min":28}`, 200)
-  check(eased.at("carried_waivers").items().count() == count, "every waiver is carried")
+  loosened = lux.call("PUT", lux_area, `{"min":28}`, 200)
+  check(loosened.at("carried_waivers").items().count() == count, "every waiver is carried")
   driver.stop(server)
 }
 
@@ -126,8 +126,11 @@ fn try_heaviest_grants() {
 
     // The 404 is for running out of hotels.
     more = admin.put_until_refused(grant, [404, 409], i => "/hotels/{promised + i}/waivers/{rule}")
-    eased = admin.call("PUT", path, `{"kind":"integer","choices":[5000,5001]}`, 200)
-    check(eased.at("carried_waivers").items().count() == promised + more, "every waiver is carried")
+    loosened = admin.call("PUT", path, `{"kind":"integer","choices":[5000,5001]}`, 200)
+    check(
+      loosened.at("carried_waivers").items().count() == promised + more,
+      "every waiver is carried",
+    )
     _ = admin.call("DELETE", path, "", 204)
   }
 

@@ -48,13 +48,13 @@ proof fn impossible_just_when_unmet(terms: [Term], rules: [Rule], state: State, 
   }
 }
 
-proof fn waivers_only_ease(rules: [Rule], state: State, hotel_id: Str) {
+proof fn waivers_add_no_clash(rules: [Rule], state: State, hotel_id: Str) {
   require are_unmet(rules, state, hotel_id)
   claim cannot_be_met(rules)
 }
 
 // Without this rule, the rest can be met as they were set.
-spec fn is_needed(dropped: Rule, rules: [Rule]) -> Bool {
+spec fn is_essential(dropped: Rule, rules: [Rule]) -> Bool {
   (every rule in rules { rule.id == dropped.id or rule.restriction is not :required })
     or any value: Value {
       every rule in rules { rule.id == dropped.id or rule.restriction.permits(value) }

@@ -88,9 +88,9 @@ pub fn or_refusal(change: fn() -> Response fails Refusal | error.Error) -> Respo
 
 fn respond(refusal: Refusal) -> Response {
   match refusal {
-    :widens(loosened) => {
+    :widens(widened) => {
       body = error_body("widens", "A chain or a country can only narrow these rules of the group.")
-      http.json(422, body.put("rules", loosened.map(rule_view)).finish())
+      http.json(422, body.put("rules", widened.map(rule_view)).finish())
     }
     :field_in_use(stranded) => {
       body = error_body("field_in_use", "These rules rely on the group's field.")

@@ -116,8 +116,8 @@ test "a source that fills its room for waivers at a hotel takes none of the othe
     }
 
     expect waive(inn, "nice", extra).status() == 201
-    eased = demand(inn, "chain:inn", "f0", five_from(0))
-    expect waive(inn, "paris", eased.text_at("carried_waivers.0.rule")).status() == 200
+    loosened = demand(inn, "chain:inn", "f0", five_from(0))
+    expect waive(inn, "paris", loosened.text_at("carried_waivers.0.rule")).status() == 200
   })
 }
 
