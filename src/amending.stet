@@ -16,7 +16,20 @@ import ./state { State }
 import ./terms { as_set }
 import ./waiving
 
-pub fn set_demands(edit state: State, edit tx: Tx, source: Source, field: Field, demands: Demands) {
+// The rules that the source now has on the field, and what became of the others that it had.
+pub data Amendment { rules: List<Rule>, removed: List<RemovedRule> }
+
+// The hotels in `let_off` had waivers of it. Those were carried to the looser rule whose id is
+// `carried_to`, or else they ended.
+pub data RemovedRule { id: Text, let_off: List<Text>, carried_to: Text? }
+
+pub fn set_demands(
+  edit state: State,
+  edit tx: Tx,
+  source: Source,
+  field: Field,
+  demands: Demands,
+) -> Amendment {
   inherited: List<Rule> = if source is :group { [] } else { state.own_rules(:group, field) }
   kind = (demands.kind else declared_kind(inherited))
     else fail error.new(422, "This adds a field, so it needs a kind.", code: "kind_needed")
@@ -33,7 +46,7 @@ pub fn set_demands(edit state: State, edit tx: Tx, source: Source, field: Field,
   if not widened.is_empty() { fail Refusal.widens(widened) }
 
   wanted = demands.restrictions()
-  replace_rules(edit state, edit tx, source, field, wanted)
+  removed = replace_rules(edit state, edit tx, source, field, wanted)
   own = state.own_rules(source, field)
   prove if (old state).keeps_rules_under_their_ids() {
     every rule in own { state.standards.row(rule.id)?.source == source }
@@ -47,6 +60,8 @@ pub fn set_demands(edit state: State, edit tx: Tx, source: Source, field: Field,
   if not only_loosens(wanted, current) and clashing_terms(as_set(inherited + own)) is some(named) {
     fail Refusal.clash([Clash { rules: named.map(term => term.rule), hotels: [] }])
   }
+
+  Amendment { rules: own, removed }
 }
 
 fn grant_exemptions(edit state: State, tx: Tx, own: [Rule], exemptions: [Exemption]) {
@@ -83,7 +98,7 @@ pub fn withdraw_demands(edit state: State, edit tx: Tx, source: Source, field: F
     if not stranded.is_empty() { fail Refusal.field_in_use(stranded) }
   }
 
-  replace_rules(edit state, edit tx, source, field, [])
+  _ = replace_rules(edit state, edit tx, source, field, [])
 }
 
 // A restriction that hasn't changed keeps its rule, and so its id. A looser one gets a new rule,
@@ -94,7 +109,7 @@ fn replace_rules(
   source: Source,
   field: Field,
   wanted: [Restriction],
-) {
+) -> List<RemovedRule> {
   claim if (old state).keeps_rules_under_their_ids() { state.keeps_rules_under_their_ids() }
 
   // No other source's rules change, and nor do their waivers.
@@ -130,6 +145,7 @@ fn replace_rules(
   }
 
   current = state.own_rules(source, field)
+  var carried_to = Map<Text, Text>()
   for restriction in wanted {
     invariant if (old state).keeps_rules_under_their_ids() { only_adds(old state, state) }
     invariant if (old state).keeps_rules_under_their_ids()
@@ -154,15 +170,22 @@ fn replace_rules(
           former,
         )
       }
+
+      carried_to[former.id] = id
     }
   }
 
   spec added = state
+  var removed = List<RemovedRule>()
   for rule in current {
     invariant if (old state).keeps_rules_under_their_ids() { only_removes(old state, added, state) }
 
-    if not wanted.has(rule.restriction) { state.remove_rule(rule.id) }
+    if wanted.has(rule.restriction) { continue }
+    let_off = state.remove_rule(rule.id)
+    removed.push(RemovedRule { id: rule.id, let_off, carried_to: carried_to.get(rule.id) })
   }
+
+  removed
 }
 
 spec fn is_own(row: Rule?, source: Source) -> Bool {

@@ -32,7 +32,7 @@ test "a source that's already over the value quota can shrink, but not grow" {
   before.put_rule("old", :group, weighing(6_000_000))
   weight = each(5_500_000, 6_000_001)
   var after = copy before
-  after.remove_rule("old")
+  _ = after.remove_rule("old")
   after.put_rule("new", :group, weighing(weight))
   expect (refusal(before, after) is none) == (weight == 5_500_000)
 }
@@ -137,7 +137,7 @@ test "a change to waivers is refused just if it grows their own source's past th
           new_id = "{step} {edit_number}"
           after.put_rule(new_id, source, :min(0))
           waiving.carry(edit after, rule_id, new_id)
-          after.remove_rule(rule_id)
+          _ = after.remove_rule(rule_id)
           changed = Map.of_pairs(changed.map(((from, at, id), weight) => {
             ((from, at, if id == rule_id { new_id } else { id }), weight)
           }))

@@ -227,7 +227,8 @@ pub fn State.hotels_let_off(self, rule_id: Str) -> List<Text> {
   @waivers.all_with_key(it => it.rule, rule_id).keys().map(((hotel_id, _)) => hotel_id)
 }
 
-pub fn State.remove_rule(edit self, id: Str) {
+// Returns the hotels that were let off it.
+pub fn State.remove_rule(edit self, id: Str) -> List<Text> {
   claim @standards.row(id) is none and @standards.differs_only_at(old @standards, id)
 
   // Its waivers all end with it, and no other rule's do.
@@ -254,6 +255,8 @@ pub fn State.remove_rule(edit self, id: Str) {
 
     @waivers.remove((hotel, id))
   }
+
+  let_off
 }
 
 // Removes all that's the hotel's too, so that a later one with the same id starts with nothing.

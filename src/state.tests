@@ -63,7 +63,7 @@ test "only administrators change catalogs, hotels and appointments" {
 
 test "only a rule's own source adds or removes it" {
   user = each("admin", "ann", "bob")
-  expect is_allowed(user, state => state.remove_rule("lux-min")) == (user != "bob")
+  expect is_allowed(user, state => { _ = state.remove_rule("lux-min") }) == (user != "bob")
   expect is_allowed(user, state => state.put_rule("new", :group, :min(5))) == (user == "admin")
 }
 
@@ -89,7 +89,7 @@ test "a new list may keep a value that the group forbids only if its source had 
   (source, number) =
     (each(Source.chain("lux"), :country("lux")), each(Value.number(201), :number(202)))
   var after = copy before
-  after.remove_rule("old")
+  _ = after.remove_rule("old")
   after.put_rule("new", source, one_of([:number(50), number]))
   expect (refusal(before, after) is none) == (source is :chain(_) and number == :number(201))
 }

@@ -4,11 +4,10 @@ import json { Json }
 import server/http { Request, Response, SignedIn }
 import server/verbs { Verbs }
 import ../access
-import ../amending
+import ../amending { Amendment }
 import ../demands { Demands }
-import ../loosening { loosens }
 import ../names { Slug }
-import ../rules { Field, Rule, Source }
+import ../rules { Field, Source }
 import ../state { database }
 import ./ids { own_id }
 import ./limits
@@ -47,14 +46,18 @@ data Amended is Json {
   carried_waivers: List<WaiverKey>,
 }
 
-// `former` has each rule that the source had before `own`, with the hotels that were let off it.
-fn amended(former: [(Rule, List<Text>)], own: [Rule]) -> Amended {
-  var reply = Amended { rules: own.map(rule_view), ended_waivers: [], carried_waivers: [] }
-  for (rule, hotels) in former {
-    if own.first_where(new => loosens(new.restriction, rule.restriction)) is some(looser) {
-      reply.carried_waivers += hotels.map(hotel => WaiverKey { hotel, rule: looser.id })
-    } else if not own.any(kept => kept.id == rule.id) {
-      reply.ended_waivers += hotels.map(hotel => WaiverKey { hotel, rule: rule.id })
+fn amended(amendment: Amendment) -> Amended {
+  var reply = Amended {
+    rules: amendment.rules.map(rule_view),
+    ended_waivers: [],
+    carried_waivers: [],
+  }
+
+  for removed in amendment.removed {
+    match removed.carried_to {
+      some(rule) => reply.carried_waivers += removed.let_off.map(hotel => WaiverKey { hotel, rule })
+      none =>
+        reply.ended_waivers += removed.let_off.map(hotel => WaiverKey { hotel, rule: removed.id })
     }
   }
 
@@ -76,9 +79,7 @@ fn set(
       fail error.not_found()
     }
 
-    former = state.own_rules(source, field).map(rule => (rule, state.hotels_let_off(rule.id)))
-    amending.set_demands(edit state, edit tx, source, field, demands)
-    http.json_of(200, amended(former, state.own_rules(source, field)))
+    http.json_of(200, amended(amending.set_demands(edit state, edit tx, source, field, demands)))
   }))
 }
 
