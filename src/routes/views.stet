@@ -53,12 +53,12 @@ pub data WaiverView {
   granted_at: Moment,
   allow: json.RawJson?,
   records: json.RawJson?,
-  needed_by: Int? = none,
+  needed_by: Int?,
 }
 
 pub WaiverView is Json
 
-pub fn waiver_view(rule: Rule, waiver: Waiver) -> WaiverView {
+pub fn waiver_view(rule: Rule, waiver: Waiver, needed_by: Int? = none) -> WaiverView {
   Waiver { reason, granted_by, granted_at, scope } = waiver
   WaiverView {
     rule: rule_view(rule),
@@ -67,6 +67,7 @@ pub fn waiver_view(rule: Rule, waiver: Waiver) -> WaiverView {
     granted_at,
     allow: scope.allow?.to_json(),
     records: scope.records.map(ids => json.encode_raw(ids)),
+    needed_by,
   }
 }
 

@@ -9,6 +9,8 @@ import ../grants { Grant }
 import ../names { Slug }
 import ../needs
 import ../refusal { refuse_any }
+import ../rules { Rule }
+import ../scopes { Scope }
 import ../state { State, database }
 import ../waiving
 import ./limits
@@ -30,25 +32,33 @@ fn list(
   database.read(request, state => {
     access.check_appointed(state, caller)
     if not state.hotels.has(hotel_id) { fail error.not_found() }
+
+    // A page ends early by the size of its views, so they have to be made before it's known which
+    // waivers to count. The store may also ask for one that it then leaves for the next page.
+    var viewed = List<(Rule, Scope)>()
     granted = state.waivers.all().under(hotel_id)
     var page = page_view(granted.page(wanted.from, wanted.limit, ((_, rule_id), waiver) => {
-      waiver_view(state.waived_rule(rule_id), waiver)
+      rule = state.waived_rule(rule_id)
+      viewed.push((rule, waiver.scope))
+      waiver_view(rule, waiver)
     }))
 
-    add_counts(state, caller, hotel_id, edit page.items)
+    if counts_for(state, caller, hotel_id, viewed[..page.items.size]) is some(counts) {
+      for at, count in counts { page.items[at].needed_by = count }
+    }
+
     page
   })
 }
 
-// A count tells of the hotel's records, so it's only for a caller who may read those.
-fn add_counts(state: State, caller: SignedIn<Text>, hotel_id: Slug, edit views: [WaiverView]) {
-  overseer = access.overseer_if_allowed(state, caller, hotel_id) else return
-  waivers = views.map(view => {
-    scope = state.scope_of(hotel_id, view.rule.id) else panic("each view is of a stored waiver")
-    (state.waived_rule(view.rule.id), scope)
-  })
-
-  for at, count in needs.counts(state, overseer, waivers) { views[at].needed_by = count }
+// A count tells of the hotel's records, so this returns none to a caller who may not read those.
+fn counts_for(
+  state: State,
+  caller: SignedIn<Text>,
+  hotel_id: Slug,
+  waivers: [(Rule, Scope)],
+) -> List<Int>? {
+  needs.counts(state, try access.overseer_if_allowed(state, caller, hotel_id), waivers)
 }
 
 fn grant(
@@ -64,9 +74,8 @@ fn grant(
     is_new = not state.waivers.has((hotel_id, rule_id))
     waiver = waiving.grant(edit state, tx, hotel_id, rule, asked)
     refuse_any(clashes.on_field_in(state, hotel_id, rule.field))
-    var shown = [waiver_view(rule, waiver)]
-    add_counts(state, caller, hotel_id, edit shown)
-    http.json_of(if is_new { 201 } else { 200 }, shown[0])
+    needed_by = counts_for(state, caller, hotel_id, [(rule, waiver.scope)])?.first()
+    http.json_of(if is_new { 201 } else { 200 }, waiver_view(rule, waiver, needed_by))
   }))
 
   // A repeat gets the stored reply, though the hotel may since have left its sender's chain or
