@@ -29,14 +29,14 @@ pub fn adds_no_clash(before: State, after: State) -> Bool {
     result == all_can_comply(after)
   }
 
-  (fields, hotel_ids, replaced) = at_risk(before, after)
+  AtRisk { fields, hotel_ids, hotel_fields } = at_risk(before, after)
   prove every hotel_id: Text, field: Field {
     if is_one_change(before, after)
         and after.keeps_rules_under_their_ids()
         and is_stuck(after, hotel_id, field)
         and not fields.has(field)
         and not hotel_ids.has(hotel_id)
-        and not replaced.has((hotel_id, field)) {
+        and not hotel_fields.has((hotel_id, field)) {
       is_stuck(before, hotel_id, field)
     }
   } by {
@@ -45,7 +45,7 @@ pub fn adds_no_clash(before: State, after: State) -> Bool {
 
   fields.all(field => clashes.on_field(after, field).is_empty())
     and hotel_ids.all(id => can_comply(after, id))
-    and replaced.all(((id, field)) => clashes.on_field_in(after, id, field).is_empty())
+    and hotel_fields.all(((id, field)) => clashes.on_field_in(after, id, field).is_empty())
 }
 
 fn can_comply(state: State, hotel_id: Str) -> Bool {
@@ -55,21 +55,29 @@ fn can_comply(state: State, hotel_id: Str) -> Bool {
   clashes.in_hotel(state, hotel_id, hotel.placement).is_empty()
 }
 
-// Returns each field that has gained a rule, and each hotel that was saved or has lost a waiver. A
-// waiver that's replaced may go less far than it did. That puts just one field of its hotel at
-// risk, which matters since a change may replace a thousand.
-fn at_risk(before: State, after: State) -> (Set<Field>, Set<Text>, Set<(Text, Field)>) {
+// Where a change may have made a clash.
+type AtRisk {
+  // These have gained a rule, which puts them at risk in every hotel.
+  fields: Set<Field>,
+  // These were saved or have lost a waiver, which puts all their fields at risk.
+  hotel_ids: Set<Text>,
+  // A waiver that's replaced may go less far than it did. That puts just one field of its hotel at
+  // risk, which matters since a change may replace a thousand.
+  hotel_fields: Set<(Text, Field)>,
+}
+
+fn at_risk(before: State, after: State) -> AtRisk {
   claim if is_one_change(before, after) {
     every id: Text {
       if after.standards.row(id) is some(rule) {
-        result.0.has(rule.field) or before.standards.row(id) == rule
+        result.fields.has(rule.field) or before.standards.row(id) == rule
       }
     }
   }
 
   claim if is_one_change(before, after) {
     every id: Text {
-      result.1.has(id) or after.hotels.row(id) == before.hotels.row(id)
+      result.hotel_ids.has(id) or after.hotels.row(id) == before.hotels.row(id)
     }
   }
 
@@ -77,14 +85,14 @@ fn at_risk(before: State, after: State) -> (Set<Field>, Set<Text>, Set<(Text, Fi
     every id: Text, rule_id: Text {
       if before.waivers.row((id, rule_id)) is not none
           and after.standards.row(rule_id) is some(rule) {
-        result.1.has(id)
-          or result.2.has((id, rule.field))
+        result.hotel_ids.has(id)
+          or result.hotel_fields.has((id, rule.field))
           or keeps_waiver(before, after, id, rule_id)
       }
     }
   }
 
-  var fields = Set<Field>(), hotel_ids = Set<Text>(), replaced = Set<(Text, Field)>()
+  var fields = Set<Field>(), hotel_ids = Set<Text>(), hotel_fields = Set<(Text, Field)>()
   _ = all_at_risk(
     before,
     after,
@@ -97,7 +105,7 @@ fn at_risk(before: State, after: State) -> (Set<Field>, Set<Text>, Set<(Text, Fi
       true
     },
     (id, field) => {
-      replaced.add((id, field))
+      hotel_fields.add((id, field))
       true
     },
   )
@@ -108,11 +116,11 @@ fn at_risk(before: State, after: State) -> (Set<Field>, Set<Text>, Set<(Text, Fi
     after,
     field => fields.has(field),
     id => hotel_ids.has(id),
-    (id, field) => replaced.has((id, field)),
+    (id, field) => hotel_fields.has((id, field)),
   )
   if not is_complete { panic("both passes visit the same changes") }
 
-  (fields, hotel_ids, replaced)
+  AtRisk { fields, hotel_ids, hotel_fields }
 }
 
 // The hotel's waiver of this rule has the scope that it had, or is now whole.
@@ -126,7 +134,7 @@ inline fn all_at_risk(
   after: State,
   test_field: fn(Field) -> Bool,
   test_hotel: fn(Text) -> Bool,
-  test_replaced: fn(Text, Field) -> Bool,
+  test_hotel_field: fn(Text, Field) -> Bool,
 ) -> Bool {
   after.standards.all_changes(before.standards, (_, _, added) => {
     if added is some(rule) { test_field(rule.field) } else { true }
@@ -136,7 +144,7 @@ inline fn all_at_risk(
       waiver = granted else return not after.standards.has(rule_id) or test_hotel(id)
       if former is none or waiver.scope.is_whole() { return true }
       rule = after.standards.get(rule_id) else return true
-      test_replaced(id, rule.field)
+      test_hotel_field(id, rule.field)
     })
 }
 

@@ -1,4 +1,4 @@
-// The terms and lemmas that the two searches' proofs use.
+// The terms and lemmas that the proofs of `on_field`, `on_field_in` and `in_hotel` use.
 part of clashes
 
 // These are all the rules that bind the hotel on this field, and no others.

@@ -8,8 +8,8 @@ import server/saved_state
 pub const sweeping = http.Options { cpu: 30s, memory: system.no_limit }
 
 // Removing a hotel takes about 10 ms for each source that has filled its room for waivers there,
-// and sources have no quota. With a time limit, `cpu` bounds each stretch of the work and not its
-// total.
+// and there may be any number of sources. With a time limit, `cpu` bounds each stretch of the work
+// and not its total.
 pub const hotel_removal = http.Options { ..sweeping, time_limit: 1h }
 
 // For a reply that may describe all of a hotel's rules and waivers, or look at all its records. The
