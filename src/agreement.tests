@@ -1,7 +1,7 @@
 // Sends random requests to the whole server, and compares each reply with model.tests.
 import json { Json }
-import random { Rng }
 import server/scenarios { Reply, TestClient, kill, start }
+import ./draws { Draws, Exemption }
 import ./model {
   Asked, Demand, Extra, Item, Model, Office, Person, Place, Sample, Seat, Site, Slot, Sort, Waiver,
   allowed_by, can_be_met, chains, countries, record_ids, record_types,
@@ -16,8 +16,7 @@ fn Write.repeat(self) -> Reply { @client.put(@path, @body) }
 // `ids` has the id that the server gave each rule, by its label.
 type Run {
   clients: List<TestClient>,
-  rng: Rng,
-  focus: Slot,
+  draws: Draws,
   caller: Person = :root,
   model: Model = Model {},
   ids: Map<Text, Text> = Map(),
@@ -25,17 +24,6 @@ type Run {
   key_count: Int = 0,
   last_writes: Map<Person, Write> = Map(),
 }
-
-fn Run.pick<T: Copy>(edit self, options: [T]) -> T {
-  @rng.choice(options) else panic("there's always an option")
-}
-
-fn Run.maybe<T: Copy>(edit self, chance: F64, options: [T]) -> T? {
-  if @rng.chance(chance) { @rng.choice(options) } else { none }
-}
-
-// Most of a run's rules are about one field, so that they meet.
-fn Run.pick_slot(edit self) -> Slot { @maybe(0.4, Slot.all) else @focus }
 
 fn Run.client(self) -> TestClient { @clients[Int(@caller)] }
 
@@ -50,7 +38,7 @@ fn Run.put(edit self, path: Str, body: Str) -> Reply {
 // Has someone who holds this seat make the next request, unless this step is anyone's to try.
 fn Run.pick_caller(edit self, seat: Seat) {
   holders = Person.all.filter(person => @model.holds(person, seat))
-  @caller = @maybe(0.2, Person.all) else @pick(holders)
+  @caller = @draws.maybe(0.2, Person.all) else @draws.pick(holders)
 }
 
 // Returns whether the caller lacks this seat, and if so expects them to have been turned away.
@@ -177,102 +165,29 @@ fn Run.adopt(edit self, reply: Reply, status: Int, take changed: Model) {
   }
 }
 
-// Most of what's drawn suits the field and narrows the group's rules, so that it's accepted.
-fn Run.draw_asked(edit self, office: Office, slot: Slot) -> Asked {
-  inherited = if office is :group { none } else { @model.sort_from(:group, slot) }
-  usual = inherited else slot.usual
-  sort = @maybe(0.15, Sort.all) else @maybe(if inherited is none { 0.95 } else { 0.1 }, [usual])
-  var pool = (sort else usual).samples()
-  if inherited is not none and @rng.chance(0.8) { pool = allowed_by(@model.own(:group, slot)) }
-  if @rng.chance(0.04) { pool = Sample.all.filter(_ => true) }
-
-  numbers = pool.filter(sample => Sort.decimal.samples().has(sample))
-  share = if office is :group { 0.8 } else { 0.5 }
-  Asked {
-    sort,
-    required: @maybe(0.6, [true, true, true, true, false]),
-    min: @maybe(0.3, numbers),
-    max: @maybe(0.3, numbers),
-    choices: if @rng.chance(0.35) { some(pool.filter(_ => @rng.chance(share))) } else { none },
-    fixed: @maybe(0.15, pool),
-  }
-}
-
-// Most allowances suit their rule.
-fn Run.draw_allowance(edit self, aspect: Str, slot: Slot) -> Extra? {
-  is_stray = @rng.chance(0.06)
-  if not is_stray and (aspect is "kind" | "required" or @rng.chance(0.3)) { return none }
-  if (aspect is "min" | "max") != (is_stray and @rng.chance(0.5)) {
-    return :one(@maybe(0.05, Sample.all) else @pick(Sort.decimal.samples()))
-  }
-
-  pool = (@maybe(0.1, Sort.all) else slot.usual).samples()
-  sure = @pick(pool)
-  :several(pool.filter(sample => sample == sure or @rng.chance(0.3)))
-}
-
-fn Run.draw_records(edit self) -> List<Text>? {
-  sure = try @maybe(0.35, record_ids)
-  record_ids.filter(id => id == sure or @rng.chance(0.3))
-}
-
-data Exemption { hotel: Site, restriction: Text, allow: Extra? = none, records: List<Text>? = none }
-
 fn Exemption.json(self) -> Text {
   body = json.object().put("hotel", @hotel.name).put("restriction", @restriction)
   scope_of(body.put("reason", "Old"), @allow, @records).finish()
 }
 
-fn Run.draw_exemptions(
-  edit self,
-  wanted: [Demand],
-  slot: Slot,
-  are_whole: Bool,
-) -> List<Exemption> {
-  var drawn = List<Exemption>()
-  waivable = wanted.map(rule => rule.aspect).filter(aspect => aspect != "kind")
-  while @rng.chance(0.35) {
-    stray = @maybe(0.08, [Text("kind"), "min"])
-    restriction = (stray else @rng.choice(waivable)) else break
-    var exemption = Exemption { hotel: @pick(Site.all), restriction }
-    if not are_whole and @rng.chance(0.6) {
-      exemption.allow = @draw_allowance(restriction, slot)
-      exemption.records = @draw_records()
-    }
-
-    drawn.push(exemption)
-  }
-
-  drawn
-}
-
 fn Run.ask(edit self) {
-  (office, slot) = (@pick(Office.all), @pick_slot())
-  _ = @send(office, slot, @draw_asked(office, slot))
+  (office, slot) = (@draws.pick(Office.all), @draws.slot())
+  _ = @send(office, slot, @draws.asked(@model, office, slot))
 }
 
 // Sends an office's demands again as they were, so that any waivers with them may replace others.
 fn Run.ask_again(edit self) {
-  rule = @rng.choice(@model.waivers)?.rule else return
+  rule = @draws.rng.choice(@model.waivers)?.rule else return
   _ = @send(rule.office, rule.slot, @last_asked[(rule.office, rule.slot)])
 }
 
 // Sends an office's demands again, with looser bounds and a longer list. Whatever the model says of
 // waivers, that's never a clash, and no record starts to fail, in its own chain or another.
 fn Run.loosen(edit self) {
-  rule = (@maybe(0.8, @model.waivers)?.rule else @rng.choice(@model.demands)) else return
+  rule =
+    (@draws.maybe(0.8, @model.waivers)?.rule else @draws.rng.choice(@model.demands)) else return
   former = @last_asked[(rule.office, rule.slot)]
-  pool = (former.sort else rule.slot.usual).samples()
-  numbers = Sort.decimal.samples()
-  asked = Asked {
-    ..former,
-    min: former.min.map(least => @pick(numbers.filter(n => Int(n) <= Int(least)))),
-    max: former.max.map(most => @pick(numbers.filter(n => Int(n) >= Int(most)))),
-    choices: former.choices.map(listed => {
-      Sample.all.filter(sample => listed.has(sample) or (pool.has(sample) and @rng.chance(0.5)))
-    }),
-  }
-
+  asked = @draws.looser(former, rule.slot)
   if asked == former { return }
 
   failed_before = @failing_anywhere()
@@ -288,14 +203,13 @@ fn Run.loosen(edit self) {
 // The group rules out one of the values in an office's list, and the office then redraws its list.
 fn Run.outdate_list(edit self) {
   lists = @model.demands.filter(rule => rule.aspect == "choices" and rule.office is not :group)
-  rule = @rng.choice(lists) else return
-  dropped = @rng.choice(rule.allowed) else return
+  rule = @draws.rng.choice(lists) else return
+  dropped = @draws.rng.choice(rule.allowed) else return
   sort = @model.sort_from(:group, rule.slot) else return
   others = sort.samples().filter(sample => sample != dropped)
   _ = @send(:group, rule.slot, Asked { ..@last_asked[(:group, rule.slot)], choices: others })
 
-  redrawn =
-    sort.samples().filter(sample => @rng.chance(if rule.allowed.has(sample) { 0.9 } else { 0.5 }))
+  redrawn = @draws.other_list(rule.allowed, sort)
   _ = @send(rule.office, rule.slot, Asked {
     ..@last_asked[(rule.office, rule.slot)],
     choices: redrawn,
@@ -329,7 +243,7 @@ fn Run.send(
   var body = json.object()
   for rule in wanted { body = body.raw(rule.aspect, rule.json) }
   if asked.required == false { body = body.put("required", false) }
-  exemptions = @draw_exemptions(wanted, slot, has_whole_waivers)
+  exemptions = @draws.exemptions(wanted, slot, has_whole_waivers)
   if not exemptions.is_empty() {
     body = body.raw_list("waivers", exemptions.map(sent => sent.json()))
   }
@@ -391,7 +305,7 @@ fn Run.check_answer(
 
 // The group can't withdraw a field while an office has rules about it but no kind of its own.
 fn Run.withdraw(edit self) {
-  (office, slot) = (@pick(Office.all), @pick_slot())
+  (office, slot) = (@draws.pick(Office.all), @draws.slot())
   @pick_caller(:office(office))
   reply = @client().delete(standard_path(office, slot))
   if @is_forbidden(reply, :office(office)) { return }
@@ -435,7 +349,7 @@ fn Run.expect_waivers(self, shown: json.Node, waivers: [Waiver]) {
 }
 
 fn Run.place(edit self, site: Site) {
-  place = Place { chain: @maybe(0.85, chains), country: @pick(countries) }
+  place = @draws.place()
   chain = place.chain.map(office => Text(office.id))
   body = json.object().put("name", "Hotel").put("chain", chain).put("country", place.country.id)
   @pick_caller(:office(:group))
@@ -460,18 +374,9 @@ fn Run.remove_hotel(edit self, site: Site) {
   @adopt(reply, 204, @model.without_hotel(site))
 }
 
-// Some of these replace a waiver.
 fn Run.grant(edit self) {
-  former = @maybe(0.35, @model.waivers)
-  site = former?.site else @pick(Site.all)
-  rule = (former?.rule else @rng.choice(@model.demands)) else return
-  waiver = Waiver {
-    site,
-    rule,
-    allow: @draw_allowance(rule.aspect, rule.slot),
-    records: @draw_records(),
-  }
-
+  waiver = @draws.waiver(@model) else return
+  Waiver { site, rule, .. } = waiver
   body = scope_of(json.object().put("reason", "Old"), waiver.allow, waiver.records)
   @pick_caller(:office(rule.office))
   reply = @put("/hotels/{site.name}/waivers/{@id(rule)}", body.finish())
@@ -487,7 +392,7 @@ fn Run.grant(edit self) {
 }
 
 fn Run.revoke(edit self) {
-  waiver = @rng.choice(@model.waivers) else return
+  waiver = @draws.rng.choice(@model.waivers) else return
   @pick_caller(:office(waiver.rule.office))
   reply = @client().delete("/hotels/{waiver.site.name}/waivers/{@id(waiver.rule)}")
   if @is_forbidden(reply, :office(waiver.rule.office)) { return }
@@ -495,15 +400,8 @@ fn Run.revoke(edit self) {
 }
 
 fn Run.put_item(edit self) {
-  (site, record_type) = (@pick(Site.all), @pick_slot().record_type)
-  var item = Item { site, record_type, id: @pick(record_ids), values: Map() }
-  for slot in Slot.all.filter(slot => slot.record_type == record_type) {
-    is_defined = @model.demands.any(rule => rule.slot == slot)
-    fitting =
-      @maybe(if is_defined { 0.8 } else { 0.0 }, allowed_by(@model.binding(site, slot, item.id)))
-    item.values[slot] = (fitting else @maybe(0.3, Sample.all)) else continue
-  }
-
+  item = @draws.item(@model)
+  site = item.site
   @pick_caller(:hotel(site))
   reply = @put(item_path(item), json.object().raw("values", values_of(item)).finish())
   if @is_forbidden(reply, :hotel(site)) { return }
@@ -524,7 +422,7 @@ fn Run.put_item(edit self) {
 }
 
 fn Run.remove_item(edit self) {
-  item = @rng.choice(@model.items) else return
+  item = @draws.rng.choice(@model.items) else return
   @pick_caller(:hotel(item.site))
   reply = @client().delete(item_path(item))
   if @is_forbidden(reply, :hotel(item.site)) { return }
@@ -618,7 +516,8 @@ fn Run.check_report(edit self, site: Site, chain: Office?) {
   proposed = @model.with_hotel(site, Place { ..place, chain: chain else place.chain })
   var shown = List<Text>(), from = ""
   loop {
-    reply = @client().get("/hotels/{site.name}/{report}?limit={@rng.between(1, 3)}&from={from}")
+    reply =
+      @client().get("/hotels/{site.name}/{report}?limit={@draws.rng.between(1, 3)}&from={from}")
     body = json.parse(reply.body)
     if chain is not none {
       expect body.at("can_rebrand").bool() == proposed.stuck().is_empty()
@@ -654,8 +553,8 @@ fn failure_of(item: json.Node, rules: json.Node) -> Text {
 
 // Appoints someone to a seat, or dismisses them if they have it.
 fn Run.change_seat(edit self, site: Site) {
-  person = @pick(Person.all[1..])
-  seat = @maybe(0.6, (chains + countries).map(office => Seat.office(office))) else :hotel(site)
+  person = @draws.pick(Person.all[1..])
+  seat = @draws.seat(site)
   post = match seat {
     :office(office) => Text(office.source)
     :hotel(_) => "hotel:{site.name}"
@@ -698,28 +597,52 @@ fn Run.check_leavers(edit self, former_seats: [(Person, Seat)]) {
   }
 }
 
+// A step is drawn in proportion to its weight.
+table Step       | weight: Int {
+  ask            | 16
+  ask_again      | 2
+  loosen         | 6
+  outdate_list   | 4
+  withdraw       | 2
+  place          | 6
+  remove_hotel   | 1
+  grant          | 14
+  revoke         | 5
+  put_item       | 9
+  remove_item    | 1
+  change_seat    | 3
+  check_waivers  | 1
+  check_records  | 1
+  check_standard | 2
+  check_report   | 5
+  check_repeat   | 2
+}
+
+const weighted_steps: List<Step> = Step.all.flat_map(step => List.filled(step.weight, step))
+
 fn Run.take_step(edit self) {
-  site = @pick(Site.all)
+  site = @draws.pick(Site.all)
+  record_type = @draws.focus.record_type
   former_seats = @model.seats
-  @caller = @pick(Person.all)
-  match @rng.below(80) {
-    0..=15 => @ask()
-    16..=17 => @withdraw()
-    18..=23 => @place(site)
-    24 => @remove_hotel(site)
-    25..=28 | 61..=70 => @grant()
-    29..=33 => @revoke()
-    34..=42 => @put_item()
-    43 => @remove_item()
-    44 => @check_waivers(site)
-    45 => @check_records(site, @focus.record_type)
-    46..=47 => @check_standard(site, @focus.record_type, @maybe(0.5, record_ids))
-    48..=52 => @check_report(site, @maybe(0.7, chains))
-    53..=54 => @check_repeat()
-    55..=60 => @loosen()
-    71..=72 => @ask_again()
-    73..=76 => @outdate_list()
-    else => @change_seat(site)
+  @caller = @draws.pick(Person.all)
+  match @draws.pick(weighted_steps) {
+    :ask => @ask()
+    :ask_again => @ask_again()
+    :loosen => @loosen()
+    :outdate_list => @outdate_list()
+    :withdraw => @withdraw()
+    :place => @place(site)
+    :remove_hotel => @remove_hotel(site)
+    :grant => @grant()
+    :revoke => @revoke()
+    :put_item => @put_item()
+    :remove_item => @remove_item()
+    :change_seat => @change_seat(site)
+    :check_waivers => @check_waivers(site)
+    :check_records => @check_records(site, record_type)
+    :check_standard => @check_standard(site, record_type, @draws.maybe(0.5, record_ids))
+    :check_report => @check_report(site, @draws.maybe(0.7, chains))
+    :check_repeat => @check_repeat()
   }
 
   @check_leavers(former_seats)
@@ -728,8 +651,7 @@ fn Run.take_step(edit self) {
 fn set_up(seed: u64) -> Run {
   clients =
     Person.all.map(person => if person is :root { log_in("root") } else { sign_up(person.name) })
-  var run = Run { clients, rng: random.new(seed), focus: :room_size }
-  run.focus = run.pick(Slot.all)
+  var run = Run { clients, draws: Draws(seed) }
   paths = record_types.map(id => "/types/{id}")
     + chains.map(chain => "/chains/{chain.id}")
     + countries.map(country => "/countries/{country.id}")
