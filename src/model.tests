@@ -1,5 +1,6 @@
 // A plain model of the service, which shares no code with it. It holds each rule as the sample
 // values that it allows. agreement.tests compares it with the server.
+import json
 
 pub type Sort = integer | decimal | text | boolean
 
@@ -170,6 +171,14 @@ pub data Waiver {
 }
 
 pub data Item { site: Site, record_type: Text, id: Text, values: Map<Slot, Sample> }
+
+pub fn Item.values_json(self) -> Text {
+  var values = json.object()
+  for slot, sample in @values { values = values.raw(slot.field, sample.json) }
+  values.finish()
+}
+
+pub fn Item.path(self) -> Text { "/hotels/{@site.name}/records/{@record_type}/{@id}" }
 
 // Root is the administrator.
 pub type Person = root | ann | bob | cat | dan
