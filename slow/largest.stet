@@ -4,13 +4,15 @@
 import exec
 import json
 import tasks
-import ../test/driver { Admin, chain_count, check, choice_list, country_count, hotel, hotel_count }
+import ../test/bodies { choice_list, hotel }
+import ../test/driver { Client, chain_count, check, country_count, hotel_count }
+import ../test/heavy_waivers { try_carrying_waivers }
 
 const record_count = 20_000
 const field_count = 1_240  // At four rules each, that's nearly the 5,000 that a source may have.
 
 // The chains' lists and the countries' have only the last choice in common.
-fn add_longest_lists(admin: Admin) {
+fn add_longest_lists(admin: Client) {
   admin.put("/standards/group/amenity/brand", choice_list(_ => true), 200)
   for i in 0..chain_count {
     admin.put("/standards/chain:{i}/amenity/brand", choice_list(n => n % 2 == 0 or n == 499), 200)
@@ -21,14 +23,14 @@ fn add_longest_lists(admin: Admin) {
   }
 }
 
-fn try_longest_lists(admin: Admin) {
+fn try_longest_lists(admin: Client) {
   admin.put("/standards/group/amenity/brand", choice_list(n => n > 0), 200)
   refused = admin.call("PUT", "/standards/group/amenity/brand", choice_list(n => n < 499), 409)
   check(refused.at("has_more_clashes").bool(), "there are many clashes")
 }
 
 // Hotel 0 gets all the records that it may have, and then all the rules.
-fn fill_hotel(admin: Admin) {
+fn fill_hotel(admin: Client) {
   demands = `{"kind":"integer","min":1,"max":9,"choices":[1,2,3]}`
   admin.put("/standards/group/room/0", demands, 200)
   _ = tasks.map_index(
@@ -46,7 +48,7 @@ fn fill_hotel(admin: Admin) {
   }
 }
 
-fn try_largest_records(admin: Admin) {
+fn try_largest_records(admin: Client) {
   var values = json.object()
   for i in 0..field_count { values = values.put("{i}", 1) }
   record = json.object().object("values", values).finish()
@@ -54,7 +56,7 @@ fn try_largest_records(admin: Admin) {
   _ = admin.get("/hotels/0/records/room?limit=500")
 }
 
-fn try_most_failures(admin: Admin) {
+fn try_most_failures(admin: Client) {
   demands = `{"required":true,"min":3,"choices":[3],"fixed":3}`
   _ = tasks.map_index(field_count, 8, i => admin.put("/standards/chain:2/room/{i}", demands, 200))
   preview = admin.get("/hotels/0/rebranding/2?limit=500")
@@ -62,7 +64,7 @@ fn try_most_failures(admin: Admin) {
 }
 
 // Every hotel gets a waiver of one rule, and then the rule goes.
-fn try_most_waivers(admin: Admin) {
+fn try_most_waivers(admin: Client) {
   added = admin.call("PUT", "/standards/group/amenity/fee", `{"kind":"decimal","max":9}`, 200)
   rule = added.at("rules").item(1).at("id").text()
   _ = tasks.map_index(
@@ -74,7 +76,7 @@ fn try_most_waivers(admin: Admin) {
   check(changed.at("ended_waivers").items().count() == hotel_count, "every waiver ends")
 }
 
-fn try_rebranding(admin: Admin) {
+fn try_rebranding(admin: Client) {
   _ = admin.get("/hotels/0/standards/room")
   admin.put("/standards/chain:1/room/0", `{"fixed":1}`, 200)
   failing =
@@ -96,7 +98,7 @@ fn main() {
   try_largest_records(admin)
   try_most_failures(admin)
   try_most_waivers(admin)
-  admin.try_carrying_waivers(hotel_count, reason_length: 200)  // That fills a chain's quota.
+  try_carrying_waivers(admin, hotel_count, reason_length: 200)  // That fills a chain's quota.
 
   _ = exec.stop(server, :kill, 0s)
   server = driver.start()

@@ -2,7 +2,8 @@
 // Every reply that describes those rules must still be whole.
 import json
 import tasks
-import ./driver { Admin, check, hotel }
+import ./bodies { hotel }
+import ./driver { Client, check }
 
 const max_fields = 1_600
 const sources: List<Text> = ["group", "chain:0", "country:0"]
@@ -23,7 +24,7 @@ fn shapes() -> List<Text> {
 }
 
 // Saves a record that has 0 in every field, and returns it. Another chain defines them.
-fn add_record(admin: Admin) -> Text {
+fn add_record(admin: Client) -> Text {
   names = sources.flat_map(source => List.filled_by(max_fields, i => field(source, i)))
   _ = tasks.map(names, 8, name => {
     admin.put("/standards/chain:1/room/{name}", `{"kind":"integer"}`, 200)
@@ -35,7 +36,7 @@ fn add_record(admin: Admin) -> Text {
 }
 
 // Adds fields until the source has no more room, and returns their paths.
-fn fill(admin: Admin, source: Str, demands: Str) -> List<Url> {
+fn fill(admin: Client, source: Str, demands: Str) -> List<Url> {
   var added = List<Url>()
   for i in 0..max_fields {
     path: Url = "/standards/{source}/room/{field(source, i)}"
@@ -53,7 +54,7 @@ fn count_valued(rules: [json.Node]) -> Int {
   rules.count(rule => rule.at("restriction").text() is "choices" | "fixed")
 }
 
-fn check_replies(admin: Admin, record: Str, count: Int) {
+fn check_replies(admin: Client, record: Str, count: Int) {
   standard = admin.get("/hotels/0/standards/room")
   check(standard.at("fields").entries().count() == count, "the standard has every field")
 

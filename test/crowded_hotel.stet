@@ -1,9 +1,8 @@
 // Has the group and every chain and country fill their room for waivers at one hotel. The built
 // server must still answer for that hotel, move it and remove it.
 import tasks
-import ./driver {
-  Admin, Exemption, chain_count, check, country_count, hotel, waivable, with_waivers,
-}
+import ./bodies { Exemption, hotel, waivable, with_waivers }
+import ./driver { Client, chain_count, check, country_count }
 
 const six_rules = `{"kind":"integer","required":true,"min":1,"max":9,"choices":[1],"fixed":1}`
 const waived_fields = 200  // Five waivers on each fill a source's room.
@@ -12,7 +11,7 @@ const most_fields = 833    // That's nearly the 5,000 rules that a source may ha
 // The hotel starts under the first three, and moves to the last two.
 const own_sources: List<Text> = ["group", "chain:0", "country:0", "chain:1", "country:1"]
 
-fn fill(admin: Admin, source: Str) {
+fn fill(admin: Client, source: Str) {
   waived =
     with_waivers(six_rules, waivable.map(restriction => Exemption { hotel: "0", restriction }))
   _ = tasks.map_index(if own_sources.has(source) { most_fields } else { waived_fields }, 16, i => {
@@ -26,7 +25,7 @@ fn fill(admin: Admin, source: Str) {
 }
 
 // The hotel's one record is empty, so it breaks a rule for each field that isn't waived.
-fn check_replies(admin: Admin) {
+fn check_replies(admin: Client) {
   fields = admin.get("/hotels/0/standards/room")
     .at("fields")
     .entries()

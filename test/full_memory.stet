@@ -1,7 +1,8 @@
 // Fills the built server's memory. It must start again with the same settings, and go on working.
 import io
 import json
-import ./driver { Admin, chain_count, four_digit_ids, naming_records }
+import ./bodies { four_digit_ids, naming_records }
+import ./driver { Client, chain_count }
 
 // Each kind of collection that a caller can have the server keep.
 type Filling = named_records | allowed_texts | allowed_numbers | choices | record_values
@@ -25,7 +26,7 @@ fn Filling.body(self) -> Text {
 }
 
 // Adds the fields that a record needs, and returns a rule of each chain's to waive.
-fn Filling.prepare(self, admin: Admin) -> List<Text> {
+fn Filling.prepare(self, admin: Client) -> List<Text> {
   if self is :record_values {
     for name in four_digit_ids(@size()) {
       admin.put("/standards/group/amenity/{name}", `{"kind":"text"}`, 200)

@@ -1,16 +1,15 @@
 // Gives the built server all the hotels that it may have, and the longest choice lists. However
 // many waivers an office then grants, it mustn't stop a field from being changed.
 import json
-import ./driver {
-  Admin, Exemption, chain_count, check, choice_list, country_count, hotel_count, waivable,
-  with_waivers,
-}
+import tasks
+import ./bodies { Exemption, choice_list, waivable, with_waivers }
+import ./driver { Client, chain_count, check, country_count, hotel_count }
 
 // Hotels whose numbers differ by this have the same chain and country.
 const placement_count = chain_count * country_count
 
 // Sends these demands as often as it takes for the waivers to fit in the bodies.
-fn grant(admin: Admin, path: Url, demands: Str, exemptions: [Exemption]) {
+fn grant(admin: Client, path: Url, demands: Str, exemptions: [Exemption]) {
   for some_of_them in exemptions.chunks(1_000) {
     admin.put(path, with_waivers(demands, some_of_them), 200)
   }
@@ -31,7 +30,7 @@ fn varied_waivers(restrictions: [Str]) -> List<Exemption> {
 }
 
 // The chains' lists and the countries' have only the last choice in common.
-fn add_lists(admin: Admin, field: Str) {
+fn add_lists(admin: Client, field: Str) {
   admin.put("/standards/group/room/{field}", choice_list(_ => true), 200)
   for i in 0..chain_count {
     admin.put("/standards/chain:{i}/room/{field}", choice_list(n => n % 2 == 0 or n == 499), 200)
@@ -43,7 +42,7 @@ fn add_lists(admin: Admin, field: Str) {
 }
 
 // Returns how long another country takes to change its rules.
-fn time_change(admin: Admin, field: Str, demands: Str) -> Duration {
+fn time_change(admin: Client, field: Str, demands: Str) -> Duration {
   began = Clock.monotonic()
   admin.put("/standards/country:1/room/{field}", demands, 200)
   Clock.monotonic() - began
@@ -51,7 +50,7 @@ fn time_change(admin: Admin, field: Str, demands: Str) -> Duration {
 
 // The two fields have the same rules, and only one has waivers. No hotel needs them to comply, so
 // they should cost a change nothing. The best of three is compared, since the machine may be busy.
-fn try_needless_waivers(admin: Admin, source: Str) {
+fn try_needless_waivers(admin: Client, source: Str) {
   last = 499.zero_pad(120)
   demands = json.object()
     .put("required", true)
@@ -73,7 +72,7 @@ fn try_needless_waivers(admin: Admin, source: Str) {
 }
 
 // Every hotel is let off all five of a chain's rules that can be waived.
-fn waive_everything(admin: Admin, path: Url) {
+fn waive_everything(admin: Client, path: Url) {
   exemptions = List.filled_by(hotel_count, i => i).flat_map(hotel => {
     waivable.map(restriction => Exemption { hotel: "{hotel}", restriction })
   })
@@ -82,13 +81,28 @@ fn waive_everything(admin: Admin, path: Url) {
   grant(admin, path, demands, exemptions)
 }
 
-fn try_ending_most_waivers(admin: Admin) {
+fn try_ending_most_waivers(admin: Client) {
   path: Url = "/standards/chain:1/room/fee"
   waive_everything(admin, path)
   changed = admin.call("PUT", path, `{"kind":"integer","min":2}`, 200)
   check(changed.at("ended_waivers").items().count() == 5 * hotel_count, "every waiver ends")
 
   waive_everything(admin, path)
+  _ = admin.call("DELETE", path, "", 204)
+}
+
+// Lets this many hotels off both bounds and a list, and loosens all three.
+pub fn try_carrying_waivers(admin: Client, count: Int, reason_length: Int) {
+  path: Url = "/standards/chain:1/amenity/stars"
+  added = admin.call("PUT", path, `{"kind":"integer","min":3,"max":4,"choices":[3]}`, 200)
+  reason = json.object().put("reason", "🏨".repeat(reason_length)).finish()
+  for at in 1..=3 {
+    rule = added.at("rules").item(at).at("id").text()
+    _ = tasks.map_index(count, 32, i => admin.put("/hotels/{i}/waivers/{rule}", reason, 201))
+  }
+
+  loosened = admin.call("PUT", path, `{"kind":"integer","min":2,"max":5,"choices":[3,4]}`, 200)
+  check(loosened.at("carried_waivers").items().count() == 3 * count, "every waiver is carried")
   _ = admin.call("DELETE", path, "", 204)
 }
 
@@ -106,6 +120,6 @@ fn main() {
   try_ending_most_waivers(admin)
 
   // That fills a chain's quota with the longest reasons. slow/largest.stet tries every hotel.
-  admin.try_carrying_waivers(2_439, reason_length: 2_000)
+  try_carrying_waivers(admin, 2_439, reason_length: 2_000)
   driver.stop(server)
 }

@@ -2,14 +2,15 @@
 // must send that hotel's whole standard every time, before a restart and after.
 import json
 import tasks
-import ./driver { Admin, check, hotel }
+import ./bodies { hotel }
+import ./driver { Client, check }
 
 const sources: List<Text> = ["group", "chain:0", "country:0"]
 const field_count = 3_000
 const choice_count = 206
 const allowed_count = 1_843
 
-fn fill(admin: Admin) {
+fn fill(admin: Client) {
   demands = json.object()
     .put("kind", "integer")
     .put("required", true)
@@ -25,7 +26,7 @@ fn fill(admin: Admin) {
   })
 }
 
-fn check_standard(admin: Admin, times: Int) {
+fn check_standard(admin: Client, times: Int) {
   standard = admin.get("/hotels/0/standards/room")
   whole = standard.at("fields").entries().filter(field => {
     field.value.at("choices").items().count() == choice_count + allowed_count

@@ -2,7 +2,8 @@
 // several full pages of waivers that they need. Every count must still come, and be exact.
 import json
 import tasks
-import ./driver { Admin, Exemption, check, hotel, waivable, with_waivers }
+import ./bodies { Exemption, hotel, waivable, with_waivers }
+import ./driver { Client, check }
 
 const record_count = 20_000
 
@@ -10,7 +11,7 @@ const record_count = 20_000
 const field_count = 104
 
 // Reads the hotel's whole list, in the largest pages.
-fn counts(admin: Admin, hotel_id: Int) -> List<Int> {
+fn counts(admin: Client, hotel_id: Int) -> List<Int> {
   var found = List<Int>(), from = ""
   loop {
     page = admin.get("/hotels/{hotel_id}/waivers?limit=500&from={from}")
@@ -19,7 +20,7 @@ fn counts(admin: Admin, hotel_id: Int) -> List<Int> {
   }
 }
 
-fn check_grant(admin: Admin, hotel_id: Int) {
+fn check_grant(admin: Client, hotel_id: Int) {
   first = admin.get("/hotels/{hotel_id}/waivers?limit=1").at("items").item(0).at("rule")
   path: Url = "/hotels/{hotel_id}/waivers/{first.at("id").text()}"
   replaced = admin.call("PUT", path, `{"reason":"Old"}`, 200)
@@ -27,7 +28,7 @@ fn check_grant(admin: Admin, hotel_id: Int) {
 }
 
 // Each record has as many values as fit, and eight chains waive four rules on each field.
-fn try_most_values(admin: Admin) {
+fn try_most_values(admin: Client) {
   admin.put("/hotels/0", hotel(0, 0), 201)
   fields = List.filled_by(field_count, i => i.zero_pad(3))
   for field in fields {
@@ -55,7 +56,7 @@ fn try_most_values(admin: Admin) {
 // The hotel's 50 MB are all in one field, and this many countries' waivers each have to look every
 // value up in a list and in an allowance. Those are short, since long ones would end the page
 // early.
-pub fn try_longest_values(admin: Admin, country_count: Int) {
+pub fn try_longest_values(admin: Client, country_count: Int) {
   admin.put("/hotels/1", hotel(0, 0), 201)
   admin.put("/standards/group/amenity/notes", `{"kind":"text"}`, 200)
   demands = json.object().put("choices", List.filled_by(12, i => "choice {i}")).finish()

@@ -1,6 +1,7 @@
 // Has every chain grant large waivers until its own quota or the server's 1 GB stops it. The built
 // server must start again with the same settings, and have them all.
-import ./driver { chain_count, check, naming_records }
+import ./bodies { naming_records }
+import ./driver { chain_count, check }
 
 const hotel_count = 2_100  // That's more than a chain's quota has room for.
 

@@ -2,10 +2,11 @@
 // rules must still be changed, loosened and refused.
 import json
 import tasks
-import ./driver { Admin, chain_count, check, choice_list, country_count, hotel_count }
+import ./bodies { choice_list }
+import ./driver { Client, chain_count, check, country_count, hotel_count }
 
 // `allowance` is given each hotel's number, and returns JSON.
-fn allow_each(admin: Admin, rule: Str, allowance: fn(Int) -> Text) {
+fn allow_each(admin: Client, rule: Str, allowance: fn(Int) -> Text) {
   _ = tasks.map_index(hotel_count, 32, i => {
     body = json.object().put("reason", "Old").raw("allow", allowance(i))
     admin.put("/hotels/{i}/waivers/{rule}", body.finish(), 201)
@@ -17,7 +18,7 @@ fn count_listed(refused: json.Doc) -> Int {
 }
 
 // Hotel number i is allowed a minimum of 20 + i / 10,000.
-fn try_bounds(admin: Admin) {
+fn try_bounds(admin: Client) {
   path: Url = "/standards/group/room/area"
   set = admin.call("PUT", path, `{"kind":"decimal","min":30}`, 200)
   rule = set.at("rules").item(1).at("id").text()
@@ -36,7 +37,7 @@ fn try_bounds(admin: Admin) {
 
 // The chains' lists and the countries' have only the last choice in common, and the group's lacks
 // it. It comes last in each hotel's allowance, and those nearly fill the group's quota.
-fn try_lists(admin: Admin) {
+fn try_lists(admin: Client) {
   path: Url = "/standards/group/room/brand"
   optional = choice_list(_ => true).replace("true", "false")
   admin.put(path, optional, 200)

@@ -3,13 +3,14 @@
 import io
 import json
 import tasks
-import ./driver { Admin, check, hotel_count, naming_records }
+import ./bodies { hotel, naming_records }
+import ./driver { Client, check, hotel_count }
 
 const lux_area: Url = "/standards/chain:0/room/area"
 const room = `{"values":{"area":40}}`
 
 // Returns the administrator. Hotel 0 is in Lux, which is chain 0, and Inn is chain 1.
-fn set_up(count: Int) -> Admin {
+fn set_up(count: Int) -> Client {
   admin = driver.log_in()
   admin.add_catalogs()
   admin.add_area()
@@ -44,7 +45,7 @@ fn try_the_last_place() {
   io.remove_tree("data")
   server = driver.start("1G")
   admin = set_up(0)
-  _ = tasks.map_index(1_801, 32, i => admin.put("/hotels/{i}", driver.hotel(0, 0), 201))
+  _ = tasks.map_index(1_801, 32, i => admin.put("/hotels/{i}", hotel(0, 0), 201))
   lux = admin.appoint("lux", "chain:0")
   luxs = lux.add_rule(lux_area, `{"min":30}`)
   grant = naming_records(1_142)
@@ -67,7 +68,7 @@ fn try_another_chains_waivers() {
   io.remove_tree("data")
   server = driver.start("1G")
   admin = set_up(0)
-  for i in 0..3 { admin.put("/hotels/{i}", driver.hotel(0, 0), 201) }
+  for i in 0..3 { admin.put("/hotels/{i}", hotel(0, 0), 201) }
   (lux, inn) = (admin.appoint("lux", "chain:0"), admin.appoint("inn", "chain:1"))
   inns = List.filled_by(
     900,

@@ -2,7 +2,8 @@
 // most values that fit in an allowance. Every reply that shows those must still be whole.
 import json
 import tasks
-import ./driver { Admin, check, hotel }
+import ./bodies { hotel }
+import ./driver { Client, check }
 
 const sources: List<Text> = ["group", "chain:0", "country:0"]
 const waiver_count = 3_000
@@ -11,7 +12,7 @@ const record_count = 100
 // From -99 up, these take 7,998 bytes.
 const value_count = 1_843
 
-fn fill(admin: Admin) {
+fn fill(admin: Client) {
   grant = json.object()
     .put("reason", "🏨".repeat(2_000))
     .put("allow", List.filled_by(value_count, i => i - 99))
@@ -30,7 +31,7 @@ fn record(value: Int) -> Text {
 }
 
 // Saves records that will break every rule, while another chain defines their fields.
-fn add_records(admin: Admin) {
+fn add_records(admin: Client) {
   _ = tasks.map_index(waiver_count, 16, i => {
     admin.put("/standards/chain:1/room/{i}", `{"kind":"integer"}`, 200)
   })
@@ -42,7 +43,7 @@ fn count_allowed(views: json.Node) -> Int {
   views.list(view => view.at("allow").items().count()).sum()
 }
 
-fn check_replies(admin: Admin) {
+fn check_replies(admin: Client) {
   standard = admin.get("/hotels/0/standards/room")
   listed = standard.at("fields").entries().map(field => {
     field.value.at("choices").items().count() + count_allowed(field.value.at("waivers"))
