@@ -5,23 +5,11 @@ import exec
 import json
 import tasks
 import ../test/bodies { choice_list, hotel }
-import ../test/driver { Client, chain_count, check, country_count, hotel_count }
+import ../test/driver { Client, check, hotel_count }
 import ../test/heavy_waivers { try_carrying_waivers }
 
 const record_count = 20_000
 const field_count = 1_240  // At four rules each, that's nearly the 5,000 that a source may have.
-
-// The chains' lists and the countries' have only the last choice in common.
-fn add_longest_lists(admin: Client) {
-  admin.put("/standards/group/amenity/brand", choice_list(_ => true), 200)
-  for i in 0..chain_count {
-    admin.put("/standards/chain:{i}/amenity/brand", choice_list(n => n % 2 == 0 or n == 499), 200)
-  }
-
-  for i in 0..country_count {
-    admin.put("/standards/country:{i}/amenity/brand", choice_list(n => n % 2 == 1), 200)
-  }
-}
 
 fn try_longest_lists(admin: Client) {
   admin.put("/standards/group/amenity/brand", choice_list(n => n > 0), 200)
@@ -65,8 +53,7 @@ fn try_most_failures(admin: Client) {
 
 // Every hotel gets a waiver of one rule, and then the rule goes.
 fn try_most_waivers(admin: Client) {
-  added = admin.call("PUT", "/standards/group/amenity/fee", `{"kind":"decimal","max":9}`, 200)
-  rule = added.at("rules").item(1).at("id").text()
+  rule = admin.add_rule("/standards/group/amenity/fee", `{"kind":"decimal","max":9}`, "max")
   _ = tasks.map_index(
     hotel_count,
     32,
@@ -89,7 +76,7 @@ fn main() {
   var server = driver.start()
   admin = driver.log_in()
   admin.add_catalogs()
-  add_longest_lists(admin)
+  admin.add_interleaved_lists("amenity", "brand")
   admin.add_hotels()
   admin.put("/hotels/extra", hotel(0, 0), 409)
   try_longest_lists(admin)

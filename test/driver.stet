@@ -6,7 +6,7 @@ import json
 import settings
 import tasks
 import web
-import ./bodies { hotel }
+import ./bodies { choice_list, hotel }
 
 pub const hotel_count = 20_000
 pub const chain_count = 12
@@ -119,10 +119,34 @@ pub fn Client.add_area(self) {
   @put("/standards/group/room/area", `{"kind":"decimal","required":true,"min":10}`, 200)
 }
 
-// Returns the id of the last rule that these demands make.
-pub fn Client.add_rule(self, path: Url, demands: Str) -> Text {
-  rules = @call("PUT", path, demands, 200).at("rules").list(rule => rule.at("id").text())
-  rules[rules.size - 1]
+// Gives the group the longest list, and each chain and country half of it. The chains' lists and
+// the countries' have only the last choice in common, so a search for a possible value is at its
+// slowest.
+pub fn Client.add_interleaved_lists(self, record_type: Str, field: Str, is_required: Bool = true) {
+  @put("/standards/group/{record_type}/{field}", choice_list(_ => true, is_required), 200)
+  even = choice_list(n => n % 2 == 0 or n == 499, is_required)
+  for i in 0..chain_count {
+    @put("/standards/chain:{i}/{record_type}/{field}", even, 200)
+  }
+
+  odd = choice_list(n => n % 2 == 1, is_required)
+  for i in 0..country_count {
+    @put("/standards/country:{i}/{record_type}/{field}", odd, 200)
+  }
+}
+
+// Returns the id of one rule in the reply to a source's demands. `restriction` is as in "min".
+pub fn rule_id(reply: json.Doc, restriction: Str) -> Text {
+  for rule in reply.at("rules").items() {
+    if rule.at("restriction").text() == restriction { return rule.at("id").text() }
+  }
+
+  panic("the demands have no {restriction}")
+}
+
+// Sends these demands, and returns the id of their rule with this restriction.
+pub fn Client.add_rule(self, path: Url, demands: Str, restriction: Str) -> Text {
+  rule_id(@call("PUT", path, demands, 200), restriction)
 }
 
 // Puts the body at one numbered path after another, and returns how many were taken.

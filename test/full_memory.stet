@@ -39,7 +39,10 @@ fn Filling.prepare(self, admin: Client) -> List<Text> {
     `{"kind":"text","fixed":""}`
   }
 
-  List.filled_by(chain_count, i => admin.add_rule("/standards/chain:{i}/amenity/brand", demands))
+  List.filled_by(
+    chain_count,
+    i => admin.add_rule("/standards/chain:{i}/amenity/brand", demands, "fixed"),
+  )
 }
 
 // These are spread out, so that no quota is reached.

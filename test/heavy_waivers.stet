@@ -2,8 +2,8 @@
 // many waivers an office then grants, it mustn't stop a field from being changed.
 import json
 import tasks
-import ./bodies { Exemption, choice_list, waivable, with_waivers }
-import ./driver { Client, chain_count, check, country_count, hotel_count }
+import ./bodies { Exemption, waivable, with_waivers }
+import ./driver { Client, chain_count, check, country_count, hotel_count, rule_id }
 
 // Hotels whose numbers differ by this have the same chain and country.
 const placement_count = chain_count * country_count
@@ -27,18 +27,6 @@ fn varied_waivers(restrictions: [Str]) -> List<Exemption> {
   }
 
   exemptions
-}
-
-// The chains' lists and the countries' have only the last choice in common.
-fn add_lists(admin: Client, field: Str) {
-  admin.put("/standards/group/room/{field}", choice_list(_ => true), 200)
-  for i in 0..chain_count {
-    admin.put("/standards/chain:{i}/room/{field}", choice_list(n => n % 2 == 0 or n == 499), 200)
-  }
-
-  for i in 0..country_count {
-    admin.put("/standards/country:{i}/room/{field}", choice_list(n => n % 2 == 1), 200)
-  }
 }
 
 // Returns how long another country takes to change its rules.
@@ -96,8 +84,8 @@ pub fn try_carrying_waivers(admin: Client, count: Int, reason_length: Int) {
   path: Url = "/standards/chain:1/amenity/stars"
   added = admin.call("PUT", path, `{"kind":"integer","min":3,"max":4,"choices":[3]}`, 200)
   reason = json.object().put("reason", "🏨".repeat(reason_length)).finish()
-  for at in 1..=3 {
-    rule = added.at("rules").item(at).at("id").text()
+  for restriction in ["min", "max", "choices"] {
+    rule = rule_id(added, restriction)
     _ = tasks.map_index(count, 32, i => admin.put("/hotels/{i}/waivers/{rule}", reason, 201))
   }
 
@@ -111,7 +99,7 @@ fn main() {
   admin = driver.log_in()
   admin.add_catalogs()
   admin.put("/chains/new", `{"name":"No hotels yet"}`, 201)
-  for field in ["brand", "twin"] { add_lists(admin, field) }
+  for field in ["brand", "twin"] { admin.add_interleaved_lists("room", field) }
   admin.add_hotels()
   for source in ["chain:new", "country:0", "chain:0", "group"] {
     try_needless_waivers(admin, source)

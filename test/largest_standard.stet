@@ -2,13 +2,12 @@
 // must send that hotel's whole standard every time, before a restart and after.
 import json
 import tasks
-import ./bodies { hotel }
+import ./bodies { hotel, largest_grant, most_allowed }
 import ./driver { Client, check }
 
 const sources: List<Text> = ["group", "chain:0", "country:0"]
 const field_count = 3_000
 const choice_count = 206
-const allowed_count = 1_843
 
 fn fill(admin: Client) {
   demands = json.object()
@@ -16,21 +15,18 @@ fn fill(admin: Client) {
     .put("required", true)
     .put("choices", List.filled_by(choice_count, i => 5_000 + i))
     .finish()
-  grant = json.object()
-    .put("reason", "🏨".repeat(2_000))
-    .put("allow", List.filled_by(allowed_count, i => i - 99))
-    .finish()
+  grant = largest_grant()
   _ = tasks.map_index(field_count, 16, i => {
-    set = admin.call("PUT", "/standards/{sources[i % 3]}/room/{i}", demands, 200)
-    admin.put("/hotels/0/waivers/{set.at("rules").item(2).at("id").text()}", grant, 201)
+    rule = admin.add_rule("/standards/{sources[i % 3]}/room/{i}", demands, "choices")
+    admin.put("/hotels/0/waivers/{rule}", grant, 201)
   })
 }
 
 fn check_standard(admin: Client, times: Int) {
   standard = admin.get("/hotels/0/standards/room")
   whole = standard.at("fields").entries().filter(field => {
-    field.value.at("choices").items().count() == choice_count + allowed_count
-      and field.value.at("waivers").item(0).at("allow").items().count() == allowed_count
+    field.value.at("choices").items().count() == choice_count + most_allowed
+      and field.value.at("waivers").item(0).at("allow").items().count() == most_allowed
   })
 
   check(whole.size == field_count, "the standard has every field and waiver")

@@ -63,8 +63,8 @@ pub fn try_longest_values(admin: Client, country_count: Int) {
   grant = json.object().put("reason", "Old").put("allow", List.filled_by(12, i => "{i}")).finish()
   _ = tasks.map_index(country_count, 16, i => {
     admin.put("/countries/other-{i}", `{"name":"Country"}`, 201)
-    set = admin.call("PUT", "/standards/country:other-{i}/amenity/notes", demands, 200)
-    admin.put("/hotels/1/waivers/{set.at("rules").item(0).at("id").text()}", grant, 201)
+    rule = admin.add_rule("/standards/country:other-{i}/amenity/notes", demands, "choices")
+    admin.put("/hotels/1/waivers/{rule}", grant, 201)
   })
 
   _ = tasks.map_index(record_count, 32, i => {

@@ -14,7 +14,7 @@ fn main() {
   offices = List.filled_by(chain_count, i => {
     (
       admin.appoint("chain{i}", "chain:{i}"),
-      admin.add_rule("/standards/chain:{i}/room/area", `{"min":30}`),
+      admin.add_rule("/standards/chain:{i}/room/area", `{"min":30}`, "min"),
     )
   })
 

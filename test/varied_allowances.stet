@@ -3,7 +3,7 @@
 import json
 import tasks
 import ./bodies { choice_list }
-import ./driver { Client, chain_count, check, country_count, hotel_count }
+import ./driver { Client, chain_count, check, hotel_count }
 
 // `allowance` is given each hotel's number, and returns JSON.
 fn allow_each(admin: Client, rule: Str, allowance: fn(Int) -> Text) {
@@ -20,8 +20,7 @@ fn count_listed(refused: json.Doc) -> Int {
 // Hotel number i is allowed a minimum of 20 + i / 10,000.
 fn try_bounds(admin: Client) {
   path: Url = "/standards/group/room/area"
-  set = admin.call("PUT", path, `{"kind":"decimal","min":30}`, 200)
-  rule = set.at("rules").item(1).at("id").text()
+  rule = admin.add_rule(path, `{"kind":"decimal","min":30}`, "min")
   allow_each(admin, rule, i => "{20 + i / 10_000}.{(i % 10_000).zero_pad(4)}")
   for i in 0..chain_count {
     admin.put("/standards/chain:{i}/room/area", `{"max":22}`, 200)
@@ -35,24 +34,15 @@ fn try_bounds(admin: Client) {
   check(count_listed(refused) == 9_999, "just the hotels that are allowed over 21 are listed")
 }
 
-// The chains' lists and the countries' have only the last choice in common, and the group's lacks
-// it. It comes last in each hotel's allowance, and those nearly fill the group's quota.
+// The one choice that the chains and the countries share is dropped from the group's list. It comes
+// last in each hotel's allowance, and those nearly fill the group's quota.
 fn try_lists(admin: Client) {
   path: Url = "/standards/group/room/brand"
-  optional = choice_list(_ => true).replace("true", "false")
-  admin.put(path, optional, 200)
-  for i in 0..chain_count {
-    listed = choice_list(n => n % 2 == 0 or n == 499).replace("true", "false")
-    admin.put("/standards/chain:{i}/room/brand", listed, 200)
-  }
 
-  for i in 0..country_count {
-    listed = choice_list(n => n % 2 == 1).replace("true", "false")
-    admin.put("/standards/country:{i}/room/brand", listed, 200)
-  }
-
-  shorter = admin.call("PUT", path, choice_list(n => n < 498).replace("true", "false"), 200)
-  allow_each(admin, shorter.at("rules").item(1).at("id").text(), i => {
+  // Until every hotel has its allowance, the field has no possible value, so it can't be required.
+  admin.add_interleaved_lists("room", "brand", is_required: false)
+  shorter = admin.add_rule(path, choice_list(n => n < 498, is_required: false), "choices")
+  allow_each(admin, shorter, i => {
     json.encode(
       List.filled_by(17, n => (if n < 16 { 500 + 16 * i + n } else { 499 }).zero_pad(120))
     )

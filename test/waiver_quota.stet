@@ -3,7 +3,7 @@
 import io
 import json
 import tasks
-import ./bodies { hotel, naming_records }
+import ./bodies { hotel, largest_grant, naming_records }
 import ./driver { Client, check, hotel_count }
 
 const lux_area: Url = "/standards/chain:0/room/area"
@@ -22,7 +22,7 @@ fn try_one_chains_waivers() {
   var server = driver.start("1G")
   admin = set_up(8_200)
   (lux, paris) = (admin.appoint("lux", "chain:0"), admin.appoint("paris", "hotel:0"))
-  luxs = lux.add_rule(lux_area, `{"min":30}`)
+  luxs = lux.add_rule(lux_area, `{"min":30}`, "min")
   grant = naming_records(1_142)
   count = lux.put_until_refused(grant, [409], i => "/hotels/{i}/waivers/{luxs}")
   check(count >= 1_000, "there's room for 1,000")
@@ -47,7 +47,7 @@ fn try_the_last_place() {
   admin = set_up(0)
   _ = tasks.map_index(1_801, 32, i => admin.put("/hotels/{i}", hotel(0, 0), 201))
   lux = admin.appoint("lux", "chain:0")
-  luxs = lux.add_rule(lux_area, `{"min":30}`)
+  luxs = lux.add_rule(lux_area, `{"min":30}`, "min")
   grant = naming_records(1_142)
   for i in 0..1_800 { lux.put("/hotels/{i}/waivers/{luxs}", grant, 201) }
 
@@ -72,7 +72,7 @@ fn try_another_chains_waivers() {
   (lux, inn) = (admin.appoint("lux", "chain:0"), admin.appoint("inn", "chain:1"))
   inns = List.filled_by(
     900,
-    i => inn.add_rule("/standards/chain:1/room/{i}", `{"kind":"integer","min":1}`),
+    i => inn.add_rule("/standards/chain:1/room/{i}", `{"kind":"integer","min":1}`, "min"),
   )
   grant = naming_records(1_142)
   count = inn.put_until_refused(grant, [409], i => "/hotels/{i % 3}/waivers/{inns[i / 3]}")
@@ -92,7 +92,8 @@ fn try_another_chains_waivers() {
   )
 
   admin.appoint("paris", "hotel:0").put("/hotels/0/records/room/1", room, 201)
-  lux.put("/hotels/0/waivers/{lux.add_rule(lux_area, `{"min":30}`)}", grant, 201)
+  luxs = lux.add_rule(lux_area, `{"min":30}`, "min")
+  lux.put("/hotels/0/waivers/{luxs}", grant, 201)
   _ = inn.call("DELETE", "/hotels/0/waivers/{inns[0]}", "", 204)
   inn.put(refused, grant, 201)
 
@@ -108,9 +109,8 @@ fn try_another_chains_waivers() {
 fn heaviest_grants() -> List<(Text, Int)> {
   letters = "abcdefghijklmnopqrstuvwxyz0123456789-_".char_list()
   short_ids = letters.flat_map(first => letters.map(second => "{first}{second}"))
-  most_values = List.filled_by(1_843, i => i - 99)
   [
-    (json.object().put("reason", "🏨".repeat(2_000)).put("allow", most_values).finish(), 1_000),
+    (largest_grant(), 1_000),
     (naming_records(50, "🏨".repeat(200)), hotel_count),
     (json.object().put("reason", "x").put("records", short_ids[..1_025]).finish(), 1_000),
   ]
@@ -122,7 +122,7 @@ fn try_heaviest_grants() {
   admin = set_up(hotel_count)
   path: Url = "/standards/chain:0/amenity/floor"
   for (grant, promised) in heaviest_grants() {
-    rule = admin.add_rule(path, `{"kind":"integer","choices":[5000]}`)
+    rule = admin.add_rule(path, `{"kind":"integer","choices":[5000]}`, "choices")
     _ = tasks.map_index(promised, 32, i => admin.put("/hotels/{i}/waivers/{rule}", grant, 201))
 
     // The 404 is for running out of hotels.

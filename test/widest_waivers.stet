@@ -2,25 +2,19 @@
 // most values that fit in an allowance. Every reply that shows those must still be whole.
 import json
 import tasks
-import ./bodies { hotel }
+import ./bodies { hotel, largest_grant, most_allowed }
 import ./driver { Client, check }
 
 const sources: List<Text> = ["group", "chain:0", "country:0"]
 const waiver_count = 3_000
 const record_count = 100
 
-// From -99 up, these take 7,998 bytes.
-const value_count = 1_843
-
 fn fill(admin: Client) {
-  grant = json.object()
-    .put("reason", "🏨".repeat(2_000))
-    .put("allow", List.filled_by(value_count, i => i - 99))
-    .finish()
+  grant = largest_grant()
   _ = tasks.map_index(waiver_count, 16, i => {
     demands = `{"kind":"integer","required":true,"fixed":5000}`
-    set = admin.call("PUT", "/standards/{sources[i % 3]}/room/{i}", demands, 200)
-    admin.put("/hotels/0/waivers/{set.at("rules").item(2).at("id").text()}", grant, 201)
+    rule = admin.add_rule("/standards/{sources[i % 3]}/room/{i}", demands, "fixed")
+    admin.put("/hotels/0/waivers/{rule}", grant, 201)
   })
 }
 
@@ -49,11 +43,11 @@ fn check_replies(admin: Client) {
     field.value.at("choices").items().count() + count_allowed(field.value.at("waivers"))
   })
 
-  check(listed.sum() == waiver_count * (2 * value_count + 1), "the standard is whole")
+  check(listed.sum() == waiver_count * (2 * most_allowed + 1), "the standard is whole")
 
   admin.put("/hotels/0/records/room/allowed", record(0), 201)
   refusal = admin.call("PUT", "/hotels/0/records/room/0", record(4_000), 422)
-  all_values = waiver_count * value_count
+  all_values = waiver_count * most_allowed
   check(count_allowed(refusal.at("rules")) == all_values, "a refusal has every allowance")
 
   today = admin.get("/hotels/0/failing-records?limit=500")
