@@ -243,10 +243,8 @@ The broadest tests are these:
   the replies with a plain model, including the rules and hotels that refusals name.
 - src/access.tests checks that an outsider is sent the same bytes by every route, whether or not
   another hotel has a record.
-- test/heavy_waivers.stet, test/crowded_hotel.stet, test/bulky_rules.stet, test/varied_allowances.stet,
-  test/widest_waivers.stet, test/needed_waivers.stet, test/largest_standard.stet and the scripts in slow/
-  run the server at its quotas.
-- test/waiver_quota.stet, test/twelve_chains.stet and test/full_memory.stet run it under a memory limit,
-  and restart it there.
+- The scripts in test/ and slow/ run the built server at its quotas, and each is named for the ones that
+  it tries. Those for the waiver size quota, and test/full_memory.stet, run it under a memory limit and
+  restart it there.
 
 NOTES.md has the decisions that the spec left open. To read the code, start at src/rules.stet.

@@ -82,6 +82,8 @@ fn main() {
   admin = driver.log_in()
   admin.add_catalogs()
   try_most_values(admin)
-  try_longest_values(admin, 100)  // slow/longest_counts.stet fills the largest page.
+
+  // slow/record_quotas_with_a_full_page.stet fills the largest page.
+  try_longest_values(admin, 100)
   driver.stop(server)
 }

@@ -6,7 +6,7 @@ import json
 import tasks
 import ../test/bodies { choice_list, hotel }
 import ../test/driver { Client, check, hotel_count }
-import ../test/heavy_waivers { try_carrying_waivers }
+import ../test/hotel_quota_with_waivers { try_carrying_waivers }
 
 const record_count = 20_000
 const field_count = 1_240  // At four rules each, that's nearly the 5,000 that a source may have.

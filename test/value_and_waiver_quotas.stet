@@ -51,4 +51,5 @@ pub fn ask_for_standard(times: Int) {
   driver.stop(server)
 }
 
-fn main() { ask_for_standard(3) }  // slow/repeated_standard.stet asks 16 times.
+// slow/value_and_waiver_quotas_repeated.stet asks 16 times.
+fn main() { ask_for_standard(3) }

@@ -107,7 +107,8 @@ fn main() {
 
   try_ending_most_waivers(admin)
 
-  // That fills a chain's quota with the longest reasons. slow/largest.stet tries every hotel.
+  // That fills a chain's quota with the longest reasons. slow/hotel_rule_and_record_quotas.stet
+  // tries every hotel.
   try_carrying_waivers(admin, 2_439, reason_length: 2_000)
   driver.stop(server)
 }

@@ -1,7 +1,7 @@
 // Has the built server count the slowest page of waivers that there can be. Run it as
-// largest.stet says.
+// hotel_rule_and_record_quotas.stet says.
 import ../test/driver
-import ../test/needed_waivers { try_longest_values }
+import ../test/record_quotas { try_longest_values }
 
 fn main() {
   server = driver.start()
