@@ -1,40 +1,71 @@
 # Hotel standards by inheritance
 
-An HTTP service where a hotel group's record types are narrowed by each chain and country.
-Administrators define the base types. Chain and country managers add fields, tighten ranges, shorten
-choice lists and fix values. Each hotel gets the combination that applies to it, and a change that
-would leave any hotel unable to comply is refused, naming the rules that clash.
+This is an HTTP service for a hotel group that describes its rooms and amenities in one way, while its
+chains and country offices each add demands of their own. The group's administrators define the base
+record types. Chain and country managers add fields, tighten ranges, shorten choice lists and fix values.
+
+Each hotel gets the combination that applies to it, with the source of every rule and any waivers. A
+change that would leave any hotel unable to comply is refused, and the refusal names the rules that
+clash. Before a hotel moves to another chain, a preview shows which of its records would fail there.
+
+- [Running it](#running-it) has an example that goes from an empty server to a rebranding.
+- [The API](#the-api) lists the routes, and then covers [rules](#rules), [waivers](#waivers),
+  [rebranding](#rebranding), [errors](#errors), [quotas](#quotas) and [time and memory](#time-and-memory).
+- [What's proved, and what isn't](#whats-proved-and-what-isnt) says how each promise is checked.
 
 ## Running it
+
+Build the server and start it. The two variables make its first administrator.
 
     stet build
     ADMIN_NAME=root ADMIN_PASSWORD='a long secret' tmp/main
 
-That makes the first administrator. `HOST` and `PORT` default to 127.0.0.1 and 8080, `DATA` is the
-folder for its data (data/), and `HOSTS` lists the names that it answers to once deployed.
+It listens on 127.0.0.1:8080 unless you set `HOST` or `PORT`, and keeps its data in data/ unless you set
+`DATA`. Once it's deployed, set `HOSTS` to the names that it should answer to.
 
-In another shell:
+Then run this in another shell. `api` takes a token, a method, a path and maybe a body. It prints the
+reply and its status, which is the number in each comment.
 
 ```sh
-token=$(curl -s 127.0.0.1:8080/login --json '{"name":"root","password":"a long secret"}' |
-  sed 's/.*"token":"\([^"]*\)".*/\1/')
-api() { curl -s -X "$1" "127.0.0.1:8080$2" -H "Authorization: Bearer $token" --json "$3"; echo; }
+url=http://127.0.0.1:8080
+api() { curl -s -w ' %{http_code}\n' -H "Authorization: Bearer $1" -X "$2" "$url$3" --json "$4"; }
+pick() { sed "s/.*\"$1\":\"\([^\"]*\)\".*/\1/"; }
+root=$(curl -s "$url/login" --json '{"name":"root","password":"a long secret"}' | pick token)
 
-api PUT /types/room '{"name":"Room"}'
-api PUT /chains/lux '{"name":"Lux"}'
-api PUT /chains/inn '{"name":"Inn"}'
-api PUT /countries/jp '{"name":"Japan"}'
-api PUT /hotels/osaka '{"name":"Osaka","chain":"inn","country":"jp"}'
+# The group has two chains, and an Inn in Osaka.
+api "$root" PUT /types/room '{"name":"Room"}'                                   # 201
+api "$root" PUT /chains/lux '{"name":"Lux"}'                                    # 201
+api "$root" PUT /chains/inn '{"name":"Inn"}'                                    # 201
+api "$root" PUT /countries/jp '{"name":"Japan"}'                                # 201
+api "$root" PUT /hotels/osaka '{"name":"Osaka","chain":"inn","country":"jp"}'   # 201
 
-api PUT /standards/group/room/area '{"kind":"decimal","required":true,"min":10}'
-api PUT /standards/chain:lux/room/area '{"min":30}'
-api PUT /standards/country:jp/room/area '{"max":25}'
-api PUT /standards/chain:inn/room/area '{"min":8}'      # refused: the group's minimum is 10
+# Lux and Japan narrow the group's rule on a room's area. Inn tries to widen it, and is refused.
+api "$root" PUT /standards/group/room/area '{"kind":"decimal","required":true,"min":10}'   # 200
+api "$root" PUT /standards/chain:lux/room/area '{"min":30}'                     # 200
+api "$root" PUT /standards/country:jp/room/area '{"max":25}'                    # 200
+api "$root" PUT /standards/chain:inn/room/area '{"min":8}'                      # 422
 
-api GET /hotels/osaka/standards/room                    # 10 to 25, and who says so
-api PUT /hotels/osaka/records/room/101 '{"values":{"area":20.5}}'
-api GET /hotels/osaka/rebranding/lux                    # room 101 would fail, and 30 clashes with 25
-api PUT /hotels/osaka '{"name":"Osaka","chain":"lux","country":"jp"}'   # refused for that clash
+# Osaka's standard is 10 to 25, and one of its rooms is saved.
+api "$root" GET /hotels/osaka/standards/room                                    # 200
+api "$root" PUT /hotels/osaka/records/room/101 '{"values":{"area":20.5}}'       # 201
+
+# Under Lux that room would fail, and Lux's 30 clashes with Japan's 25, so the move is refused.
+api "$root" GET /hotels/osaka/rebranding/lux                                    # 200
+api "$root" PUT /hotels/osaka '{"name":"Osaka","chain":"lux","country":"jp"}'   # 409
+
+# Ann signs up, and is appointed to manage Lux.
+ann=$(curl -s "$url/join" --json '{"name":"ann","password":"another long secret"}' | pick token)
+ann_id=$(api "$ann" GET /me | pick id)
+api "$root" PUT "/people/$ann_id/posts/chain:lux"                               # 204
+
+# She looks up the id of Lux's one rule, and waives it for Osaka as far down as 20.
+rule=$(api "$ann" GET /standards/chain:lux/room | pick id)
+api "$ann" PUT "/hotels/osaka/waivers/$rule" '{"reason":"A listed building","allow":20}'   # 201
+
+# Now the preview finds nothing wrong, and the move is made. Osaka's standard becomes 20 to 25.
+api "$root" GET /hotels/osaka/rebranding/lux                                    # 200
+api "$root" PUT /hotels/osaka '{"name":"Osaka","chain":"lux","country":"jp"}'   # 200
+api "$ann" GET /hotels/osaka/standards/room                                     # 200
 ```
 
 ## The API
@@ -246,5 +277,6 @@ The broadest tests are these:
 - The scripts in test/ and slow/ run the built server at its quotas, and each is named for the ones that
   it tries. Those for the waiver size quota, and test/full_memory.stet, run it under a memory limit and
   restart it there.
+- test/readme_example.sh runs the example above, as it's shown.
 
 NOTES.md has the decisions that the spec left open. To read the code, start at src/rules.stet.
