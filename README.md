@@ -98,20 +98,31 @@ malformed gets 400, and any other id in a path gets 404 if it names nothing.
 Lists and reports come in pages. Pass `limit`, and a page's `next` as `from`. A page of large items may
 end early.
 
+### Rules
+
 A PUT to `/standards` replaces all that the source demands of that field. Each of these members
 becomes a rule with its own id:
 
-- `kind`: `integer`, `decimal`, `text` or `boolean`. A chain or a country needs it only for a field
+- `kind` is `integer`, `decimal`, `text` or `boolean`. A chain or a country needs it only for a field
   that the group doesn't have.
-- `required`: true.
-- `min` and `max`: inclusive bounds on a number.
-- `choices`: a list of values, and `fixed`: one value.
+- `required`, if it's true, means that every record has to have the field.
+- `min` and `max` are inclusive bounds on a number.
+- `choices` lists the values that are allowed, and `fixed` allows just one.
 
-If a new rule would clash in a few hotels, send their waivers with it, as in
-`{"min":30,"waivers":[{"hotel":"osaka","restriction":"min","reason":"A listed building"}]}`.
+A chain or a country can only narrow what the group allows. A new rule that would *widen* one of the
+group's is refused. A value may stay in a source's list after the group has ruled it out, though hotels
+don't get it, so only a value that's added to the list can widen.
 
-A waiver lifts its rule for the whole hotel, unless it has one or both of these. A second grant
-replaces all of it, and gets 409 if that would cause a clash.
+A source may *loosen* its own rule, with a lower `min`, a higher `max`, or `choices` that have every old
+value and more. The looser rule gets a new id, and the old rule's waivers pass to it, each with its
+`allow`, `records`, reason, granter and time. The reply lists them as `carried_waivers`, by `hotel` and
+new `rule`. Any other change to a rule ends its waivers, and the reply lists those as `ended_waivers`.
+A DELETE withdraws all of the source's rules on the field, and their waivers end with them.
+
+### Waivers
+
+A waiver lets one hotel off one rule. It lifts the rule for the whole hotel, unless it has one or both
+of these:
 
 - `allow` is another inclusive bound for a `min` or a `max`, or a list of extra values for `choices` or
   `fixed`. A value meets the rule if either permits it, and all other rules still bind. An `allow` gets
@@ -123,20 +134,32 @@ An allowance that covers a record and falls short is shown as `allow`, on the ru
 and on the violation in a report. Clashes are judged for a record that no waiver names, and so is a
 hotel's standard, unless you pass `?record=ID`.
 
+A second grant replaces all of a waiver, and a DELETE revokes it. Either gets 409 if it would cause a
+clash.
+
+If a new rule would clash in a few hotels, send their waivers with it, as in
+`{"min":30,"waivers":[{"hotel":"osaka","restriction":"min","reason":"A listed building"}]}`.
+
 In a hotel's list of waivers, and in the reply to a grant, each waiver has `needed_by`. That's how many
 of the hotel's saved records break its rule as it's set, and meet it with this waiver. Other rules make
 no difference, and nor does whether this one binds the hotel yet. A waiver that shows 0 stays until it's
 ended, and revoking it may still be refused for a clash. The count is only for those who may read the
 hotel's records, so other managers get the waiver without it.
 
-A lower `min`, a higher `max`, or `choices` with every old value and more is *looser*. It gets a new
-id, and the old rule's waivers pass to it, each with its `allow`, `records`, reason, granter and time.
-The reply lists them as `carried_waivers`, by `hotel` and new `rule`. Any other change to a rule ends
-its waivers, and those are its `ended_waivers`. A value may stay in a source's list after the group has
-ruled it out, though hotels don't get it, so only a value that's added to the list can get `widens`.
+### Rebranding
+
+`GET /hotels/:hotel/rebranding/:chain` previews a move to that chain, and changes nothing. Its `failing`
+has the records that would fail there, each with the rules that it would break and whether it
+`fails_today`. Its `can_rebrand` is false if there are `clashes`, since only a clash stops a move.
+
+To make the move, PUT the hotel with its new `chain`. Its records are kept, and those that now break a
+rule are in its `failing-records`. To clear a clash beforehand, the new chain can waive its rule for a
+hotel that it doesn't have yet.
 
 A hotel loses its waivers from a chain or a country that it leaves. The reply to its PUT lists them as
-`ended_waivers` too, and every page of a preview lists those that the rebranding would end.
+`ended_waivers`, and every page of a preview lists those that the rebranding would end.
+
+### Errors
 
 Errors have an `error` code and a `message`. These also name rules:
 
@@ -147,7 +170,9 @@ Errors have an `error` code and a `message`. These also name rules:
 | 422 | `widens` | The group's `rules` that would be widened |
 | 422 | `breaks_rules` | The `rules` that a record breaks |
 
-The quotas are these, and a change that would go past one gets 409:
+### Quotas
+
+A change that would go past one of these gets 409:
 
 - The group may have 20,000 hotels.
 - A source may have 5,000 rules. Its choices and fixed values may take 5 MB in all, where each counts
@@ -162,18 +187,23 @@ The quotas are these, and a change that would go past one gets 409:
   counts as its field's name, its JSON and 20 bytes more.
 
 A body may have 64 KiB, and a list 500 choices. Numbers are exact, with up to six places, within
-±10¹². The largest changes take about 12 seconds, and other writes wait for them.
-Removing a hotel takes about 10 ms for each 1,000 of its waivers. At a hotel with 20,000 records,
-counting takes up to 40 ms for a grant, and about half a second for a page of 500 waivers. That page
-takes 10 seconds if all its waivers are of lists on one field that holds the hotel's whole 50 MB.
+±10¹².
+
+### Time and memory
+
+The largest changes take about 12 seconds, and other writes wait for them. Removing a hotel takes about
+10 ms for each 1,000 of its waivers. At a hotel with 20,000 records, working out `needed_by` takes up to
+40 ms for a grant, and about half a second for a page of 500 waivers. That page takes 10 seconds if all
+its waivers are of lists on one field that holds the hotel's whole 50 MB.
 
 All data is held in memory as well as on disk, and `STET_MEMORY` sets the limit. **A source at its quota
-for waivers takes up to 210 MB, and loosening a rule needs up to 300 MB more while it's carried out.** So
-1 GB serves one such source with room to spare. Add 280 MB for each further one, since writes that add
+for waivers takes up to 210 MB, and loosening a rule needs up to 300 MB more while it's carried out.**
+So 1 GB serves one such source with room to spare. Add 280 MB for each further one, since writes that add
 data get 507 once three quarters of the limit is in use. An administrator's go on a little longer, and
-managers then can't log in until something is removed. A restart needs no more memory than the data had.
-A source that was over its quota before there was one needs more in proportion, and until there's that
-much to spare, loosening its rule gets 503 or 507.
+managers then can't log in until something is removed.
+
+A restart needs no more memory than the data had. A source that was over its quota before there was one
+needs more in proportion, and until there's that much to spare, loosening its rule gets 503 or 507.
 
 ## What's proved, and what isn't
 
@@ -182,19 +212,19 @@ This is checked on every write, whichever route makes it. The check is proved to
 changes that would leave a hotel with such a field. It judges each field alone, and not whether a whole
 record would fit in a request.
 
-**Proved of every route,** and checked on every write too:
+**These are proved of every route,** and checked on every write too:
 
 - Only administrators change chains, countries, types and hotels, or appoint and dismiss managers.
 - Only a rule's own source or an administrator adds, removes or waives it.
 - Only a hotel's managers or an administrator change its records.
 
-**Proved of the functions that decide,** for all rules, hotels and waivers. That each route asks them the
-right question, acts on the answer and sends it is only tested.
+**These are proved of the functions that decide,** for all rules, hotels and waivers. That each route asks
+them the right question, acts on the answer and sends it is only tested.
 
 *Standards*
 
-- A record is bound by exactly the rules of the group, its chain and its country, less what the
-  waivers that cover it allow.
+- A record is bound by exactly the rules of the group, its chain and its country, except as far as
+  the waivers that cover it go.
 - No chain or country gives a hotel a value that the group forbids it, whatever its own list has.
 - A combined choice list has exactly the values that every rule, or its allowance, permits. A combined
   minimum, maximum or kind is exact too.
@@ -247,26 +277,32 @@ All these proofs take as given what a single rule or allowance permits, which is
 the store's tables and indexes work as documented. They don't cover reading or writing JSON, and they
 don't promise that a request gets an answer: it could still panic, or run out of time or memory.
 
-**Enforced by the compiler:**
+**The compiler enforces these:**
 
 - A route can't reach or count records without a permission for their hotel, except when an
   administrator removes the hotel.
 - A preview saves nothing, and counting the records that need a waiver changes nothing.
 
-**Only checked on every write:** a chain's or a country's new rule narrows the group's; a rule's id
-never comes to mean another restriction; a waiver has a hotel and a rule; and the quotas.
+**These are only checked on every write:**
 
-**Only tested:**
+- A chain's or a country's new rule narrows the group's.
+- A rule's id never comes to mean another restriction.
+- A waiver has a hotel and a rule.
+- No change goes past a quota.
 
-- That a valid request is accepted, and that a record which breaks a rule isn't saved.
-- That a change is also refused when its source's rules and the group's clash before any waiver, even
-  if no hotel is affected.
-- Who may appoint or dismiss an administrator, and who may read standards and waivers.
-- Which waivers the reply to a rule change lists as carried or ended.
-- Which `allow` and `records` are refused, and that each source's quotas for waivers are its own.
-- That each count in a reply is on the right waiver.
-- That the server starts again on whatever it accepted, and how much memory and time the quotas need.
-- What a repeated write gets, and what survives crashes and simultaneous changes.
+**These are only tested:**
+
+- A valid request is accepted, and a record that breaks a rule isn't saved.
+- A change is also refused when its source's rules and the group's clash before any waiver, even if no
+  hotel is affected.
+- Only the right people appoint or dismiss an administrator, or read standards and waivers.
+- The reply to a rule change lists just the waivers that were carried or ended.
+- An `allow` or a `records` is refused as described above, and each source's quotas for waivers are its
+  own.
+- Each count in a reply is on the right waiver.
+- The server starts again on whatever it accepted, and the quotas need the time and memory given above.
+- A repeated write gets the reply that NOTES.md describes, and accepted writes survive crashes and
+  simultaneous changes.
 
 The broadest tests are these:
 
@@ -279,4 +315,5 @@ The broadest tests are these:
   restart it there.
 - test/readme_example.sh runs the example above, as it's shown.
 
-NOTES.md has the decisions that the spec left open. To read the code, start at src/rules.stet.
+NOTES.md has the rules that must always hold, and the smaller ones that aren't given here.
+To read the code, start at src/rules.stet.
