@@ -24,63 +24,74 @@
 
 ## Other rules
 
-- One server holds one group. Its chains aren't limited to twelve.
-- A restriction that's sent again unchanged keeps its id and its waivers. A changed one is a new rule,
-  and the old one's waivers end unless the new one is looser. Then they all pass to it, even those
-  that were granted ahead of a rebranding.
-- A waiver that's sent with a looser rule replaces a carried one, which is still listed as carried.
-  Like any replacement, it's refused if it goes less far and so causes a clash.
+### Fields and rules
+
+- A restriction that's sent again unchanged keeps its id and its waivers. One that's withdrawn and set
+  again has a new id, and no waivers.
 - A choice list is a set, so repeating or reordering its values changes nothing. Text is matched
   exactly, including its case.
 - A combined choice list also leaves out what a range, a kind or a fixed value rules out.
 - `integer` narrows `decimal`. Fields that a chain and a country add under one name are one field.
 - The group may tighten a rule past a chain's or a country's, or change a field's kind under their
   rules, unless a hotel is left with a clash. Their rules stay on the books, and hotels get both.
-- An optional field may have no possible value. Making it required is then refused.
-- Each field is judged alone, whether or not a whole record that complies would fit in a request.
-- Saved records hold up no change. They're kept, and reported as failing.
-- A record fails only by breaking a rule, and not by having a field that only its old chain defined.
-- Only an administrator waives a group rule, and nobody waives a field's kind.
-- Waivers don't expire, even when no record needs them.
-- A waiver's lists are shown in the order that they were sent, without repeats. Only the 8,000 bytes
-  limit them, so an `allow` may have over 500 values. A null `allow` or `records` wasn't given.
-- An `allow` has to suit the kind that its rule's source gives the field, or else the group's. It's
-  compared with its own rule alone, so 29.5 is looser than a minimum of 30 even for an integer.
-- An `allow` that's a lone text or boolean gets 422 `wrong_kind`. One that's neither a value nor a list
-  of values gets 400, and so does a `?record=` that's empty or malformed.
+- A listed value that no longer suits the field's kind gets 422 `wrong_kind`, as 2.5 does once the group
+  has made a decimal an integer. It may stay if the list is sent with a `kind` that it suits, and that
+  the source already has.
 - A standard shows its `rules` as they were set. Allowances are in its `waivers`.
-- A waiver may be granted before its rule binds the hotel, and previews count it. It ends when the
-  hotel leaves that chain or country. Revoking one is refused if that would cause a clash.
+
+### Clashes
+
+- An optional field may have no possible value. Making it required is then refused.
 - A chain's or a country's change is refused if its rules and the group's clash, before any waiver,
   even when no hotel is affected. So is the group's, if its own rules clash. That clash lists no
   hotels. The group may still make a rule that clashes with a source whose hotels it doesn't affect.
 - While a source's rules clash with the group's, a change that leaves the clash is accepted only if it
   makes at least one rule looser, and has nothing else that's new. Just dropping a rule or resending
   them gets 409.
-- A listed value that no longer suits the field's kind gets 422 `wrong_kind`, as 2.5 does once the group
-  has made a decimal an integer. It may stay if the list is sent with a `kind` that it suits, and that
-  the source already has.
-- A clash lists every hotel that inherits all its rules and can't meet them, given its waivers, so one
-  hotel may be in several. It may have other clashes on that field, which are shown once these are
-  mended. Each of a clash's rules is essential to it in at least one of its hotels.
-- A record may have any field that some source defines for its type, so that a hotel can prepare for a
-  rebranding. Its value is only held to the rules that bind the hotel. Any other field is refused,
-  even one that the saved record has from before the field was withdrawn.
+- A hotel may be listed in several clashes. It may also have others on that field, which are shown once
+  these are mended. Each of a clash's rules is essential to it in at least one of its hotels.
+
+### Waivers
+
+- Nobody waives a field's kind, and waivers don't expire.
+- A waiver that's granted ahead of a rebranding counts in previews, and passes to a looser rule like
+  any other.
+- A waiver that's sent with a looser rule replaces a carried one, which is still listed as carried.
+  Like any replacement, it's refused if it goes less far and so causes a clash.
+- A waiver's lists are shown in the order that they were sent, without repeats. Only the 8,000 bytes
+  limit them, so an `allow` may have over 500 values. A null `allow` or `records` wasn't given.
+- An `allow` has to suit the kind that its rule's source gives the field, or else the group's. It's
+  compared with its own rule alone, so 29.5 goes further than a minimum of 30 even for an integer.
+- An `allow` that's a lone text or boolean gets 422 `wrong_kind`. One that's neither a value nor a list
+  of values gets 400, and so does a `?record=` that's empty or malformed.
 - A preview lists the waivers that would end even when a clash would stop the move.
-- A chain's manager can't preview a hotel of another chain, since that would show its records.
-- A source that's over the 5 MB quota for values may make any change that doesn't add to them.
-- A source that's over its 60,000,000 bytes of waivers keeps them, and may make any change that doesn't
-  add to their total, such as loosening their rule.
-- A hotel that's over its 50,000,000 bytes keeps its records, and may make any change that doesn't add
-  to its total.
+
+### Records
+
+- Saved records hold up no change to the rules. They're kept, and reported as failing.
+- A record may have any field that some source defines for its type, so that a hotel can prepare for a
+  rebranding. Its value is only held to the rules that bind the hotel. Any other field gets 422
+  `unknown_fields`, even one that the saved record has from before the field was withdrawn.
+- A saved record fails only by breaking a rule, and not by having a field that was withdrawn, or that
+  only its old chain defined.
+
+### Quotas
+
+- A source or a hotel that's already over a quota in bytes, whether for values, waivers or records,
+  keeps what it has. It may make any change that doesn't add to that total.
 - The quotas count a value's JSON as the service sends it back, so `2.50` counts as `2.5`.
-- Chains, countries and record types can be renamed, but not removed.
+
+### Repeated writes
+
 - A write that's repeated under its `idempotency-key` gets the first reply. If its sender has since
   lost a post, by dismissal or with a removed hotel, it gets 409. So it does if that reply was over
   1 MiB, as when it listed some 10,000 to 20,000 waivers. It may also get 409 `already_done` when memory
-  is short, as for a reply of over 2,000 bytes once half is in use. The owner has settled that.
-- Only those who oversee a hotel see its waivers' `needed_by`, even in the reply to their own grant,
-  since a count tells of the hotel's records. The owner has settled that, and the next line too.
+  is short, as for a reply of over 2,000 bytes once half is in use.
 - A repeated grant has the `needed_by` of its first reply, which was exact when it was granted. That's
   left out if its sender no longer oversees the hotel, as when it has been rebranded or removed.
+
+### The group
+
+- One server holds one group. Its chains aren't limited to twelve.
+- Chains, countries and record types can be renamed, but not removed.
 - An administrator can't dismiss themselves, so there's always one.
