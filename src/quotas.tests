@@ -4,6 +4,26 @@ import random
 import ./samples { one_of }
 import ./waiving
 
+test "the group has at most 20,000 hotels" {
+  count = each(20_000, 20_001)
+  before = State {}
+  var after = copy before
+  for i in 0..count { after.hotels.put("{i}", paris) }
+  expect (refusal(before, after) is none) == (count == 20_000)
+}
+
+test "a hotel has at most 20,000 records, of all types together" {
+  count = each(20_000, 20_001)
+  allowed = is_allowed("admin", state => {
+    state.records.put(("tokyo", "room", "1"), Private("tokyo", Record { values: Map() }))
+    for i in 0..count {
+      state.records.put(("paris", "type{i % 2}", "{i}"), Private("paris", Record { values: Map() }))
+    }
+  })
+
+  expect allowed == (count == 20_000)
+}
+
 test "a source has at most 5,000 rules" {
   count = each(5_000, 5_001)
   allowed = is_allowed("admin", state => {
